@@ -1,0 +1,38 @@
+// What the tests of the routes share. They run the real server beside an empty database, on a
+// simulated network and clock, which starts on 2027-03-01.
+import json
+import keys { FakeKeys }
+import server/db { Schema }
+import server/scenarios { TestClient, as_user }
+import server/test_db
+import ./database
+import ./main
+
+const admin_token: Str = "the admin's token for tests"
+
+// The test database accepts any client, so its password is empty.
+pub fn test_keys() -> FakeKeys {
+  FakeKeys.with_keys([("DATABASE_URL", "".bytes), ("ADMIN_TOKEN", admin_token.bytes)])
+}
+
+pub fn with_server(scene: fn()) { test_db.run(main.main, database.Migrations.steps, scene) }
+
+fn with_token(name: Str, token: Str) -> TestClient {
+  as_user(name).with_header("authorization", "Bearer {token}")
+}
+
+pub fn agency() -> TestClient { with_token("admin", admin_token) }
+
+pub data Account { id: Int, client: TestClient }
+
+pub fn add_account(name: Str, role: Str) -> Account {
+  body = json.object().text("name", name).text("role", role).finish()
+  id = agency().post("/accounts", body).int_at("id")
+  token = agency().post("/accounts/{id}/token", "").text_at("token")
+  Account { id, client: with_token(name, token) }
+}
+
+pub fn set_limits(max_duty_days: Int, rest_days: Int) {
+  body = json.object().int("max_duty_days", max_duty_days).int("rest_days", rest_days).finish()
+  expect agency().put("/limits", body).status() == 204
+}
