@@ -1,4 +1,5 @@
-// The agency's limits on duty.
+// Counts one person's days of duty. It knows nothing of crews or fires, so neither can reset a
+// count.
 import json { Json }
 import sql { Row }
 
@@ -7,3 +8,80 @@ pub type RestDays = Int where 1 <= it <= 365
 
 // Someone may work `max_duty_days` between full rests, and a full rest is `rest_days` in a row.
 pub data Limits is Json, Row { max_duty_days: MaxDutyDays, rest_days: RestDays }
+
+// A day that's unrecorded adds no duty, but nobody has said that it was rest.
+pub type DayKind = duty | rest | unrecorded
+pub DayKind is Json
+
+// ## The rule, for claims
+
+// The days of rest in a row at the end of `days`.
+pub spec fn rest_run(days: [DayKind]) -> Int {
+  claim 0 <= result <= days.size
+  claim every at in days.size - result..days.size { days[at] == :rest }
+  claim result == days.size or days[days.size - result - 1] != :rest
+
+  last = days.last() else return 0
+  if last == :rest { rest_run(days[..days.size - 1]) + 1 } else { 0 }
+}
+
+// The days of duty since the last full rest.
+pub spec fn duty_count(days: [DayKind], rest_days: Int) -> Int {
+  claim 0 <= result <= days.size
+
+  last = days.last() else return 0
+  if rest_run(days) >= rest_days { return 0 }
+  duty_count(days[..days.size - 1], rest_days) + if last == :duty { 1 } else { 0 }
+}
+
+// A count never falls, except on a day that completes a full rest.
+pub proof fn only_a_full_rest_resets(days: [DayKind], limits: Limits) {
+  require not days.is_empty()
+  claim if duty_count(days, limits.rest_days)
+      < duty_count(days[..days.size - 1], limits.rest_days) {
+    days.size >= limits.rest_days
+      and every at in days.size - limits.rest_days..days.size { days[at] == :rest }
+  }
+}
+
+// Until a full rest, every day that's worked from `since` on is in the count.
+pub proof fn no_worked_day_is_dropped(days: [DayKind], since: Int, limits: Limits) {
+  require 0 <= since <= days.size
+  require every end in since + 1..days.size + 1 { rest_run(days[..end]) < limits.rest_days }
+  claim duty_count(days, limits.rest_days) >= days[since..].count(day => day == :duty)
+
+  if since < days.size {
+    no_worked_day_is_dropped(days[..days.size - 1], since, limits)
+  }
+}
+
+// ## Counting
+
+// Where someone stands after some days. `rest_days` is the rest in a row that they've just had.
+pub data Tally { duty_days: Int = 0, rest_days: Int = 0 }
+
+pub fn Tally.after(self, day: DayKind, limits: Limits) -> Tally {
+  match day {
+    :duty => Tally { duty_days: @duty_days + 1, rest_days: 0 }
+    :unrecorded => Tally { duty_days: @duty_days, rest_days: 0 }
+    :rest => {
+      rest_days = @rest_days + 1
+      Tally { duty_days: if rest_days >= limits.rest_days { 0 } else { @duty_days }, rest_days }
+    }
+  }
+}
+
+pub fn tally(days: [DayKind], limits: Limits) -> Tally {
+  claim result.duty_days == duty_count(days, limits.rest_days)
+  claim result.rest_days == rest_run(days)
+
+  var so_far = Tally {}
+  for at, day in days {
+    invariant so_far.duty_days == duty_count(days[..at], limits.rest_days)
+    invariant so_far.rest_days == rest_run(days[..at])
+
+    so_far = so_far.after(day, limits)
+  }
+
+  so_far
+}
