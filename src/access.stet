@@ -59,3 +59,12 @@ pub fn limits() -> sql.Rows<DutyLimits> { DutyLimits.rows().read_only() }
 pub fn limits_for_agency(_: Staff<Text>) -> sql.Writable<DutyLimits, sql.Everyone> {
   DutyLimits.rows()
 }
+
+pub type Firefighters {}
+Firefighters is tables.Shared { name = "firefighter" }
+
+pub fn firefighters() -> sql.Rows<Firefighters> { Firefighters.rows().read_only() }
+
+pub fn firefighters_for_agency(_: Staff<Text>) -> sql.Writable<Firefighters, sql.Everyone> {
+  Firefighters.rows()
+}

@@ -1,12 +1,12 @@
 // The agency adds accounts, and hands out their tokens.
 import json { Json }
-import sql { Row }
 import server/auth
 import server/db { Tx }
 import server/http { Created, Staff }
 import server/row
 import server/verbs { Verbs }
 import ./access { Role }
+import ./fields { Added, Name }
 
 pub fn add_routes(edit router: http.Router<Text>) {
   router.change("POST /accounts", add_account)
@@ -15,10 +15,7 @@ pub fn add_routes(edit router: http.Router<Text>) {
   router.change("POST /accounts/:id/token", replace_token, key: :ignored)
 }
 
-type Name = Text where 1 <= it.char_count() <= 100
-
 data NewAccount is Json { name: Name, role: Role }
-data Added is Json, Row { id: Int }
 
 fn add_account(agency: Staff<Text>, edit tx: Tx, new: NewAccount) -> Created<Added> {
   Created(row.required(tx.execute_one<Added>("""

@@ -32,5 +32,14 @@ pub Migrations is db.Schema {
           rest_days integer not null check (rest_days between 1 and 365))
         """,
     ),
+    db.step(
+      "create_firefighter",
+      """
+        create table firefighter (
+          id bigserial primary key,
+          name text not null,
+          qualifications jsonb not null)
+        """,
+    ),
   ]
 }

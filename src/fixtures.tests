@@ -36,3 +36,9 @@ pub fn set_limits(max_duty_days: Int, rest_days: Int) {
   body = json.object().int("max_duty_days", max_duty_days).int("rest_days", rest_days).finish()
   expect agency().put("/limits", body).status() == 204
 }
+
+pub fn add_firefighter(name: Str, codes: [Str] = []) -> Int {
+  held = codes.map(code => json.object().text("code", code).finish()).join(",")
+  body = "\{\"name\":{json.quote(name)},\"qualifications\":[{held}]}"
+  agency().post("/firefighters", body).int_at("id")
+}

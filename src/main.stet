@@ -11,11 +11,13 @@ import server/http
 import ./access { Role }
 import ./accounts
 import ./database
+import ./firefighters
 import ./limits
 
 fn add_routes(edit router: http.Router<Text>) {
   accounts.add_routes(edit router)
   limits.add_routes(edit router)
+  firefighters.add_routes(edit router)
   router.health("/healthz", () => true)
 }
 

@@ -1,0 +1,23 @@
+// The values that several routes read and write.
+import json { Json }
+import sql { Row }
+import time
+import server/owned
+
+pub type Name = Text where 1 <= it.char_count() <= 100
+
+// A year outside this century is a slip, and would make a calendar of many thousands of days.
+pub type Day = time.Date where 2000 <= it.year <= 2099, "must be in the years 2000 to 2099"
+
+// Codes have one spelling, so that the same qualification always matches.
+pub type QualificationCode = Text where is_code(it), "must be 1 to 16 capital letters, digits or -"
+
+fn is_code(text: Str) -> Bool {
+  1 <= text.size <= 16 and text.bytes.all(byte => byte is 'A'..='Z' | '0'..='9' | '-')
+}
+
+// Reads a list's `after` and `limit` from the query string.
+pub type Paging = owned.Wanted<100>
+
+// The reply to a request that adds a row.
+pub data Added is Json, Row { id: Int }
