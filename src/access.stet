@@ -68,3 +68,19 @@ pub fn firefighters() -> sql.Rows<Firefighters> { Firefighters.rows().read_only(
 pub fn firefighters_for_agency(_: Staff<Text>) -> sql.Writable<Firefighters, sql.Everyone> {
   Firefighters.rows()
 }
+
+pub type CrewTypes {}
+CrewTypes is tables.Shared { name = "crew_type" }
+
+pub fn crew_types() -> sql.Rows<CrewTypes> { CrewTypes.rows().read_only() }
+
+pub fn crew_types_for_agency(_: Staff<Text>) -> sql.Writable<CrewTypes, sql.Everyone> {
+  CrewTypes.rows()
+}
+
+pub type Crews {}
+Crews is tables.Shared { name = "crew" }
+
+pub fn crews() -> sql.Rows<Crews> { Crews.rows().read_only() }
+
+pub fn crews_for_agency(_: Staff<Text>) -> sql.Writable<Crews, sql.Everyone> { Crews.rows() }

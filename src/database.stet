@@ -41,5 +41,20 @@ pub Migrations is db.Schema {
           qualifications jsonb not null)
         """,
     ),
+    db.step(
+      "create_crew",
+      """
+        create table crew_type (
+          id bigserial primary key,
+          name text not null unique,
+          min_size integer not null check (min_size >= 1),
+          required jsonb not null);
+        create table crew (
+          id bigserial primary key,
+          name text not null unique,
+          crew_type_id bigint not null references crew_type,
+          leader_id bigint not null references account)
+        """,
+    ),
   ]
 }

@@ -42,3 +42,12 @@ pub fn add_firefighter(name: Str, codes: [Str] = []) -> Int {
   body = "\{\"name\":{json.quote(name)},\"qualifications\":[{held}]}"
   agency().post("/firefighters", body).int_at("id")
 }
+
+pub fn add_crew_type(name: Str, min_size: Int, required: Str = `{}`) -> Int {
+  body = "\{\"name\":{json.quote(name)},\"min_size\":{min_size},\"required\":{required}}"
+  agency().post("/crew-types", body).int_at("id")
+}
+
+pub fn crew_body(name: Str, type_id: Int, leader_id: Int) -> Text {
+  json.object().text("name", name).int("crew_type_id", type_id).int("leader_id", leader_id).finish()
+}

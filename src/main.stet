@@ -10,6 +10,8 @@ import server/db { Db }
 import server/http
 import ./access { Role }
 import ./accounts
+import ./crew_types
+import ./crews
 import ./database
 import ./firefighters
 import ./limits
@@ -18,6 +20,8 @@ fn add_routes(edit router: http.Router<Text>) {
   accounts.add_routes(edit router)
   limits.add_routes(edit router)
   firefighters.add_routes(edit router)
+  crew_types.add_routes(edit router)
+  crews.add_routes(edit router)
   router.health("/healthz", () => true)
 }
 
