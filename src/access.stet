@@ -2,12 +2,15 @@
 // may read its records, so what this guards is who may write them. A statement takes each table
 // from one of these functions, so a handler can't skip the check.
 
+import error
 import json { Json }
 import keys
 import sql { Row }
 import server/auth
-import server/http { Staff }
+import server/db { Tx }
+import server/http { SignedIn, Staff }
 import server/tables
+import server/verbs
 
 // ## Callers
 // A handler that takes a Staff is for the agency alone.
@@ -36,6 +39,25 @@ pub fn sign_in(request: http.SignInRequest, admin_token: keys.Key) -> auth.SignI
     owner = Accounts.whole().find_by_token<TokenOwner>("token_hash", hash) else return :unknown
     :found("{owner.id}", Int(owner.role))
   })
+}
+
+// Someone who may keep the records of the crew in the path: its leader, or the agency.
+pub check Recorder { pub readonly crew_id: Int, pub readonly is_agency: Bool }
+
+pub data InCrew { crew_id: Int }
+
+pub Recorder is verbs.Caller<Text> {
+  checks = ["leads the crew or is the agency"]
+  fn admit(take by: SignedIn<Text>, given: InCrew, edit tx: Tx) -> Recorder {
+    leader_id = tx.one<Int>("select leader_id from {crews()} where id = {given.crew_id}")
+      else fail error.not_found("There's no such crew.")
+    is_agency = by.role == Int(Role.agency)
+    if not is_agency and by.id != "{leader_id}" {
+      fail error.forbidden("Only this crew's leader or the agency may do that.")
+    }
+
+    Recorder { crew_id: given.crew_id, is_agency }
+  }
 }
 
 // ## Tables
@@ -84,3 +106,16 @@ Crews is tables.Shared { name = "crew" }
 pub fn crews() -> sql.Rows<Crews> { Crews.rows().read_only() }
 
 pub fn crews_for_agency(_: Staff<Text>) -> sql.Writable<Crews, sql.Everyone> { Crews.rows() }
+
+pub type Memberships {}
+
+Memberships is tables.Shared {
+  name = "membership"
+  fixed = ["crew_id", "firefighter_id"]
+}
+
+pub fn memberships() -> sql.Rows<Memberships> { Memberships.rows().read_only() }
+
+pub fn Recorder.memberships(self) -> sql.Writable<Memberships, sql.Everyone> {
+  Memberships.rows().restrict_to("crew_id = {@crew_id}")
+}

@@ -56,5 +56,22 @@ pub Migrations is db.Schema {
           leader_id bigint not null references account)
         """,
     ),
+    // The firefighter's id is compared as a range of one, which needs no extension.
+    db.step(
+      "create_membership",
+      """
+        create table membership (
+          id bigserial primary key,
+          crew_id bigint not null references crew,
+          firefighter_id bigint not null references firefighter,
+          first_day date not null,
+          last_day date check (last_day >= first_day),
+          days daterange not null generated always as (daterange(first_day, last_day, '[]')) stored,
+          constraint one_crew_at_a_time exclude using gist (
+            int8range(firefighter_id, firefighter_id, '[]') with &&, days with &&));
+        create index membership_by_crew on membership (crew_id, id);
+        create index membership_by_firefighter on membership (firefighter_id)
+        """,
+    ),
   ]
 }

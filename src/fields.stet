@@ -1,4 +1,5 @@
 // The values that several routes read and write.
+import error
 import json { Json }
 import sql { Row }
 import time
@@ -8,6 +9,12 @@ pub type Name = Text where 1 <= it.char_count() <= 100
 
 // A year outside this century is a slip, and would make a calendar of many thousands of days.
 pub type Day = time.Date where 2000 <= it.year <= 2099, "must be in the years 2000 to 2099"
+
+pub fn check_order(first_day: Day, last_day: Day?) {
+  if last_day is some(last) and last < first_day {
+    fail error.bad_request("last_day can't be before first_day.", code: "days_out_of_order")
+  }
+}
 
 // Codes have one spelling, so that the same qualification always matches.
 pub type QualificationCode = Text where is_code(it), "must be 1 to 16 capital letters, digits or -"

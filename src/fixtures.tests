@@ -3,7 +3,7 @@
 import json
 import keys { FakeKeys }
 import server/db { Schema }
-import server/scenarios { TestClient, as_user }
+import server/scenarios { Reply, TestClient, as_user }
 import server/test_db
 import ./database
 import ./main
@@ -50,4 +50,25 @@ pub fn add_crew_type(name: Str, min_size: Int, required: Str = `{}`) -> Int {
 
 pub fn crew_body(name: Str, type_id: Int, leader_id: Int) -> Text {
   json.object().text("name", name).int("crew_type_id", type_id).int("leader_id", leader_id).finish()
+}
+
+pub data TestCrew { id: Int, leader: TestClient }
+
+// The crew gets a type and a leader of its own, which have its name.
+pub fn add_crew(name: Str, min_size: Int = 1, required: Str = `{}`) -> TestCrew {
+  leader = add_account(name, "leader")
+  body = crew_body(name, add_crew_type(name, min_size, required), leader.id)
+  TestCrew { id: agency().post("/crews", body).int_at("id"), leader: leader.client }
+}
+
+// The same crew, with someone else sending its records.
+pub fn TestCrew.kept_by(self, other: TestClient) -> TestCrew { TestCrew { id: @id, leader: other } }
+
+pub fn TestCrew.join(self, firefighter_id: Int, first_day: Str) -> Reply {
+  body = json.object().int("firefighter_id", firefighter_id).text("first_day", first_day).finish()
+  @leader.post("/crews/{@id}/memberships", body)
+}
+
+pub fn TestCrew.end_membership(self, id: Int, last_day: Str) -> Reply {
+  @leader.patch("/crews/{@id}/memberships/{id}", json.object().text("last_day", last_day).finish())
 }

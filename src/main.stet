@@ -15,6 +15,7 @@ import ./crews
 import ./database
 import ./firefighters
 import ./limits
+import ./memberships
 
 fn add_routes(edit router: http.Router<Text>) {
   accounts.add_routes(edit router)
@@ -22,6 +23,7 @@ fn add_routes(edit router: http.Router<Text>) {
   firefighters.add_routes(edit router)
   crew_types.add_routes(edit router)
   crews.add_routes(edit router)
+  memberships.add_routes(edit router)
   router.health("/healthz", () => true)
 }
 

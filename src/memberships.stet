@@ -1,0 +1,77 @@
+// A crew's leader records who is in the crew, and on which days.
+import error
+import json { Json }
+import sql { Row }
+import server/db { Page, Tx }
+import server/http { Created, SignedIn }
+import server/row
+import server/verbs { Verbs }
+import ./access { Recorder }
+import ./crews
+import ./fields { Added, Day, Paging }
+import ./firefighters
+
+pub fn add_routes(edit router: http.Router<Text>) {
+  router.query("GET /crews/:crew_id/memberships", list_memberships)
+  router.change("POST /crews/:crew_id/memberships", add_membership)
+  router.change("PATCH /crews/:crew_id/memberships/:id", move_last_day)
+  router.change("DELETE /crews/:crew_id/memberships/:id", remove_membership)
+}
+
+// Both days are included. With no `last_day`, it goes on until it's ended.
+data Membership is Row { id: Int, firefighter_id: Int, first_day: Day, last_day: Day? }
+Membership is Json { writes_null = true }
+
+data Filter is http.Query { on: Day? = none }
+
+fn list_memberships(
+  _: SignedIn<Text>,
+  edit tx: Tx,
+  crew_id: Int,
+  filter: Filter,
+  paging: Paging,
+) -> Page<Membership> {
+  _ = crews.find(edit tx, crew_id)
+  var rows = access.memberships().where("crew_id = {crew_id}")
+  if filter.on is some(day) { rows = rows.where("days @> {day}::date") }
+  tx.page<Membership>(rows, "id", paging.page())
+}
+
+data NewMembership is Json { firefighter_id: Int, first_day: Day, last_day: Day? = none }
+
+fn add_membership(recorder: Recorder, edit tx: Tx, new: NewMembership) -> Created<Added> {
+  fields.check_order(new.first_day, new.last_day)
+  _ = firefighters.find(edit tx, new.firefighter_id)
+  Created(explaining_overlap(() => row.required(tx.execute_one<Added>("""
+    insert into {recorder.memberships()} (crew_id, firefighter_id, first_day, last_day)
+    values ({recorder.crew_id}, {new.firefighter_id}, {new.first_day}, {new.last_day}) returning id
+    """))))
+}
+
+// A null reopens the membership.
+data NewLastDay is Json { last_day: Day?? }
+
+fn move_last_day(recorder: Recorder, edit tx: Tx, id: Int, new: NewLastDay) {
+  last_day = error.check_field("last_day", new.last_day, "is needed")
+  membership = error.found(tx.find<Membership>(recorder.memberships(), id))
+  fields.check_order(membership.first_day, last_day)
+  _ = explaining_overlap(
+    () => tx.execute_and_count(
+      "update {recorder.memberships()} set last_day = {last_day} where id = {id}"
+    )
+  )
+}
+
+fn remove_membership(recorder: Recorder, edit tx: Tx, id: Int) {
+  tx.must_change("delete from {recorder.memberships()} where id = {id}")
+}
+
+// The database refuses a second crew on the same day. This only words its refusal.
+fn explaining_overlap<T: Owned>(write: fn() -> T fails error.Error) -> T {
+  write() catch error.Error { cause: :duplicate("one_crew_at_a_time"), .. } {
+    fail error.conflict(
+      "That firefighter is already in a crew on some of those days.",
+      code: "already_in_a_crew",
+    )
+  }
+}

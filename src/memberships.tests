@@ -1,0 +1,59 @@
+import keys
+import tasks
+import server/scenarios
+import ./fixtures { add_account, add_crew, add_firefighter, agency, with_server }
+
+with scenarios
+with Keys, keys.KeyChecks = fixtures.test_keys()
+
+test "a firefighter joins another crew only after their last day in the first" {
+  with_server(() => {
+    (alpine, basin, ann) = (add_crew("alpine"), add_crew("basin"), add_firefighter("Ann"))
+    id = alpine.join(ann, "2027-03-01").int_at("id")
+    expect basin.join(ann, "2027-03-10").text_at("code") == "already_in_a_crew"
+    expect alpine.end_membership(id, "2027-03-09").status() == 204
+    expect basin.join(ann, "2027-03-09").status() == 409
+    expect basin.join(ann, "2027-03-10").status() == 201
+
+    path = "/crews/{alpine.id}/memberships"
+    expect alpine.leader.patch("{path}/{id}", `{"last_day":null}`).text_at("code")
+      == "already_in_a_crew"
+    expect basin.leader.get("{path}?on=2027-03-09").int_at("items.0.firefighter_id") == ann
+    expect basin.leader.get("{path}?on=2027-03-10").int_at("items.size") == 0
+  })
+}
+
+test "when two leaders take the same firefighter at once, only one gets them" {
+  with_server(() => {
+    (both, ann) = ([add_crew("alpine"), add_crew("basin")], add_firefighter("Ann"))
+    statuses = tasks.map_index(2, i => both[i].join(ann, "2027-03-01").status())
+    expect statuses.has(201) and statuses.has(409)
+  })
+}
+
+test "only a crew's own leader and the agency change its members" {
+  with_server(() => {
+    (alpine, basin, ann) = (add_crew("alpine"), add_crew("basin"), add_firefighter("Ann"))
+    id = alpine.join(ann, "2027-03-05").int_at("id")
+    for other in [basin.leader, add_account("dee", "dispatcher").client] {
+      expect alpine.kept_by(other).join(ann, "2027-01-01").status() == 403
+      expect alpine.kept_by(other).end_membership(id, "2027-03-09").status() == 403
+      expect other.delete("/crews/{alpine.id}/memberships/{id}").status() == 403
+    }
+
+    expect basin.end_membership(id, "2027-03-09").status() == 404
+    expect basin.leader.delete("/crews/{basin.id}/memberships/{id}").status() == 404
+    expect agency().delete("/crews/{alpine.id}/memberships/{id}").status() == 204
+  })
+}
+
+test "a membership needs a real firefighter, and can't end before it begins" {
+  with_server(() => {
+    (alpine, ann) = (add_crew("alpine"), add_firefighter("Ann"))
+    expect alpine.join(99, "2027-03-05").status() == 404
+    id = alpine.join(ann, "2027-03-05").int_at("id")
+    expect alpine.end_membership(id, "2027-03-04").status() == 400
+    expect alpine.leader.patch("/crews/{alpine.id}/memberships/{id}", "\{}").status() == 400
+    expect alpine.end_membership(id, "2027-03-05").status() == 204
+  })
+}
