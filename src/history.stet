@@ -1,0 +1,168 @@
+// Turns what every crew has recorded about one person into a calendar of their days.
+import json { Json }
+import sql { Row }
+import time { DayNumber }
+import ./duty { DayKind }
+
+pub type Activity = travel | assignment | rest
+pub Activity is Json
+pub Activity is Row
+
+// Both days are included.
+pub data Span { first: DayNumber, last: DayNumber }
+
+pub fn Span.has(self, day: Int) -> Bool { @first <= day <= @last }
+
+// The days on which someone is a member of a crew.
+pub data Stay { crew_id: Int, days: Span }
+
+// An entry in a crew's log. It's either this person's own, or about the whole crew.
+pub data Entry { crew_id: Int, is_own: Bool, activity: Activity, days: Span }
+
+pub data History { stays: List<Stay> = [], entries: List<Entry> = [] }
+
+pub fn History.is_member(self, crew_id: Int, day: Int) -> Bool {
+  claim result == was_member(self, crew_id, day)
+
+  @stays.any(stay => stay.crew_id == crew_id and stay.days.has(day))
+}
+
+// ## The rule, for claims
+
+pub spec fn was_member(history: History, crew_id: Int, day: Int) -> Bool {
+  any stay in history.stays {
+    stay.crew_id == crew_id and stay.days.first <= day <= stay.days.last
+  }
+}
+
+// Someone's own entry is about them wherever they go. A crew's is about that day's members.
+spec fn is_about(history: History, entry: Entry, day: Int) -> Bool {
+  entry.days.first <= day <= entry.days.last
+    and (entry.is_own or was_member(history, entry.crew_id, day))
+}
+
+spec fn is_duty(entry: Entry) -> Bool { entry.activity == :travel or entry.activity == :assignment }
+
+// Only the crew that someone is in can let them rest while it works.
+spec fn is_excused(history: History, day: Int) -> Bool {
+  any entry in history.entries {
+    is_about(history, entry, day)
+      and entry.is_own
+      and not is_duty(entry)
+      and was_member(history, entry.crew_id, day)
+  }
+}
+
+pub spec fn worked_alone(history: History, day: Int) -> Bool {
+  any entry in history.entries {
+    is_about(history, entry, day) and entry.is_own and is_duty(entry)
+  }
+}
+
+pub spec fn worked(history: History, day: Int) -> Bool {
+  worked_alone(history, day)
+    or (not is_excused(history, day)
+      and any entry in history.entries { is_about(history, entry, day) and is_duty(entry) })
+}
+
+pub spec fn rested(history: History, day: Int) -> Bool {
+  not worked(history, day)
+    and any entry in history.entries { is_about(history, entry, day) and not is_duty(entry) }
+}
+
+pub spec fn follows_the_rule(history: History, day: Int, mark: Mark) -> Bool {
+  (mark.kind == :duty) == worked(history, day)
+    and (mark.kind == :rest) == rested(history, day)
+    and (mark == :on_own_duty) == worked_alone(history, day)
+}
+
+// ## The calendar
+
+// What an entry makes of a day. Where entries share a day, the stronger mark wins, which
+// is the later one here.
+pub table Mark | kind: DayKind {
+  blank        | :unrecorded
+  resting      | :rest
+  with_crew    | :duty
+  excused      | :rest
+  on_own_duty  | :duty
+}
+
+table mark_for(activity: Activity, is_own: Bool, is_member: Bool) -> Mark {
+  _                      | false | false => :blank
+  :travel or :assignment | false | true  => :with_crew
+  :travel or :assignment | true  | _     => :on_own_duty
+  :rest                  | true  | true  => :excused
+  :rest                  | _     | _     => :resting
+}
+
+fn History.mark_by(self, entry: Entry, day: Int) -> Mark {
+  if not entry.days.has(day) { return :blank }
+  mark_for(entry.activity, entry.is_own, @is_member(entry.crew_id, day))
+}
+
+// Whether this is the strongest mark that the first `done` entries give the day.
+spec fn is_strongest(history: History, done: Int, day: Int, mark: Mark) -> Bool {
+  0 <= done <= history.entries.size
+    and (every n in 0..done { Int(history.mark_by(history.entries[n], day)) <= Int(mark) })
+    and (mark == :blank or any n in 0..done { history.mark_by(history.entries[n], day) == mark })
+}
+
+proof fn strongest_follows_the_rule(history: History, day: DayNumber, mark: Mark) {
+  require is_strongest(history, history.entries.size, day, mark)
+  claim follows_the_rule(history, day, mark)
+}
+
+fn stronger(a: Mark, b: Mark) -> Mark {
+  if Int(b) > Int(a) { b } else { a }
+}
+
+fn History.add_marks(self, edit marks: [Mark], days: Span, entry: Entry) {
+  require marks.size == max(days.last - days.first + 1, 0)
+  claim every at, mark in marks {
+    mark == stronger((old marks)[at], @mark_by(entry, days.first + at))
+  }
+
+  for day in max(entry.days.first, days.first)..min(entry.days.last, days.last) + 1 {
+    invariant every at, mark in marks {
+      mark
+        == if days.first + at < day {
+          stronger((old marks)[at], @mark_by(entry, days.first + at))
+        } else {
+          (old marks)[at]
+        }
+    }
+
+    edit mark = marks[day - days.first]
+    mark = stronger(mark, @mark_by(entry, day))
+  }
+}
+
+// Returns a mark for each of the days, in order.
+pub fn History.marks(self, days: Span) -> List<Mark> {
+  claim result.size == max(days.last - days.first + 1, 0)
+  claim every at, mark in result { follows_the_rule(self, days.first + at, mark) }
+
+  var marks = List.filled(max(days.last - days.first + 1, 0), Mark.blank)
+  for done, entry in @entries {
+    invariant every at, mark in marks { is_strongest(self, done, days.first + at, mark) }
+
+    @add_marks(edit marks, days, entry)
+  }
+
+  prove every at, mark in marks { follows_the_rule(self, days.first + at, mark) } by {
+    strongest_follows_the_rule(self, days.first + at, mark)
+  }
+
+  marks
+}
+
+pub fn History.calendar(self, days: Span) -> List<DayKind> {
+  claim result.size == max(days.last - days.first + 1, 0)
+  claim every at, kind in result {
+    (kind == :duty) == worked(self, days.first + at)
+      and (kind == :rest) == rested(self, days.first + at)
+  }
+
+  @marks(days).map(mark => mark.kind)
+}
