@@ -119,3 +119,16 @@ pub fn memberships() -> sql.Rows<Memberships> { Memberships.rows().read_only() }
 pub fn Recorder.memberships(self) -> sql.Writable<Memberships, sql.Everyone> {
   Memberships.rows().restrict_to("crew_id = {@crew_id}")
 }
+
+pub type Entries {}
+
+Entries is tables.Shared {
+  name = "entry"
+  fixed = ["crew_id", "firefighter_id"]
+}
+
+pub fn entries() -> sql.Rows<Entries> { Entries.rows().read_only() }
+
+pub fn Recorder.entries(self) -> sql.Writable<Entries, sql.Everyone> {
+  Entries.rows().restrict_to("crew_id = {@crew_id}")
+}

@@ -73,5 +73,20 @@ pub Migrations is db.Schema {
         create index membership_by_firefighter on membership (firefighter_id)
         """,
     ),
+    db.step(
+      "create_entry",
+      """
+        create table entry (
+          id bigserial primary key,
+          crew_id bigint not null references crew,
+          firefighter_id bigint references firefighter,
+          activity text not null check (activity in ('travel', 'assignment', 'rest')),
+          incident text check (incident is not null or activity <> 'assignment'),
+          first_day date not null,
+          last_day date not null check (last_day >= first_day));
+        create index entry_by_crew on entry (crew_id, last_day);
+        create index entry_by_firefighter on entry (firefighter_id, last_day)
+        """,
+    ),
   ]
 }

@@ -72,3 +72,24 @@ pub fn TestCrew.join(self, firefighter_id: Int, first_day: Str) -> Reply {
 pub fn TestCrew.end_membership(self, id: Int, last_day: Str) -> Reply {
   @leader.patch("/crews/{@id}/memberships/{id}", json.object().text("last_day", last_day).finish())
 }
+
+// Adds an entry about the whole crew, or about one firefighter.
+pub fn TestCrew.record(
+  self,
+  activity: Str,
+  first_day: Str,
+  last_day: Str,
+  who: Int? = none,
+) -> Reply {
+  var body =
+    json.object().text("activity", activity).text("first_day", first_day).text("last_day", last_day)
+  if activity == "assignment" { body = body.text("incident", "Ridge Fire") }
+  if who is some(id) { body = body.int("firefighter_id", id) }
+  @leader.post("/crews/{@id}/entries", body.finish())
+}
+
+pub fn TestCrew.end_entry(self, id: Int, last_day: Str) -> Reply {
+  @leader.patch("/crews/{@id}/entries/{id}", json.object().text("last_day", last_day).finish())
+}
+
+pub fn TestCrew.remove_entry(self, id: Int) -> Reply { @leader.delete("/crews/{@id}/entries/{id}") }

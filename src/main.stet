@@ -13,6 +13,7 @@ import ./accounts
 import ./crew_types
 import ./crews
 import ./database
+import ./entries
 import ./firefighters
 import ./limits
 import ./memberships
@@ -24,6 +25,7 @@ fn add_routes(edit router: http.Router<Text>) {
   crew_types.add_routes(edit router)
   crews.add_routes(edit router)
   memberships.add_routes(edit router)
+  entries.add_routes(edit router)
   router.health("/healthz", () => true)
 }
 

@@ -1,0 +1,83 @@
+// A crew's leader keeps its log of travel, assignments and rest, both past and planned.
+// Duty past a limit is accepted here, since a day that was worked has to be counted.
+import error
+import format
+import json { Json }
+import sql { Row }
+import server/db { Page, Tx }
+import server/http { Created, SignedIn }
+import server/row
+import server/verbs { Verbs }
+import ./access { Recorder }
+import ./crews
+import ./fields { Added, Day, Name, Paging }
+import ./firefighters
+import ./history { Activity }
+
+pub fn add_routes(edit router: http.Router<Text>) {
+  router.query("GET /crews/:crew_id/entries", list_entries)
+  router.change("POST /crews/:crew_id/entries", add_entry)
+  router.change("PATCH /crews/:crew_id/entries/:id", move_last_day)
+  router.change("DELETE /crews/:crew_id/entries/:id", remove_entry)
+}
+
+// With a `firefighter_id` it's that person's own, and otherwise it's about the whole crew.
+data Details is Json, Row {
+  activity: Activity,
+  first_day: Day,
+  last_day: Day,
+  incident: Name? = none,
+  firefighter_id: Int? = none,
+}
+
+data Entry is Json, Row { id: Int, details: format.Flat<Details> }
+
+fn list_entries(_: SignedIn<Text>, edit tx: Tx, crew_id: Int, paging: Paging) -> Page<Entry> {
+  _ = crews.find(edit tx, crew_id)
+  tx.page<Entry>(access.entries().where("crew_id = {crew_id}"), "id", paging.page())
+}
+
+fn check(recorder: Recorder, edit tx: Tx, entry: Details) {
+  fields.check_order(entry.first_day, entry.last_day)
+  if entry.activity == :assignment and entry.incident is none {
+    fail error.bad_request("An assignment needs an incident.", code: "incident_needed")
+  }
+
+  firefighter_id = entry.firefighter_id else return
+  _ = firefighters.find(edit tx, firefighter_id)
+
+  // The agency can also record days outside any crew, such as those before someone joined.
+  if recorder.is_agency { return }
+  _ = tx.one<Int>("""
+    select id from {recorder.memberships()} where firefighter_id = {firefighter_id}
+    and days @> daterange({entry.first_day}, {entry.last_day}, '[]')
+    """)
+    else fail error.conflict(
+      "That firefighter isn't in this crew on all of those days.",
+      code: "not_a_member",
+    )
+}
+
+fn add_entry(recorder: Recorder, edit tx: Tx, new: Details) -> Created<Added> {
+  check(recorder, edit tx, new)
+  Created(row.required(tx.execute_one<Added>("""
+    insert into {recorder.entries()}
+      (crew_id, firefighter_id, activity, incident, first_day, last_day)
+    values (
+      {recorder.crew_id}, {new.firefighter_id}, {new.activity}, {new.incident},
+      {new.first_day}, {new.last_day})
+    returning id
+    """)))
+}
+
+data NewLastDay is Json { last_day: Day }
+
+fn move_last_day(recorder: Recorder, edit tx: Tx, id: Int, new: NewLastDay) {
+  entry = error.found(tx.find<Entry>(recorder.entries(), id)).details.value
+  check(recorder, edit tx, Details { ..entry, last_day: new.last_day })
+  tx.must_change("update {recorder.entries()} set last_day = {new.last_day} where id = {id}")
+}
+
+fn remove_entry(recorder: Recorder, edit tx: Tx, id: Int) {
+  tx.must_change("delete from {recorder.entries()} where id = {id}")
+}

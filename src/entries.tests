@@ -1,0 +1,73 @@
+import keys
+import server/scenarios
+import ./fixtures { add_account, add_crew, add_firefighter, agency, with_server }
+
+with scenarios
+with Keys, keys.KeyChecks = fixtures.test_keys()
+
+test "a leader plans an assignment, extends it and cancels it" {
+  with_server(() => {
+    alpine = add_crew("alpine")
+    id = alpine.record("assignment", "2027-03-05", "2027-03-10").int_at("id")
+    expect alpine.end_entry(id, "2027-03-12").status() == 204
+    expect agency().get("/crews/{alpine.id}/entries").json_at("items.0")
+      == `{"id":1,"activity":"assignment","first_day":"2027-03-05","last_day":"2027-03-12",`
+        + `"incident":"Ridge Fire"}`
+
+    expect alpine.remove_entry(id).status() == 204
+    expect agency().get("/crews/{alpine.id}/entries").int_at("items.size") == 0
+  })
+}
+
+test "an entry's days are in order, and an assignment names its incident" {
+  with_server(() => {
+    alpine = add_crew("alpine")
+    expect alpine.record("rest", "2027-03-05", "2027-03-04").status() == 400
+    id = alpine.record("rest", "2027-03-05", "2027-03-05").int_at("id")
+    expect alpine.end_entry(id, "2027-03-04").status() == 400
+
+    body = `{"activity":"assignment","first_day":"2027-03-05","last_day":"2027-03-06"}`
+    expect alpine.leader.post("/crews/{alpine.id}/entries", body).text_at("code")
+      == "incident_needed"
+  })
+}
+
+test "only a crew's own leader and the agency keep its log" {
+  with_server(() => {
+    (alpine, basin) = (add_crew("alpine"), add_crew("basin"))
+    id = alpine.record("travel", "2027-03-05", "2027-03-06").int_at("id")
+    for other in [basin.leader, add_account("dee", "dispatcher").client] {
+      expect alpine.kept_by(other).record("rest", "2027-03-07", "2027-03-08").status() == 403
+      expect alpine.kept_by(other).end_entry(id, "2027-03-05").status() == 403
+      expect alpine.kept_by(other).remove_entry(id).status() == 403
+    }
+
+    expect basin.end_entry(id, "2027-03-05").status() == 404
+    expect basin.remove_entry(id).status() == 404
+    expect alpine.kept_by(agency()).remove_entry(id).status() == 204
+  })
+}
+
+test "a leader records someone's own days only while they're in the crew" {
+  with_server(() => {
+    (alpine, ann) = (add_crew("alpine"), add_firefighter("Ann"))
+    _ = alpine.end_membership(alpine.join(ann, "2027-03-05").int_at("id"), "2027-03-09")
+    expect alpine.record("rest", "2027-03-04", "2027-03-05", ann).text_at("code") == "not_a_member"
+    id = alpine.record("rest", "2027-03-05", "2027-03-09", ann).int_at("id")
+    expect alpine.end_entry(id, "2027-03-10").text_at("code") == "not_a_member"
+    expect alpine.kept_by(agency()).record("travel", "2027-03-04", "2027-03-04", ann).status()
+      == 201
+    expect alpine.kept_by(agency()).record("travel", "2027-03-04", "2027-03-04", 99).status() == 404
+  })
+}
+
+// This runs many times, and loses a different reply inside `simulate` each time.
+test "a retry doesn't record an entry twice, even if a reply is lost" {
+  with_server(() => {
+    alpine = add_crew("alpine")
+    retrying = alpine.kept_by(alpine.leader.with_header("idempotency-key", "k"))
+    _ = simulate(only: [:lost_reply], () => retrying.record("rest", "2027-03-05", "2027-03-06"))
+    expect retrying.record("rest", "2027-03-05", "2027-03-06").status() == 201
+    expect agency().get("/crews/{alpine.id}/entries").int_at("items.size") == 1
+  })
+}
