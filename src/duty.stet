@@ -55,6 +55,21 @@ pub proof fn no_worked_day_is_dropped(days: [DayKind], since: Int, limits: Limit
   }
 }
 
+// If a full rest is complete at `end`, the count doesn't depend on what came before these days.
+pub proof fn earlier_days_dont_matter(
+  earlier: [DayKind],
+  days: [DayKind],
+  end: Int,
+  limits: Limits,
+) {
+  require 1 <= end <= days.size and rest_run(days[..end]) >= limits.rest_days
+  claim duty_count(earlier + days, limits.rest_days) == duty_count(days, limits.rest_days)
+
+  if end < days.size {
+    earlier_days_dont_matter(earlier, days[..days.size - 1], end, limits)
+  }
+}
+
 // ## Counting
 
 // Where someone stands after some days. `rest_days` is the rest in a row that they've just had.
@@ -84,4 +99,22 @@ pub fn tally(days: [DayKind], limits: Limits) -> Tally {
   }
 
   so_far
+}
+
+pub fn has_full_rest(days: [DayKind], limits: Limits) -> Bool {
+  claim result == any end in 1..days.size + 1 { rest_run(days[..end]) >= limits.rest_days }
+
+  var so_far = Tally {}
+  for at, day in days {
+    invariant so_far.rest_days == rest_run(days[..at])
+    invariant every end in 1..at + 1 { rest_run(days[..end]) < limits.rest_days }
+
+    so_far = so_far.after(day, limits)
+    if so_far.rest_days >= limits.rest_days {
+      prove rest_run(days[..at + 1]) >= limits.rest_days
+      return true
+    }
+  }
+
+  false
 }

@@ -15,7 +15,9 @@ pub fn test_keys() -> FakeKeys {
   FakeKeys.with_keys([("DATABASE_URL", "".bytes), ("ADMIN_TOKEN", admin_token.bytes)])
 }
 
-pub fn with_server(scene: fn()) { test_db.run(main.main, database.Migrations.steps, scene) }
+pub fn with_server(settings: [Str] = [], scene: fn()) {
+  test_db.run(main.main, database.Migrations.steps, settings: settings, scene)
+}
 
 fn with_token(name: Str, token: Str) -> TestClient {
   as_user(name).with_header("authorization", "Bearer {token}")
@@ -93,3 +95,7 @@ pub fn TestCrew.end_entry(self, id: Int, last_day: Str) -> Reply {
 }
 
 pub fn TestCrew.remove_entry(self, id: Int) -> Reply { @leader.delete("/crews/{@id}/entries/{id}") }
+
+pub fn duty_days(firefighter_id: Int, through: Str) -> Int {
+  agency().get("/firefighters/{firefighter_id}/duty?through={through}").int_at("duty_days")
+}

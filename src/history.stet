@@ -1,7 +1,7 @@
 // Turns what every crew has recorded about one person into a calendar of their days.
 import json { Json }
 import sql { Row }
-import time { DayNumber }
+import time { Date, DayNumber }
 import ./duty { DayKind }
 
 pub type Activity = travel | assignment | rest
@@ -12,6 +12,14 @@ pub Activity is Row
 pub data Span { first: DayNumber, last: DayNumber }
 
 pub fn Span.has(self, day: Int) -> Bool { @first <= day <= @last }
+
+pub fn Span.overlaps(self, other: Span) -> Bool { @first <= other.last and other.first <= @last }
+
+const end_of_time: DayNumber = 2_932_896  // 9999-12-31
+
+pub fn Span.of_dates(first: Date, last: Date?) -> Span {
+  Span { first: first.day_number(), last: last.map(date => date.day_number()) else end_of_time }
+}
 
 // The days on which someone is a member of a crew.
 pub data Stay { crew_id: Int, days: Span }

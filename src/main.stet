@@ -13,10 +13,12 @@ import ./accounts
 import ./crew_types
 import ./crews
 import ./database
+import ./duty_report
 import ./entries
 import ./firefighters
 import ./limits
 import ./memberships
+import ./today
 
 fn add_routes(edit router: http.Router<Text>) {
   accounts.add_routes(edit router)
@@ -26,6 +28,7 @@ fn add_routes(edit router: http.Router<Text>) {
   crews.add_routes(edit router)
   memberships.add_routes(edit router)
   entries.add_routes(edit router)
+  duty_report.add_routes(edit router)
   router.health("/healthz", () => true)
 }
 
@@ -39,6 +42,7 @@ pub fn main() {
     fail config.invalid("ADMIN_TOKEN", "it's under 16 bytes, so it could be guessed")
   }
 
+  agency_zone = today.zone_from_settings()
   http_config = http.Config { max_body: 65_536, staff_role: Int(Role.agency) }
 
   // Check the settings first, since a migration can't be undone.
@@ -52,7 +56,7 @@ pub fn main() {
   // Up to four cores serve requests. They share what's created above, and the database's
   // connections. Each has its own copy of anything that's created inside this call.
   cores.each(config.core_count(port), _ => {
-    with Db = opened {
+    with Db = opened, settings.Given = settings.give(agency_zone) {
       http.serve(
         host,
         port,

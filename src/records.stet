@@ -1,0 +1,97 @@
+// Reads people's histories from the database, across all of the crews that they've been in.
+import sql { Row }
+import time { Date, DayNumber }
+import server/db { Tx }
+import ./access
+import ./duty { Limits }
+import ./fields { Day }
+import ./history { Activity, Entry, History, Span, Stay }
+
+data StayRow is Row { firefighter_id: Int, crew_id: Int, first_day: Day, last_day: Day? }
+
+data EntryRow is Row {
+  crew_id: Int,
+  firefighter_id: Int?,
+  activity: Activity,
+  first_day: Day,
+  last_day: Day,
+}
+
+fn EntryRow.entry(self) -> Entry {
+  Entry {
+    crew_id: @crew_id,
+    is_own: @firefighter_id is not none,
+    activity: @activity,
+    days: Span.of_dates(@first_day, @last_day),
+  }
+}
+
+// Returns a history for each of the firefighters, which is whole from `since` on.
+pub fn histories_since(edit tx: Tx, firefighter_ids: [Int], since: Date) -> Map<Int, History> {
+  stays = tx.all<StayRow>("""
+    select firefighter_id, crew_id, first_day, last_day from {access.memberships()}
+    where firefighter_id = any({firefighter_ids}) and (last_day is null or last_day >= {since})
+    """)
+
+  crew_ids = Set.of(stays.map(stay => stay.crew_id)).keys()
+  rows = tx.all<EntryRow>("""
+    select crew_id, firefighter_id, activity, first_day, last_day from {access.entries()}
+    where last_day >= {since} and (
+      firefighter_id = any({firefighter_ids})
+      or (firefighter_id is null and crew_id = any({crew_ids})))
+    """)
+
+  var histories = Map.of(firefighter_ids, id => (id, History {}))
+  var crew_logs = Map.of(crew_ids, id => (id, List<Entry>()))
+  for row in rows {
+    match row.firefighter_id {
+      some(id) => (histories.get(id) else panic("it was asked for")).entries.push(row.entry())
+      none => (crew_logs.get(row.crew_id) else panic("it was asked for")).push(row.entry())
+    }
+  }
+
+  for row in stays {
+    days = Span.of_dates(row.first_day, row.last_day)
+    edit history = histories.get(row.firefighter_id) else panic("it was asked for")
+    history.stays.push(Stay { crew_id: row.crew_id, days })
+    for entry in crew_logs.get(row.crew_id) else panic("it was asked for") {
+      if entry.days.overlaps(days) { history.entries.push(entry) }
+    }
+  }
+
+  histories
+}
+
+// A history, and a day from which it's whole and from which counting can start at zero.
+pub data Countable { history: History, since: DayNumber }
+
+// In season, nearly everyone has had a full rest within the first of these. The last reaches back
+// before any Day.
+const lookback_days = [60, 400, 40_000]
+
+// Returns enough of each firefighter's history to count their duty on `day` or later. Nothing
+// before a full rest matters (duty.earlier_days_dont_matter), so this goes back until it finds one.
+pub fn histories_to_count(
+  edit tx: Tx,
+  firefighter_ids: [Int],
+  day: DayNumber,
+  limits: Limits,
+) -> Map<Int, Countable> {
+  var found = Map<Int, Countable>(), unsettled = copy firefighter_ids
+  for lookback in lookback_days {
+    if unsettled.is_empty() { break }
+    histories = histories_since(edit tx, unsettled, Date.from_day_number(day - lookback))
+    unsettled.clear()
+    for id, history in histories {
+      first_recorded = history.entries.map(entry => entry.days.first).min() else day
+      since = first_recorded.clamp(day - lookback, day)
+      if not duty.has_full_rest(history.calendar(Span { first: since, last: day - 1 }), limits) {
+        unsettled.push(id)
+      }
+
+      found[id] = Countable { history, since }
+    }
+  }
+
+  found
+}
