@@ -13,6 +13,7 @@ import ./crews
 import ./fields { Added, Day, Name, Paging }
 import ./firefighters
 import ./history { Activity }
+import ./worked_days
 
 pub fn add_routes(edit router: http.Router<Text>) {
   router.query("GET /crews/:crew_id/entries", list_entries)
@@ -58,26 +59,49 @@ fn check(recorder: Recorder, edit tx: Tx, entry: Details) {
     )
 }
 
+// Everyone whose days an entry could affect, however far it's extended.
+fn people_affected(recorder: Recorder, edit tx: Tx, entry: Details) -> List<Int> {
+  if entry.firefighter_id is some(id) { return [id] }
+  tx.all<Int>("""
+    select distinct firefighter_id from {recorder.memberships()}
+    where last_day is null or last_day >= {entry.first_day}
+    """)
+}
+
 fn add_entry(recorder: Recorder, edit tx: Tx, new: Details) -> Created<Added> {
   check(recorder, edit tx, new)
-  Created(row.required(tx.execute_one<Added>("""
-    insert into {recorder.entries()}
-      (crew_id, firefighter_id, activity, incident, first_day, last_day)
-    values (
-      {recorder.crew_id}, {new.firefighter_id}, {new.activity}, {new.incident},
-      {new.first_day}, {new.last_day})
-    returning id
-    """)))
+  people = people_affected(recorder, edit tx, new)
+  Created(worked_days.keep(recorder, edit tx, people, new.first_day, same => {
+    row.required(same.execute_one<Added>("""
+      insert into {recorder.entries()}
+        (crew_id, firefighter_id, activity, incident, first_day, last_day)
+      values (
+        {recorder.crew_id}, {new.firefighter_id}, {new.activity}, {new.incident},
+        {new.first_day}, {new.last_day})
+      returning id
+      """))
+  }))
+}
+
+fn find(recorder: Recorder, edit tx: Tx, id: Int) -> Details {
+  error.found(tx.find<Entry>(recorder.entries(), id)).details.value
 }
 
 data NewLastDay is Json { last_day: Day }
 
 fn move_last_day(recorder: Recorder, edit tx: Tx, id: Int, new: NewLastDay) {
-  entry = error.found(tx.find<Entry>(recorder.entries(), id)).details.value
+  entry = find(recorder, edit tx, id)
   check(recorder, edit tx, Details { ..entry, last_day: new.last_day })
-  tx.must_change("update {recorder.entries()} set last_day = {new.last_day} where id = {id}")
+  people = people_affected(recorder, edit tx, entry)
+  worked_days.keep(recorder, edit tx, people, entry.first_day, same => {
+    same.must_change("update {recorder.entries()} set last_day = {new.last_day} where id = {id}")
+  })
 }
 
 fn remove_entry(recorder: Recorder, edit tx: Tx, id: Int) {
-  tx.must_change("delete from {recorder.entries()} where id = {id}")
+  entry = find(recorder, edit tx, id)
+  people = people_affected(recorder, edit tx, entry)
+  worked_days.keep(recorder, edit tx, people, entry.first_day, same => {
+    same.must_change("delete from {recorder.entries()} where id = {id}")
+  })
 }

@@ -10,6 +10,7 @@ import ./access { Recorder }
 import ./crews
 import ./fields { Added, Day, Paging }
 import ./firefighters
+import ./worked_days
 
 pub fn add_routes(edit router: http.Router<Text>) {
   router.query("GET /crews/:crew_id/memberships", list_memberships)
@@ -39,6 +40,7 @@ fn list_memberships(
 
 data NewMembership is Json { firefighter_id: Int, first_day: Day, last_day: Day? = none }
 
+// Joining a crew can only add days of duty, so this needs no `worked_days.keep`.
 fn add_membership(recorder: Recorder, edit tx: Tx, new: NewMembership) -> Created<Added> {
   fields.check_order(new.first_day, new.last_day)
   _ = firefighters.find(edit tx, new.firefighter_id)
@@ -55,15 +57,20 @@ fn move_last_day(recorder: Recorder, edit tx: Tx, id: Int, new: NewLastDay) {
   last_day = error.check_field("last_day", new.last_day, "is needed")
   membership = error.found(tx.find<Membership>(recorder.memberships(), id))
   fields.check_order(membership.first_day, last_day)
-  _ = explaining_overlap(
-    () => tx.execute_and_count(
-      "update {recorder.memberships()} set last_day = {last_day} where id = {id}"
+  worked_days.keep(recorder, edit tx, [membership.firefighter_id], membership.first_day, same => {
+    _ = explaining_overlap(
+      () => same.execute_and_count(
+        "update {recorder.memberships()} set last_day = {last_day} where id = {id}"
+      )
     )
-  )
+  })
 }
 
 fn remove_membership(recorder: Recorder, edit tx: Tx, id: Int) {
-  tx.must_change("delete from {recorder.memberships()} where id = {id}")
+  membership = error.found(tx.find<Membership>(recorder.memberships(), id))
+  worked_days.keep(recorder, edit tx, [membership.firefighter_id], membership.first_day, same => {
+    same.must_change("delete from {recorder.memberships()} where id = {id}")
+  })
 }
 
 // The database refuses a second crew on the same day. This only words its refusal.
