@@ -34,8 +34,7 @@ fn show_duty(_: SignedIn<Text>, edit tx: Tx, id: Int, question: Question) -> Rep
 
   found = records.histories_to_count(edit tx, [id], last, in_force)
   known = found.get(id) else panic("it was asked for")
-  duty_days =
-    duty.tally(known.history.calendar(Span { first: known.since, last }), in_force).duty_days
+  duty_days = duty.tally(known.before(last + 1), in_force).duty_days
 
   first = last - recent_days + 1
   var recent = List<CalendarDay>()

@@ -174,3 +174,11 @@ pub fn History.calendar(self, days: Span) -> List<DayKind> {
 
   @marks(days).map(mark => mark.kind)
 }
+
+// A history, and a day from which it's whole and from which counting can start at zero.
+pub data Countable { history: History, since: DayNumber }
+
+// The days that make up someone's count as `day` begins.
+pub fn Countable.before(self, day: DayNumber) -> List<DayKind> {
+  @history.calendar(Span { first: @since, last: day - 1 })
+}

@@ -5,7 +5,7 @@ import server/db { Tx }
 import ./access
 import ./duty { Limits }
 import ./fields { Day }
-import ./history { Activity, Entry, History, Span, Stay }
+import ./history { Activity, Countable, Entry, History, Span, Stay }
 
 data StayRow is Row { firefighter_id: Int, crew_id: Int, first_day: Day, last_day: Day? }
 
@@ -62,9 +62,6 @@ pub fn histories_since(edit tx: Tx, firefighter_ids: [Int], since: Date) -> Map<
   histories
 }
 
-// A history, and a day from which it's whole and from which counting can start at zero.
-pub data Countable { history: History, since: DayNumber }
-
 // In season, nearly everyone has had a full rest within the first of these. The last reaches back
 // before any Day.
 const lookback_days = [60, 400, 40_000]
@@ -85,11 +82,9 @@ pub fn histories_to_count(
     for id, history in histories {
       first_recorded = history.entries.map(entry => entry.days.first).min() else day
       since = first_recorded.clamp(day - lookback, day)
-      if not duty.has_full_rest(history.calendar(Span { first: since, last: day - 1 }), limits) {
-        unsettled.push(id)
-      }
-
-      found[id] = Countable { history, since }
+      known = Countable { history, since }
+      if not duty.has_full_rest(known.before(day), limits) { unsettled.push(id) }
+      found[id] = known
     }
   }
 

@@ -1,0 +1,146 @@
+// Works out on which days a crew could count on one person, if it worked every day.
+import json { Json }
+import ./duty { DayKind, Limits, Tally }
+import ./history { Countable, Mark, Span }
+
+// Why a crew can't count on someone.
+pub type Absence =
+  | not_in_crew
+  | resting
+  | on_other_duty
+  | at_limit
+  | booked_later  // Working now would take them past the limit on duty that's already planned.
+
+pub Absence is Json
+
+// `kind` is what the day would be for them. If they're absent, that's whatever is recorded.
+pub data PlannedDay { kind: DayKind, absence: Absence? }
+
+// A day on which the crew wants someone. `conflict` is what the record has against that.
+data Opening { recorded: DayKind, conflict: Absence?, booked_after: Int }
+
+// Someone's count once the days of a plan have followed their past.
+pub spec fn count_after(past: [DayKind], plan: [PlannedDay], limits: Limits) -> Int {
+  duty.duty_count(past + plan.map(day => day.kind), limits.rest_days)
+}
+
+fn Opening.absence(self, duty_days: Int, limits: Limits) -> Absence? {
+  if @conflict is not none { return @conflict }
+  if duty_days >= limits.max_duty_days { return :at_limit }
+  if duty_days + @booked_after >= limits.max_duty_days { return :booked_later }
+  none
+}
+
+// Has them work every day that they may.
+fn plan(past: [DayKind], openings: [Opening], limits: Limits) -> List<PlannedDay> {
+  claim result.size == openings.size
+  claim every at, day in result {
+    is_planned_well(past, result[..at], day, openings[at], limits)
+  }
+
+  var so_far = duty.tally(past, limits), days = List<PlannedDay>()
+  for done, opening in openings {
+    invariant days.size == done
+    invariant so_far.duty_days == count_after(past, days, limits)
+    invariant so_far.rest_days == duty.rest_run(past + days.map(day => day.kind))
+    invariant every at, day in days { is_planned_well(past, days[..at], day, openings[at], limits) }
+
+    absence = opening.absence(so_far.duty_days, limits)
+    kind = if absence is none { DayKind.duty } else { opening.recorded }
+    so_far = so_far.after(kind, limits)
+    days.push(PlannedDay { kind, absence })
+  }
+
+  days
+}
+
+spec fn is_planned_well(
+  past: [DayKind],
+  earlier: [PlannedDay],
+  day: PlannedDay,
+  opening: Opening,
+  limits: Limits,
+) -> Bool {
+  count = count_after(past, earlier, limits) + 1
+  may_work = opening.conflict is none
+    and count <= limits.max_duty_days
+    and count + opening.booked_after <= limits.max_duty_days
+  (day.absence is none) == may_work and day.kind == if may_work { :duty } else { opening.recorded }
+}
+
+// For each day, counts the booked days that follow it before there's room for a full rest. That's a
+// duty count run backward, in which any day that isn't booked could be a rest.
+fn booked_after_each(is_booked: [Bool], limits: Limits) -> List<Int> {
+  claim result.size == is_booked.size
+
+  var counts = List.filled(is_booked.size, 0), so_far = Tally {}
+  for at, booked in reverse is_booked {
+    counts[at] = so_far.duty_days
+    so_far = so_far.after(if booked { :duty } else { :rest }, limits)
+  }
+
+  counts
+}
+
+table conflict_for(is_member: Bool, mark: Mark) -> Absence? {
+  false | _                    => :not_in_crew
+  true  | :resting or :excused => :resting
+  true  | :on_own_duty         => :on_other_duty
+  true  | :blank or :with_crew => none
+}
+
+fn openings_for(known: Countable, crew_id: Int, days: Span, limits: Limits) -> List<Opening> {
+  require days.first <= days.last
+  claim result.size == days.last - days.first + 1
+  claim every at, opening in result {
+    (opening.recorded == :duty) == history.worked(known.history, days.first + at)
+      and (opening.recorded == :rest) == history.rested(known.history, days.first + at)
+      and (opening.conflict is none) == is_free_for(known, crew_id, days.first + at)
+  }
+
+  size = days.last - days.first + 1
+  last_recorded = known.history.entries.map(entry => entry.days.last).max() else days.last
+  marks = known.history.marks(Span { first: days.first, last: max(days.last, last_recorded) })
+  conflicts = List.filled_by(size, at => {
+    conflict_for(known.history.is_member(crew_id, days.first + at), marks[at])
+  })
+
+  // This crew's own duty on these days is what's being planned, so it doesn't count as booked.
+  is_booked = List.filled_by(marks.size, at => {
+    marks[at].kind == :duty and (at >= size or conflicts[at] is not none)
+  })
+
+  booked_after = booked_after_each(is_booked, limits)
+  List.filled_by(size, at => {
+    Opening { recorded: marks[at].kind, conflict: conflicts[at], booked_after: booked_after[at] }
+  })
+}
+
+pub spec fn is_free_for(known: Countable, crew_id: Int, day: Int) -> Bool {
+  history.was_member(known.history, crew_id, day)
+    and not history.rested(known.history, day)
+    and not history.worked_alone(known.history, day)
+}
+
+// Returns a plan for each of the days, in order.
+pub fn with_crew(known: Countable, crew_id: Int, days: Span, limits: Limits) -> List<PlannedDay> {
+  require days.first <= days.last
+  claim result.size == days.last - days.first + 1
+
+  // The plan drops no recorded duty, and makes up no rest.
+  claim every at, day in result {
+    (if history.worked(known.history, days.first + at) { day.kind == :duty })
+      and (if day.kind == :rest { history.rested(known.history, days.first + at) })
+  }
+
+  // Nobody is counted on while they're elsewhere, or for a day that takes them past the limit.
+  claim every at, day in result {
+    if day.absence is none {
+      is_free_for(known, crew_id, days.first + at)
+        and day.kind == :duty
+        and count_after(known.before(days.first), result[..at + 1], limits) <= limits.max_duty_days
+    }
+  }
+
+  plan(known.before(days.first), openings_for(known, crew_id, days, limits), limits)
+}

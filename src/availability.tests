@@ -1,0 +1,43 @@
+import ./history { Entry, History, Stay, of_crew, own, stay }
+
+const alpine = 1
+const basin = 2
+
+// Shows a day as w if they can work it, and otherwise as its absence's first letter.
+fn letter(absence: Absence?) -> Text { absence.map(why => why.name.first_bytes(1)) else "w" }
+
+// Plans days 0 to 9 with Alpine, under a limit of five days and a full rest of two.
+fn letters(stays: [Stay], entries: [Entry]) -> Text {
+  known = Countable { history: History { stays, entries }, since: -20 }
+  limits = Limits { max_duty_days: 5, rest_days: 2 }
+  with_crew(known, alpine, Span { first: 0, last: 9 }, limits)
+    .map(day => letter(day.absence))
+    .join("")
+}
+
+test "someone can work up to the limit, less the days that they bring from another crew" {
+  expect letters([stay(alpine, 0, 99)], []) == "wwwwwaaaaa"
+  expect letters([stay(basin, -9, -1), stay(alpine, 0, 99)], [of_crew(basin, :travel, -3, -1)])
+    == "wwaaaaaaaa"
+}
+
+test "the crew's own planned duty isn't counted twice" {
+  expect letters([stay(alpine, 0, 99)], [of_crew(alpine, :assignment, 0, 9)]) == "wwwwwaaaaa"
+}
+
+test "a planned rest takes them away, and resets the count only if it's a full one" {
+  expect letters([stay(alpine, 0, 99)], [own(alpine, :rest, 2, 3)]) == "wwrrwwwwwa"
+  expect letters([stay(alpine, 0, 99)], [own(alpine, :rest, 2, 2)]) == "wwrwwwaaaa"
+}
+
+test "they aren't counted on outside their membership, or on duty of their own" {
+  expect letters([stay(alpine, 2, 5)], [own(alpine, :travel, 2, 2)]) == "nnowwwnnnn"
+}
+
+test "days are kept back for later duty, unless there's room for a full rest first" {
+  stays = [stay(alpine, 0, 4), stay(basin, 5, 99)]
+  expect letters(stays, [of_crew(basin, :assignment, 5, 7)]) == "wwwbbnnnnn"
+  expect letters(stays, [of_crew(basin, :assignment, 6, 8)]) == "wwwwbnnnnn"
+  expect letters(stays, [of_crew(basin, :assignment, 7, 9)]) == "wwwwwnnnnn"
+  expect letters([stay(alpine, 7, 99)], [of_crew(alpine, :assignment, 10, 13)]) == "nnnnnnnwbb"
+}
