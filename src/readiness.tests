@@ -1,0 +1,61 @@
+import ./firefighters { Qualification }
+
+fn holding(code: Str, valid_through: Int? = none) -> Qualification {
+  Qualification { code, valid_through: valid_through.map(day => date(day)) }
+}
+
+// Day 0 is 2027-03-01.
+fn date(day: Int) -> Date { Date.from_day_number(20_878 + day) }
+
+// `letters` has a w for each day that they can work, an n before they join, and an a at their
+// limit.
+fn member(id: Int, letters: Str, held: [Qualification] = []) -> Member {
+  plan = letters.bytes.map(letter => match letter {
+    'w' => PlannedDay { kind: :duty, absence: none }
+    'n' => PlannedDay { kind: :unrecorded, absence: :not_in_crew }
+    else => PlannedDay { kind: :unrecorded, absence: :at_limit }
+  })
+
+  qualifications = json.AsText(copy held)
+  Member { firefighter: Firefighter { id, name: "{id}", qualifications }, plan }
+}
+
+// Eight days for a crew that needs two people, of whom one is a boss.
+fn tour(members: [Member], days_out: TravelDays = 0, days_home: TravelDays = 0) -> Tour {
+  Tour {
+    days: Span.of_dates(date(0), date(7)),
+    travel: Travel { days_out, days_home },
+    needs: [Need { qualification: none, count: 2 }, Need { qualification: "BOSS", count: 1 }],
+    members,
+  }
+}
+
+fn stand_down(crew: Tour) -> Date? { crew.stand_down_day().map(day => Date.from_day_number(day)) }
+
+test "a crew stands down when someone essential stops, and not when a spare does" {
+  (boss, hand) = (member(1, "wwwwwaaa", [holding("BOSS")]), member(2, "wwwwwwwa"))
+  crew = tour([boss, hand, member(3, "waaaaaaa")])
+  expect stand_down(crew) == date(5)
+  expect crew.shortages() == [
+    Shortage { from: date(5), qualification: none, needed: 2, available: 1 },
+    Shortage { from: date(5), qualification: "BOSS", needed: 1, available: 0 },
+  ]
+}
+
+test "an empty crew is never complete" { expect stand_down(tour([])) == date(0) }
+
+test "a qualification counts through its last day" {
+  crew = tour([member(1, "wwwwwwww", [holding("BOSS", 3)]), member(2, "wwwwwwww")])
+  expect stand_down(crew) == date(4)
+}
+
+test "a relief has to arrive before the one they relieve starts home" {
+  (boss, hand) = (member(1, "wwwwwaaa", [holding("BOSS")]), member(2, "wwwwwwww"))
+  late = [boss, hand, member(3, "nnnnnwww", [holding("BOSS")])]
+  expect stand_down(tour(late)) is none
+  expect stand_down(tour(late, days_home: 2)) == date(3)
+  expect stand_down(tour(late, days_out: 1)) == date(5)
+
+  early = [boss, hand, member(3, "nnwwwwww", [holding("BOSS")])]
+  expect stand_down(tour(early, days_out: 1, days_home: 2)) is none
+}
