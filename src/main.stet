@@ -16,6 +16,7 @@ import ./database
 import ./duty_report
 import ./entries
 import ./firefighters
+import ./forecasts
 import ./limits
 import ./memberships
 import ./today
@@ -29,6 +30,7 @@ fn add_routes(edit router: http.Router<Text>) {
   memberships.add_routes(edit router)
   entries.add_routes(edit router)
   duty_report.add_routes(edit router)
+  forecasts.add_routes(edit router)
   router.health("/healthz", () => true)
 }
 

@@ -113,3 +113,41 @@ pub fn Tour.shortages(self) -> List<Shortage> {
     })
     .sorted_by(shortage => shortage.from)
 }
+
+// ## Replacements
+
+// They're essential if on that day the crew is short of something that they would count toward.
+pub data Replacement is Json {
+  needed_on: Date,
+  firefighter_id: Int,
+  name: Text,
+  reason: Absence,
+  is_essential: Bool,
+}
+
+// Each day on which a member stops being available, earliest first. If they have to travel home,
+// that's the day on which they set out.
+pub fn Tour.replacements(self) -> List<Replacement> {
+  var found = List<Replacement>()
+  for member in @members {
+    var was_expected = not (member.plan.first()?.absence is some(:not_in_crew))
+    for day in @days.first..@days.last + 1 {
+      absence = @absence(member, day)
+      if was_expected and absence is some(reason) {
+        found.push(Replacement {
+          needed_on: Date.from_day_number(day),
+          firefighter_id: member.firefighter.id,
+          name: member.firefighter.name,
+          reason,
+          is_essential: @needs.any(need => {
+            member.holds(need, day) and @available(need, day) < need.count
+          }),
+        })
+      }
+
+      was_expected = absence is none
+    }
+  }
+
+  found.sorted_by(replacement => replacement.needed_on)
+}

@@ -59,3 +59,16 @@ test "a relief has to arrive before the one they relieve starts home" {
   early = [boss, hand, member(3, "nnwwwwww", [holding("BOSS")])]
   expect stand_down(tour(early, days_out: 1, days_home: 2)) is none
 }
+
+test "a replacement is needed on the day that someone has to start home" {
+  members = [
+    member(1, "wwwwwwaa", [holding("BOSS")]),
+    member(2, "wwwwwwww"),
+    member(3, "waaaaaaa"),
+    member(4, "nnnwwwww"),
+  ]
+
+  found = tour(members, days_home: 2).replacements()
+  expect found.map(each => (each.firefighter_id, each.needed_on, each.is_essential))
+    == [(3, date(0), false), (1, date(4), true)]
+}
