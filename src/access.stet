@@ -41,6 +41,9 @@ pub fn sign_in(request: http.SignInRequest, admin_token: keys.Key) -> auth.SignI
   })
 }
 
+// A dispatcher, whose rank is 1, or the agency.
+pub type Dispatcher = verbs.HasRole<Text, 1>
+
 // Someone who may keep the records of the crew in the path: its leader, or the agency.
 pub check Recorder { pub readonly crew_id: Int, pub readonly is_agency: Bool }
 

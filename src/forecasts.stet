@@ -48,13 +48,12 @@ fn forecast(edit tx: Tx, wanted: [Crew], question: Question) -> List<Forecast> {
   from: Date = question.from else today.date()
   rosters.load(edit tx, wanted, days_ahead(from.day_number()), in_force).map(roster => {
     tour = open_ended(roster, from.day_number(), in_force)
-    stand_down = tour.stand_down_day()
     Forecast {
       crew_id: roster.crew.id,
       name: roster.crew.name,
       from,
-      complete_days: (stand_down else tour.days.last + 1) - tour.days.first,
-      stand_down_on: stand_down.map(day => Date.from_day_number(day)),
+      complete_days: (tour.stand_down_day() else tour.days.last + 1) - tour.days.first,
+      stand_down_on: tour.stand_down_on(),
       shortages: tour.shortages(),
       replacements: tour.replacements(),
     }

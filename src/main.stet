@@ -19,6 +19,7 @@ import ./firefighters
 import ./forecasts
 import ./limits
 import ./memberships
+import ./offers
 import ./today
 
 fn add_routes(edit router: http.Router<Text>) {
@@ -31,6 +32,7 @@ fn add_routes(edit router: http.Router<Text>) {
   entries.add_routes(edit router)
   duty_report.add_routes(edit router)
   forecasts.add_routes(edit router)
+  offers.add_routes(edit router)
   router.health("/healthz", () => true)
 }
 

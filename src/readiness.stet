@@ -8,7 +8,9 @@ import ./history { Span }
 // With no qualification, it's the crew's size, toward which anyone counts.
 pub data Need { qualification: Text?, count: Int }
 
-pub type TravelDays = Int where 0 <= it <= 14
+pub const max_travel_days = 14
+
+pub type TravelDays = Int where 0 <= it <= max_travel_days
 pub data Travel is Json { days_out: TravelDays, days_home: TravelDays }
 
 pub data Member { firefighter: Firefighter, plan: List<PlannedDay> }
@@ -95,6 +97,8 @@ pub fn Tour.stand_down_day(self) -> DayNumber? {
 
   @needs.filter_map(need => @first_day_short_of(need)).min()
 }
+
+pub fn Tour.stand_down_on(self) -> Date? { @stand_down_day().map(day => Date.from_day_number(day)) }
 
 pub data Shortage { from: Date, qualification: Text?, needed: Int, available: Int }
 pub Shortage is Json { writes_null = true }

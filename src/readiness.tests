@@ -30,34 +30,32 @@ fn tour(members: [Member], days_out: TravelDays = 0, days_home: TravelDays = 0) 
   }
 }
 
-fn stand_down(crew: Tour) -> Date? { crew.stand_down_day().map(day => Date.from_day_number(day)) }
-
 test "a crew stands down when someone essential stops, and not when a spare does" {
   (boss, hand) = (member(1, "wwwwwaaa", [holding("BOSS")]), member(2, "wwwwwwwa"))
   crew = tour([boss, hand, member(3, "waaaaaaa")])
-  expect stand_down(crew) == date(5)
+  expect crew.stand_down_on() == date(5)
   expect crew.shortages() == [
     Shortage { from: date(5), qualification: none, needed: 2, available: 1 },
     Shortage { from: date(5), qualification: "BOSS", needed: 1, available: 0 },
   ]
 }
 
-test "an empty crew is never complete" { expect stand_down(tour([])) == date(0) }
+test "an empty crew is never complete" { expect tour([]).stand_down_on() == date(0) }
 
 test "a qualification counts through its last day" {
   crew = tour([member(1, "wwwwwwww", [holding("BOSS", 3)]), member(2, "wwwwwwww")])
-  expect stand_down(crew) == date(4)
+  expect crew.stand_down_on() == date(4)
 }
 
 test "a relief has to arrive before the one they relieve starts home" {
   (boss, hand) = (member(1, "wwwwwaaa", [holding("BOSS")]), member(2, "wwwwwwww"))
   late = [boss, hand, member(3, "nnnnnwww", [holding("BOSS")])]
-  expect stand_down(tour(late)) is none
-  expect stand_down(tour(late, days_home: 2)) == date(3)
-  expect stand_down(tour(late, days_out: 1)) == date(5)
+  expect tour(late).stand_down_on() is none
+  expect tour(late, days_home: 2).stand_down_on() == date(3)
+  expect tour(late, days_out: 1).stand_down_on() == date(5)
 
   early = [boss, hand, member(3, "nnwwwwww", [holding("BOSS")])]
-  expect stand_down(tour(early, days_out: 1, days_home: 2)) is none
+  expect tour(early, days_out: 1, days_home: 2).stand_down_on() is none
 }
 
 test "a replacement is needed on the day that someone has to start home" {

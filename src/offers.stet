@@ -1,0 +1,153 @@
+// Gives a dispatcher the crews that could cover a proposed assignment. It books nothing.
+import error
+import json { Json }
+import sql { Row }
+import time { Date, DayNumber }
+import server/db { Tx }
+import server/http
+import server/verbs { Verbs }
+import ./access { Dispatcher }
+import ./crew_types
+import ./crews { Crew }
+import ./dispatch { Refusal }
+import ./duty { Limits }
+import ./fields { Day }
+import ./forecasts
+import ./history { Activity, Span }
+import ./limits
+import ./readiness { Replacement, Shortage, Travel, TravelDays }
+import ./rosters { Roster }
+import ./today
+
+pub fn add_routes(edit router: http.Router<Text>) { router.query("POST /offers", find_offers) }
+
+data CrewTravel is Json { crew_id: Int, days_out: TravelDays, days_home: TravelDays }
+
+// The days are those at the incident. `travel` is for any crew that `travel_by_crew` doesn't list.
+data Proposal is Json {
+  first_day: Day,
+  last_day: Day,
+  travel: Travel,
+  travel_by_crew: List<CrewTravel> = [],
+  crew_type_id: Int? = none,
+}
+
+const max_assignment_days = 365
+
+fn Proposal.days(self) -> Span { Span.of_dates(@first_day, @last_day) }
+
+fn Proposal.travel_of(self, crew_id: Int) -> Travel {
+  own = @travel_by_crew.first_where(each => each.crew_id == crew_id) else return @travel
+  Travel { days_out: own.days_out, days_home: own.days_home }
+}
+
+// A mistyped crew would otherwise leave the real one with the wrong trip home.
+fn Proposal.check(self, all_crews: [Crew]) {
+  fields.check_order(@first_day, @last_day)
+  if time.days_between(@first_day, @last_day) >= max_assignment_days {
+    fail error.bad_request("An assignment is at most 365 days.", code: "too_long")
+  }
+
+  listed = Set.of(@travel_by_crew.map(each => each.crew_id))
+  if listed.size < @travel_by_crew.size {
+    fail error.bad_request("travel_by_crew lists a crew twice.", code: "crew_repeated")
+  }
+
+  if not Set.of(all_crews.map(crew => crew.id)).has_all(listed) {
+    fail error.not_found("travel_by_crew lists a crew that doesn't exist.")
+  }
+}
+
+// `stand_down_on` is its forecast from the day that it leaves, in case it's kept longer.
+data Offer {
+  crew_id: Int,
+  name: Text,
+  leaves_on: Date,
+  home_on: Date,
+  stand_down_on: Date?,
+  replacements: List<Replacement>,
+}
+
+Offer is Json { writes_null = true }
+
+// The lists are only filled in for a crew that's incomplete, since a replacement could help that
+// one.
+data Unable is Json {
+  crew_id: Int,
+  name: Text,
+  reason: Refusal,
+  shortages: List<Shortage> = [],
+  replacements: List<Replacement> = [],
+}
+
+data Answer is Json { offered: List<Offer> = [], unable: List<Unable> = [] }
+
+fn Answer.add(
+  edit self,
+  roster: Roster,
+  commitments: [Span],
+  proposal: Proposal,
+  now: DayNumber,
+  in_force: Limits,
+) {
+  (crew_id, name) = (roster.crew.id, roster.crew.name)
+  trip = dispatch.round_trip(roster, proposal.days(), proposal.travel_of(crew_id), in_force)
+  match dispatch.refusal(trip, commitments, now) {
+    none => @offered.push(Offer {
+      crew_id,
+      name,
+      leaves_on: Date.from_day_number(trip.days.first),
+      home_on: Date.from_day_number(trip.days.last),
+      stand_down_on: forecasts.open_ended(roster, trip.days.first, in_force).stand_down_on(),
+      replacements: trip.replacements(),
+    })
+    some(:incomplete) => @unable.push(Unable {
+      crew_id,
+      name,
+      reason: :incomplete,
+      shortages: trip.shortages(),
+      replacements: trip.replacements(),
+    })
+    some(reason) => @unable.push(Unable { crew_id, name, reason })
+  }
+}
+
+data Commitment is Row { crew_id: Int, first_day: Day, last_day: Day }
+
+// Reading this many at a time bounds a request's memory, and lets other requests have their turns.
+const crews_per_batch = 25
+
+fn find_offers(_: Dispatcher, edit tx: Tx, proposal: Proposal) -> Answer {
+  var candidates = tx.all<Crew>("select * from {access.crews()} order by id")
+  proposal.check(candidates)
+  if proposal.crew_type_id is some(type_id) {
+    _ = crew_types.find(edit tx, type_id)
+    candidates.retain(crew => crew.crew_type_id == type_id)
+  }
+
+  (in_force, now, assignment) = (limits.current(edit tx), today.date(), proposal.days())
+
+  // This has every crew's trip, and its forecast from the day that it leaves.
+  widest = Span {
+    first: assignment.first - readiness.max_travel_days,
+    last: forecasts.days_ahead(assignment.last).last,
+  }
+
+  var answer = Answer {}
+  for batch in candidates.chunks(crews_per_batch) {
+    commitments = tx.all<Commitment>("""
+      select crew_id, first_day, last_day from {access.entries()}
+      where crew_id = any({batch.map(crew => crew.id)}) and firefighter_id is null
+        and activity <> {Activity.rest} and last_day >= {now}
+      """)
+    for roster in rosters.load(edit tx, batch, widest, in_force) {
+      own = commitments
+        .filter(each => each.crew_id == roster.crew.id)
+        .map(each => Span.of_dates(each.first_day, each.last_day))
+      answer.add(roster, own, proposal, now.day_number(), in_force)
+    }
+  }
+
+  answer.offered.sort_by(offer => offer.replacements.size)
+  answer
+}

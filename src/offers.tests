@@ -1,0 +1,112 @@
+import keys
+import server/scenarios { Reply }
+import ./fixtures { TestCrew, add_account, add_crew, add_firefighter, agency, with_server }
+
+with scenarios
+with Keys, keys.KeyChecks = fixtures.test_keys()
+
+// Proposes some days in March 2027, with a day's travel out.
+fn propose(first: Int, last: Int, days_home: Int, more: Str = "") -> Reply {
+  days = "\"first_day\":\"2027-03-{first.zero_pad(2)}\",\"last_day\":\"2027-03-{last.zero_pad(2)}\""
+  agency().post("/offers", "\{{days},\"travel\":\{\"days_out\":1,\"days_home\":{days_home}}{more}}")
+}
+
+// A crew that needs two people and a boss, and has just that.
+fn rested_crew(name: Str) -> TestCrew {
+  fixtures.set_limits(14, 2)
+  crew = add_crew(name, 2, `{"CRWB":1}`)
+  _ = crew.join(add_firefighter("{name} boss", ["CRWB"]), "2027-02-01")
+  _ = crew.join(add_firefighter("{name} hand"), "2027-02-01")
+  crew
+}
+
+test "a crew is offered only if it can also get home within the limit" {
+  with_server(() => {
+    _ = rested_crew("alpine")
+    expect propose(2, 12, 2).body
+      == `{"offered":[{"crew_id":1,"name":"alpine","leaves_on":"2027-03-01",`
+        + `"home_on":"2027-03-14","stand_down_on":"2027-03-15","replacements":[]}],"unable":[]}`
+
+    reply = propose(2, 12, 3)
+    expect reply.int_at("offered.size") == 0 and reply.text_at("unable.0.reason") == "incomplete"
+    expect reply.text_at("unable.0.shortages.0.from") == "2027-03-12"
+    expect reply.text_at("unable.0.replacements.0.needed_on") == "2027-03-12"
+  })
+}
+
+test "a qualification has to last through the trip home" {
+  with_server(() => {
+    _ = rested_crew("alpine")
+    body = `{"name":"boss","qualifications":[{"code":"CRWB","valid_through":"2027-03-06"}]}`
+    _ = agency().put("/firefighters/1", body)
+    expect propose(2, 5, 1).int_at("offered.size") == 1
+    expect propose(2, 5, 2).json_at("unable.0.shortages")
+      == `[{"from":"2027-03-07","qualification":"CRWB","needed":1,"available":0}]`
+  })
+}
+
+test "a crew that loses a spare is offered with the date, after one that loses nobody" {
+  with_server(() => {
+    (alpine, _, spare) = (rested_crew("alpine"), rested_crew("basin"), add_firefighter("Cy"))
+    _ = alpine.join(spare, "2027-02-01")
+    _ = alpine.record("assignment", "2027-02-21", "2027-02-28", spare)
+
+    reply = propose(2, 10, 2)
+    expect reply.text_at("offered.0.name") == "basin"
+    expect reply.json_at("offered.1.replacements")
+      == `[{"needed_on":"2027-03-05","firefighter_id":5,"name":"Cy","reason":"at_limit",`
+        + `"is_essential":false}]`
+  })
+}
+
+test "a crew isn't offered if it's committed, resting, or would have had to leave already" {
+  with_server(() => {
+    alpine = rested_crew("alpine")
+    _ = alpine.record("travel", "2027-03-06", "2027-03-06")
+    _ = alpine.record("rest", "2027-03-20", "2027-03-21")
+    expect propose(2, 4, 1).int_at("offered.size") == 1
+    expect propose(2, 4, 2).text_at("unable.0.reason") == "committed"
+    expect propose(7, 9, 1).text_at("unable.0.reason") == "committed"
+    expect propose(8, 9, 1).int_at("offered.size") == 1
+    expect propose(22, 23, 1).text_at("unable.0.replacements.0.reason") == "resting"
+    expect propose(1, 2, 1).text_at("unable.0.reason") == "too_late"
+  })
+}
+
+test "an offer leaves room to rest before the crew's next assignment" {
+  with_server(() => {
+    _ = rested_crew("alpine").record("assignment", "2027-03-08", "2027-03-21")
+    expect propose(2, 4, 1).int_at("offered.size") == 1
+    expect propose(2, 5, 1).text_at("unable.0.replacements.0.reason") == "booked_later"
+  })
+}
+
+test "a dispatcher can give a crew its own travel, or ask for one type" {
+  with_server(() => {
+    _ = (rested_crew("alpine"), rested_crew("basin"))
+    far = propose(2, 12, 1, `,"travel_by_crew":[{"crew_id":1,"days_out":1,"days_home":3}]`)
+    expect far.text_at("offered.0.name") == "basin" and far.text_at("unable.0.name") == "alpine"
+
+    one_type = propose(2, 12, 1, `,"crew_type_id":2`)
+    expect one_type.int_at("offered.size") == 1 and one_type.text_at("offered.0.name") == "basin"
+  })
+}
+
+test "a proposal comes from a dispatcher, states its travel, and names only what exists" {
+  with_server(() => {
+    alpine = rested_crew("alpine")
+    (days, travel) =
+      (`"first_day":"2027-03-02","last_day":"2028-02-29"`, `"days_out":1,"days_home":1`)
+    body = "\{{days},\"travel\":\{{travel}}}"
+    expect add_account("dee", "dispatcher").client.post("/offers", body).status() == 200
+    expect alpine.leader.post("/offers", body).status() == 403
+    expect agency().post("/offers", body.replace("02-29", "03-01")).text_at("code") == "too_long"
+    expect agency().post("/offers", "\{{days}}").status() == 400
+    expect propose(5, 4, 1).status() == 400 and propose(2, 4, -1).status() == 400
+    expect propose(2, 4, 1, `,"crew_type_id":9`).status() == 404
+
+    own = "\{\"crew_id\":1,{travel}}"
+    expect propose(2, 4, 1, ",\"travel_by_crew\":[{own},{own}]").status() == 400
+    expect propose(2, 4, 1, ",\"travel_by_crew\":[\{\"crew_id\":9,{travel}}]").status() == 404
+  })
+}
