@@ -41,3 +41,30 @@ test "days are kept back for later duty, unless there's room for a full rest fir
   expect letters(stays, [of_crew(basin, :assignment, 7, 9)]) == "wwwwwnnnnn"
   expect letters([stay(alpine, 7, 99)], [of_crew(alpine, :assignment, 10, 13)]) == "nnnnnnnwbb"
 }
+
+type SmallDay = Int where -6 <= it <= 16
+type Length = Int where 0 <= it <= 4
+data Booking { first: SmallDay, more_days: Length, is_rest: Bool }
+
+// The harm that `booked_later` is there to stop. It supposes that once the plan is made, they rest
+// on every day that has no duty.
+test "a plan never pushes duty that's already booked past the limit" (bookings: List<Booking>) {
+  limits = Limits { max_duty_days: 5, rest_days: 2 }
+  entries = bookings.first_items(5).map(each => {
+    own(basin, if each.is_rest { :rest } else { :travel }, each.first, each.first + each.more_days)
+  })
+
+  known = Countable { history: History { stays: [stay(alpine, 0, 99)], entries }, since: -6 }
+  recorded = known.history.calendar(Span { first: 0, last: 20 })
+  planned = with_crew(known, alpine, Span { first: 0, last: 7 }, limits)
+
+  var with_plan = known.before(0), without = known.before(0)
+  for at, kind in recorded {
+    works = at < planned.size and planned[at].absence is none
+    with_plan.push(if works or kind == :duty { :duty } else { :rest })
+    without.push(if kind == :duty { :duty } else { :rest })
+    if duty.tally(without, limits).duty_days <= 5 {
+      expect duty.tally(with_plan, limits).duty_days <= 5
+    }
+  }
+}
