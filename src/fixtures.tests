@@ -45,9 +45,12 @@ pub fn add_firefighter(name: Str, codes: [Str] = []) -> Int {
   agency().post("/firefighters", body).int_at("id")
 }
 
+pub fn crew_type_body(name: Str, min_size: Int, required: Str) -> Text {
+  "\{\"name\":{json.quote(name)},\"min_size\":{min_size},\"required\":{required}}"
+}
+
 pub fn add_crew_type(name: Str, min_size: Int, required: Str = `{}`) -> Int {
-  body = "\{\"name\":{json.quote(name)},\"min_size\":{min_size},\"required\":{required}}"
-  agency().post("/crew-types", body).int_at("id")
+  agency().post("/crew-types", crew_type_body(name, min_size, required)).int_at("id")
 }
 
 pub fn crew_body(name: Str, type_id: Int, leader_id: Int) -> Text {

@@ -1,5 +1,6 @@
-import server/scenarios { anonymous }
-import ./fixtures { add_account, agency, with_server }
+import server/access_test { Customer }
+import server/scenarios { anonymous, kill, set_peer, start }
+import ./fixtures { add_account, add_crew, add_firefighter, agency, crew_body, with_server }
 
 with scenarios
 with Keys, KeyChecks = fixtures.test_keys()
@@ -13,4 +14,62 @@ test "only the agency hands out tokens, and a new token ends the last one" {
     expect agency().post("/accounts/{lee.id}/token", "").status() == 201
     expect lee.client.get("/limits").status() == 401
   })
+}
+
+test "counts outlast a restart, and no crew is offered while the database is down" {
+  with_server(() => {
+    fixtures.set_limits(14, 2)
+    (alpine, ann) = (add_crew("alpine"), add_firefighter("Ann"))
+    _ = alpine.join(ann, "2027-02-01")
+    _ = alpine.record("assignment", "2027-02-20", "2027-02-28")
+    kill()
+    start([])
+    expect fixtures.duty_days(ann, "2027-03-01") == 9
+
+    set_peer("sql", :down)
+    expect agency().post("/offers", proposal).status() == 503
+  })
+}
+
+const proposal: Str =
+  `{"first_day":"2027-03-02","last_day":"2027-03-03","travel":{"days_out":1,"days_home":1}}`
+
+// This sends each write once, since the test would spend minutes guessing at one that works.
+fn set_up_crew(name: Str) -> Customer {
+  fixtures.set_limits(14, 2)
+  (crew, person) = (add_crew(name), add_firefighter(name, ["CRWB", "EMT"]))
+  _ = crew.end_membership(crew.join(person, "2027-03-02").int_at("id"), "2027-03-20")
+  later = crew.join(person, "2027-04-01").int_at("id")
+  _ = crew.leader.delete("/crews/{crew.id}/memberships/{later}")
+  _ = crew.end_entry(
+    crew.record("assignment", "2027-03-05", "2027-03-06").int_at("id"),
+    "2027-03-07",
+  )
+  _ = crew.remove_entry(crew.record("rest", "2027-03-08", "2027-03-09").int_at("id"))
+
+  (spare, required) = (add_account("{name} spare", "leader").id, `{"CRWB":1,"EMT":1}`)
+  type_id = fixtures.add_crew_type("{name} spare", 1, required)
+  _ = agency().put("/crew-types/{type_id}", fixtures.crew_type_body("{name} new", 2, required))
+  other = agency().post("/crews", crew_body("{name} spare", type_id, spare)).int_at("id")
+  _ = agency().put("/crews/{other}", crew_body("{name} new", type_id, spare))
+
+  dispatcher = add_account("{name} dispatcher", "dispatcher").client
+  trips = [crew.id, other].map(id => "\{\"crew_id\":{id},\"days_out\":0,\"days_home\":2}")
+  _ = dispatcher.post(
+    "/offers",
+    "{proposal.trim_suffix("}")},\"travel_by_crew\":[{trips.join(",")}]}",
+  )
+  Customer {
+    people: [agency(), crew.leader, dispatcher],
+    refused: [
+      (dispatcher, "POST PUT PATCH DELETE /* except /offers"),
+      (crew.leader, "POST PUT PATCH DELETE /* except /crews/:crew_id/*"),
+    ],
+  }
+}
+
+// This finds each route by itself, so it also covers any that's added later.
+test "a dispatcher writes nothing, and a leader only a crew's records" {
+  set_time_limit(5m)
+  access_test.run(scene => with_server(scene), set_up_crew, [:shared("/*")])
 }
