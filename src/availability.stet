@@ -99,7 +99,7 @@ fn openings_for(known: Countable, crew_id: Int, days: Span, limits: Limits) -> L
   }
 
   size = days.last - days.first + 1
-  last_recorded = known.history.entries.map(entry => entry.days.last).max() else days.last
+  last_recorded = known.history.last_recorded() else days.last
   marks = known.history.marks(Span { first: days.first, last: max(days.last, last_recorded) })
   conflicts = List.filled_by(size, at => {
     conflict_for(known.history.is_member(crew_id, days.first + at), marks[at])

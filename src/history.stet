@@ -178,7 +178,28 @@ pub fn History.calendar(self, days: Span) -> List<DayKind> {
 // A history, and a day from which it's whole and from which counting can start at zero.
 pub data Countable { history: History, since: DayNumber }
 
-// The days that make up someone's count as `day` begins.
+// The last day that any entry covers.
+pub fn History.last_recorded(self) -> DayNumber? {
+  claim every entry in @entries { result is some(last) and entry.days.last <= last }
+
+  @entries.map(entry => entry.days.last).max()
+}
+
+// The days that make up someone's count as `day` begins. Of the unrecorded days that follow their
+// last entry it has only the first, since the rest change nothing and there may be decades of them.
 pub fn Countable.before(self, day: DayNumber) -> List<DayKind> {
-  @history.calendar(Span { first: @since, last: day - 1 })
+  claim result.size <= max(day - @since, 0)
+  claim every at, kind in result {
+    (kind == :duty) == worked(@history, @since + at)
+      and (kind == :rest) == rested(@history, @since + at)
+  }
+
+  claim every left_out in @since + result.size..day {
+    not worked(@history, left_out)
+      and not rested(@history, left_out)
+      and (result.is_empty() or result[result.size - 1] == :unrecorded)
+  }
+
+  last_recorded = @history.last_recorded() else return []
+  @history.calendar(Span { first: @since, last: min(day - 1, last_recorded + 1) })
 }

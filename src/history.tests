@@ -58,3 +58,10 @@ test "someone's own rest excuses them from that crew's duty, but not from anothe
 
   expect letters([stay(alpine, 0, 3), stay(basin, 4, 9)], entries) == "ddrrrdrr.."
 }
+
+test "a long gap after the last entry is one unrecorded day, which still breaks a rest" {
+  entries = [own(alpine, :travel, 0, 1), own(alpine, :rest, 2, 2)]
+  known = Countable { history: History { entries }, since: 0 }
+  expect known.before(3) == [:duty, :duty, :rest]
+  expect known.before(9000) == [:duty, :duty, :rest, :unrecorded]
+}

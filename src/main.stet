@@ -31,8 +31,13 @@ fn add_routes(edit router: http.Router<Text>) {
   memberships.add_routes(edit router)
   entries.add_routes(edit router)
   duty_report.add_routes(edit router)
-  forecasts.add_routes(edit router)
-  offers.add_routes(edit router)
+
+  // A year's plan for 25 crews takes about 150 ms, which is too near the usual limit.
+  router.with(http.Options { cpu: 2s }, group => {
+    forecasts.add_routes(edit group)
+    offers.add_routes(edit group)
+  })
+
   router.health("/healthz", () => true)
 }
 

@@ -1,0 +1,117 @@
+#!/usr/bin/env python3
+"""Runs the built program on a large agency: 500 crews of 20, with three seasons of records."""
+import datetime, json, os, subprocess, time, urllib.error, urllib.request
+from concurrent.futures import ThreadPoolExecutor
+
+TOKEN = "a token for the large agency"
+CREWS, SIZE = 500, 20
+START = datetime.datetime.now(datetime.timezone.utc).date() + datetime.timedelta(20)
+
+
+def day(offset):
+    return str(START + datetime.timedelta(offset))
+
+
+def call(method, path, body=None, token=TOKEN):
+    request = urllib.request.Request(
+        os.environ["URL"] + path,
+        method=method,
+        data=None if body is None else json.dumps(body).encode(),
+        headers={"authorization": f"Bearer {token}", "content-type": "application/json"},
+    )
+    with urllib.request.urlopen(request, timeout=60) as reply:
+        return json.loads(reply.read() or "null")
+
+
+def timed(title, *request):
+    began = time.monotonic()
+    reply = call(*request)
+    print(f"{title}: {time.monotonic() - began:.2f} s")
+    return reply
+
+
+def wait_until_up():
+    for _ in range(300):
+        try:
+            return urllib.request.urlopen(os.environ["URL"] + "/healthz", timeout=5)
+        except OSError:
+            time.sleep(0.1)
+    raise SystemExit("the server didn't start")
+
+
+def fill_database():
+    """Every crew ends a full rest on day -7. The odd ones then work days -6 to -1."""
+    statements = f"""
+      insert into crew (name, crew_type_id, leader_id)
+        select 'Crew ' || n, 1, 2 from generate_series(1, {CREWS}) n;
+      insert into firefighter (name, qualifications)
+        select 'Firefighter ' || n, '[{{"code":"FFT2"}},{{"code":"CRWB"}},{{"code":"EMT"}}]'
+        from generate_series(1, {CREWS * SIZE}) n;
+      insert into membership (crew_id, firefighter_id, first_day, last_day)
+        select 1 + (id + season) % {CREWS}, id, date '{START}' - 365 * season - 300,
+          case when season > 0 then date '{START}' - 365 * season + 64 end
+        from firefighter, generate_series(0, 2) season;
+      insert into entry (crew_id, activity, incident, first_day, last_day)
+        select id, activity, 'A fire', date '{START}' - 7 - 18 * tour - begins,
+          date '{START}' - 7 - 18 * tour - ends
+        from crew, generate_series(0, 55) tour, (values
+          ('travel', 15, 15), ('assignment', 14, 3), ('travel', 2, 2), ('rest', 1, 0)
+        ) part (activity, begins, ends);
+      insert into entry (crew_id, activity, incident, first_day, last_day)
+        select id, 'assignment', 'A fire', '{day(-6)}', '{day(-1)}' from crew where id % 2 = 1;
+      analyze
+    """
+    subprocess.run(["psql", "-q", os.environ["DATABASE_URL"], "-c", statements], check=True)
+
+
+def proposal(first, last, travel):
+    return {
+        "first_day": day(first),
+        "last_day": day(last),
+        "travel": {"days_out": travel, "days_home": travel},
+    }
+
+
+def check():
+    call("PUT", "/limits", {"max_duty_days": 14, "rest_days": 2})
+    required = {"CRWB": 1, "EMT": 2, "FFT2": 18}
+    call("POST", "/crew-types", {"name": "Hand crew", "min_size": 18, "required": required})
+    call("POST", "/accounts", {"name": "Lee", "role": "leader"})
+    leader = call("POST", "/accounts/2/token")["token"]
+    fill_database()
+
+    offered = timed("offers", "POST", "/offers", proposal(1, 10, 1))["offered"]
+    assert [offer["crew_id"] for offer in offered] == list(range(2, CREWS + 1, 2))
+    page = timed("forecasts", "GET", f"/forecasts?from={day(0)}")["items"]
+    assert [each["complete_days"] for each in page[:2]] == [8, 14]
+
+    # Leaders report a past day while dispatchers search.
+    def report(crew_id):
+        body = {"activity": "travel", "first_day": day(-30), "last_day": day(-30)}
+        return call("POST", f"/crews/{crew_id}/entries", body, leader)
+
+    with ThreadPoolExecutor(12) as pool:
+        searches = [pool.submit(call, "POST", "/offers", proposal(1, 10, 1)) for _ in range(4)]
+        assert len(list(pool.map(report, range(1, 101)))) == 100
+        assert all(search.result()["offered"] == offered for search in searches)
+
+    # The longest trip, under the longest limit.
+    call("PUT", "/limits", {"max_duty_days": 365, "rest_days": 2})
+    assert len(timed("longest trip", "POST", "/offers", proposal(14, 378, 14))["unable"]) == CREWS
+
+    # No rest has ever been long enough, so every record has to be read.
+    call("PUT", "/limits", {"max_duty_days": 365, "rest_days": 365})
+    assert len(timed("whole history", "POST", "/offers", proposal(1, 10, 1))["unable"]) == CREWS
+
+    # The latest day, with a century to look back over.
+    latest = {**proposal(0, 0, 1), "first_day": "2099-12-31", "last_day": "2099-12-31"}
+    assert len(timed("latest day", "POST", "/offers", latest)["unable"]) == CREWS
+
+
+server = subprocess.Popen([os.environ["PROGRAM"]], env={**os.environ, "ADMIN_TOKEN": TOKEN})
+try:
+    wait_until_up()
+    check()
+finally:
+    server.terminate()
+    server.wait()
