@@ -25,3 +25,27 @@ The spec leaves these open. Each has the answer that the program gives today.
 6. I'm never in two crews on the same day.
 7. Only my crew's leader or the agency records my days, and only the agency sets limits and
    qualifications.
+
+## Other rules
+- An entry for a whole crew applies to whoever is a member on each of its days, even if the
+  membership is recorded later. Someone's own entry stays with them after they leave.
+- Where entries share a day, duty wins over rest. The exception is someone's own rest, which excuses
+  them from the duty of the crew that recorded it.
+- On a day of their own travel or assignment, someone is away and doesn't count toward their crew.
+- Duty past a limit can be recorded, and `days_left` is then negative.
+- A leader records someone's own days only within one membership in that crew. The agency can record
+  any, such as days before they joined.
+- A leader's change that would take away duty on today or an earlier day gets 409 `already_worked`.
+- Until the agency sets limits, counts, forecasts and offers get 409 `limits_not_set`.
+- Planned entries count as if they'll happen, so a planned full rest resets a count for later days.
+- Nobody is counted on for a day that would push their later, booked duty past the limit, unless
+  enough days are free for a full rest in between. That rest still has to be recorded.
+- In an offer, someone who drops out needs the trip's days home first, and someone who joins late
+  needs its days out. A replacement's date is the day on which the one who drops out has to leave.
+- A forecast looks 366 days ahead. If the crew lasts that long, `stand_down_on` is null.
+- An offer books nothing, so two dispatchers can be offered the same crew until its leader records
+  the assignment.
+- Everyone who is signed in can read every crew's and firefighter's records.
+- Sizes: dates are in 2000 to 2099, each limit and a proposed assignment is at most 365 days, and
+  travel at most 14 each way. A crew type needs at most 200 people and 50 qualifications, and a
+  firefighter holds at most 100. A qualification's code is up to 16 capitals, digits and hyphens.
