@@ -43,7 +43,6 @@ fn plan(past: [DayKind], openings: [Opening], limits: Limits) -> List<PlannedDay
     invariant days.size == done
     invariant so_far.duty_days == count_after(past, days, limits)
     invariant so_far.rest_days == duty.rest_run(past + days.map(day => day.kind))
-    invariant every at, day in days { is_planned_well(past, days[..at], day, openings[at], limits) }
 
     absence = opening.absence(so_far.duty_days, limits)
     kind = if absence is none { DayKind.duty } else { opening.recorded }

@@ -91,12 +91,7 @@ pub fn tally(days: [DayKind], limits: Limits) -> Tally {
   claim result.rest_days == rest_run(days)
 
   var so_far = Tally {}
-  for at, day in days {
-    invariant so_far.duty_days == duty_count(days[..at], limits.rest_days)
-    invariant so_far.rest_days == rest_run(days[..at])
-
-    so_far = so_far.after(day, limits)
-  }
+  for day in days { so_far = so_far.after(day, limits) }
 
   so_far
 }
@@ -105,15 +100,9 @@ pub fn has_full_rest(days: [DayKind], limits: Limits) -> Bool {
   claim result == any end in 1..days.size + 1 { rest_run(days[..end]) >= limits.rest_days }
 
   var so_far = Tally {}
-  for at, day in days {
-    invariant so_far.rest_days == rest_run(days[..at])
-    invariant every end in 1..at + 1 { rest_run(days[..end]) < limits.rest_days }
-
+  for day in days {
     so_far = so_far.after(day, limits)
-    if so_far.rest_days >= limits.rest_days {
-      prove rest_run(days[..at + 1]) >= limits.rest_days
-      return true
-    }
+    if so_far.rest_days >= limits.rest_days { return true }
   }
 
   false

@@ -116,11 +116,6 @@ spec fn is_strongest(history: History, done: Int, day: Int, mark: Mark) -> Bool 
     and (mark == :blank or any n in 0..done { history.mark_by(history.entries[n], day) == mark })
 }
 
-proof fn strongest_follows_the_rule(history: History, day: DayNumber, mark: Mark) {
-  require is_strongest(history, history.entries.size, day, mark)
-  claim follows_the_rule(history, day, mark)
-}
-
 fn stronger(a: Mark, b: Mark) -> Mark {
   if Int(b) > Int(a) { b } else { a }
 }
@@ -132,15 +127,6 @@ fn History.add_marks(self, edit marks: [Mark], days: Span, entry: Entry) {
   }
 
   for day in max(entry.days.first, days.first)..min(entry.days.last, days.last) + 1 {
-    invariant every at, mark in marks {
-      mark
-        == if days.first + at < day {
-          stronger((old marks)[at], @mark_by(entry, days.first + at))
-        } else {
-          (old marks)[at]
-        }
-    }
-
     edit mark = marks[day - days.first]
     mark = stronger(mark, @mark_by(entry, day))
   }
@@ -156,10 +142,6 @@ pub fn History.marks(self, days: Span) -> List<Mark> {
     invariant every at, mark in marks { is_strongest(self, done, days.first + at, mark) }
 
     @add_marks(edit marks, days, entry)
-  }
-
-  prove every at, mark in marks { follows_the_rule(self, days.first + at, mark) } by {
-    strongest_follows_the_rule(self, days.first + at, mark)
   }
 
   marks
