@@ -46,6 +46,7 @@ The spec leaves these open. Each has the answer that the program gives today.
 - An offer books nothing, so two dispatchers can be offered the same crew until its leader records
   the assignment.
 - Everyone who is signed in can read every crew's and firefighter's records.
-- Sizes: dates are in 2000 to 2099, each limit and a proposed assignment is at most 365 days, and
-  travel at most 14 each way. A crew type needs at most 200 people and 50 qualifications, and a
-  firefighter holds at most 100. A qualification's code is up to 16 capitals, digits and hyphens.
+- Dates are in 2000 to 2099. An entry is at most 366 days, each limit and a proposed assignment at
+  most 365, and a proposal's travel at most 14 each way.
+- A crew type needs at most 200 people and 50 qualifications, and a firefighter holds at most 100.
+  A qualification's code is up to 16 capitals, digits and hyphens.

@@ -4,6 +4,7 @@ import error
 import format
 import json { Json }
 import sql { Row }
+import time
 import server/db { Page, Tx }
 import server/http { Created, SignedIn }
 import server/row
@@ -38,8 +39,16 @@ fn list_entries(_: SignedIn<Text>, edit tx: Tx, crew_id: Int, paging: Paging) ->
   tx.page<Entry>(access.entries().where("crew_id = {crew_id}"), "id", paging.page())
 }
 
+// A mistyped year would otherwise put years of duty on the record, which only the agency can
+// remove.
+const max_entry_days = 366
+
 fn check(recorder: Recorder, edit tx: Tx, entry: Details) {
   fields.check_order(entry.first_day, entry.last_day)
+  if time.days_between(entry.first_day, entry.last_day) >= max_entry_days {
+    fail error.bad_request("An entry is at most 366 days.", code: "too_long")
+  }
+
   if entry.activity == :assignment and entry.incident is none {
     fail error.bad_request("An assignment needs an incident.", code: "incident_needed")
   }

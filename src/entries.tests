@@ -32,6 +32,15 @@ test "an entry's days are in order, and an assignment names its incident" {
   })
 }
 
+test "an entry with a mistyped year is refused" {
+  with_server(() => {
+    alpine = add_crew("alpine")
+    expect alpine.record("assignment", "2017-03-01", "2027-03-05").text_at("code") == "too_long"
+    id = alpine.record("rest", "2027-03-01", "2028-02-29").int_at("id")
+    expect alpine.end_entry(id, "2028-03-01").text_at("code") == "too_long"
+  })
+}
+
 test "only a crew's own leader and the agency keep its log" {
   with_server(() => {
     (alpine, basin) = (add_crew("alpine"), add_crew("basin"))
