@@ -76,7 +76,7 @@ the crew is short of each qualification, or of people if `qualification` is null
 ## What's proved, and what's tested
 These are proved of the calculation, for any records that it's given:
 - A day of travel or assignment is one day of duty, whichever crew or fire it was for, unless it was
-  the crew's and the person was on a rest that this crew recorded for them.
+  the crew's and the person was on a rest that their crew recorded for them.
 - A count rises by one with each day of duty, and falls only when a full, unbroken rest is complete.
 - A person's plan never has them working past the limit, or on a day when they're resting, on other
   duty or not in the crew.
