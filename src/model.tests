@@ -1,5 +1,6 @@
 // Sends the server a random season, and compares its answers with a slow model that was written
 // from the rules' words. The model calls none of the server's code.
+import json { Json }
 import keys
 import random
 import time { Date }
@@ -12,7 +13,9 @@ with Keys, keys.KeyChecks = fixtures.test_keys()
 // Day 0 is today, 2027-03-01. The records start before the server's first look back.
 fn date(day: Int) -> Text { "{Date.from_day_number(20_878 + day)}" }
 const first_day = -80
-const last_day = 70
+
+// Nothing changes after this day, so the model needn't look further.
+const last_day = 130
 
 const max_duty_days = 8
 const rest_days = 2
@@ -21,6 +24,9 @@ const rest_days = 2
 const crew_count = 3
 const people_count = 12
 fn is_boss(person: Int) -> Bool { person % 2 == 1 }
+
+data Need { code: Text?, count: Int }
+const needs: List<Need> = [Need { code: none, count: 2 }, Need { code: "CRWB", count: 1 }]
 
 data Joined { person: Int, crew: Int, first: Int, last: Int }
 data Logged { person: Int?, crew: Int, is_rest: Bool, first: Int, last: Int }
@@ -108,9 +114,9 @@ fn count(letters: [u8]) -> Int {
   (since.last() else "").bytes.count(letter => letter is 'o' | 'c')
 }
 
-// Whether they could work with the crew on each day from `from` to `to`.
-fn Season.can_work(self, person: Int, crew: Int, from: Int, to: Int) -> List<Bool> {
-  var lived = @letters(person, first_day, from - 1), able = List<Bool>()
+// Why they couldn't work with the crew, for each day from `from` to `to`.
+fn Season.excuses(self, person: Int, crew: Int, from: Int, to: Int) -> List<Text?> {
+  var lived = @letters(person, first_day, from - 1), excuses = List<Text?>()
   recorded = @letters(person, from, last_day)
   for day in from..=to {
     var booked = 0, room = 0
@@ -127,45 +133,188 @@ fn Season.can_work(self, person: Int, crew: Int, from: Int, to: Int) -> List<Boo
       if room == rest_days { break }
     }
 
-    is_free = @crew_of(person, day) == crew and recorded[day - from] is 'c' | '.'
-    works = is_free and count(lived) + 1 + booked <= max_duty_days
-    able.push(works)
-    lived.push(if works { 'c' } else { recorded[day - from] })
-  }
-
-  able
-}
-
-fn Season.first_short_day(self, crew: Int, from: Int, to: Int, out: Int, home: Int) -> Int? {
-  able = List.filled_by(people_count, at => @can_work(at + 1, crew, from, to))
-  for day in from..=to {
-    var there = List<Int>()
-    for at, days in able {
-      if days[max(day - out, from) - from..min(day + home, to) - from + 1].all(works => works) {
-        there.push(at + 1)
-      }
+    excuse: Text? = match recorded[day - from] {
+      _ if @crew_of(person, day) != crew => "not_in_crew"
+      'r' => "resting"
+      'o' => "on_other_duty"
+      _ if count(lived) + 1 > max_duty_days => "at_limit"
+      _ if count(lived) + 1 + booked > max_duty_days => "booked_later"
+      else => none
     }
 
-    if there.size < 2 or not there.any(person => is_boss(person)) { return day }
+    lived.push(if excuse is none { 'c' } else { recorded[day - from] })
+    excuses.push(excuse)
   }
 
-  none
+  excuses
 }
 
-fn Season.is_offered(self, crew: Int, first: Int, last: Int, out: Int, home: Int) -> Bool {
-  (from, to) = (first - out, last + home)
+// A crew's days away from `from` to `to`. `excuses` has a list for each person.
+data Trip { from: Int, to: Int, out: Int, home: Int, excuses: List<List<Text?>> }
+
+fn Season.trip(self, crew: Int, from: Int, to: Int, out: Int = 0, home: Int = 0) -> Trip {
+  excuses = List.filled_by(people_count, at => @excuses(at + 1, crew, from, to))
+  Trip { from, to, out, home, excuses }
+}
+
+// The excuses that they have between these days, in order.
+fn Trip.excuses_in(self, person: Int, first: Int, last: Int) -> List<Text> {
+  @excuses[person - 1][max(first, @from) - @from..min(last, @to) - @from + 1].filter_map(
+    excuse => excuse
+  )
+}
+
+fn Trip.is_there(self, person: Int, day: Int) -> Bool {
+  @excuses_in(person, day - @out, day + @home).is_empty()
+}
+
+fn counts_toward(person: Int, need: Need) -> Bool { need.code is none or is_boss(person) }
+
+fn Trip.heads(self, need: Need, day: Int) -> Int {
+  List
+    .filled_by(people_count, at => at + 1)
+    .count(person => @is_there(person, day) and counts_toward(person, need))
+}
+
+data Shortage { from: Text, qualification: Text?, needed: Int, available: Int }
+Shortage is Json { writes_null = true }
+
+fn Trip.shortages(self) -> List<Shortage> {
+  var found = List<Shortage>()
+  for day in @from..=@to {
+    for need in needs {
+      if found.any(earlier => earlier.qualification == need.code) { continue }
+      available = @heads(need, day)
+      if available < need.count {
+        found.push(Shortage {
+          from: date(day),
+          qualification: need.code,
+          needed: need.count,
+          available,
+        })
+      }
+    }
+  }
+
+  found
+}
+
+data Replacement is Json {
+  needed_on: Text,
+  firefighter_id: Int,
+  name: Text,
+  reason: Text,
+  is_essential: Bool,
+}
+
+fn Season.replacements(self, crew: Int, trip: Trip) -> List<Replacement> {
+  var found = List<Replacement>()
+  for day in trip.from..=trip.to {
+    for person in 1..=people_count {
+      was_there = if day == trip.from {
+        @crew_of(person, day) == crew
+      } else {
+        trip.is_there(person, day - 1)
+      }
+
+      if not was_there or trip.is_there(person, day) { continue }
+      found.push(Replacement {
+        needed_on: date(day),
+        firefighter_id: person,
+        name: "{person}",
+        reason: trip.excuses_in(person, day, trip.to)[0],
+        is_essential: needs.any(need => {
+          counts_toward(person, need) and trip.heads(need, day) < need.count
+        }),
+      })
+    }
+  }
+
+  found
+}
+
+fn Season.refusal(self, crew: Int, trip: Trip) -> Text? {
   is_busy = @logged.any(each => {
     each.person is none
       and each.crew == crew
       and not each.is_rest
-      and each.first <= to
-      and from <= each.last
+      and each.first <= trip.to
+      and trip.from <= each.last
   })
 
-  from >= 0 and not is_busy and @first_short_day(crew, from, to, out, home) is none
+  if trip.from < 0 { return "too_late" }
+  if is_busy { return "committed" }
+  if trip.shortages().is_empty() { none } else { "incomplete" }
 }
 
 // ## The comparison
+
+fn Season.compare_forecasts(self, from: Int) {
+  reply = agency().get("/forecasts?from={date(from)}")
+  for crew in 1..=crew_count {
+    (item, trip) = ("items.{crew - 1}", @trip(crew, from, last_day))
+    shortages = trip.shortages()
+    expect reply.text_at("{item}.stand_down_on") == shortages[0].from
+    expect date(from + reply.int_at("{item}.complete_days")) == shortages[0].from
+    expect reply.json_at("{item}.shortages") == json.encode(shortages)
+    expect reply.json_at("{item}.replacements") == json.encode(@replacements(crew, trip))
+  }
+}
+
+data Offer is Json {
+  crew_id: Int,
+  name: Text,
+  leaves_on: Text,
+  home_on: Text,
+  stand_down_on: Text,
+  replacements: List<Replacement>,
+}
+
+data Unable is Json {
+  crew_id: Int,
+  name: Text,
+  reason: Text,
+  shortages: List<Shortage> = [],
+  replacements: List<Replacement> = [],
+}
+
+// Returns how many crews were offered.
+fn Season.compare_offers(self, edit rng: random.Rng) -> Int {
+  (first, out, home) = (rng.below(35), rng.below(3), rng.below(3))
+  last = first + rng.below(4)
+
+  var offered = List<Offer>(), unable = List<Unable>()
+  for crew in 1..=crew_count {
+    (name, trip) = ("crew{crew - 1}", @trip(crew, first - out, last + home, out, home))
+    replacements = @replacements(crew, trip)
+    match @refusal(crew, trip) {
+      none => offered.push(Offer {
+        crew_id: crew,
+        name,
+        leaves_on: date(trip.from),
+        home_on: date(trip.to),
+        stand_down_on: @trip(crew, trip.from, last_day).shortages()[0].from,
+        replacements,
+      })
+      some(reason) if reason == "incomplete" => unable.push(Unable {
+        crew_id: crew,
+        name,
+        reason,
+        shortages: trip.shortages(),
+        replacements,
+      })
+      some(reason) => unable.push(Unable { crew_id: crew, name, reason })
+    }
+  }
+
+  offered.sort_by(offer => offer.replacements.size)
+  days = "\"first_day\":\"{date(first)}\",\"last_day\":\"{date(last)}\""
+  travel = "\"travel\":\{\"days_out\":{out},\"days_home\":{home}}"
+  reply = agency().post("/offers", "\{{days},{travel}}")
+  expect reply.json_at("offered") == json.encode(offered)
+  expect reply.json_at("unable") == json.encode(unable)
+  offered.size
+}
 
 test "counts, forecasts and offers agree with the model" {
   set_time_limit(5m)
@@ -178,30 +327,10 @@ test "counts, forecasts and offers agree with the model" {
       expect fixtures.duty_days(person, date(day)) == count(season.letters(person, first_day, day))
     }
 
-    for from in [-3, 0, 9, 20] {
-      reply = agency().get("/forecasts?from={date(from)}")
-      for crew in 1..=crew_count {
-        short = season.first_short_day(crew, from, last_day, 0, 0) else panic("it's a short season")
-        expect reply.text_at("items.{crew - 1}.stand_down_on") == date(short)
-      }
-    }
+    for from in [-3, 0, 9, 20] { season.compare_forecasts(from) }
 
     var offers_seen = 0
-    for _ in 0..25 {
-      (first, out, home) = (rng.below(35), rng.below(3), rng.below(3))
-      last = first + rng.below(4)
-      days = "\"first_day\":\"{date(first)}\",\"last_day\":\"{date(last)}\""
-      travel = "\"travel\":\{\"days_out\":{out},\"days_home\":{home}}"
-      reply = agency().post("/offers", "\{{days},{travel}}")
-      offered =
-        List.filled_by(reply.int_at("offered.size"), at => reply.int_at("offered.{at}.crew_id"))
-      for crew in 1..=crew_count {
-        expect offered.has(crew) == season.is_offered(crew, first, last, out, home)
-      }
-
-      offers_seen += offered.size
-    }
-
+    for _ in 0..25 { offers_seen += season.compare_offers(edit rng) }
     expect offers_seen > 0
   })
 }
