@@ -5,7 +5,7 @@ import keys
 import random
 import time { Date }
 import server/scenarios
-import ./fixtures { add_crew, add_firefighter, agency, with_server }
+import ./fixtures { add_crew, agency, with_server }
 
 with scenarios
 with Keys, keys.KeyChecks = fixtures.test_keys()
@@ -17,24 +17,46 @@ const first_day = -80
 // Nothing changes after this day, so the model needn't look further.
 const last_day = 130
 
-const max_duty_days = 8
-const rest_days = 2
-
-// Crews and people are numbered from 1. Each crew needs two people, of whom one is a boss.
+// Crews and people are numbered from 1.
 const crew_count = 3
 const people_count = 12
-fn is_boss(person: Int) -> Bool { person % 2 == 1 }
 
 data Need { code: Text?, count: Int }
-const needs: List<Need> = [Need { code: none, count: 2 }, Need { code: "CRWB", count: 1 }]
 
+// They're in the order in which the server lists shortages that begin on the same day.
+fn needs_of(crew: Int) -> List<Need> {
+  match crew {
+    1 => [Need { code: none, count: 2 }, Need { code: "CRWB", count: 1 }]
+    2 => [
+      Need { code: none, count: 1 },
+      Need { code: "EMT", count: 1 },
+      Need { code: "CRWB", count: 1 },
+    ]
+    else => [Need { code: none, count: 3 }, Need { code: "EMT", count: 2 }]
+  }
+}
+
+data Held { person: Int, code: Text, last: Int? }
 data Joined { person: Int, crew: Int, first: Int, last: Int }
 data Logged { person: Int?, crew: Int, is_rest: Bool, first: Int, last: Int }
-data Season { joined: List<Joined> = [], logged: List<Logged> = [] }
 
-fn random_season(edit rng: random.Rng) -> Season {
-  var season = Season {}
+data Season {
+  max_duty_days: Int,
+  rest_days: Int,
+  held: List<Held> = [],
+  joined: List<Joined> = [],
+  logged: List<Logged> = [],
+}
+
+fn random_season(edit rng: random.Rng, max_duty_days: Int, rest_days: Int) -> Season {
+  var season = Season { max_duty_days, rest_days }
   for person in 1..=people_count {
+    // Some qualifications lapse, and some are held twice, as after a renewal.
+    for _ in 0..3 {
+      last: Int? = if rng.below(2) == 0 { rng.below(40) } else { none }
+      season.held.push(Held { person, code: if rng.below(2) == 0 { "CRWB" } else { "EMT" }, last })
+    }
+
     var first = first_day
     while first < 30 {
       last = first + 5 + rng.below(90)
@@ -51,19 +73,33 @@ fn random_season(edit rng: random.Rng) -> Season {
       crew: 1 + rng.below(crew_count),
       is_rest: rng.below(2) == 0,
       first,
-      last: first + rng.below(4),
+      last: first + rng.below(rest_days + 2),
     })
   }
 
   season
 }
 
+data Qualification { code: Text, valid_through: Text? }
+data Firefighter is Json { name: Text, qualifications: List<Qualification> }
+
 // The agency sends it, since some of it corrects days that have passed.
 fn Season.send(self) {
-  fixtures.set_limits(max_duty_days, rest_days)
-  crews = List.filled_by(crew_count, at => add_crew("crew{at}", 2, `{"CRWB":1}`).kept_by(agency()))
+  fixtures.set_limits(@max_duty_days, @rest_days)
+  crews = List.filled_by(crew_count, at => {
+    needs = needs_of(at + 1)
+    required =
+      Map.of(needs[1..], need => (need.code else panic("only the size has none"), need.count))
+    add_crew("crew{at}", needs[0].count, json.encode(required)).kept_by(agency())
+  })
+
   for person in 1..=people_count {
-    expect add_firefighter("{person}", [if is_boss(person) { "CRWB" } else { "EMT" }]) == person
+    qualifications = @held.filter(each => each.person == person).map(each => {
+      Qualification { code: each.code, valid_through: each.last.map(day => date(day)) }
+    })
+
+    body = json.encode(Firefighter { name: "{person}", qualifications })
+    expect agency().post("/firefighters", body).int_at("id") == person
   }
 
   for each in @joined {
@@ -109,8 +145,8 @@ fn Season.letters(self, person: Int, from: Int, to: Int) -> List<u8> {
 }
 
 // The duty among the letters that follow the last full rest.
-fn count(letters: [u8]) -> Int {
-  since = "{letters.utf8_lossy()}".split_text("r".repeat(rest_days)).list()
+fn Season.count(self, letters: [u8]) -> Int {
+  since = "{letters.utf8_lossy()}".split_text("r".repeat(@rest_days)).list()
   (since.last() else "").bytes.count(letter => letter is 'o' | 'c')
 }
 
@@ -130,15 +166,15 @@ fn Season.excuses(self, person: Int, crew: Int, from: Int, to: Int) -> List<Text
         room += 1
       }
 
-      if room == rest_days { break }
+      if room == @rest_days { break }
     }
 
     excuse: Text? = match recorded[day - from] {
       _ if @crew_of(person, day) != crew => "not_in_crew"
       'r' => "resting"
       'o' => "on_other_duty"
-      _ if count(lived) + 1 > max_duty_days => "at_limit"
-      _ if count(lived) + 1 + booked > max_duty_days => "booked_later"
+      _ if @count(lived) + 1 > @max_duty_days => "at_limit"
+      _ if @count(lived) + 1 + booked > @max_duty_days => "booked_later"
       else => none
     }
 
@@ -150,11 +186,11 @@ fn Season.excuses(self, person: Int, crew: Int, from: Int, to: Int) -> List<Text
 }
 
 // A crew's days away from `from` to `to`. `excuses` has a list for each person.
-data Trip { from: Int, to: Int, out: Int, home: Int, excuses: List<List<Text?>> }
+data Trip { crew: Int, from: Int, to: Int, out: Int, home: Int, excuses: List<List<Text?>> }
 
 fn Season.trip(self, crew: Int, from: Int, to: Int, out: Int = 0, home: Int = 0) -> Trip {
   excuses = List.filled_by(people_count, at => @excuses(at + 1, crew, from, to))
-  Trip { from, to, out, home, excuses }
+  Trip { crew, from, to, out, home, excuses }
 }
 
 // The excuses that they have between these days, in order.
@@ -168,23 +204,26 @@ fn Trip.is_there(self, person: Int, day: Int) -> Bool {
   @excuses_in(person, day - @out, day + @home).is_empty()
 }
 
-fn counts_toward(person: Int, need: Need) -> Bool { need.code is none or is_boss(person) }
+fn Season.counts_toward(self, person: Int, need: Need, day: Int) -> Bool {
+  code = need.code else return true
+  @held.any(each => each.person == person and each.code == code and day <= (each.last else day))
+}
 
-fn Trip.heads(self, need: Need, day: Int) -> Int {
+fn Season.heads(self, trip: Trip, need: Need, day: Int) -> Int {
   List
     .filled_by(people_count, at => at + 1)
-    .count(person => @is_there(person, day) and counts_toward(person, need))
+    .count(person => trip.is_there(person, day) and @counts_toward(person, need, day))
 }
 
 data Shortage { from: Text, qualification: Text?, needed: Int, available: Int }
 Shortage is Json { writes_null = true }
 
-fn Trip.shortages(self) -> List<Shortage> {
+fn Season.shortages(self, trip: Trip) -> List<Shortage> {
   var found = List<Shortage>()
-  for day in @from..=@to {
-    for need in needs {
+  for day in trip.from..=trip.to {
+    for need in needs_of(trip.crew) {
       if found.any(earlier => earlier.qualification == need.code) { continue }
-      available = @heads(need, day)
+      available = @heads(trip, need, day)
       if available < need.count {
         found.push(Shortage {
           from: date(day),
@@ -207,12 +246,12 @@ data Replacement is Json {
   is_essential: Bool,
 }
 
-fn Season.replacements(self, crew: Int, trip: Trip) -> List<Replacement> {
+fn Season.replacements(self, trip: Trip) -> List<Replacement> {
   var found = List<Replacement>()
   for day in trip.from..=trip.to {
     for person in 1..=people_count {
       was_there = if day == trip.from {
-        @crew_of(person, day) == crew
+        @crew_of(person, day) == trip.crew
       } else {
         trip.is_there(person, day - 1)
       }
@@ -223,8 +262,8 @@ fn Season.replacements(self, crew: Int, trip: Trip) -> List<Replacement> {
         firefighter_id: person,
         name: "{person}",
         reason: trip.excuses_in(person, day, trip.to)[0],
-        is_essential: needs.any(need => {
-          counts_toward(person, need) and trip.heads(need, day) < need.count
+        is_essential: needs_of(trip.crew).any(need => {
+          @counts_toward(person, need, day) and @heads(trip, need, day) < need.count
         }),
       })
     }
@@ -233,10 +272,10 @@ fn Season.replacements(self, crew: Int, trip: Trip) -> List<Replacement> {
   found
 }
 
-fn Season.refusal(self, crew: Int, trip: Trip) -> Text? {
+fn Season.refusal(self, trip: Trip) -> Text? {
   is_busy = @logged.any(each => {
     each.person is none
-      and each.crew == crew
+      and each.crew == trip.crew
       and not each.is_rest
       and each.first <= trip.to
       and trip.from <= each.last
@@ -244,7 +283,7 @@ fn Season.refusal(self, crew: Int, trip: Trip) -> Text? {
 
   if trip.from < 0 { return "too_late" }
   if is_busy { return "committed" }
-  if trip.shortages().is_empty() { none } else { "incomplete" }
+  if @shortages(trip).is_empty() { none } else { "incomplete" }
 }
 
 // ## The comparison
@@ -253,11 +292,11 @@ fn Season.compare_forecasts(self, from: Int) {
   reply = agency().get("/forecasts?from={date(from)}")
   for crew in 1..=crew_count {
     (item, trip) = ("items.{crew - 1}", @trip(crew, from, last_day))
-    shortages = trip.shortages()
+    shortages = @shortages(trip)
     expect reply.text_at("{item}.stand_down_on") == shortages[0].from
     expect date(from + reply.int_at("{item}.complete_days")) == shortages[0].from
     expect reply.json_at("{item}.shortages") == json.encode(shortages)
-    expect reply.json_at("{item}.replacements") == json.encode(@replacements(crew, trip))
+    expect reply.json_at("{item}.replacements") == json.encode(@replacements(trip))
   }
 }
 
@@ -278,29 +317,56 @@ data Unable is Json {
   replacements: List<Replacement> = [],
 }
 
+data Travel { days_out: Int, days_home: Int }
+data CrewTravel { crew_id: Int, days_out: Int, days_home: Int }
+
+data Proposal is Json {
+  first_day: Text,
+  last_day: Text,
+  travel: Travel,
+  travel_by_crew: List<CrewTravel>,
+  crew_type_id: Int?,
+}
+
 // Returns how many crews were offered.
 fn Season.compare_offers(self, edit rng: random.Rng) -> Int {
-  (first, out, home) = (rng.below(35), rng.below(3), rng.below(3))
-  last = first + rng.below(4)
+  first = rng.below(35)
+  last = first + rng.below(@max_duty_days / 2 + 1)
+  var proposal = Proposal {
+    first_day: date(first),
+    last_day: date(last),
+    travel: Travel { days_out: rng.below(3), days_home: rng.below(3) },
+    travel_by_crew: [],
+    crew_type_id: if rng.below(5) == 0 { 1 + rng.below(crew_count) } else { none },
+  }
 
   var offered = List<Offer>(), unable = List<Unable>()
   for crew in 1..=crew_count {
+    var out = proposal.travel.days_out, home = proposal.travel.days_home
+    if rng.below(3) == 0 {
+      out = rng.below(4)
+      home = rng.below(4)
+      proposal.travel_by_crew.push(CrewTravel { crew_id: crew, days_out: out, days_home: home })
+    }
+
+    // Each crew has a type of its own, with the same number.
+    if proposal.crew_type_id is some(wanted) and wanted != crew { continue }
     (name, trip) = ("crew{crew - 1}", @trip(crew, first - out, last + home, out, home))
-    replacements = @replacements(crew, trip)
-    match @refusal(crew, trip) {
+    replacements = @replacements(trip)
+    match @refusal(trip) {
       none => offered.push(Offer {
         crew_id: crew,
         name,
         leaves_on: date(trip.from),
         home_on: date(trip.to),
-        stand_down_on: @trip(crew, trip.from, last_day).shortages()[0].from,
+        stand_down_on: @shortages(@trip(crew, trip.from, last_day))[0].from,
         replacements,
       })
       some(reason) if reason == "incomplete" => unable.push(Unable {
         crew_id: crew,
         name,
         reason,
-        shortages: trip.shortages(),
+        shortages: @shortages(trip),
         replacements,
       })
       some(reason) => unable.push(Unable { crew_id: crew, name, reason })
@@ -308,9 +374,7 @@ fn Season.compare_offers(self, edit rng: random.Rng) -> Int {
   }
 
   offered.sort_by(offer => offer.replacements.size)
-  days = "\"first_day\":\"{date(first)}\",\"last_day\":\"{date(last)}\""
-  travel = "\"travel\":\{\"days_out\":{out},\"days_home\":{home}}"
-  reply = agency().post("/offers", "\{{days},{travel}}")
+  reply = agency().post("/offers", json.encode(proposal))
   expect reply.json_at("offered") == json.encode(offered)
   expect reply.json_at("unable") == json.encode(unable)
   offered.size
@@ -318,13 +382,15 @@ fn Season.compare_offers(self, edit rng: random.Rng) -> Int {
 
 test "counts, forecasts and offers agree with the model" {
   set_time_limit(5m)
-  var rng = random.new(u64(each(0..5)))
-  season = random_season(edit rng)
+  (max_duty_days, rest_days) = each((8, 2), (3, 1), (5, 3), (14, 2), (21, 5))
+  var rng = random.new(u64(max_duty_days * 10 + each(0..2)))
+  season = random_season(edit rng, max_duty_days, rest_days)
   with_server(() => {
     season.send()
     for person in 1..=people_count {
       day = rng.below(60) - 20
-      expect fixtures.duty_days(person, date(day)) == count(season.letters(person, first_day, day))
+      expect fixtures.duty_days(person, date(day))
+        == season.count(season.letters(person, first_day, day))
     }
 
     for from in [-3, 0, 9, 20] { season.compare_forecasts(from) }
