@@ -4,13 +4,14 @@ import json { Json }
 import keys
 import random
 import time { Date }
-import server/scenarios
-import ./fixtures { add_crew, agency, with_server }
+import server/scenarios { Reply }
+import ./fixtures { TestCrew, add_crew, agency, with_server }
 
 with scenarios
 with Keys, keys.KeyChecks = fixtures.test_keys()
 
-// Day 0 is today, 2027-03-01. The records start before the server's first look back.
+// Day 0 is 2027-03-01, when the clock starts. The records start before the server's first look
+// back.
 fn date(day: Int) -> Text { "{Date.from_day_number(20_878 + day)}" }
 const first_day = -80
 
@@ -37,12 +38,13 @@ fn needs_of(crew: Int) -> List<Need> {
 }
 
 data Held { person: Int, code: Text, last: Int? }
-data Joined { person: Int, crew: Int, first: Int, last: Int }
-data Logged { person: Int?, crew: Int, is_rest: Bool, first: Int, last: Int }
+data Joined { person: Int, crew: Int, first: Int, last: Int, id: Int = 0 }
+data Logged { person: Int?, crew: Int, is_rest: Bool, first: Int, last: Int, id: Int = 0 }
 
 data Season {
   max_duty_days: Int,
   rest_days: Int,
+  today: Int = 0,
   held: List<Held> = [],
   joined: List<Joined> = [],
   logged: List<Logged> = [],
@@ -84,13 +86,13 @@ data Qualification { code: Text, valid_through: Text? }
 data Firefighter is Json { name: Text, qualifications: List<Qualification> }
 
 // The agency sends it, since some of it corrects days that have passed.
-fn Season.send(self) {
+fn Season.send(edit self) -> List<TestCrew> {
   fixtures.set_limits(@max_duty_days, @rest_days)
   crews = List.filled_by(crew_count, at => {
     needs = needs_of(at + 1)
     required =
       Map.of(needs[1..], need => (need.code else panic("only the size has none"), need.count))
-    add_crew("crew{at}", needs[0].count, json.encode(required)).kept_by(agency())
+    add_crew("crew{at}", needs[0].count, json.encode(required))
   })
 
   for person in 1..=people_count {
@@ -102,24 +104,25 @@ fn Season.send(self) {
     expect agency().post("/firefighters", body).int_at("id") == person
   }
 
-  for each in @joined {
-    crew = crews[each.crew - 1]
-    id = crew.join(each.person, date(each.first)).int_at("id")
-    expect crew.end_membership(id, date(each.last)).status() == 204
+  for edit each in @joined {
+    each.id = each.send(crews[each.crew - 1].kept_by(agency())).int_at("id")
   }
 
-  for each in @logged {
-    activity = if each.is_rest {
-      "rest"
-    } else if each.first % 2 == 0 {
-      "travel"
-    } else {
-      "assignment"
-    }
-
-    reply = crews[each.crew - 1].record(activity, date(each.first), date(each.last), each.person)
-    expect reply.status() == 201
+  for edit each in @logged {
+    each.id = each.send(crews[each.crew - 1].kept_by(agency())).int_at("id")
   }
+
+  crews
+}
+
+fn Joined.send(self, crew: TestCrew) -> Reply {
+  body = json.object().int("firefighter_id", @person).text("first_day", date(@first))
+  crew.leader.post("/crews/{crew.id}/memberships", body.text("last_day", date(@last)).finish())
+}
+
+fn Logged.send(self, crew: TestCrew) -> Reply {
+  duty = if @first % 2 == 0 { "travel" } else { "assignment" }
+  crew.record(if @is_rest { "rest" } else { duty }, date(@first), date(@last), @person)
 }
 
 // ## The model
@@ -281,9 +284,118 @@ fn Season.refusal(self, trip: Trip) -> Text? {
       and trip.from <= each.last
   })
 
-  if trip.from < 0 { return "too_late" }
+  if trip.from < @today { return "too_late" }
   if is_busy { return "committed" }
   if @shortages(trip).is_empty() { none } else { "incomplete" }
+}
+
+// ## Leaders' edits
+
+// The code with which the server should refuse a leader who would leave the records as in `after`.
+// It looks at everybody's days since the season began, whatever the edit was.
+fn Season.objection(self, after: Season, written: Logged? = none) -> Text? {
+  if written is some(entry) and entry.person is some(person) {
+    is_member = @joined.any(each => {
+      each.person == person
+        and each.crew == entry.crew
+        and each.first <= entry.first
+        and entry.last <= each.last
+    })
+
+    if not is_member { return "not_a_member" }
+  }
+
+  for one in after.joined {
+    if after.joined.count(
+      other => other.person == one.person and other.first <= one.last and one.first <= other.last
+    ) > 1 {
+      return "already_in_a_crew"
+    }
+  }
+
+  for person in 1..=people_count {
+    for day in first_day..=@today {
+      if @letter(person, day) is 'o' | 'c' and after.letter(person, day) is 'r' | '.' {
+        return "already_worked"
+      }
+    }
+  }
+
+  none
+}
+
+type Edit = join | move_membership_end | remove_membership | record | move_entry_end | remove_entry
+
+// Has a leader try an edit near today, and keeps it if it's allowed. Returns the refusal's code.
+fn Season.try_edit(edit self, crews: [TestCrew], kind: Edit, edit rng: random.Rng) -> Text? {
+  (person, day) = (1 + rng.below(people_count), @today - 5 + rng.below(10))
+  crew = @crew_of(person, day) else (1 + rng.below(crew_count))
+
+  // These are the rows to change, which are near `day` if they can be.
+  stay = @joined.find_where(each => each.person == person and each.last >= day)
+    else rng.below(@joined.size)
+  near = List
+    .filled_by(@logged.size, at => at)
+    .filter(at => @logged[at].first <= day <= @logged[at].last)
+  entry = rng.choice(near) else rng.below(@logged.size)
+
+  var after = copy self, written: Logged? = none
+  reply = match kind {
+    :join => {
+      new = Joined { person, crew: 1 + rng.below(crew_count), first: day, last: day + rng.below(3) }
+      sent = new.send(crews[new.crew - 1])
+      after.joined.push(Joined { ..new, id: id_in(sent) })
+      sent
+    }
+    :move_membership_end => {
+      edit moved = after.joined[stay]
+      moved.last = max(moved.first, day)
+      crews[moved.crew - 1].end_membership(moved.id, date(moved.last))
+    }
+    :remove_membership => {
+      gone = after.joined.remove(stay)
+      crews[gone.crew - 1].leader.delete("/crews/{gone.crew}/memberships/{gone.id}")
+    }
+    :record => {
+      who: Int? = if rng.below(3) == 0 { none } else { person }
+      new = Logged {
+        person: who,
+        crew,
+        is_rest: rng.below(2) == 0,
+        first: day,
+        last: day + rng.below(4),
+      }
+
+      sent = new.send(crews[crew - 1])
+      after.logged.push(Logged { ..new, id: id_in(sent) })
+      written = new
+      sent
+    }
+    :move_entry_end => {
+      edit moved = after.logged[entry]
+      moved.last = max(moved.first, day - 2 + rng.below(6))
+      written = moved
+      crews[moved.crew - 1].end_entry(moved.id, date(moved.last))
+    }
+    :remove_entry => {
+      gone = after.logged.remove(entry)
+      crews[gone.crew - 1].remove_entry(gone.id)
+    }
+  }
+
+  objection = @objection(after, written)
+  if objection is some(code) {
+    expect reply.status() == 409 and reply.text_at("code") == code
+  } else {
+    expect reply.status() == if kind is :join | :record { 201 } else { 204 }
+    self = after
+  }
+
+  objection
+}
+
+fn id_in(reply: Reply) -> Int {
+  if reply.status() == 201 { reply.int_at("id") } else { 0 }
 }
 
 // ## The comparison
@@ -380,23 +492,61 @@ fn Season.compare_offers(self, edit rng: random.Rng) -> Int {
   offered.size
 }
 
+// Returns how many crews were offered.
+fn Season.compare_answers(self, edit rng: random.Rng) -> Int {
+  for person in 1..=people_count {
+    day = rng.below(60) - 20
+    expect fixtures.duty_days(person, date(day)) == @count(@letters(person, first_day, day))
+  }
+
+  for from in [-3, 0, 9, 20] { @compare_forecasts(from) }
+
+  var offers_seen = 0
+  for _ in 0..25 { offers_seen += @compare_offers(edit rng) }
+  offers_seen
+}
+
 test "counts, forecasts and offers agree with the model" {
   set_time_limit(5m)
   (max_duty_days, rest_days) = each((8, 2), (3, 1), (5, 3), (14, 2), (21, 5))
   var rng = random.new(u64(max_duty_days * 10 + each(0..2)))
-  season = random_season(edit rng, max_duty_days, rest_days)
+  var season = random_season(edit rng, max_duty_days, rest_days)
   with_server(() => {
-    season.send()
-    for person in 1..=people_count {
-      day = rng.below(60) - 20
-      expect fixtures.duty_days(person, date(day))
-        == season.count(season.letters(person, first_day, day))
+    _ = season.send()
+    expect season.compare_answers(edit rng) > 0
+  })
+}
+
+test "a leader's edit is refused just when the model objects, as the days go by" {
+  set_time_limit(5m)
+  var rng = random.new(u64(each(0..3)))
+  var season = random_season(edit rng, 8, 2)
+  with_server(() => {
+    crews = season.send()
+    var outcomes = List<(Edit, Text?)>(), offers_seen = 0
+    for _ in 0..6 {
+      // Each day a crew reports recent duty, so that there's always some to take away.
+      (crew, today) = (1 + season.today % crew_count, season.today)
+      fire = Logged { person: none, crew, is_rest: false, first: today - 4, last: today }
+      season.logged.push(Logged { ..fire, id: fire.send(crews[crew - 1]).int_at("id") })
+
+      for _ in 0..5 {
+        for kind in Edit.all {
+          outcomes.push((kind, season.try_edit(crews, kind, edit rng)))
+        }
+      }
+
+      offers_seen += season.compare_answers(edit rng)
+      scenarios.wait(24h)
+      season.today += 1
     }
 
-    for from in [-3, 0, 9, 20] { season.compare_forecasts(from) }
+    // Each kind of edit was tried both ways, apart from joining, which can't take a day away.
+    for kind in Edit.all {
+      expect outcomes.has((kind, none))
+      expect outcomes.has((kind, "already_worked")) == (kind != :join)
+    }
 
-    var offers_seen = 0
-    for _ in 0..25 { offers_seen += season.compare_offers(edit rng) }
     expect offers_seen > 0
   })
 }
