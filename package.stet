@@ -8,3 +8,7 @@ limits src/main.stet
   // One file says which rows a statement can reach. Plain SQL can reach any.
   only src/access may use server/tables
   nobody may use db.unchecked
+
+  // So no route can change someone's days without the check that keeps those they've worked.
+  only src/worked_days may use src/access.Recorder.entries_to_write
+  only src/worked_days may use src/access.Recorder.memberships_to_write

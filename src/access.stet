@@ -6,6 +6,7 @@ import error
 import json { Json }
 import keys
 import sql { Row }
+import time { Date }
 import server/auth
 import server/db { Tx }
 import server/http { SignedIn, Staff }
@@ -119,8 +120,22 @@ Memberships is tables.Shared {
 
 pub fn memberships() -> sql.Rows<Memberships> { Memberships.rows().read_only() }
 
-pub fn Recorder.memberships(self) -> sql.Writable<Memberships, sql.Everyone> {
-  Memberships.rows().restrict_to("crew_id = {@crew_id}")
+pub fn Recorder.memberships(self) -> sql.Rows<Memberships> {
+  memberships().where("crew_id = {@crew_id}")
+}
+
+pub type WritableMemberships = sql.Writable<Memberships, sql.Everyone>
+
+// One person's memberships in this crew that begin on `since` or later. Only src/worked_days may
+// call this.
+pub fn Recorder.memberships_to_write(
+  self,
+  firefighter_id: Int,
+  since: Date,
+) -> WritableMemberships {
+  Memberships.rows().restrict_to(
+    "crew_id = {@crew_id} and firefighter_id = {firefighter_id} and first_day >= {since}"
+  )
 }
 
 pub type Entries {}
@@ -132,6 +147,15 @@ Entries is tables.Shared {
 
 pub fn entries() -> sql.Rows<Entries> { Entries.rows().read_only() }
 
-pub fn Recorder.entries(self) -> sql.Writable<Entries, sql.Everyone> {
-  Entries.rows().restrict_to("crew_id = {@crew_id}")
+pub fn Recorder.entries(self) -> sql.Rows<Entries> { entries().where("crew_id = {@crew_id}") }
+
+pub type WritableEntries = sql.Writable<Entries, sql.Everyone>
+
+// One person's own entries in this crew's log, or else the whole crew's, that begin on `since` or
+// later. Only src/worked_days may call this.
+pub fn Recorder.entries_to_write(self, firefighter_id: Int?, since: Date) -> WritableEntries {
+  Entries.rows().restrict_to("""
+    crew_id = {@crew_id} and firefighter_id is not distinct from {firefighter_id}
+    and first_day >= {since}
+    """)
 }

@@ -68,25 +68,14 @@ fn check(recorder: Recorder, edit tx: Tx, entry: Details) {
     )
 }
 
-// Everyone whose days an entry could affect, however far it's extended.
-fn people_affected(recorder: Recorder, edit tx: Tx, entry: Details) -> List<Int> {
-  if entry.firefighter_id is some(id) { return [id] }
-  tx.all<Int>("""
-    select distinct firefighter_id from {recorder.memberships()}
-    where last_day is null or last_day >= {entry.first_day}
-    """)
-}
-
 fn add_entry(recorder: Recorder, edit tx: Tx, new: Details) -> Created<Added> {
   check(recorder, edit tx, new)
-  people = people_affected(recorder, edit tx, new)
-  Created(worked_days.keep(recorder, edit tx, people, new.first_day, same => {
+  (person, first_day) = (new.firefighter_id, new.first_day)
+  Created(worked_days.change_entries(recorder, edit tx, person, first_day, (same, rows) => {
     row.required(same.execute_one<Added>("""
-      insert into {recorder.entries()}
-        (crew_id, firefighter_id, activity, incident, first_day, last_day)
+      insert into {rows} (crew_id, firefighter_id, activity, incident, first_day, last_day)
       values (
-        {recorder.crew_id}, {new.firefighter_id}, {new.activity}, {new.incident},
-        {new.first_day}, {new.last_day})
+        {recorder.crew_id}, {person}, {new.activity}, {new.incident}, {first_day}, {new.last_day})
       returning id
       """))
   }))
@@ -101,16 +90,16 @@ data NewLastDay is Json { last_day: Day }
 fn move_last_day(recorder: Recorder, edit tx: Tx, id: Int, new: NewLastDay) {
   entry = find(recorder, edit tx, id)
   check(recorder, edit tx, Details { ..entry, last_day: new.last_day })
-  people = people_affected(recorder, edit tx, entry)
-  worked_days.keep(recorder, edit tx, people, entry.first_day, same => {
-    same.must_change("update {recorder.entries()} set last_day = {new.last_day} where id = {id}")
+  (person, first_day) = (entry.firefighter_id, entry.first_day)
+  worked_days.change_entries(recorder, edit tx, person, first_day, (same, rows) => {
+    same.must_change("update {rows} set last_day = {new.last_day} where id = {id}")
   })
 }
 
 fn remove_entry(recorder: Recorder, edit tx: Tx, id: Int) {
   entry = find(recorder, edit tx, id)
-  people = people_affected(recorder, edit tx, entry)
-  worked_days.keep(recorder, edit tx, people, entry.first_day, same => {
-    same.must_change("delete from {recorder.entries()} where id = {id}")
+  (person, first_day) = (entry.firefighter_id, entry.first_day)
+  worked_days.change_entries(recorder, edit tx, person, first_day, (same, rows) => {
+    same.must_change("delete from {rows} where id = {id}")
   })
 }

@@ -40,14 +40,22 @@ fn list_memberships(
 
 data NewMembership is Json { firefighter_id: Int, first_day: Day, last_day: Day? = none }
 
-// Joining a crew can only add days of duty, so this needs no `worked_days.keep`.
 fn add_membership(recorder: Recorder, edit tx: Tx, new: NewMembership) -> Created<Added> {
   fields.check_order(new.first_day, new.last_day)
   _ = firefighters.find(edit tx, new.firefighter_id)
-  Created(explaining_overlap(() => row.required(tx.execute_one<Added>("""
-    insert into {recorder.memberships()} (crew_id, firefighter_id, first_day, last_day)
-    values ({recorder.crew_id}, {new.firefighter_id}, {new.first_day}, {new.last_day}) returning id
-    """))))
+  (person, first_day) = (new.firefighter_id, new.first_day)
+  Created(worked_days.change_memberships(recorder, edit tx, person, first_day, (same, rows) => {
+    explaining_overlap(() => row.required(same.execute_one<Added>("""
+      insert into {rows} (crew_id, firefighter_id, first_day, last_day)
+      values ({recorder.crew_id}, {person}, {first_day}, {new.last_day}) returning id
+      """)))
+  }))
+}
+
+// Returns whose membership it is, and its first day.
+fn find(recorder: Recorder, edit tx: Tx, id: Int) -> (Int, Day) {
+  membership = error.found(tx.find<Membership>(recorder.memberships(), id))
+  (membership.firefighter_id, membership.first_day)
 }
 
 // A null reopens the membership.
@@ -55,21 +63,20 @@ data NewLastDay is Json { last_day: Day?? }
 
 fn move_last_day(recorder: Recorder, edit tx: Tx, id: Int, new: NewLastDay) {
   last_day = error.check_field("last_day", new.last_day, "is needed")
-  membership = error.found(tx.find<Membership>(recorder.memberships(), id))
-  fields.check_order(membership.first_day, last_day)
-  worked_days.keep(recorder, edit tx, [membership.firefighter_id], membership.first_day, same => {
+  (person, first_day) = find(recorder, edit tx, id)
+  fields.check_order(first_day, last_day)
+  worked_days.change_memberships(recorder, edit tx, person, first_day, (same, rows) => {
+    // This has to run at once, or an overlap would be reported by a later statement.
     _ = explaining_overlap(
-      () => same.execute_and_count(
-        "update {recorder.memberships()} set last_day = {last_day} where id = {id}"
-      )
+      () => same.execute_and_count("update {rows} set last_day = {last_day} where id = {id}")
     )
   })
 }
 
 fn remove_membership(recorder: Recorder, edit tx: Tx, id: Int) {
-  membership = error.found(tx.find<Membership>(recorder.memberships(), id))
-  worked_days.keep(recorder, edit tx, [membership.firefighter_id], membership.first_day, same => {
-    same.must_change("delete from {recorder.memberships()} where id = {id}")
+  (person, first_day) = find(recorder, edit tx, id)
+  worked_days.change_memberships(recorder, edit tx, person, first_day, (same, rows) => {
+    same.must_change("delete from {rows} where id = {id}")
   })
 }
 

@@ -1,16 +1,53 @@
 // A day that someone has worked stays on their record. Backdating a transfer, cutting an assignment
 // short and claiming a rest could each take one away, so this judges a write by its effect.
+//
+// A handler can only get entries or memberships to write from here. It says whose rows it wants and
+// from when, and that decides both which rows it can reach and whose days are compared. So if it
+// names the wrong person or day, its write fails.
 import error
 import time { Date }
 import server/db { Tx }
-import ./access { Recorder }
+import ./access { Recorder, WritableEntries, WritableMemberships }
 import ./history { History, Span }
 import ./records
 import ./today
 
+// With no `firefighter_id`, they're the entries about the whole crew.
+pub fn change_entries<T: Owned>(
+  recorder: Recorder,
+  edit tx: Tx,
+  firefighter_id: Int?,
+  since: Date,
+  write: fn(edit Tx, WritableEntries) -> T fails error.Error,
+) -> T {
+  people = match firefighter_id {
+    some(id) => [id]
+    none => tx.all<Int>("""
+      select distinct firefighter_id from {recorder.memberships()}
+      where last_day is null or last_day >= {since}
+      """)
+  }
+
+  keep(recorder, edit tx, people, since, same => {
+    write(edit same, recorder.entries_to_write(firefighter_id, since))
+  })
+}
+
+pub fn change_memberships<T: Owned>(
+  recorder: Recorder,
+  edit tx: Tx,
+  firefighter_id: Int,
+  since: Date,
+  write: fn(edit Tx, WritableMemberships) -> T fails error.Error,
+) -> T {
+  keep(recorder, edit tx, [firefighter_id], since, same => {
+    write(edit same, recorder.memberships_to_write(firefighter_id, since))
+  })
+}
+
 // Runs a write that can affect only these firefighters, and only from `since` on. Unless the agency
 // is making a correction, it fails if the write took away duty on a day that has begun.
-pub fn keep<T: Owned>(
+fn keep<T: Owned>(
   recorder: Recorder,
   edit tx: Tx,
   firefighter_ids: [Int],
@@ -22,17 +59,30 @@ pub fn keep<T: Owned>(
 
   before = records.histories_since(edit tx, firefighter_ids, since)
   written = write(edit tx)
-  for id, after in records.histories_since(edit tx, firefighter_ids, since) {
-    earlier = before.get(id) else panic("both have the same firefighters")
-    if not keeps_worked_days(earlier, after, Span.of_dates(since, now)) {
-      fail error.conflict(
-        "That would take away a day that's already been worked. Only the agency can correct one.",
-        code: "already_worked",
-      )
-    }
+  after = records.histories_since(edit tx, firefighter_ids, since)
+  if not keeps_everyones_days(before, after, Span.of_dates(since, now)) {
+    fail error.conflict(
+      "That would take away a day that's already been worked. Only the agency can correct one.",
+      code: "already_worked",
+    )
   }
 
   written
+}
+
+fn keeps_everyones_days(before: Map<Int, History>, after: Map<Int, History>, days: Span) -> Bool {
+  claim result == every id, earlier in before {
+    after.get(id) is some(later) and every day in days.first..days.last + 1 {
+      if history.worked(earlier, day) { history.worked(later, day) }
+    }
+  }
+
+  for id, earlier in before {
+    later = after.get(id) else panic("both have the same firefighters")
+    if not keeps_worked_days(earlier, later, days) { return false }
+  }
+
+  true
 }
 
 fn keeps_worked_days(before: History, after: History, days: Span) -> Bool {
