@@ -1,7 +1,9 @@
 // Works out on which days a crew could count on one person, if it worked every day.
 import json { Json }
 import ./duty { DayKind, Limits, Tally }
-import ./history { Countable, Mark, Span }
+import ./history { Countable, History, Mark, Span }
+
+part proofs/bookings
 
 // Why a crew can't count on someone.
 pub type Absence =
@@ -67,13 +69,34 @@ spec fn is_planned_well(
   (day.absence is none) == may_work and day.kind == if may_work { :duty } else { opening.recorded }
 }
 
+// The booked days from `from` on, until there's room for a full rest. `room` days are free already.
+spec fn booked_in(is_booked: [Bool], from: Int, room: Int, rest_days: Int) -> Int {
+  decreases is_booked.size - from
+
+  if from < 0 or from >= is_booked.size or room >= rest_days { return 0 }
+  if is_booked[from] { return 1 + booked_in(is_booked, from + 1, 0, rest_days) }
+  booked_in(is_booked, from + 1, room + 1, rest_days)
+}
+
 // For each day, counts the booked days that follow it before there's room for a full rest. That's a
 // duty count run backward, in which any day that isn't booked could be a rest.
 fn booked_after_each(is_booked: [Bool], limits: Limits) -> List<Int> {
   claim result.size == is_booked.size
+  claim every at, count in result { count == booked_in(is_booked, at + 1, 0, limits.rest_days) }
 
   var counts = List.filled(is_booked.size, 0), so_far = Tally {}
   for at, booked in reverse is_booked {
+    invariant so_far.rest_days >= 0
+    invariant if so_far.rest_days >= limits.rest_days { so_far.duty_days == 0 }
+    invariant every room in 0..limits.rest_days + 1 {
+      booked_in(is_booked, at, room, limits.rest_days)
+        == if room + so_far.rest_days >= limits.rest_days { 0 } else { so_far.duty_days }
+    }
+
+    invariant every done in at..is_booked.size {
+      counts[done] == booked_in(is_booked, done + 1, 0, limits.rest_days)
+    }
+
     counts[at] = so_far.duty_days
     so_far = so_far.after(if booked { :duty } else { :rest }, limits)
   }
@@ -94,7 +117,12 @@ fn openings_for(known: Countable, crew_id: Int, days: Span, limits: Limits) -> L
   claim every at, opening in result {
     (opening.recorded == :duty) == history.worked(known.history, days.first + at)
       and (opening.recorded == :rest) == history.rested(known.history, days.first + at)
-      and (opening.conflict is none) == is_free_for(known, crew_id, days.first + at)
+      and (opening.conflict is none) == is_free_for(known.history, crew_id, days.first + at)
+  }
+
+  claim every at, opening in result {
+    opening.booked_after
+      == booked_from(known.history, crew_id, days, days.first + at + 1, 0, limits)
   }
 
   size = days.last - days.first + 1
@@ -110,15 +138,46 @@ fn openings_for(known: Countable, crew_id: Int, days: Span, limits: Limits) -> L
   })
 
   booked_after = booked_after_each(is_booked, limits)
+  prove every at in 0..size {
+    booked_after[at] == booked_from(known.history, crew_id, days, days.first + at + 1, 0, limits)
+  } by {
+    flags_count_alike(known.history, crew_id, days, is_booked, at + 1, 0, limits)
+  }
+
   List.filled_by(size, at => {
     Opening { recorded: marks[at].kind, conflict: conflicts[at], booked_after: booked_after[at] }
   })
 }
 
-pub spec fn is_free_for(known: Countable, crew_id: Int, day: Int) -> Bool {
-  history.was_member(known.history, crew_id, day)
-    and not history.rested(known.history, day)
-    and not history.worked_alone(known.history, day)
+pub spec fn is_free_for(records: History, crew_id: Int, day: Int) -> Bool {
+  history.was_member(records, crew_id, day)
+    and not history.rested(records, day)
+    and not history.worked_alone(records, day)
+}
+
+// Recorded duty that a plan for `days` has to leave room for.
+spec fn is_booked_on(records: History, crew_id: Int, days: Span, day: Int) -> Bool {
+  history.worked(records, day) and (day > days.last or not is_free_for(records, crew_id, day))
+}
+
+// Like `booked_in`, but straight from the records, however far ahead they go.
+spec fn booked_from(
+  records: History,
+  crew_id: Int,
+  days: Span,
+  from: Int,
+  room: Int,
+  limits: Limits,
+) -> Int {
+  decreases history.end_of_time + 1 - from
+  claim result >= 0
+
+  if from > history.end_of_time or room >= limits.rest_days { return 0 }
+  if is_booked_on(records, crew_id, days, from) {
+    return 1 + booked_from(records, crew_id, days, from + 1, 0, limits)
+  }
+
+  booked_from(records, crew_id, days, from + 1, room + 1, limits)
 }
 
 // Returns a plan for each of the days, in order.
@@ -135,10 +194,20 @@ pub fn with_crew(known: Countable, crew_id: Int, days: Span, limits: Limits) -> 
   // Nobody is counted on while they're elsewhere, or for a day that takes them past the limit.
   claim every at, day in result {
     if day.absence is none {
-      is_free_for(known, crew_id, days.first + at)
+      is_free_for(known.history, crew_id, days.first + at)
         and day.kind == :duty
         and count_after(known.before(days.first), result[..at + 1], limits) <= limits.max_duty_days
     }
+  }
+
+  // They're counted on for just those free days that leave room for their booked duty.
+  claim every at, day in result {
+    (day.absence is none)
+      == (is_free_for(known.history, crew_id, days.first + at)
+        and count_after(known.before(days.first), result[..at], limits)
+            + 1
+            + booked_from(known.history, crew_id, days, days.first + at + 1, 0, limits)
+          <= limits.max_duty_days)
   }
 
   plan(known.before(days.first), openings_for(known, crew_id, days, limits), limits)

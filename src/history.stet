@@ -15,7 +15,7 @@ pub fn Span.has(self, day: Int) -> Bool { @first <= day <= @last }
 
 pub fn Span.overlaps(self, other: Span) -> Bool { @first <= other.last and other.first <= @last }
 
-const end_of_time: DayNumber = 2_932_896  // 9999-12-31
+pub const end_of_time: DayNumber = 2_932_896  // 9999-12-31
 
 pub fn Span.of_dates(first: Date, last: Date?) -> Span {
   Span { first: first.day_number(), last: last.map(date => date.day_number()) else end_of_time }
