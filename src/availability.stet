@@ -196,7 +196,7 @@ pub fn with_crew(known: Countable, crew_id: Int, days: Span, limits: Limits) -> 
     if day.absence is none {
       is_free_for(known.history, crew_id, days.first + at)
         and day.kind == :duty
-        and count_after(known.before(days.first), result[..at + 1], limits) <= limits.max_duty_days
+        and count_after(known.past(days.first), result[..at + 1], limits) <= limits.max_duty_days
     }
   }
 
@@ -204,11 +204,20 @@ pub fn with_crew(known: Countable, crew_id: Int, days: Span, limits: Limits) -> 
   claim every at, day in result {
     (day.absence is none)
       == (is_free_for(known.history, crew_id, days.first + at)
-        and count_after(known.before(days.first), result[..at], limits)
+        and count_after(known.past(days.first), result[..at], limits)
             + 1
             + booked_from(known.history, crew_id, days, days.first + at + 1, 0, limits)
           <= limits.max_duty_days)
   }
 
-  plan(known.before(days.first), openings_for(known, crew_id, days, limits), limits)
+  past = known.before(days.first)
+  planned = plan(past, openings_for(known, crew_id, days, limits), limits)
+  prove every at in 0..planned.size + 1 {
+    count_after(past, planned[..at], limits)
+      == count_after(known.past(days.first), planned[..at], limits)
+  } by {
+    duty.counts_stay_alike(past, known.past(days.first), planned[..at].map(day => day.kind), limits)
+  }
+
+  planned
 }

@@ -8,7 +8,7 @@ fn letter(absence: Absence?) -> Text { absence.map(why => why.name.first_bytes(1
 
 // Plans days 0 to 9 with Alpine, under a limit of five days and a full rest of two.
 fn letters(stays: [Stay], entries: [Entry]) -> Text {
-  known = Countable { history: History { stays, entries }, since: -20 }
+  known = Countable { history: History { stays, entries }, read_from: -20, since: -20 }
   limits = Limits { max_duty_days: 5, rest_days: 2 }
   with_crew(known, alpine, Span { first: 0, last: 9 }, limits)
     .map(day => letter(day.absence))
@@ -54,7 +54,12 @@ test "a plan never pushes duty that's already booked past the limit" (bookings: 
     own(basin, if each.is_rest { :rest } else { :travel }, each.first, each.first + each.more_days)
   })
 
-  known = Countable { history: History { stays: [stay(alpine, 0, 99)], entries }, since: -6 }
+  known = Countable {
+    history: History { stays: [stay(alpine, 0, 99)], entries },
+    read_from: -6,
+    since: -6,
+  }
+
   recorded = known.history.calendar(Span { first: 0, last: 20 })
   planned = with_crew(known, alpine, Span { first: 0, last: 7 }, limits)
 

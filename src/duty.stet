@@ -63,10 +63,41 @@ pub proof fn earlier_days_dont_matter(
   limits: Limits,
 ) {
   require 1 <= end <= days.size and rest_run(days[..end]) >= limits.rest_days
-  claim duty_count(earlier + days, limits.rest_days) == duty_count(days, limits.rest_days)
+  claim count_alike(earlier + days, days, limits)
 
-  if end < days.size {
-    earlier_days_dont_matter(earlier, days[..days.size - 1], end, limits)
+  prove count_alike(earlier + days[..end], days[..end], limits)
+
+  counts_stay_alike(earlier + days[..end], days[..end], days[end..], limits)
+  prove earlier + days[..end] + days[end..] == earlier + days
+  prove days[..end] + days[end..] == days
+}
+
+// Whether two pasts leave someone with the same count, and equally near to a full rest.
+pub spec fn count_alike(a: [DayKind], b: [DayKind], limits: Limits) -> Bool {
+  duty_count(a, limits.rest_days) == duty_count(b, limits.rest_days)
+    and min(rest_run(a), limits.rest_days) == min(rest_run(b), limits.rest_days)
+}
+
+pub proof fn counts_stay_alike(a: [DayKind], b: [DayKind], later: [DayKind], limits: Limits) {
+  require count_alike(a, b, limits)
+  claim count_alike(a + later, b + later, limits)
+
+  if not later.is_empty() {
+    counts_stay_alike(a, b, later[..later.size - 1], limits)
+    prove (a + later)[..a.size + later.size - 1] == a + later[..later.size - 1]
+    prove (b + later)[..b.size + later.size - 1] == b + later[..later.size - 1]
+  }
+}
+
+// Days with nothing recorded leave a count as it was, and a second one changes nothing.
+pub proof fn unrecorded_days_add_nothing(days: [DayKind], blank: [DayKind], limits: Limits) {
+  require days.is_empty() or days[days.size - 1] == :unrecorded
+  require every day in blank { day == :unrecorded }
+  claim count_alike(days + blank, days, limits)
+
+  if not blank.is_empty() {
+    unrecorded_days_add_nothing(days, blank[..blank.size - 1], limits)
+    prove (days + blank)[..days.size + blank.size - 1] == days + blank[..blank.size - 1]
   }
 }
 

@@ -2,7 +2,7 @@
 import json { Json }
 import sql { Row }
 import time { Date, DayNumber }
-import ./duty { DayKind }
+import ./duty { DayKind, Limits }
 
 pub type Activity = travel | assignment | rest
 pub Activity is Json
@@ -15,6 +15,7 @@ pub fn Span.has(self, day: Int) -> Bool { @first <= day <= @last }
 
 pub fn Span.overlaps(self, other: Span) -> Bool { @first <= other.last and other.first <= @last }
 
+const start_of_time: DayNumber = -719_528     // 0000-01-01
 pub const end_of_time: DayNumber = 2_932_896  // 9999-12-31
 
 pub fn Span.of_dates(first: Date, last: Date?) -> Span {
@@ -82,6 +83,15 @@ pub spec fn follows_the_rule(history: History, day: Int, mark: Mark) -> Bool {
   (mark.kind == :duty) == worked(history, day)
     and (mark.kind == :rest) == rested(history, day)
     and (mark == :on_own_duty) == worked_alone(history, day)
+}
+
+pub spec fn kind_on(history: History, day: Int) -> DayKind {
+  if worked(history, day) { :duty } else if rested(history, day) { :rest } else { :unrecorded }
+}
+
+// Every day from `first` until `end`.
+pub spec fn days_between(history: History, first: Int, end: Int) -> [DayKind] {
+  range_list(first, end).map(day => kind_on(history, day))
 }
 
 // ## The calendar
@@ -157,8 +167,86 @@ pub fn History.calendar(self, days: Span) -> List<DayKind> {
   @marks(days).map(mark => mark.kind)
 }
 
-// A history, and a day from which it's whole and from which counting can start at zero.
-pub data Countable { history: History, since: DayNumber }
+// ## Counting from part of a history
+
+// No record is earlier than this, since its dates are `fields.Day`s.
+pub const earliest_day: DayNumber = 10_957  // 2000-01-01
+
+// A history that's whole from `read_from` on. Counting starts at zero on `since`.
+pub data Countable { history: History, read_from: DayNumber, since: DayNumber }
+
+// The days that are counted, as `day` begins.
+pub spec fn Countable.past(self, day: Int) -> [DayKind] { days_between(@history, @since, day) }
+
+// Whether this goes back far enough to count from on `day`: to a full rest, or before any record.
+pub spec fn Countable.is_enough(self, day: Int, limits: Limits) -> Bool {
+  @read_from <= @since <= day
+    and (every skipped in @read_from..@since { kind_on(@history, skipped) == :unrecorded })
+    and (@read_from <= earliest_day
+      or any end in 1..day - @since + 1 { duty.rest_run(@past(day)[..end]) >= limits.rest_days })
+}
+
+// Whether `whole` could be all of this person's records. It may have anything before `read_from`.
+pub spec fn Countable.is_part_of(self, whole: History) -> Bool {
+  (every entry in whole.entries { entry.days.first >= earliest_day })
+    and every day in @read_from..end_of_time + 1 { kind_on(whole, day) == kind_on(@history, day) }
+}
+
+// On `day` or after it, and whatever `planned` days follow, the count is that of the whole history.
+pub proof fn count_is_that_of_the_whole(
+  known: Countable,
+  whole: History,
+  day: DayNumber,
+  later: DayNumber,
+  planned: [DayKind],
+  limits: Limits,
+) {
+  require known.is_enough(day, limits) and known.is_part_of(whole) and day <= later
+  claim duty.duty_count(known.past(later) + planned, limits.rest_days)
+    == duty.duty_count(days_between(whole, start_of_time, later) + planned, limits.rest_days)
+
+  spec unread = days_between(whole, start_of_time, known.since)
+  prove days_between(whole, start_of_time, later) == unread + known.past(later)
+  prove duty.count_alike(unread + known.past(later), known.past(later), limits) by {
+    if known.read_from <= earliest_day {
+      duty.unrecorded_days_add_nothing([], unread, limits)
+      duty.counts_stay_alike(unread, [], known.past(later), limits)
+    } else {
+      prove every end in 1..day - known.since + 1 {
+        if duty.rest_run(known.past(day)[..end]) >= limits.rest_days {
+          duty.count_alike(unread + known.past(later), known.past(later), limits)
+        }
+      } by {
+        prove known.past(day)[..end] == known.past(later)[..end]
+        duty.earlier_days_dont_matter(unread, known.past(later), end, limits)
+      }
+    }
+  }
+
+  duty.counts_stay_alike(unread + known.past(later), known.past(later), planned, limits)
+}
+
+// Returns none if the count on `day` could depend on days before `read_from`.
+pub fn History.countable(
+  take self,
+  read_from: DayNumber,
+  day: DayNumber,
+  limits: Limits,
+) -> Countable? {
+  require read_from <= day
+  claim if read_from <= earliest_day { result is not none }
+  claim if result is some(known) {
+    known.history == old self and known.read_from == read_from and known.is_enough(day, limits)
+  }
+
+  first_recorded = @entries.map(entry => entry.days.first).min() else day
+  known = Countable { history: self, read_from, since: first_recorded.clamp(read_from, day) }
+  if read_from <= earliest_day or duty.has_full_rest(known.before(day), limits) {
+    known
+  } else {
+    none
+  }
+}
 
 // The last day that any entry covers.
 pub fn History.last_recorded(self) -> DayNumber? {
@@ -180,6 +268,12 @@ pub fn Countable.before(self, day: DayNumber) -> List<DayKind> {
     not worked(@history, left_out)
       and not rested(@history, left_out)
       and (result.is_empty() or result[result.size - 1] == :unrecorded)
+  }
+
+  claim result == @past(day)[..result.size]
+  claim every limits: Limits { duty.count_alike(result, @past(day), limits) } by {
+    duty.unrecorded_days_add_nothing(result, @past(day)[result.size..], limits)
+    prove result + @past(day)[result.size..] == @past(day)
   }
 
   last_recorded = @history.last_recorded() else return []

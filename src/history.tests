@@ -61,7 +61,7 @@ test "someone's own rest excuses them from that crew's duty, but not from anothe
 
 test "a long gap after the last entry is one unrecorded day, which still breaks a rest" {
   entries = [own(alpine, :travel, 0, 1), own(alpine, :rest, 2, 2)]
-  known = Countable { history: History { entries }, since: 0 }
+  known = Countable { history: History { entries }, read_from: 0, since: 0 }
   expect known.before(3) == [:duty, :duty, :rest]
   expect known.before(9000) == [:duty, :duty, :rest, :unrecorded]
 }

@@ -28,6 +28,10 @@ fn EntryRow.entry(self) -> Entry {
 
 // Returns a history for each of the firefighters, which is whole from `since` on.
 pub fn histories_since(edit tx: Tx, firefighter_ids: [Int], since: Date) -> Map<Int, History> {
+  claim if succeeds {
+    every id in firefighter_ids { result.has(id) }
+  }
+
   stays = tx.all<StayRow>("""
     select firefighter_id, crew_id, first_day, last_day from {access.memberships()}
     where firefighter_id = any({firefighter_ids}) and (last_day is null or last_day >= {since})
@@ -62,29 +66,47 @@ pub fn histories_since(edit tx: Tx, firefighter_ids: [Int], since: Date) -> Map<
   histories
 }
 
-// In season, nearly everyone has had a full rest within the first of these. The last reaches back
-// before any Day.
-const lookback_days = [60, 400, 40_000]
+// So a history that's read from that day leaves nothing out.
+pub proof fn no_record_is_before_the_earliest_day(day: Day) {
+  claim day.day_number() >= history.earliest_day
+}
 
 // Returns enough of each firefighter's history to count their duty on `day` or later. Nothing
-// before a full rest matters (duty.earlier_days_dont_matter), so this goes back until it finds one.
+// before a full rest matters (history.count_is_that_of_the_whole), so this goes back until it finds
+// one.
 pub fn histories_to_count(
   edit tx: Tx,
   firefighter_ids: [Int],
   day: DayNumber,
   limits: Limits,
 ) -> Map<Int, Countable> {
+  claim if succeeds {
+    every id in firefighter_ids {
+      result.get(id) is some(known) and known.is_enough(day, limits)
+    }
+  }
+
+  // In season, nearly everyone has had a full rest since the first of these.
+  starts: [DayNumber; 3] = [day - 60, day - 400, min(day - 400, history.earliest_day)]
+
   var found = Map<Int, Countable>(), unsettled = copy firefighter_ids
-  for lookback in lookback_days {
+  for tried, read_from in starts {
+    invariant every _, known in found { known.is_enough(day, limits) }
+    invariant every id in firefighter_ids { found.has(id) or (tried < 3 and unsettled.has(id)) }
+
     if unsettled.is_empty() { break }
-    histories = histories_since(edit tx, unsettled, Date.from_day_number(day - lookback))
+    histories = histories_since(edit tx, unsettled, Date.from_day_number(read_from))
     unsettled.clear()
-    for id, history in histories {
-      first_recorded = history.entries.map(entry => entry.days.first).min() else day
-      since = first_recorded.clamp(day - lookback, day)
-      known = Countable { history, since }
-      if not duty.has_full_rest(known.before(day), limits) { unsettled.push(id) }
-      found[id] = known
+    for id, read in histories {
+      invariant every _, known in found { known.is_enough(day, limits) }
+      invariant every wanted in firefighter_ids {
+        found.has(wanted) or _rest.has(wanted) or (tried < 2 and unsettled.has(wanted))
+      }
+
+      match read.countable(read_from, day, limits) {
+        some(known) => found[id] = known
+        none => unsettled.push(id)
+      }
     }
   }
 
