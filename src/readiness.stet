@@ -37,13 +37,21 @@ spec fn is_present(tour: Tour, member: Member, day: Int) -> Bool {
   }
 }
 
-spec fn is_met(tour: Tour, need: Need, day: Int) -> Bool {
+spec fn headcount(tour: Tour, need: Need, day: Int) -> Int {
   tour.members.count(member => is_present(tour, member, day) and is_qualified(member, need, day))
-    >= need.count
+}
+
+spec fn is_met(tour: Tour, need: Need, day: Int) -> Bool {
+  headcount(tour, need, day) >= need.count
 }
 
 pub spec fn is_complete(tour: Tour, day: Int) -> Bool {
   every need in tour.needs { is_met(tour, need, day) }
+}
+
+pub spec fn is_stand_down_day(tour: Tour, given: DayNumber?) -> Bool {
+  (if given is some(day) { tour.days.has(day) and not is_complete(tour, day) })
+    and every day in tour.days.first..(given else tour.days.last + 1) { is_complete(tour, day) }
 }
 
 // ## Shortages
@@ -74,7 +82,7 @@ fn Tour.absence(self, member: Member, day: Int) -> Absence? {
 
 fn Tour.available(self, need: Need, day: Int) -> Int {
   require @days.has(day)
-  claim (result >= need.count) == is_met(self, need, day)
+  claim result == headcount(self, need, day)
 
   @members.count(member => @absence(member, day) is none and member.holds(need, day))
 }
@@ -92,30 +100,67 @@ fn Tour.first_day_short_of(self, need: Need) -> DayNumber? {
 
 // The first day on which the crew isn't complete. It's none if it lasts for the whole tour.
 pub fn Tour.stand_down_day(self) -> DayNumber? {
-  claim if result is some(day) { @days.has(day) and not is_complete(self, day) }
-  claim every day in @days.first..(result else @days.last + 1) { is_complete(self, day) }
+  claim is_stand_down_day(self, result)
 
   @needs.filter_map(need => @first_day_short_of(need)).min()
 }
 
-pub fn Tour.stand_down_on(self) -> Date? { @stand_down_day().map(day => Date.from_day_number(day)) }
+pub fn Tour.stand_down_on(self) -> Date? {
+  claim if result is some(date) {
+    is_stand_down_day(self, date.day_number())
+  } else {
+    is_stand_down_day(self, none)
+  }
+
+  @stand_down_day().map(day => Date.from_day_number(day))
+}
 
 pub data Shortage { from: Date, qualification: Text?, needed: Int, available: Int }
 pub Shortage is Json { writes_null = true }
 
-// The first day on which each need isn't met, earliest first.
-pub fn Tour.shortages(self) -> List<Shortage> {
-  @needs
-    .filter_map(need => {
-      day = try @first_day_short_of(need)
-      Shortage {
-        from: Date.from_day_number(day),
-        qualification: need.qualification,
-        needed: need.count,
-        available: @available(need, day),
-      }
+// Whether this gives the first day on which the need isn't met, and how many there are then.
+spec fn is_shortage_of(tour: Tour, need: Need, shortage: Shortage) -> Bool {
+  day = shortage.from.day_number()
+  shortage.qualification == need.qualification
+    and shortage.needed == need.count
+    and tour.days.has(day)
+    and shortage.available == headcount(tour, need, day)
+    and shortage.available < shortage.needed
+    and every earlier in tour.days.first..day { is_met(tour, need, earlier) }
+}
+
+// Whether this has a shortage for each need that's ever unmet, and nothing else, earliest first.
+pub spec fn lists_shortages(tour: Tour, listed: [Shortage]) -> Bool {
+  (every shortage in listed {
+    any need in tour.needs { is_shortage_of(tour, need, shortage) }
+  })
+    and (every need in tour.needs {
+      (every day in tour.days.first..tour.days.last + 1 { is_met(tour, need, day) })
+        or any shortage in listed { is_shortage_of(tour, need, shortage) }
     })
-    .sorted_by(shortage => shortage.from)
+    and every at in 1..listed.size { listed[at - 1].from <= listed[at].from }
+}
+
+fn Tour.shortage_of(self, need: Need) -> Shortage? {
+  claim if result is some(shortage) {
+    is_shortage_of(self, need, shortage)
+  } else {
+    every day in @days.first..@days.last + 1 { is_met(self, need, day) }
+  }
+
+  day = try @first_day_short_of(need)
+  Shortage {
+    from: Date.from_day_number(day),
+    qualification: need.qualification,
+    needed: need.count,
+    available: @available(need, day),
+  }
+}
+
+pub fn Tour.shortages(self) -> List<Shortage> {
+  claim lists_shortages(self, result)
+
+  @needs.filter_map(need => @shortage_of(need)).sorted_by(shortage => shortage.from)
 }
 
 // ## Replacements
@@ -129,29 +174,105 @@ pub data Replacement is Json {
   is_essential: Bool,
 }
 
+// The crew had them the day before, or they're in it as it sets out, and now it can't count on
+// them.
+spec fn drops_out(tour: Tour, member: Member, day: Int) -> Bool {
+  tour.days.has(day)
+    and not is_present(tour, member, day)
+    and if day == tour.days.first {
+      not (member.plan.first()?.absence is some(:not_in_crew))
+    } else {
+      is_present(tour, member, day - 1)
+    }
+}
+
+spec fn is_replacement_for(tour: Tour, member: Member, listed: Replacement) -> Bool {
+  day = listed.needed_on.day_number()
+  listed.firefighter_id == member.firefighter.id
+    and listed.name == member.firefighter.name
+    and drops_out(tour, member, day)
+    and listed.is_essential == any need in tour.needs {
+      is_qualified(member, need, day) and not is_met(tour, need, day)
+    }
+}
+
+spec fn lists_each_drop(tour: Tour, member: Member, end: Int, listed: [Replacement]) -> Bool {
+  every day in tour.days.first..end {
+    if drops_out(tour, member, day) {
+      any each in listed {
+        each.needed_on.day_number() == day and is_replacement_for(tour, member, each)
+      }
+    }
+  }
+}
+
+// Whether this has each day on which a member drops out, and nothing else, earliest first.
+pub spec fn lists_replacements(tour: Tour, listed: [Replacement]) -> Bool {
+  (every each in listed {
+    any member in tour.members { is_replacement_for(tour, member, each) }
+  })
+    and (every member in tour.members { lists_each_drop(tour, member, tour.days.last + 1, listed) })
+    and every at in 1..listed.size { listed[at - 1].needed_on <= listed[at].needed_on }
+}
+
+// Someone who is replaced partway can work every day of their trip home, and couldn't have left a
+// day later.
+pub proof fn a_replacement_is_just_in_time(tour: Tour, member: Member, day: Int) {
+  require drops_out(tour, member, day) and day > tour.days.first
+
+  spec (leaves, stops) = (day - tour.days.first, day - tour.days.first + tour.travel.days_home)
+  claim stops < member.plan.size and member.plan[stops].absence is not none
+  claim every at in leaves..stops { member.plan[at].absence is none }
+}
+
+fn Tour.replacement(self, member: Member, day: DayNumber, reason: Absence) -> Replacement {
+  require @days.has(day)
+  claim result.needed_on.day_number() == day
+  claim if drops_out(self, member, day) { is_replacement_for(self, member, result) }
+
+  Replacement {
+    needed_on: Date.from_day_number(day),
+    firefighter_id: member.firefighter.id,
+    name: member.firefighter.name,
+    reason,
+    is_essential: @needs.any(
+      need => member.holds(need, day) and @available(need, day) < need.count
+    ),
+  }
+}
+
+fn Tour.replacements_for(self, member: Member) -> List<Replacement> {
+  require member.plan.size == @days.last - @days.first + 1
+  claim every each in result { is_replacement_for(self, member, each) }
+  claim lists_each_drop(self, member, @days.last + 1, result)
+
+  var found = List<Replacement>()
+  var was_expected = not (member.plan.first()?.absence is some(:not_in_crew))
+  for day in @days.first..@days.last + 1 {
+    invariant was_expected
+      == if day == @days.first {
+        not (member.plan.first()?.absence is some(:not_in_crew))
+      } else {
+        is_present(self, member, day - 1)
+      }
+
+    invariant every each in found { is_replacement_for(self, member, each) }
+    invariant lists_each_drop(self, member, day, found)
+
+    absence = @absence(member, day)
+    if was_expected and absence is some(reason) { found.push(@replacement(member, day, reason)) }
+    was_expected = absence is none
+  }
+
+  found
+}
+
 // Each day on which a member stops being available, earliest first. If they have to travel home,
 // that's the day on which they set out.
 pub fn Tour.replacements(self) -> List<Replacement> {
-  var found = List<Replacement>()
-  for member in @members {
-    var was_expected = not (member.plan.first()?.absence is some(:not_in_crew))
-    for day in @days.first..@days.last + 1 {
-      absence = @absence(member, day)
-      if was_expected and absence is some(reason) {
-        found.push(Replacement {
-          needed_on: Date.from_day_number(day),
-          firefighter_id: member.firefighter.id,
-          name: member.firefighter.name,
-          reason,
-          is_essential: @needs.any(need => {
-            member.holds(need, day) and @available(need, day) < need.count
-          }),
-        })
-      }
+  claim lists_replacements(self, result)
 
-      was_expected = absence is none
-    }
-  }
-
-  found.sorted_by(replacement => replacement.needed_on)
+  @members
+    .flat_map(member => @replacements_for(member))
+    .sorted_by(replacement => replacement.needed_on)
 }
