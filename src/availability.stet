@@ -1,9 +1,10 @@
 // Works out on which days a crew could count on one person, if it worked every day.
 import json { Json }
+import time { DayNumber }
 import ./duty { DayKind, Limits, Tally }
 import ./history { Countable, History, Mark, Span }
 
-part proofs/bookings
+part proofs/bookings, proofs/plans
 
 // Why a crew can't count on someone.
 pub type Absence =
@@ -63,10 +64,12 @@ spec fn is_planned_well(
   limits: Limits,
 ) -> Bool {
   count = count_after(past, earlier, limits) + 1
-  may_work = opening.conflict is none
+  works = opening.conflict is none
     and count <= limits.max_duty_days
     and count + opening.booked_after <= limits.max_duty_days
-  (day.absence is none) == may_work and day.kind == if may_work { :duty } else { opening.recorded }
+  (day.absence is none) == works
+    and (day.absence is some(:not_in_crew)) == (opening.conflict is some(:not_in_crew))
+    and day.kind == if works { :duty } else { opening.recorded }
 }
 
 // The booked days from `from` on, until there's room for a full rest. `room` days are free already.
@@ -117,6 +120,8 @@ fn openings_for(known: Countable, crew_id: Int, days: Span, limits: Limits) -> L
   claim every at, opening in result {
     (opening.recorded == :duty) == history.worked(known.history, days.first + at)
       and (opening.recorded == :rest) == history.rested(known.history, days.first + at)
+      and (opening.conflict is some(:not_in_crew))
+        == not history.was_member(known.history, crew_id, days.first + at)
       and (opening.conflict is none) == is_free_for(known.history, crew_id, days.first + at)
   }
 
@@ -180,6 +185,43 @@ spec fn booked_from(
   booked_from(records, crew_id, days, from + 1, room + 1, limits)
 }
 
+// Whether they may work with the crew on `day`, once `planned` has followed their past.
+spec fn may_work(
+  known: Countable,
+  crew_id: Int,
+  days: Span,
+  day: Int,
+  planned: [DayKind],
+  limits: Limits,
+) -> Bool {
+  count = duty.duty_count(known.past(days.first) + planned, limits.rest_days) + 1
+  is_free_for(known.history, crew_id, day)
+    and count + booked_from(known.history, crew_id, days, day + 1, 0, limits)
+      <= limits.max_duty_days
+}
+
+// Their days from the first until `end`. They work whenever they may, and other days are as
+// recorded.
+pub spec fn days_planned(
+  known: Countable,
+  crew_id: Int,
+  days: Span,
+  end: Int,
+  limits: Limits,
+) -> [DayKind] {
+  decreases end - days.first
+
+  if end <= days.first { return [] }
+  earlier = days_planned(known, crew_id, days, end - 1, limits)
+  works = may_work(known, crew_id, days, end - 1, earlier, limits)
+  earlier + [if works { DayKind.duty } else { history.kind_on(known.history, end - 1) }]
+}
+
+// Whether a crew that works on all of `days` can count on them for one, by their records alone.
+pub spec fn can_work(known: Countable, crew_id: Int, days: Span, day: Int, limits: Limits) -> Bool {
+  may_work(known, crew_id, days, day, days_planned(known, crew_id, days, day, limits), limits)
+}
+
 // Returns a plan for each of the days, in order.
 pub fn with_crew(known: Countable, crew_id: Int, days: Span, limits: Limits) -> List<PlannedDay> {
   require days.first <= days.last
@@ -200,14 +242,13 @@ pub fn with_crew(known: Countable, crew_id: Int, days: Span, limits: Limits) -> 
     }
   }
 
-  // They're counted on for just those free days that leave room for their booked duty.
   claim every at, day in result {
-    (day.absence is none)
-      == (is_free_for(known.history, crew_id, days.first + at)
-        and count_after(known.past(days.first), result[..at], limits)
-            + 1
-            + booked_from(known.history, crew_id, days, days.first + at + 1, 0, limits)
-          <= limits.max_duty_days)
+    (day.absence is none) == can_work(known, crew_id, days, days.first + at, limits)
+  }
+
+  claim every at, day in result {
+    (day.absence is some(:not_in_crew))
+      == not history.was_member(known.history, crew_id, days.first + at)
   }
 
   past = known.before(days.first)
@@ -217,6 +258,14 @@ pub fn with_crew(known: Countable, crew_id: Int, days: Span, limits: Limits) -> 
       == count_after(known.past(days.first), planned[..at], limits)
   } by {
     duty.counts_stay_alike(past, known.past(days.first), planned[..at].map(day => day.kind), limits)
+  }
+
+  prove follows_the_records(known, crew_id, days, planned, limits)
+  prove every at in 0..planned.size {
+    planned[..at].map(day => day.kind)
+      == days_planned(known, crew_id, days, days.first + at, limits)
+  } by {
+    there_is_one_plan(known, crew_id, days, planned, at, limits)
   }
 
   planned

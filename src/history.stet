@@ -94,6 +94,10 @@ pub spec fn days_between(history: History, first: Int, end: Int) -> [DayKind] {
   range_list(first, end).map(day => kind_on(history, day))
 }
 
+pub spec fn all_before(history: History, day: Int) -> [DayKind] {
+  days_between(history, start_of_time, day)
+}
+
 // ## The calendar
 
 // What an entry makes of a day. Where entries share a day, the stronger mark wins, which
@@ -203,10 +207,10 @@ pub proof fn count_is_that_of_the_whole(
 ) {
   require known.is_enough(day, limits) and known.is_part_of(whole) and day <= later
   claim duty.duty_count(known.past(later) + planned, limits.rest_days)
-    == duty.duty_count(days_between(whole, start_of_time, later) + planned, limits.rest_days)
+    == duty.duty_count(all_before(whole, later) + planned, limits.rest_days)
 
-  spec unread = days_between(whole, start_of_time, known.since)
-  prove days_between(whole, start_of_time, later) == unread + known.past(later)
+  spec unread = all_before(whole, known.since)
+  prove all_before(whole, later) == unread + known.past(later)
   prove duty.count_alike(unread + known.past(later), known.past(later), limits) by {
     if known.read_from <= earliest_day {
       duty.unrecorded_days_add_nothing([], unread, limits)

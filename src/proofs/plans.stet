@@ -1,0 +1,119 @@
+// Shows that `can_work` is what a plan says, and what that means for the person.
+part of availability
+
+spec fn follows_the_records(
+  known: Countable,
+  crew_id: Int,
+  days: Span,
+  planned: [PlannedDay],
+  limits: Limits,
+) -> Bool {
+  every at, day in planned {
+    works =
+      may_work(known, crew_id, days, days.first + at, planned[..at].map(each => each.kind), limits)
+    (day.absence is none) == works
+      and day.kind == if works { :duty } else { history.kind_on(known.history, days.first + at) }
+  }
+}
+
+proof fn there_is_one_plan(
+  known: Countable,
+  crew_id: Int,
+  days: Span,
+  planned: [PlannedDay],
+  done: Int,
+  limits: Limits,
+) {
+  require follows_the_records(known, crew_id, days, planned, limits) and 0 <= done <= planned.size
+  claim planned[..done].map(day => day.kind)
+    == days_planned(known, crew_id, days, days.first + done, limits)
+
+  if done > 0 {
+    there_is_one_plan(known, crew_id, days, planned, done - 1, limits)
+  }
+}
+
+// A day that they're counted on leaves them within the limit, counting from their whole history.
+pub proof fn nobody_works_past_the_limit(
+  known: Countable,
+  whole: History,
+  loaded_for: DayNumber,
+  crew_id: Int,
+  days: Span,
+  day: Int,
+  limits: Limits,
+) {
+  require known.is_enough(loaded_for, limits)
+    and known.is_part_of(whole)
+    and loaded_for <= days.first
+  require days.has(day) and can_work(known, crew_id, days, day, limits)
+
+  spec planned = days_planned(known, crew_id, days, day, limits) + [DayKind.duty]
+  claim duty.duty_count(history.all_before(whole, days.first) + planned, limits.rest_days)
+    <= limits.max_duty_days
+
+  history.count_is_that_of_the_whole(known, whole, loaded_for, days.first, planned, limits)
+  prove known.past(days.first) + planned
+    == known.past(days.first) + days_planned(known, crew_id, days, day, limits) + [DayKind.duty]
+}
+
+// Someone who is free throughout, and has no duty afterward, can work all of the days exactly if
+// those and the days that they bring are within the limit.
+pub proof fn a_free_person_gets_all_their_days(
+  known: Countable,
+  crew_id: Int,
+  days: Span,
+  end: Int,
+  limits: Limits,
+) {
+  require days.first < end <= days.last + 1
+  require every day in days.first..days.last + 1 { is_free_for(known.history, crew_id, day) }
+  require every day in days.last + 1..history.end_of_time + 1 {
+    not history.worked(known.history, day)
+  }
+
+  decreases end - days.first
+
+  spec brought = duty.duty_count(known.past(days.first), limits.rest_days)
+  spec works_all = every day in days.first..end { can_work(known, crew_id, days, day, limits) }
+  claim works_all == (brought + end - days.first <= limits.max_duty_days)
+  claim if works_all {
+    duty.duty_count(
+      known.past(days.first) + days_planned(known, crew_id, days, end, limits),
+      limits.rest_days,
+    ) == brought + end - days.first
+  }
+
+  nothing_is_booked(known.history, crew_id, days, end, 0, limits)
+  spec lived = known.past(days.first) + days_planned(known, crew_id, days, end - 1, limits)
+  if end - 1 > days.first {
+    a_free_person_gets_all_their_days(known, crew_id, days, end - 1, limits)
+  } else {
+    prove lived == known.past(days.first)
+  }
+
+  prove if can_work(known, crew_id, days, end - 1, limits) {
+    known.past(days.first) + days_planned(known, crew_id, days, end, limits)
+      == lived + [DayKind.duty]
+  }
+}
+
+proof fn nothing_is_booked(
+  records: History,
+  crew_id: Int,
+  days: Span,
+  from: Int,
+  room: Int,
+  limits: Limits,
+) {
+  require every day in from..history.end_of_time + 1 {
+    not is_booked_on(records, crew_id, days, day)
+  }
+
+  decreases history.end_of_time + 1 - from
+  claim booked_from(records, crew_id, days, from, room, limits) == 0
+
+  if from <= history.end_of_time {
+    nothing_is_booked(records, crew_id, days, from + 1, room + 1, limits)
+  }
+}
