@@ -16,6 +16,7 @@ pub Refusal is Json
 // The crew from the day that it would leave to the day that it would get home.
 pub fn round_trip(roster: Roster, assignment: Span, travel: Travel, limits: Limits) -> Tour {
   require assignment.first <= assignment.last
+  proved require roster.is_read_for(assignment.first - travel.days_out, limits)
   claim result.days.first == assignment.first - travel.days_out
   claim result.days.last == assignment.last + travel.days_home
   claim result.travel == travel and result.needs == roster.needs

@@ -196,6 +196,13 @@ pub spec fn Countable.is_part_of(self, whole: History) -> Bool {
     and every day in @read_from..end_of_time + 1 { kind_on(whole, day) == kind_on(@history, day) }
 }
 
+pub proof fn enough_for_later_days(known: Countable, day: Int, later: Int, limits: Limits) {
+  require known.is_enough(day, limits) and day <= later
+  claim known.is_enough(later, limits)
+
+  prove every end in 1..day - known.since + 1 { known.past(day)[..end] == known.past(later)[..end] }
+}
+
 // On `day` or after it, and whatever `planned` days follow, the count is that of the whole history.
 pub proof fn count_is_that_of_the_whole(
   known: Countable,

@@ -90,6 +90,14 @@ fn Answer.add(
   now: DayNumber,
   in_force: Limits,
 ) {
+  proved require roster.is_read_for(proposal.days().first - readiness.max_travel_days, in_force)
+
+  proof rosters.read_for_later_days(
+    roster,
+    proposal.days().first - readiness.max_travel_days,
+    proposal.days().first - proposal.travel_of(roster.crew.id).days_out,
+    in_force,
+  )
   (crew_id, name) = (roster.crew.id, roster.crew.name)
   trip = dispatch.round_trip(roster, proposal.days(), proposal.travel_of(crew_id), in_force)
   match dispatch.refusal(trip, commitments, now) {

@@ -21,15 +21,15 @@ pub data Tour { days: Span, travel: Travel, needs: List<Need>, members: List<Mem
 
 // ## The rule, for claims
 
-spec fn is_qualified(member: Member, need: Need, day: Int) -> Bool {
+pub spec fn is_qualified(firefighter: Firefighter, need: Need, day: Int) -> Bool {
   code = need.qualification else return true
-  any held in member.firefighter.qualifications.value {
+  any held in firefighter.qualifications.value {
     held.code == code and if held.valid_through is some(last) { day <= last.day_number() }
   }
 }
 
 // Someone who arrives late or leaves early makes the journey alone, and has to be free for it.
-spec fn is_present(tour: Tour, member: Member, day: Int) -> Bool {
+pub spec fn is_present(tour: Tour, member: Member, day: Int) -> Bool {
   every at, planned in member.plan {
     if day - tour.travel.days_out <= tour.days.first + at <= day + tour.travel.days_home {
       planned.absence is none
@@ -37,8 +37,10 @@ spec fn is_present(tour: Tour, member: Member, day: Int) -> Bool {
   }
 }
 
-spec fn headcount(tour: Tour, need: Need, day: Int) -> Int {
-  tour.members.count(member => is_present(tour, member, day) and is_qualified(member, need, day))
+pub spec fn headcount(tour: Tour, need: Need, day: Int) -> Int {
+  tour.members.count(
+    member => is_present(tour, member, day) and is_qualified(member.firefighter, need, day)
+  )
 }
 
 spec fn is_met(tour: Tour, need: Need, day: Int) -> Bool {
@@ -57,7 +59,7 @@ pub spec fn is_stand_down_day(tour: Tour, given: DayNumber?) -> Bool {
 // ## Shortages
 
 fn Member.holds(self, need: Need, day: Int) -> Bool {
-  claim result == is_qualified(self, need, day)
+  claim result == is_qualified(@firefighter, need, day)
 
   code = need.qualification else return true
   @firefighter.qualifications.value.any(held => held.code == code and held.is_valid_on(day))
@@ -192,7 +194,7 @@ spec fn is_replacement_for(tour: Tour, member: Member, listed: Replacement) -> B
     and listed.name == member.firefighter.name
     and drops_out(tour, member, day)
     and listed.is_essential == any need in tour.needs {
-      is_qualified(member, need, day) and not is_met(tour, need, day)
+      is_qualified(member.firefighter, need, day) and not is_met(tour, need, day)
     }
 }
 

@@ -81,9 +81,11 @@ pub fn histories_to_count(
   limits: Limits,
 ) -> Map<Int, Countable> {
   claim if succeeds {
-    every id in firefighter_ids {
-      result.get(id) is some(known) and known.is_enough(day, limits)
-    }
+    every id in firefighter_ids { result.has(id) }
+  }
+
+  claim if succeeds {
+    every _, known in result { known.is_enough(day, limits) }
   }
 
   // In season, nearly everyone has had a full rest since the first of these.

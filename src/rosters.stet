@@ -12,14 +12,92 @@ import ./history { Countable, Span }
 import ./readiness { Member, Need, Tour, Travel }
 import ./records
 
+part proofs/headcounts
+
 pub data Person { firefighter: Firefighter, known: Countable }
 
 // `people` has everyone who's a member on any of the days that it was read for, once each.
 pub data Roster { crew: Crew, needs: List<Need>, people: List<Person> }
 
+// ## The rule, for claims
+
+// Whether everyone's history goes back far enough to count from on `day`.
+pub spec fn Roster.is_read_for(self, day: Int, limits: Limits) -> Bool {
+  every person in @people { person.known.is_enough(day, limits) }
+}
+
+// They can work on `day`, and on each day that it would take them to get there and to get home.
+pub spec fn Roster.can_send(
+  self,
+  person: Person,
+  days: Span,
+  travel: Travel,
+  day: Int,
+  limits: Limits,
+) -> Bool {
+  every away in max(day - travel.days_out, days.first)..min(day + travel.days_home, days.last) + 1 {
+    availability.can_work(person.known, @crew.id, days, away, limits)
+  }
+}
+
+pub spec fn Roster.headcount(
+  self,
+  days: Span,
+  travel: Travel,
+  need: Need,
+  day: Int,
+  limits: Limits,
+) -> Int {
+  @people.count(person => {
+    @can_send(person, days, travel, day, limits)
+      and readiness.is_qualified(person.firefighter, need, day)
+  })
+}
+
+pub spec fn Roster.is_complete(self, days: Span, travel: Travel, day: Int, limits: Limits) -> Bool {
+  every need in @needs { @headcount(days, travel, need, day, limits) >= need.count }
+}
+
+// Whether the member is this person, with the plan that their records give.
+spec fn Roster.is_plan_of(
+  self,
+  person: Person,
+  member: Member,
+  days: Span,
+  limits: Limits,
+) -> Bool {
+  identical(member.firefighter, person.firefighter)
+    and member.plan.size == days.last - days.first + 1
+    and every at, day in member.plan {
+      (day.absence is none)
+          == availability.can_work(person.known, @crew.id, days, days.first + at, limits)
+        and (day.absence is some(:not_in_crew))
+          == not history.was_member(person.known.history, @crew.id, days.first + at)
+    }
+}
+
+pub spec fn Roster.is_planned_by(self, tour: Tour, limits: Limits) -> Bool {
+  tour.needs == @needs
+    and tour.members.size == @people.size
+    and every at, person in @people { @is_plan_of(person, tour.members[at], tour.days, limits) }
+}
+
+// ## Planning and reading
+
 // These have to be among the days that the roster was read for.
 pub fn Roster.tour(self, days: Span, travel: Travel, limits: Limits) -> Tour {
   require days.first <= days.last
+  proved require @is_read_for(days.first, limits)
+  claim result.days == days and result.travel == travel and @is_planned_by(result, limits)
+  claim every day in days.first..days.last + 1 {
+    readiness.is_complete(result, day) == @is_complete(days, travel, day, limits)
+  } by {
+    prove every need in @needs {
+      readiness.headcount(result, need, day) == @headcount(days, travel, need, day, limits)
+    } by {
+      headcounts_agree(self, result, need, day, @people.size, limits)
+    }
+  }
 
   members = @people.map(person => Member {
     firefighter: person.firefighter,
@@ -30,6 +108,17 @@ pub fn Roster.tour(self, days: Span, travel: Travel, limits: Limits) -> Tour {
 }
 
 fn needs_of(crew_type: CrewType) -> List<Need> {
+  claim result.size == crew_type.required.value.size + 1
+  claim any need in result {
+    need.qualification is none and need.count == crew_type.min_size
+  }
+
+  claim every code, count in crew_type.required.value {
+    any need in result {
+      need.qualification is some(needed) and needed == code and need.count == count
+    }
+  }
+
   [Need { qualification: none, count: crew_type.min_size }]
     + crew_type.required.value.map((code, count) => Need { qualification: code, count })
 }
@@ -37,6 +126,12 @@ fn needs_of(crew_type: CrewType) -> List<Need> {
 data Seat is Row { crew_id: Int, firefighter: Firefighter }
 
 pub fn load(edit tx: Tx, wanted: [Crew], days: Span, limits: Limits) -> List<Roster> {
+  claim if succeeds {
+    result.size == wanted.size and every at, roster in result {
+      roster.crew == wanted[at] and roster.is_read_for(days.first, limits)
+    }
+  }
+
   (crew_ids, type_ids) = (wanted.map(crew => crew.id), wanted.map(crew => crew.crew_type_id))
   types = tx.all<CrewType>("select * from {access.crew_types()} where id = any({type_ids})")
 
