@@ -37,6 +37,16 @@ const max_assignment_days = 365
 fn Proposal.days(self) -> Span { Span.of_dates(@first_day, @last_day) }
 
 fn Proposal.travel_of(self, crew_id: Int) -> Travel {
+  claim if @travel_by_crew.any(own => own.crew_id == crew_id) {
+    any own in @travel_by_crew {
+      own.crew_id == crew_id
+        and own.days_out == result.days_out
+        and own.days_home == result.days_home
+    }
+  } else {
+    result == @travel
+  }
+
   own = @travel_by_crew.first_where(each => each.crew_id == crew_id) else return @travel
   Travel { days_out: own.days_out, days_home: own.days_home }
 }
@@ -82,26 +92,46 @@ data Unable is Json {
 
 data Answer is Json { offered: List<Offer> = [], unable: List<Unable> = [] }
 
-fn Answer.add(
-  edit self,
+type Verdict = offered(Offer) | unable(Unable)
+
+fn judge(
   roster: Roster,
   commitments: [Span],
   proposal: Proposal,
   now: DayNumber,
   in_force: Limits,
-) {
-  proved require roster.is_read_for(proposal.days().first - readiness.max_travel_days, in_force)
+) -> Verdict {
+  spec earliest = proposal.first_day.day_number() - readiness.max_travel_days
+  proved require roster.is_read_for(earliest, in_force)
+  spec travel = proposal.travel_of(roster.crew.id)
+  spec days = Span {
+    first: proposal.first_day.day_number() - travel.days_out,
+    last: proposal.last_day.day_number() + travel.days_home,
+  }
 
-  proof rosters.read_for_later_days(
-    roster,
-    proposal.days().first - readiness.max_travel_days,
-    proposal.days().first - proposal.travel_of(roster.crew.id).days_out,
-    in_force,
-  )
+  spec planned = dispatch.round_trip(roster, proposal.days(), travel, in_force)
+
+  claim (result is :offered(_))
+    == dispatch.can_cover(roster, days, travel, commitments, now, in_force)
+  claim if result is :offered(offer) {
+    offer.crew_id == roster.crew.id
+      and offer.leaves_on.day_number() == days.first
+      and offer.home_on.day_number() == days.last
+      and readiness.lists_replacements(planned, offer.replacements)
+  }
+
+  claim if result is :unable(unable) and unable.reason == :incomplete {
+    unable.crew_id == roster.crew.id
+      and not unable.shortages.is_empty()
+      and readiness.lists_shortages(planned, unable.shortages)
+      and readiness.lists_replacements(planned, unable.replacements)
+  }
+
+  proof rosters.read_for_later_days(roster, earliest, days.first, in_force)
   (crew_id, name) = (roster.crew.id, roster.crew.name)
   trip = dispatch.round_trip(roster, proposal.days(), proposal.travel_of(crew_id), in_force)
   match dispatch.refusal(trip, commitments, now) {
-    none => @offered.push(Offer {
+    none => :offered(Offer {
       crew_id,
       name,
       leaves_on: Date.from_day_number(trip.days.first),
@@ -109,14 +139,14 @@ fn Answer.add(
       stand_down_on: forecasts.open_ended(roster, trip.days.first, in_force).stand_down_on(),
       replacements: trip.replacements(),
     })
-    some(:incomplete) => @unable.push(Unable {
+    some(:incomplete) => :unable(Unable {
       crew_id,
       name,
       reason: :incomplete,
       shortages: trip.shortages(),
       replacements: trip.replacements(),
     })
-    some(reason) => @unable.push(Unable { crew_id, name, reason })
+    some(reason) => :unable(Unable { crew_id, name, reason })
   }
 }
 
@@ -152,7 +182,10 @@ fn find_offers(_: Dispatcher, edit tx: Tx, proposal: Proposal) -> Answer {
       own = commitments
         .filter(each => each.crew_id == roster.crew.id)
         .map(each => Span.of_dates(each.first_day, each.last_day))
-      answer.add(roster, own, proposal, now.day_number(), in_force)
+      match judge(roster, own, proposal, now.day_number(), in_force) {
+        :offered(offer) => answer.offered.push(offer)
+        :unable(unable) => answer.unable.push(unable)
+      }
     }
   }
 
