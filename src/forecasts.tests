@@ -72,3 +72,13 @@ test "a crew that outlasts the year ahead has no stand-down date" {
     expect agency().get(path).int_at("complete_days") == 366
   })
 }
+
+test "a relief who joins on the last day of the year ahead is counted" {
+  with_server(() => {
+    fixtures.set_limits(365, 2)
+    alpine = add_crew("alpine")
+    _ = alpine.join(add_firefighter("Ann"), "2027-03-01")
+    _ = alpine.join(add_firefighter("Bo"), "2028-02-29")
+    expect agency().get("/crews/{alpine.id}/forecast").int_at("complete_days") == 366
+  })
+}

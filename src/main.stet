@@ -22,7 +22,7 @@ import ./memberships
 import ./offers
 import ./today
 
-fn add_routes(edit router: http.Router<Text>) {
+pub fn add_routes(edit router: http.Router<Text>) {
   accounts.add_routes(edit router)
   limits.add_routes(edit router)
   firefighters.add_routes(edit router)
