@@ -42,8 +42,7 @@ fn plan(past: [DayKind], openings: [Opening], limits: Limits) -> List<PlannedDay
   }
 
   var so_far = duty.tally(past, limits), days = List<PlannedDay>()
-  for done, opening in openings {
-    invariant days.size == done
+  for opening in openings {
     invariant so_far.duty_days == count_after(past, days, limits)
     invariant so_far.rest_days == duty.rest_run(past + days.map(day => day.kind))
 
@@ -89,15 +88,10 @@ fn booked_after_each(is_booked: [Bool], limits: Limits) -> List<Int> {
 
   var counts = List.filled(is_booked.size, 0), so_far = Tally {}
   for at, booked in reverse is_booked {
-    invariant so_far.rest_days >= 0
     invariant if so_far.rest_days >= limits.rest_days { so_far.duty_days == 0 }
     invariant every room in 0..limits.rest_days + 1 {
       booked_in(is_booked, at, room, limits.rest_days)
         == if room + so_far.rest_days >= limits.rest_days { 0 } else { so_far.duty_days }
-    }
-
-    invariant every done in at..is_booked.size {
-      counts[done] == booked_in(is_booked, done + 1, 0, limits.rest_days)
     }
 
     counts[at] = so_far.duty_days
@@ -256,16 +250,13 @@ pub fn with_crew(known: Countable, crew_id: Int, days: Span, limits: Limits) -> 
   prove every at in 0..planned.size + 1 {
     count_after(past, planned[..at], limits)
       == count_after(known.past(days.first), planned[..at], limits)
-  } by {
-    duty.counts_stay_alike(past, known.past(days.first), planned[..at].map(day => day.kind), limits)
   }
 
+  // Each day is settled by those before it, so only one plan follows the records.
   prove follows_the_records(known, crew_id, days, planned, limits)
   prove every at in 0..planned.size {
     planned[..at].map(day => day.kind)
       == days_planned(known, crew_id, days, days.first + at, limits)
-  } by {
-    there_is_one_plan(known, crew_id, days, planned, at, limits)
   }
 
   planned

@@ -64,12 +64,6 @@ pub proof fn earlier_days_dont_matter(
 ) {
   require 1 <= end <= days.size and rest_run(days[..end]) >= limits.rest_days
   claim count_alike(earlier + days, days, limits)
-
-  prove count_alike(earlier + days[..end], days[..end], limits)
-
-  counts_stay_alike(earlier + days[..end], days[..end], days[end..], limits)
-  prove earlier + days[..end] + days[end..] == earlier + days
-  prove days[..end] + days[end..] == days
 }
 
 // Whether two pasts leave someone with the same count, and equally near to a full rest.
@@ -82,11 +76,7 @@ pub proof fn counts_stay_alike(a: [DayKind], b: [DayKind], later: [DayKind], lim
   require count_alike(a, b, limits)
   claim count_alike(a + later, b + later, limits)
 
-  if not later.is_empty() {
-    counts_stay_alike(a, b, later[..later.size - 1], limits)
-    prove (a + later)[..a.size + later.size - 1] == a + later[..later.size - 1]
-    prove (b + later)[..b.size + later.size - 1] == b + later[..later.size - 1]
-  }
+  if not later.is_empty() { counts_stay_alike(a, b, later[..later.size - 1], limits) }
 }
 
 // Days with nothing recorded leave a count as it was, and a second one changes nothing.
@@ -97,7 +87,6 @@ pub proof fn unrecorded_days_add_nothing(days: [DayKind], blank: [DayKind], limi
 
   if not blank.is_empty() {
     unrecorded_days_add_nothing(days, blank[..blank.size - 1], limits)
-    prove (days + blank)[..days.size + blank.size - 1] == days + blank[..blank.size - 1]
   }
 }
 

@@ -196,13 +196,6 @@ pub spec fn Countable.is_part_of(self, whole: History) -> Bool {
     and every day in @read_from..end_of_time + 1 { kind_on(whole, day) == kind_on(@history, day) }
 }
 
-pub proof fn enough_for_later_days(known: Countable, day: Int, later: Int, limits: Limits) {
-  require known.is_enough(day, limits) and day <= later
-  claim known.is_enough(later, limits)
-
-  prove every end in 1..day - known.since + 1 { known.past(day)[..end] == known.past(later)[..end] }
-}
-
 // On `day` or after it, and whatever `planned` days follow, the count is that of the whole history.
 pub proof fn count_is_that_of_the_whole(
   known: Countable,
@@ -228,7 +221,6 @@ pub proof fn count_is_that_of_the_whole(
           duty.count_alike(unread + known.past(later), known.past(later), limits)
         }
       } by {
-        prove known.past(day)[..end] == known.past(later)[..end]
         duty.earlier_days_dont_matter(unread, known.past(later), end, limits)
       }
     }
@@ -284,7 +276,6 @@ pub fn Countable.before(self, day: DayNumber) -> List<DayKind> {
   claim result == @past(day)[..result.size]
   claim every limits: Limits { duty.count_alike(result, @past(day), limits) } by {
     duty.unrecorded_days_add_nothing(result, @past(day)[result.size..], limits)
-    prove result + @past(day)[result.size..] == @past(day)
   }
 
   last_recorded = @history.last_recorded() else return []

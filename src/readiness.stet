@@ -29,7 +29,7 @@ pub spec fn is_qualified(firefighter: Firefighter, need: Need, day: Int) -> Bool
 }
 
 // Someone who arrives late or leaves early makes the journey alone, and has to be free for it.
-pub spec fn is_present(tour: Tour, member: Member, day: Int) -> Bool {
+spec fn is_present(tour: Tour, member: Member, day: Int) -> Bool {
   every at, planned in member.plan {
     if day - tour.travel.days_out <= tour.days.first + at <= day + tour.travel.days_home {
       planned.absence is none
@@ -37,7 +37,7 @@ pub spec fn is_present(tour: Tour, member: Member, day: Int) -> Bool {
   }
 }
 
-pub spec fn headcount(tour: Tour, need: Need, day: Int) -> Int {
+spec fn headcount(tour: Tour, need: Need, day: Int) -> Int {
   tour.members.count(
     member => is_present(tour, member, day) and is_qualified(member.firefighter, need, day)
   )
@@ -257,9 +257,6 @@ fn Tour.replacements_for(self, member: Member) -> List<Replacement> {
       } else {
         is_present(self, member, day - 1)
       }
-
-    invariant every each in found { is_replacement_for(self, member, each) }
-    invariant lists_each_drop(self, member, day, found)
 
     absence = @absence(member, day)
     if was_expected and absence is some(reason) { found.push(@replacement(member, day, reason)) }

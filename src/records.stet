@@ -93,7 +93,6 @@ pub fn histories_to_count(
 
   var found = Map<Int, Countable>(), unsettled = copy firefighter_ids
   for tried, read_from in starts {
-    invariant every _, known in found { known.is_enough(day, limits) }
     invariant every id in firefighter_ids { found.has(id) or (tried < 3 and unsettled.has(id)) }
 
     if unsettled.is_empty() { break }

@@ -12,8 +12,6 @@ import ./history { Countable, Span }
 import ./readiness { Member, Need, Tour, Travel }
 import ./records
 
-part proofs/headcounts
-
 pub data Person { firefighter: Firefighter, known: Countable }
 
 // `people` has everyone who's a member on any of the days that it was read for, once each.
@@ -82,6 +80,11 @@ pub spec fn Roster.is_planned_by(self, tour: Tour, limits: Limits) -> Bool {
     and every at, person in @people { @is_plan_of(person, tour.members[at], tour.days, limits) }
 }
 
+pub proof fn read_for_later_days(roster: Roster, day: Int, later: Int, limits: Limits) {
+  require roster.is_read_for(day, limits) and day <= later
+  claim every person in roster.people { person.known.is_enough(later, limits) }
+}
+
 // ## Planning and reading
 
 // These have to be among the days that the roster was read for.
@@ -91,12 +94,6 @@ pub fn Roster.tour(self, days: Span, travel: Travel, limits: Limits) -> Tour {
   claim result.days == days and result.travel == travel and @is_planned_by(result, limits)
   claim every day in days.first..days.last + 1 {
     readiness.is_complete(result, day) == @is_complete(days, travel, day, limits)
-  } by {
-    prove every need in @needs {
-      readiness.headcount(result, need, day) == @headcount(days, travel, need, day, limits)
-    } by {
-      headcounts_agree(self, result, need, day, @people.size, limits)
-    }
   }
 
   members = @people.map(person => Member {

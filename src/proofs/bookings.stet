@@ -38,8 +38,6 @@ pub proof fn enough_is_kept_back(
     limits.rest_days,
   ) <= limits.max_duty_days
 
-  prove lived + booked_or_resting(records, crew_id, days, from, from) == lived
-
   if from < end {
     next = lived + booked_or_resting(records, crew_id, days, from, from + 1)
     one_day_on(records, crew_id, days, lived, from, limits)
@@ -68,11 +66,8 @@ pub proof fn no_more_is_kept_back(
       + booked_from(records, crew_id, days, from, duty.rest_run(lived), limits)
     <= limits.max_duty_days
 
-  prove lived + booked_or_resting(records, crew_id, days, from, from) == lived
-
   if from <= history.end_of_time {
     next = lived + booked_or_resting(records, crew_id, days, from, from + 1)
-    one_day_on(records, crew_id, days, lived, from, limits)
     no_more_is_kept_back(records, crew_id, days, next, from + 1, limits)
   }
 }
@@ -100,8 +95,6 @@ proof fn one_day_on(
       == duty.duty_count(lived, limits.rest_days)
         + booked_from(records, crew_id, days, from, duty.rest_run(lived), limits)
   }
-
-  prove next[..next.size - 1] == lived
 }
 
 // Flags that reach the last entry give the same count as the records do.

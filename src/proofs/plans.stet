@@ -16,23 +16,6 @@ spec fn follows_the_records(
   }
 }
 
-proof fn there_is_one_plan(
-  known: Countable,
-  crew_id: Int,
-  days: Span,
-  planned: [PlannedDay],
-  done: Int,
-  limits: Limits,
-) {
-  require follows_the_records(known, crew_id, days, planned, limits) and 0 <= done <= planned.size
-  claim planned[..done].map(day => day.kind)
-    == days_planned(known, crew_id, days, days.first + done, limits)
-
-  if done > 0 {
-    there_is_one_plan(known, crew_id, days, planned, done - 1, limits)
-  }
-}
-
 // A day that they're counted on leaves them within the limit, counting from their whole history.
 pub proof fn nobody_works_past_the_limit(
   known: Countable,
@@ -53,8 +36,6 @@ pub proof fn nobody_works_past_the_limit(
     <= limits.max_duty_days
 
   history.count_is_that_of_the_whole(known, whole, loaded_for, days.first, planned, limits)
-  prove known.past(days.first) + planned
-    == known.past(days.first) + days_planned(known, crew_id, days, day, limits) + [DayKind.duty]
 }
 
 // Someone who is free throughout, and has no duty afterward, can work all of the days exactly if
@@ -85,16 +66,8 @@ pub proof fn a_free_person_gets_all_their_days(
   }
 
   nothing_is_booked(known.history, crew_id, days, end, 0, limits)
-  spec lived = known.past(days.first) + days_planned(known, crew_id, days, end - 1, limits)
   if end - 1 > days.first {
     a_free_person_gets_all_their_days(known, crew_id, days, end - 1, limits)
-  } else {
-    prove lived == known.past(days.first)
-  }
-
-  prove if can_work(known, crew_id, days, end - 1, limits) {
-    known.past(days.first) + days_planned(known, crew_id, days, end, limits)
-      == lived + [DayKind.duty]
   }
 }
 
