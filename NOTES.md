@@ -13,6 +13,9 @@ The spec leaves these open. Each has the answer that the program gives today.
 4. **Who may correct a day that was recorded as worked?** Only the agency, once that day has begun.
 5. **Do the limits differ by person, crew or season?** No. There's one pair for everybody, and a
    change to it applies to past days too.
+6. **Must each person's qualification last until they're home?** No, only the crew's. Someone counts
+   toward one through its last valid day, and another member may cover it after that. A lapse that
+   leaves the crew short is listed as a shortage, and not as a replacement.
 
 ## What must always hold
 1. My duty days follow me. Changing crews or fires never takes away a day that I've worked.

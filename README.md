@@ -74,25 +74,54 @@ essential, and a `reason`, which is `at_limit`, `resting`, `on_other_duty`, `not
 the crew is short of each qualification, or of people if `qualification` is null.
 
 ## What's proved, and what's tested
-These are proved of the calculation, for any records that it's given:
+### Proved
+These hold for any limits, and for any records that the calculation is given.
+
+**Counts**
 - A day of travel or assignment is one day of duty, whichever crew or fire it was for, unless it was
   the crew's and the person was on a rest that their crew recorded for them.
 - A count rises by one with each day of duty, and falls only when a full, unbroken rest is complete.
-- A person's plan never has them working past the limit, or on a day when they're resting, on other
-  duty or not in the crew.
-- Someone counts toward a crew on a day only if their plan also leaves them the days to travel out
-  and home.
-- Given its members' plans, the stand-down day is exactly the first on which a crew lacks people or
-  valid qualifications.
-- A crew passes the test for an offer exactly if it needn't have left already, has no other duty,
-  and is complete on every day from leaving to getting home.
+- The server reads back to a full rest, or to before any record. Whatever it left unread, the count
+  is the one that the whole history would give.
 
-The database refuses two crews for one person on one day. Each change by a leader that could take
-away a worked day is checked before it's saved. That comparison is proved, and choosing whose days
-to compare is only tested.
+**One person's days**
+- They can work a day exactly if they're in the crew, aren't resting or on duty of their own, and
+  that day and the days kept back for their booked duty fit within the limit.
+- Enough is kept back: if they rest whenever they aren't booked, booked duty doesn't take them past
+  the limit before their next full rest. If it would never take them past it, the day isn't held back.
+- Someone who is free throughout, with no duty afterward, can work a whole trip exactly if its days
+  and those that they bring fit within the limit.
 
-The rest is only tested: reading the right records and going back far enough, putting them together
-into a crew and its reply, the lists of replacements and shortages, keeping days back for later
-bookings, and who may call what. The tests compare the server with a plain model on random seasons,
-and run the built program with 500 crews, 10,000 firefighters and three seasons of records. A search
-of all of those crews takes under a second, or about three for the longest trip.
+**Offers and forecasts,** from a crew's needs and its people's records
+- A crew is offered exactly if it needn't have left already, has no other duty, and has enough people
+  and valid qualifications on every day from leaving to getting home. The offer has those two dates.
+- Someone counts toward a crew on a day only if they can also work the days to travel out and home.
+  So from that day until they're home, they're within the limit by their whole history. They count
+  toward a qualification only on the days that it's valid.
+- A forecast's stand-down day is exactly the first on which the crew lacks people or qualifications.
+- The replacements have each day on which someone drops out, with whether they're essential, and
+  nothing else, earliest first. One who drops out partway has the days to get home, and couldn't
+  have left a day later.
+- The shortages have the first day on which each need isn't met, with how many there are then, and
+  nothing else, earliest first. An incomplete crew always has one.
+
+### Checked on every write
+- The database refuses two crews for one person on one day.
+- A leader's change to entries or memberships is refused if it would take away a worked day. The
+  comparison of the days before and after is proved. No route compiles that writes those tables
+  outside that check, and a write can reach only the rows of the person, or the crew, and the days
+  that it names for checking. Finding a crew's members, and refusing when the comparison fails, are
+  only tested.
+
+### Only tested
+- The SQL. The proofs suppose that it returns the right people, needs and commitments, and all of
+  their records from the day that it's asked for.
+- Gathering counts, forecasts and offers into a reply, the order of offers, an offer's
+  `stand_down_on`, each `reason`, and that no replacement or shortage is listed twice.
+- Who may call what.
+
+The tests compare whole forecasts and offers with a plain model, on random seasons with five pairs of
+limits, lapsing qualifications and each crew's own travel. Leaders also make random edits as days go
+by, and each has to be accepted or refused as the model says. A script runs the built program with
+500 crews, 10,000 firefighters and three seasons of records. A search of all of those crews takes
+under a second, or about three for the longest trip.
