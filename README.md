@@ -88,13 +88,15 @@ These hold for any limits, and for any records that the calculation is given.
 - They can work a day exactly if they're in the crew, aren't resting or on duty of their own, and
   that day and the days kept back for their booked duty fit within the limit.
 - Enough is kept back: if they rest whenever they aren't booked, booked duty doesn't take them past
-  the limit before their next full rest. If it would never take them past it, the day isn't held back.
+  the limit before their next full rest. If it would never take them past it, the day isn't held
+  back.
 - Someone who is free throughout, with no duty afterward, can work a whole trip exactly if its days
   and those that they bring fit within the limit.
 
 **Offers and forecasts,** from a crew's needs and its people's records
-- A crew is offered exactly if it needn't have left already, has no other duty, and has enough people
-  and valid qualifications on every day from leaving to getting home. The offer has those two dates.
+- A crew is offered exactly if it needn't have left already, has no other duty, and has enough
+  people and valid qualifications on every day from leaving to getting home. The offer has those two
+  dates.
 - Someone counts toward a crew on a day only if they can also work the days to travel out and home.
   So from that day until they're home, they're within the limit by their whole history. They count
   toward a qualification only on the days that it's valid.
@@ -108,10 +110,10 @@ These hold for any limits, and for any records that the calculation is given.
 ### Checked on every write
 - The database refuses two crews for one person on one day.
 - A leader's change to entries or memberships is refused if it would take away a worked day. The
-  comparison of the days before and after is proved. No route compiles that writes those tables
-  outside that check, and a write can reach only the rows of the person, or the crew, and the days
-  that it names for checking. Finding a crew's members, and refusing when the comparison fails, are
-  only tested.
+  comparison of the days before and after is proved. package.stet lets only that check use the
+  functions that give those tables to write, and a write can reach only the rows of the person, or
+  the crew, and the days that it names for checking. Finding a crew's members, and refusing when the
+  comparison fails, are only tested.
 
 ### Only tested
 - The SQL. The proofs suppose that it returns the right people, needs and commitments, and all of
@@ -120,8 +122,8 @@ These hold for any limits, and for any records that the calculation is given.
   `stand_down_on`, each `reason`, and that no replacement or shortage is listed twice.
 - Who may call what.
 
-The tests compare whole forecasts and offers with a plain model, on random seasons with five pairs of
-limits, lapsing qualifications and each crew's own travel. Leaders also make random edits as days go
-by, and each has to be accepted or refused as the model says. A script runs the built program with
-500 crews, 10,000 firefighters and three seasons of records. A search of all of those crews takes
-under a second, or about three for the longest trip.
+The tests compare whole forecasts and offers with a plain model, on random seasons with five pairs
+of limits, lapsing qualifications and each crew's own travel. Leaders also make random edits as days
+go by, and each has to be accepted or refused as the model says. A script runs the built program
+with 500 crews, 10,000 firefighters and three seasons of records. A search of all of those crews
+takes under a second, or about three for the longest trip.
