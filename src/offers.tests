@@ -110,3 +110,34 @@ test "a proposal comes from a dispatcher, states its travel, and names only what
     expect propose(2, 4, 1, ",\"travel_by_crew\":[\{\"crew_id\":9,{travel}}]").status() == 404
   })
 }
+
+test "an offer doesn't rely on a rest that the assignment itself would cancel" {
+  with_server(() => {
+    fixtures.set_limits(14, 2)
+    (alpine, basin, ann) = (add_crew("alpine"), add_crew("basin"), add_firefighter("Ann"))
+
+    // Ann leaves Basin with 12 days, before the rest that it had planned for her.
+    membership = basin.join(ann, "2027-02-01").int_at("id")
+    _ = basin.record("assignment", "2027-02-18", "2027-03-01")
+    _ = basin.record("rest", "2027-03-02", "2027-03-03", ann)
+    _ = basin.end_membership(membership, "2027-03-01")
+
+    // Alpine can set out with Bo, but needs Ann in order to finish.
+    _ = alpine.join(ann, "2027-03-02")
+    _ = alpine.end_membership(
+      alpine.join(add_firefighter("Bo"), "2027-02-01").int_at("id"),
+      "2027-03-06",
+    )
+
+    forecast = "/crews/{alpine.id}/forecast?from=2027-03-02"
+    expect propose(3, 12, 1).int_at("offered.size") == 0
+    expect agency().get(forecast).text_at("stand_down_on") == "2027-03-07"
+
+    // It's another matter once Alpine gives her that rest too.
+    _ = alpine.record("rest", "2027-03-02", "2027-03-03", ann)
+    expect propose(3, 12, 1).text_at("offered.0.home_on") == "2027-03-13"
+    _ = alpine.record("assignment", "2027-03-02", "2027-03-13")
+    expect fixtures.duty_days(ann, "2027-03-13") == 10
+    expect agency().get(forecast).text_at("stand_down_on") == "2027-03-18"
+  })
+}
