@@ -73,3 +73,36 @@ test "a plan never pushes duty that's already booked past the limit" (bookings: 
     }
   }
 }
+
+data Logged { is_alpines: Bool, is_own: Bool, booking: Booking }
+
+fn Logged.entry(self) -> Entry {
+  Entry {
+    crew_id: if @is_alpines { alpine } else { basin },
+    is_own: @is_own,
+    activity: if @booking.is_rest { :rest } else { :travel },
+    days: Span { first: @booking.first, last: @booking.first + @booking.more_days },
+  }
+}
+
+// This judges a plan by the count from the records alone, once the leader has acted on it.
+test "once the crew's duty is recorded, each day that was counted on is within the limit" (
+  logged: [Logged; 4],
+  joins_on: SmallDay,
+) {
+  (limits, days) = (Limits { max_duty_days: 5, rest_days: 2 }, Span { first: 0, last: 16 })
+  stays = [stay(basin, -9, joins_on - 1), stay(alpine, joins_on, 99)]
+  records = History { stays, entries: logged.map(each => each.entry()) }
+  planned =
+    with_crew(Countable { history: records, read_from: -6, since: -6 }, alpine, days, limits)
+
+  crew_rests = logged.filter(each => each.is_alpines and not each.is_own and each.booking.is_rest)
+  var booked = copy records
+  for day in days.first..=days.last {
+    if crew_rests.any(rest => rest.entry().days.has(day)) { continue }
+    booked.entries.push(of_crew(alpine, :assignment, day, day))
+    if planned[day].absence is none {
+      expect duty.tally(booked.calendar(Span { first: -6, last: day }), limits).duty_days <= 5
+    }
+  }
+}

@@ -38,6 +38,30 @@ pub proof fn nobody_works_past_the_limit(
   history.count_is_that_of_the_whole(known, whole, loaded_for, days.first, planned, limits)
 }
 
+// A day that a plan takes for rest is still a rest once `added` is recorded for the whole crew.
+// That can be any entry, on days that the crew hadn't planned to rest.
+pub proof fn a_planned_rest_outlasts_the_booking(
+  known: Countable,
+  added: history.Entry,
+  booked: History,
+  days: Span,
+  day: Int,
+  limits: Limits,
+) {
+  require booked.stays == known.history.stays and booked.entries == known.history.entries + [added]
+  require days.has(day) and not added.is_own
+  require not any entry in known.history.entries {
+    entry.crew_id == added.crew_id
+      and not entry.is_own
+      and entry.activity == :rest
+      and entry.days.has(day)
+  }
+
+  claim if days_planned(known, added.crew_id, days, day + 1, limits).last() is some(:rest) {
+    history.rested(booked, day)
+  }
+}
+
 // Someone who is free throughout, and has no duty afterward, can work all of the days exactly if
 // those and the days that they bring are within the limit.
 pub proof fn a_free_person_gets_all_their_days(
