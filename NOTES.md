@@ -41,6 +41,9 @@ The spec leaves these open. Each has the answer that the program gives today.
 - A leader's change that would take away duty on today or an earlier day gets 409 `already_worked`.
 - Until the agency sets limits, counts, forecasts and offers get 409 `limits_not_set`.
 - Planned entries count as if they'll happen, so a planned full rest resets a count for later days.
+- In a forecast or an offer, a member isn't counted on during a rest that only another crew gave
+  them. Those days count as duty, which they'd be once this crew's work was recorded. For the rest
+  to reset their count, their present leader has to record it too.
 - Nobody is counted on for a day that would push their later, booked duty past the limit, unless
   enough days are free for a full rest in between. That rest still has to be recorded.
 - In an offer, someone who drops out needs the trip's days home first, and someone who joins late

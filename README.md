@@ -90,6 +90,8 @@ These hold for any limits, and for any records that the calculation is given.
 - Enough is kept back: if they rest whenever they aren't booked, booked duty doesn't take them past
   the limit before their next full rest. If it would never take them past it, the day isn't held
   back.
+- A day that's taken for rest is still a rest once the crew's duty is recorded, unless that duty
+  falls on a rest of the whole crew.
 - Someone who is free throughout, with no duty afterward, can work a whole trip exactly if its days
   and those that they bring fit within the limit.
 

@@ -16,11 +16,11 @@ pub type Absence =
 
 pub Absence is Json
 
-// `kind` is what the day would be for them. If they're absent, that's whatever is recorded.
+// `kind` is what the day would be for them. If they're absent, that's `kind_if_absent`.
 pub data PlannedDay { kind: DayKind, absence: Absence? }
 
 // A day on which the crew wants someone. `conflict` is what the record has against that.
-data Opening { recorded: DayKind, conflict: Absence?, booked_after: Int }
+data Opening { if_absent: DayKind, conflict: Absence?, booked_after: Int }
 
 // Someone's count once the days of a plan have followed their past.
 pub spec fn count_after(past: [DayKind], plan: [PlannedDay], limits: Limits) -> Int {
@@ -47,7 +47,7 @@ fn plan(past: [DayKind], openings: [Opening], limits: Limits) -> List<PlannedDay
     invariant so_far.rest_days == duty.rest_run(past + days.map(day => day.kind))
 
     absence = opening.absence(so_far.duty_days, limits)
-    kind = if absence is none { DayKind.duty } else { opening.recorded }
+    kind = if absence is none { DayKind.duty } else { opening.if_absent }
     so_far = so_far.after(kind, limits)
     days.push(PlannedDay { kind, absence })
   }
@@ -68,7 +68,7 @@ spec fn is_planned_well(
     and count + opening.booked_after <= limits.max_duty_days
   (day.absence is none) == works
     and (day.absence is some(:not_in_crew)) == (opening.conflict is some(:not_in_crew))
-    and day.kind == if works { :duty } else { opening.recorded }
+    and day.kind == if works { :duty } else { opening.if_absent }
 }
 
 // The booked days from `from` on, until there's room for a full rest. `room` days are free already.
@@ -103,7 +103,7 @@ fn booked_after_each(is_booked: [Bool], limits: Limits) -> List<Int> {
 
 table conflict_for(is_member: Bool, mark: Mark) -> Absence? {
   false | _                    => :not_in_crew
-  true  | :resting or :excused => :resting
+  true  | :resting or :resting_elsewhere or :excused => :resting
   true  | :on_own_duty         => :on_other_duty
   true  | :blank or :with_crew => none
 }
@@ -112,8 +112,7 @@ fn openings_for(known: Countable, crew_id: Int, days: Span, limits: Limits) -> L
   require days.first <= days.last
   claim result.size == days.last - days.first + 1
   claim every at, opening in result {
-    (opening.recorded == :duty) == history.worked(known.history, days.first + at)
-      and (opening.recorded == :rest) == history.rested(known.history, days.first + at)
+    opening.if_absent == kind_if_absent(known.history, crew_id, days.first + at)
       and (opening.conflict is some(:not_in_crew))
         == not history.was_member(known.history, crew_id, days.first + at)
       and (opening.conflict is none) == is_free_for(known.history, crew_id, days.first + at)
@@ -144,7 +143,9 @@ fn openings_for(known: Countable, crew_id: Int, days: Span, limits: Limits) -> L
   }
 
   List.filled_by(size, at => {
-    Opening { recorded: marks[at].kind, conflict: conflicts[at], booked_after: booked_after[at] }
+    is_canceled = marks[at] == :resting_elsewhere and conflicts[at] is some(:resting)
+    if_absent = if is_canceled { DayKind.duty } else { marks[at].kind }
+    Opening { if_absent, conflict: conflicts[at], booked_after: booked_after[at] }
   })
 }
 
@@ -152,6 +153,16 @@ pub spec fn is_free_for(records: History, crew_id: Int, day: Int) -> Bool {
   history.was_member(records, crew_id, day)
     and not history.rested(records, day)
     and not history.worked_alone(records, day)
+}
+
+// A day that they aren't counted on stays as it's recorded, unless it's another crew's rest. That
+// would become duty as soon as this crew's work was recorded, so it can't reset their count.
+spec fn kind_if_absent(records: History, crew_id: Int, day: Int) -> DayKind {
+  if history.was_member(records, crew_id, day) and history.rested_elsewhere(records, day) {
+    :duty
+  } else {
+    history.kind_on(records, day)
+  }
 }
 
 // Recorded duty that a plan for `days` has to leave room for.
@@ -194,8 +205,7 @@ spec fn may_work(
       <= limits.max_duty_days
 }
 
-// Their days from the first until `end`. They work whenever they may, and other days are as
-// recorded.
+// Their days from the first until `end`. They work whenever they may.
 pub spec fn days_planned(
   known: Countable,
   crew_id: Int,
@@ -208,7 +218,7 @@ pub spec fn days_planned(
   if end <= days.first { return [] }
   earlier = days_planned(known, crew_id, days, end - 1, limits)
   works = may_work(known, crew_id, days, end - 1, earlier, limits)
-  earlier + [if works { DayKind.duty } else { history.kind_on(known.history, end - 1) }]
+  earlier + [if works { DayKind.duty } else { kind_if_absent(known.history, crew_id, end - 1) }]
 }
 
 // Whether a crew that works on all of `days` can count on them for one, by their records alone.

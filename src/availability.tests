@@ -30,6 +30,13 @@ test "a planned rest takes them away, and resets the count only if it's a full o
   expect letters([stay(alpine, 0, 99)], [own(alpine, :rest, 2, 2)]) == "wwrwwwaaaa"
 }
 
+test "another crew's rest takes them away, but resets the count only before they join" {
+  rest = own(basin, :rest, 2, 3)
+  expect letters([stay(alpine, 0, 99)], [rest]) == "wwrrwaaaaa"
+  expect letters([stay(alpine, 0, 99)], [rest, of_crew(alpine, :rest, 2, 3)]) == "wwrrwwwwwa"
+  expect letters([stay(alpine, 4, 99)], [own(basin, :travel, -3, 1), rest]) == "nnnnwwwwwa"
+}
+
 test "they aren't counted on outside their membership, or on duty of their own" {
   expect letters([stay(alpine, 2, 5)], [own(alpine, :travel, 2, 2)]) == "nnowwwnnnn"
 }

@@ -79,10 +79,19 @@ pub spec fn rested(history: History, day: Int) -> Bool {
     and any entry in history.entries { is_about(history, entry, day) and not is_duty(entry) }
 }
 
+// Only crews that they aren't in have given them this rest, so their own crew's duty would cancel
+// it.
+pub spec fn rested_elsewhere(history: History, day: Int) -> Bool {
+  rested(history, day) and not any entry in history.entries {
+    is_about(history, entry, day) and was_member(history, entry.crew_id, day)
+  }
+}
+
 pub spec fn follows_the_rule(history: History, day: Int, mark: Mark) -> Bool {
   (mark.kind == :duty) == worked(history, day)
     and (mark.kind == :rest) == rested(history, day)
     and (mark == :on_own_duty) == worked_alone(history, day)
+    and (mark == :resting_elsewhere) == rested_elsewhere(history, day)
 }
 
 pub spec fn kind_on(history: History, day: Int) -> DayKind {
@@ -102,12 +111,13 @@ pub spec fn all_before(history: History, day: Int) -> [DayKind] {
 
 // What an entry makes of a day. Where entries share a day, the stronger mark wins, which
 // is the later one here.
-pub table Mark | kind: DayKind {
-  blank        | :unrecorded
-  resting      | :rest
-  with_crew    | :duty
-  excused      | :rest
-  on_own_duty  | :duty
+pub table Mark      | kind: DayKind {
+  blank             | :unrecorded
+  resting_elsewhere | :rest
+  resting           | :rest
+  with_crew         | :duty
+  excused           | :rest
+  on_own_duty       | :duty
 }
 
 table mark_for(activity: Activity, is_own: Bool, is_member: Bool) -> Mark {
@@ -115,7 +125,8 @@ table mark_for(activity: Activity, is_own: Bool, is_member: Bool) -> Mark {
   :travel or :assignment | false | true  => :with_crew
   :travel or :assignment | true  | _     => :on_own_duty
   :rest                  | true  | true  => :excused
-  :rest                  | _     | _     => :resting
+  :rest                  | true  | false => :resting_elsewhere
+  :rest                  | false | true  => :resting
 }
 
 fn History.mark_by(self, entry: Entry, day: Int) -> Mark {

@@ -153,10 +153,23 @@ fn Season.count(self, letters: [u8]) -> Int {
   (since.last() else "").bytes.count(letter => letter is 'o' | 'c')
 }
 
+// The records, if the crew had duty on each of these days that it hadn't planned to rest.
+fn Season.with_crew_sent(self, crew: Int, from: Int, to: Int) -> Season {
+  rests = @logged.filter(each => each.person is none and each.crew == crew and each.is_rest)
+  var sent = copy self
+  for day in from..=to {
+    if rests.any(rest => rest.first <= day <= rest.last) { continue }
+    sent.logged.push(Logged { person: none, crew, is_rest: false, first: day, last: day })
+  }
+
+  sent
+}
+
 // Why they couldn't work with the crew, for each day from `from` to `to`.
 fn Season.excuses(self, person: Int, crew: Int, from: Int, to: Int) -> List<Text?> {
   var lived = @letters(person, first_day, from - 1), excuses = List<Text?>()
   recorded = @letters(person, from, last_day)
+  if_sent = @with_crew_sent(crew, from, to).letters(person, from, to)
   for day in from..=to {
     var booked = 0, room = 0
     for later in day + 1..=last_day {
@@ -181,7 +194,15 @@ fn Season.excuses(self, person: Int, crew: Int, from: Int, to: Int) -> List<Text
       else => none
     }
 
-    lived.push(if excuse is none { 'c' } else { recorded[day - from] })
+    lived.push(
+      if excuse is none {
+        'c'
+      } else if excuse == "resting" {
+        if_sent[day - from]
+      } else {
+        recorded[day - from]
+      }
+    )
     excuses.push(excuse)
   }
 

@@ -12,7 +12,8 @@ spec fn follows_the_records(
     works =
       may_work(known, crew_id, days, days.first + at, planned[..at].map(each => each.kind), limits)
     (day.absence is none) == works
-      and day.kind == if works { :duty } else { history.kind_on(known.history, days.first + at) }
+      and day.kind
+        == if works { :duty } else { kind_if_absent(known.history, crew_id, days.first + at) }
   }
 }
 
@@ -55,6 +56,13 @@ pub proof fn a_planned_rest_outlasts_the_booking(
       and not entry.is_own
       and entry.activity == :rest
       and entry.days.has(day)
+  }
+
+  // The database refuses two crews for one person on one day.
+  require every one in booked.stays {
+    every other in booked.stays {
+      if one.days.has(day) and other.days.has(day) { one.crew_id == other.crew_id }
+    }
   }
 
   claim if days_planned(known, added.crew_id, days, day + 1, limits).last() is some(:rest) {
