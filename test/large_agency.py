@@ -1,42 +1,9 @@
 #!/usr/bin/env python3
 """Runs the built program on a large agency: 500 crews of 20, with three seasons of records."""
-import datetime, json, os, subprocess, time, urllib.error, urllib.request
 from concurrent.futures import ThreadPoolExecutor
+from harness import START, call, day, proposal, sql, timed, with_server
 
-TOKEN = "a token for the large agency"
 CREWS, SIZE = 500, 20
-START = datetime.datetime.now(datetime.timezone.utc).date() + datetime.timedelta(20)
-
-
-def day(offset):
-    return str(START + datetime.timedelta(offset))
-
-
-def call(method, path, body=None, token=TOKEN):
-    request = urllib.request.Request(
-        os.environ["URL"] + path,
-        method=method,
-        data=None if body is None else json.dumps(body).encode(),
-        headers={"authorization": f"Bearer {token}", "content-type": "application/json"},
-    )
-    with urllib.request.urlopen(request, timeout=60) as reply:
-        return json.loads(reply.read() or "null")
-
-
-def timed(title, *request):
-    began = time.monotonic()
-    reply = call(*request)
-    print(f"{title}: {time.monotonic() - began:.2f} s")
-    return reply
-
-
-def wait_until_up():
-    for _ in range(300):
-        try:
-            return urllib.request.urlopen(os.environ["URL"] + "/healthz", timeout=5)
-        except OSError:
-            time.sleep(0.1)
-    raise SystemExit("the server didn't start")
 
 
 def fill_database():
@@ -61,15 +28,7 @@ def fill_database():
         select id, 'assignment', 'A fire', '{day(-6)}', '{day(-1)}' from crew where id % 2 = 1;
       analyze
     """
-    subprocess.run(["psql", "-q", os.environ["DATABASE_URL"], "-c", statements], check=True)
-
-
-def proposal(first, last, travel):
-    return {
-        "first_day": day(first),
-        "last_day": day(last),
-        "travel": {"days_out": travel, "days_home": travel},
-    }
+    sql(statements)
 
 
 def check():
@@ -108,10 +67,4 @@ def check():
     assert len(timed("latest day", "POST", "/offers", latest)["unable"]) == CREWS
 
 
-server = subprocess.Popen([os.environ["PROGRAM"]], env={**os.environ, "ADMIN_TOKEN": TOKEN})
-try:
-    wait_until_up()
-    check()
-finally:
-    server.terminate()
-    server.wait()
+with_server(check)
