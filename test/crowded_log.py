@@ -1,0 +1,48 @@
+#!/usr/bin/env python3
+"""One crew's log, however repetitive, mustn't stop the search that every dispatcher depends on."""
+from harness import START, call, day, proposal, sql, timed, with_server
+
+
+def expect_answers(title):
+    offered = timed(f"offers, {title}", "POST", "/offers", proposal(1, 10, 1))["offered"]
+    assert [offer["name"] for offer in offered] == ["Tidy"]
+    page = timed(f"forecasts, {title}", "GET", f"/forecasts?from={day(0)}")["items"]
+    assert [each["complete_days"] for each in page] == [0, 14]
+    assert call("GET", f"/firefighters/1/duty?through={day(0)}")["duty_days"] == 365
+
+
+def repeat_entry(times):
+    sql(f"""
+      insert into entry (crew_id, activity, first_day, last_day)
+        select 1, 'travel', date '{day(-365)}' + n % 100, date '{day(-1)}' - n % 101
+        from generate_series(0, {times - 1}) n
+    """)
+
+
+def check():
+    call("PUT", "/limits", {"max_duty_days": 14, "rest_days": 2})
+    call("POST", "/crew-types", {"name": "Hand crew", "min_size": 20, "required": {}})
+    call("POST", "/accounts", {"name": "Lee", "role": "leader"})
+    for name in ["Crowded", "Tidy"]:
+        call("POST", "/crews", {"name": name, "crew_type_id": 1, "leader_id": 2})
+
+    # The first crew has a membership for each person and day.
+    sql(f"""
+      insert into firefighter (name, qualifications)
+        select 'Firefighter ' || n, '[]' from generate_series(1, 40) n;
+      insert into membership (crew_id, firefighter_id, first_day, last_day)
+        select 1, id, date '{START}' + n, date '{START}' + n
+        from generate_series(1, 20) id, generate_series(-365, 20) n;
+      insert into membership (crew_id, firefighter_id, first_day)
+        select 2, id, '{START}' from generate_series(21, 40) id
+    """)
+
+    repeat_entry(100)
+    expect_answers("100 overlapping entries")
+
+    # A client that's stuck in a loop could send this many in a few minutes.
+    repeat_entry(100_000)
+    expect_answers("100,000 more")
+
+
+with_server(check)
