@@ -15,6 +15,12 @@ pub fn Span.has(self, day: Int) -> Bool { @first <= day <= @last }
 
 pub fn Span.overlaps(self, other: Span) -> Bool { @first <= other.last and other.first <= @last }
 
+pub fn Span.shared_with(self, other: Span) -> Span {
+  claim every day: Int { result.has(day) == (@has(day) and other.has(day)) }
+
+  Span { first: max(@first, other.first), last: min(@last, other.last) }
+}
+
 const start_of_time: DayNumber = -719_528     // 0000-01-01
 pub const end_of_time: DayNumber = 2_932_896  // 9999-12-31
 

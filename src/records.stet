@@ -38,11 +38,18 @@ pub fn histories_since(edit tx: Tx, firefighter_ids: [Int], since: Date) -> Map<
     """)
 
   crew_ids = Set.of(stays.map(stay => stay.crew_id)).keys()
+
+  // Like entries are merged, so a log that repeats itself costs no more to count from.
   rows = tx.all<EntryRow>("""
-    select crew_id, firefighter_id, activity, first_day, last_day from {access.entries()}
-    where last_day >= {since} and (
-      firefighter_id = any({firefighter_ids})
-      or (firefighter_id is null and crew_id = any({crew_ids})))
+    select crew_id, firefighter_id, activity, lower(days) as first_day, upper(days) - 1 as last_day
+    from (
+      select crew_id, firefighter_id, activity,
+        unnest(range_agg(daterange(first_day, last_day, '[]'))) as days
+      from {access.entries()}
+      where last_day >= {since} and (
+        firefighter_id = any({firefighter_ids})
+        or (firefighter_id is null and crew_id = any({crew_ids})))
+      group by crew_id, firefighter_id, activity) merged
     """)
 
   var histories = Map.of(firefighter_ids, id => (id, History {}))
@@ -59,7 +66,9 @@ pub fn histories_since(edit tx: Tx, firefighter_ids: [Int], since: Date) -> Map<
     edit history = histories.get(row.firefighter_id) else panic("it was asked for")
     history.stays.push(Stay { crew_id: row.crew_id, days })
     for entry in crew_logs.get(row.crew_id) else panic("it was asked for") {
-      if entry.days.overlaps(days) { history.entries.push(entry) }
+      if entry.days.overlaps(days) {
+        history.entries.push(Entry { ..entry, days: entry.days.shared_with(days) })
+      }
     }
   }
 
