@@ -1,9 +1,10 @@
 #!/usr/bin/env python3
 """Runs the built program on crews of the largest type: 200 people, with 100 qualifications each."""
 import json
-from harness import START, call, day, sql, timed, with_server
+from harness import START, call, day, proposal, sql, timed, with_server
 
-CREWS, SIZE = 10, 200
+# This is a whole page of forecasts, and a whole batch of a search.
+CREWS, SIZE = 25, 200
 CODES = [f"QUALIFICATION{n:03}" for n in range(100)]
 
 
@@ -28,9 +29,21 @@ def fill_database():
 
 def check():
     fill_database()
-    call("PUT", "/limits", {"max_duty_days": 14, "rest_days": 2})
-    page = timed("forecasts", "GET", f"/forecasts?from={day(0)}")["items"]
-    assert [each["complete_days"] for each in page] == [14] * CREWS
+    for limit in [14, 365]:
+        call("PUT", "/limits", {"max_duty_days": limit, "rest_days": 2})
+        page = timed(f"forecasts, limit {limit}", "GET", f"/forecasts?from={day(0)}")["items"]
+        assert [each["complete_days"] for each in page] == [limit] * CREWS
+        for each in page:
+            assert len(each["shortages"]) == 51
+            essential = [one["is_essential"] for one in each["replacements"]]
+            assert essential == [False] * (SIZE // 2) + [True] * (SIZE // 2)
+
+        fits = timed("a trip that just fits", "POST", "/offers", proposal(2, limit - 3, 2))
+        assert [len(offer["replacements"]) for offer in fits["offered"]] == [SIZE // 2] * CREWS
+
+        longest = timed("the longest trip", "POST", "/offers", proposal(14, 378, 14))
+        short_from = [each["shortages"][0]["from"] for each in longest["unable"]]
+        assert short_from == [day(limit - 14)] * CREWS
 
 
 with_server(check)
