@@ -19,10 +19,6 @@ pub fn add_routes(edit router: http.Router<Text>) {
 // A qualification with no `valid_through` doesn't expire.
 pub data Qualification is Json { code: QualificationCode, valid_through: Day? = none }
 
-pub fn Qualification.is_valid_on(self, day: Int) -> Bool {
-  day <= (@valid_through else return true).day_number()
-}
-
 pub data Firefighter is Json, Row {
   id: Int,
   name: Text,

@@ -1,5 +1,6 @@
 // Predicts how long a crew can stay complete, if it works every day that isn't a planned rest.
 import json { Json }
+import tasks
 import time { Date, DayNumber }
 import server/db { Page, Tx }
 import server/http { SignedIn }
@@ -80,8 +81,10 @@ fn Forecast.of(roster: Roster, from: Date, in_force: Limits) -> Forecast {
 fn forecast(edit tx: Tx, wanted: [Crew], question: Question) -> List<Forecast> {
   in_force = limits.current(edit tx)
   from: Date = question.from else today.date()
-  rosters.load(edit tx, wanted, days_ahead(from.day_number()), in_force)
-    .map(roster => Forecast.of(roster, from, in_force))
+  rosters.load(edit tx, wanted, days_ahead(from.day_number()), in_force).map(roster => {
+    _ = tasks.yield_now()
+    Forecast.of(roster, from, in_force)
+  })
 }
 
 fn show_forecast(_: SignedIn<Text>, edit tx: Tx, id: Int, question: Question) -> Forecast {

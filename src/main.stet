@@ -32,7 +32,8 @@ pub fn add_routes(edit router: http.Router<Text>) {
   entries.add_routes(edit router)
   duty_report.add_routes(edit router)
 
-  // A year's plan for 25 crews takes about 150 ms, which is too near the usual limit.
+  // The limit is on each stretch of work, and these yield between crews. But reading 25 of the
+  // largest crews is one stretch, which is too near the usual limit.
   router.with(http.Options { cpu: 2s }, group => {
     forecasts.add_routes(edit group)
     offers.add_routes(edit group)

@@ -2,6 +2,7 @@
 import error
 import json { Json }
 import sql { Row }
+import tasks
 import time { Date, DayNumber }
 import server/db { Tx }
 import server/http
@@ -152,7 +153,7 @@ fn judge(
 
 data Commitment is Row { crew_id: Int, first_day: Day, last_day: Day }
 
-// Reading this many at a time bounds a request's memory, and lets other requests have their turns.
+// Reading this many at a time bounds a request's memory.
 const crews_per_batch = 25
 
 fn find_offers(_: Dispatcher, edit tx: Tx, proposal: Proposal) -> Answer {
@@ -179,6 +180,7 @@ fn find_offers(_: Dispatcher, edit tx: Tx, proposal: Proposal) -> Answer {
         and activity <> {Activity.rest} and last_day >= {now}
       """)
     for roster in rosters.load(edit tx, batch, widest, in_force) {
+      _ = tasks.yield_now()  // If the request is canceled, the next batch's first read fails.
       own = commitments
         .filter(each => each.crew_id == roster.crew.id)
         .map(each => Span.of_dates(each.first_day, each.last_day))

@@ -58,11 +58,17 @@ pub spec fn is_stand_down_day(tour: Tour, given: DayNumber?) -> Bool {
 
 // ## Shortages
 
-fn Member.holds(self, need: Need, day: Int) -> Bool {
-  claim result == is_qualified(@firefighter, need, day)
+// The last day on which they count toward the need, if they ever do.
+fn Member.qualified_through(self, need: Need) -> DayNumber? {
+  claim every day: DayNumber {
+    is_qualified(@firefighter, need, day) == (result is some(last) and day <= last)
+  }
 
-  code = need.qualification else return true
-  @firefighter.qualifications.value.any(held => held.code == code and held.is_valid_on(day))
+  code = need.qualification else return history.end_of_time
+  @firefighter.qualifications.value
+    .filter(held => held.code == code)
+    .map(held => held.valid_through.map(last => last.day_number()) else history.end_of_time)
+    .max()
 }
 
 // Why the crew can't count on a member on one of its days, if it can't.
@@ -82,19 +88,77 @@ fn Tour.absence(self, member: Member, day: Int) -> Absence? {
   none
 }
 
-fn Tour.available(self, need: Need, day: Int) -> Int {
-  require @days.has(day)
-  claim result == headcount(self, need, day)
+// Whether the crew can count on the member, for each of its days.
+fn Tour.presence(self, member: Member) -> List<Bool> {
+  require member.plan.size == @days.last - @days.first + 1
+  claim result.size == member.plan.size
+  claim every at, is_there in result { is_there == is_present(self, member, @days.first + at) }
 
-  @members.count(member => @absence(member, day) is none and member.holds(need, day))
+  List.filled_by(member.plan.size, at => @absence(member, @days.first + at) is none)
 }
 
-fn Tour.first_day_short_of(self, need: Need) -> DayNumber? {
-  claim if result is some(day) { @days.has(day) and not is_met(self, need, day) }
-  claim every day in @days.first..(result else @days.last + 1) { is_met(self, need, day) }
+// How many count toward a need, on each of a tour's days.
+data Supply { need: Need, available: List<Int> }
+
+spec fn is_supply(tour: Tour, supply: Supply) -> Bool {
+  supply.available.size == max(tour.days.last - tour.days.first + 1, 0)
+    and every day in tour.days.first..tour.days.last + 1 {
+      supply.available[day - tour.days.first] == headcount(tour, supply.need, day)
+    }
+}
+
+spec fn are_supplies(tour: Tour, supplies: [Supply]) -> Bool {
+  supplies.size == tour.needs.size
+    and every at, need in tour.needs { supplies[at].need == need and is_supply(tour, supplies[at]) }
+}
+
+fn Tour.supply_of(self, need: Need, presences: [List<Bool>]) -> Supply {
+  proved require presences.size == @members.size and every n, presence in presences {
+    presence.size == @members[n].plan.size and every at, is_there in presence {
+      is_there == is_present(self, @members[n], @days.first + at)
+    }
+  }
+
+  claim result.need == need and is_supply(self, result)
+
+  var available = List.filled(max(@days.last - @days.first + 1, 0), 0)
+  for done, member in @members {
+    invariant every at, count in available {
+      count == @members[..done].count(each => {
+        is_present(self, each, @days.first + at)
+          and is_qualified(each.firefighter, need, @days.first + at)
+      })
+    }
+
+    last = member.qualified_through(need) else continue
+    for at, is_there in presences[done] {
+      if is_there and @days.first + at <= last { available[at] += 1 }
+    }
+  }
+
+  Supply { need, available }
+}
+
+// Who is there doesn't depend on the need, and what they hold doesn't depend on the day. Working
+// out each just once is what keeps a large crew quick.
+fn Tour.supplies(self) -> List<Supply> {
+  claim are_supplies(self, result)
+
+  presences = @members.map(member => @presence(member))
+  @needs.map(need => @supply_of(need, presences))
+}
+
+fn Tour.first_day_short_of(self, supply: Supply) -> DayNumber? {
+  claim if is_supply(self, supply) and result is some(day) {
+    @days.has(day) and not is_met(self, supply.need, day)
+  }
+
+  claim if is_supply(self, supply) {
+    every day in @days.first..(result else @days.last + 1) { is_met(self, supply.need, day) }
+  }
 
   for day in @days.first..@days.last + 1 {
-    if @available(need, day) < need.count { return day }
+    if supply.available[day - @days.first] < supply.need.count { return day }
   }
 
   none
@@ -104,7 +168,7 @@ fn Tour.first_day_short_of(self, need: Need) -> DayNumber? {
 pub fn Tour.stand_down_day(self) -> DayNumber? {
   claim is_stand_down_day(self, result)
 
-  @needs.filter_map(need => @first_day_short_of(need)).min()
+  @supplies().filter_map(supply => @first_day_short_of(supply)).min()
 }
 
 pub fn Tour.stand_down_on(self) -> Date? {
@@ -143,26 +207,28 @@ pub spec fn lists_shortages(tour: Tour, listed: [Shortage]) -> Bool {
     and every at in 1..listed.size { listed[at - 1].from <= listed[at].from }
 }
 
-fn Tour.shortage_of(self, need: Need) -> Shortage? {
-  claim if result is some(shortage) {
-    is_shortage_of(self, need, shortage)
-  } else {
-    every day in @days.first..@days.last + 1 { is_met(self, need, day) }
+fn Tour.shortage_of(self, supply: Supply) -> Shortage? {
+  claim if is_supply(self, supply) {
+    if result is some(shortage) {
+      is_shortage_of(self, supply.need, shortage)
+    } else {
+      every day in @days.first..@days.last + 1 { is_met(self, supply.need, day) }
+    }
   }
 
-  day = try @first_day_short_of(need)
+  day = try @first_day_short_of(supply)
   Shortage {
     from: Date.from_day_number(day),
-    qualification: need.qualification,
-    needed: need.count,
-    available: @available(need, day),
+    qualification: supply.need.qualification,
+    needed: supply.need.count,
+    available: supply.available[day - @days.first],
   }
 }
 
 pub fn Tour.shortages(self) -> List<Shortage> {
   claim lists_shortages(self, result)
 
-  @needs.filter_map(need => @shortage_of(need)).sorted_by(shortage => shortage.from)
+  @supplies().filter_map(supply => @shortage_of(supply)).sorted_by(shortage => shortage.from)
 }
 
 // ## Replacements
@@ -227,26 +293,39 @@ pub proof fn a_replacement_is_just_in_time(tour: Tour, member: Member, day: Int)
   claim every at in leaves..stops { member.plan[at].absence is none }
 }
 
-fn Tour.replacement(self, member: Member, day: DayNumber, reason: Absence) -> Replacement {
+fn Tour.replacement(
+  self,
+  member: Member,
+  day: DayNumber,
+  reason: Absence,
+  supplies: [Supply],
+) -> Replacement {
   require @days.has(day)
   claim result.needed_on.day_number() == day
-  claim if drops_out(self, member, day) { is_replacement_for(self, member, result) }
+  claim if are_supplies(self, supplies) and drops_out(self, member, day) {
+    is_replacement_for(self, member, result)
+  }
 
   Replacement {
     needed_on: Date.from_day_number(day),
     firefighter_id: member.firefighter.id,
     name: member.firefighter.name,
     reason,
-    is_essential: @needs.any(
-      need => member.holds(need, day) and @available(need, day) < need.count
-    ),
+    is_essential: supplies.any(supply => {
+      supply.available[day - @days.first] < supply.need.count
+        and member.qualified_through(supply.need) is some(last)
+        and day <= last
+    }),
   }
 }
 
-fn Tour.replacements_for(self, member: Member) -> List<Replacement> {
+fn Tour.replacements_for(self, member: Member, supplies: [Supply]) -> List<Replacement> {
   require member.plan.size == @days.last - @days.first + 1
-  claim every each in result { is_replacement_for(self, member, each) }
-  claim lists_each_drop(self, member, @days.last + 1, result)
+  claim if are_supplies(self, supplies) {
+    every each in result { is_replacement_for(self, member, each) }
+  }
+
+  claim if are_supplies(self, supplies) { lists_each_drop(self, member, @days.last + 1, result) }
 
   var found = List<Replacement>()
   var was_expected = not (member.plan.first()?.absence is some(:not_in_crew))
@@ -259,7 +338,10 @@ fn Tour.replacements_for(self, member: Member) -> List<Replacement> {
       }
 
     absence = @absence(member, day)
-    if was_expected and absence is some(reason) { found.push(@replacement(member, day, reason)) }
+    if was_expected and absence is some(reason) {
+      found.push(@replacement(member, day, reason, supplies))
+    }
+
     was_expected = absence is none
   }
 
@@ -271,7 +353,8 @@ fn Tour.replacements_for(self, member: Member) -> List<Replacement> {
 pub fn Tour.replacements(self) -> List<Replacement> {
   claim lists_replacements(self, result)
 
+  supplies = @supplies()
   @members
-    .flat_map(member => @replacements_for(member))
+    .flat_map(member => @replacements_for(member, supplies))
     .sorted_by(replacement => replacement.needed_on)
 }
