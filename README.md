@@ -98,7 +98,8 @@ These hold for any limits, and for any records that the calculation is given.
 **Offers and forecasts,** from a crew's needs and its people's records
 - A crew is offered exactly if it needn't have left already, has no other duty, and has enough
   people and valid qualifications on every day from leaving to getting home. The offer has those two
-  dates.
+  dates, and the stand-down day of a forecast from the first. Any other crew's `reason` is the first
+  of those three conditions that it fails.
 - Someone counts toward a crew on a day only if they can also work the days to travel out and home.
   So from that day until they're home, they're within the limit by their whole history. They count
   toward a qualification only on the days that it's valid.
@@ -120,8 +121,8 @@ These hold for any limits, and for any records that the calculation is given.
 ### Only tested
 - The SQL. The proofs suppose that it returns the right people, needs and commitments, and all of
   their records from the day that it's asked for.
-- Gathering counts, forecasts and offers into a reply, the order of offers, an offer's
-  `stand_down_on`, each `reason`, and that no replacement or shortage is listed twice.
+- Gathering counts, forecasts and offers into a reply, the order of offers, a replacement's
+  `reason`, and that no replacement or shortage is listed twice.
 - Who may call what.
 
 The tests compare whole forecasts and offers with a plain model, on random seasons with five pairs

@@ -122,10 +122,25 @@ fn judge(
   }
 
   claim if result is :unable(unable) and unable.reason == :incomplete {
-    unable.crew_id == roster.crew.id
-      and not unable.shortages.is_empty()
+    not unable.shortages.is_empty()
       and readiness.lists_shortages(planned, unable.shortages)
       and readiness.lists_replacements(planned, unable.replacements)
+  }
+
+  claim if result is :offered(offer) {
+    readiness.is_stand_down_day(
+      forecasts.open_ended(roster, days.first, in_force),
+      offer.stand_down_on.map(date => date.day_number()),
+    )
+  }
+
+  // Otherwise an incomplete crew could be given another reason, and its shortages left out.
+  claim if result is :unable(unable) {
+    unable.crew_id == roster.crew.id
+      and (unable.reason == :too_late) == (days.first < now)
+      and (unable.reason == :committed)
+        == (now <= days.first
+          and any other in commitments { other.first <= days.last and days.first <= other.last })
   }
 
   proof rosters.read_for_later_days(roster, earliest, days.first, in_force)
