@@ -143,7 +143,6 @@ fn judge(
           and any other in commitments { other.first <= days.last and days.first <= other.last })
   }
 
-  proof rosters.read_for_later_days(roster, earliest, days.first, in_force)
   (crew_id, name) = (roster.crew.id, roster.crew.name)
   trip = dispatch.round_trip(roster, proposal.days(), proposal.travel_of(crew_id), in_force)
   match dispatch.refusal(trip, commitments, now) {

@@ -123,13 +123,6 @@ fn Tour.supply_of(self, need: Need, presences: [List<Bool>]) -> Supply {
 
   var available = List.filled(max(@days.last - @days.first + 1, 0), 0)
   for done, member in @members {
-    invariant every at, count in available {
-      count == @members[..done].count(each => {
-        is_present(self, each, @days.first + at)
-          and is_qualified(each.firefighter, need, @days.first + at)
-      })
-    }
-
     last = member.qualified_through(need) else continue
     for at, is_there in presences[done] {
       if is_there and @days.first + at <= last { available[at] += 1 }

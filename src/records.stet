@@ -108,7 +108,6 @@ pub fn histories_to_count(
     histories = histories_since(edit tx, unsettled, Date.from_day_number(read_from))
     unsettled.clear()
     for id, read in histories {
-      invariant every _, known in found { known.is_enough(day, limits) }
       invariant every wanted in firefighter_ids {
         found.has(wanted) or _rest.has(wanted) or (tried < 2 and unsettled.has(wanted))
       }

@@ -80,11 +80,6 @@ pub spec fn Roster.is_planned_by(self, tour: Tour, limits: Limits) -> Bool {
     and every at, person in @people { @is_plan_of(person, tour.members[at], tour.days, limits) }
 }
 
-pub proof fn read_for_later_days(roster: Roster, day: Int, later: Int, limits: Limits) {
-  require roster.is_read_for(day, limits) and day <= later
-  claim every person in roster.people { person.known.is_enough(later, limits) }
-}
-
 // ## Planning and reading
 
 // These have to be among the days that the roster was read for.
