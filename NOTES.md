@@ -16,6 +16,21 @@ The spec leaves these open. Each has the answer that the program gives today.
 6. **Must each person's qualification last until they're home?** No, only the crew's. Someone counts
    toward one through its last valid day, and another member may cover it after that. A lapse that
    leaves the crew short is listed as a shortage, and not as a replacement.
+7. **May an offer rely on a rest that nobody has recorded?** Yes, before later booked duty. A crew
+   with 14 days booked is offered 14 more that end two free days earlier. The offer doesn't say that
+   those must be rest, and until they're recorded so, the count reaches 28. The alternative is to
+   offer it only once that rest is recorded.
+8. **May a leader backdate a rest?** Yes, on days with no duty. So any leader can reset the count of
+   someone who was between crews, by backdating their membership over a rest. Their own rest stays
+   even if that membership is then deleted. The alternative is to leave past rest to the agency.
+9. **May a leader remove an entry for someone who isn't in their crew?** Yes, if it's in their
+   crew's log and takes away no worked day. That lets them cancel plans for someone who has left,
+   but also a booking that the agency put there. The alternative is that only the agency does both.
+10. **Should a plan save someone's days for later in a trip?** No. They're charged each day that
+    they could work, even in a stretch too short to travel out and home. So a crew can be refused
+    although it could cover the trip by keeping someone back.
+11. **Should there be a cap on what one leader records?** There's none, on entries, memberships or
+    a crew's members. Leaders are trusted not to fill the database.
 
 ## What must always hold
 1. My duty days follow me. Changing crews or fires never takes away a day that I've worked.
@@ -27,7 +42,7 @@ The spec leaves these open. Each has the answer that the program gives today.
    getting home.
 6. I'm never in two crews on the same day.
 7. Only my crew's leader or the agency records my days, and only the agency sets limits and
-   qualifications.
+   qualifications. Questions 8 and 9 say how far a leader's reach goes.
 
 ## Other rules
 - An entry for a whole crew applies to whoever is a member on each of its days, even if the
@@ -49,8 +64,11 @@ The spec leaves these open. Each has the answer that the program gives today.
 - In an offer, someone who drops out needs the trip's days home first, and someone who joins late
   needs its days out. A replacement's date is the day on which the one who drops out has to leave.
 - A forecast looks 366 days ahead. If the crew lasts that long, `stand_down_on` is null.
+- An offer's `stand_down_on` is a forecast's, so a crew that's kept longer has to be home before it.
 - An offer books nothing, so two dispatchers can be offered the same crew until its leader records
   the assignment.
+- ADMIN_TOKEN works until the setting is changed. A token that's issued for the same account works
+  beside it, and outlasts that change.
 - Everyone who is signed in can read every crew's and firefighter's records.
 - Dates are in 2000 to 2099. An entry is at most 366 days, each limit and a proposed assignment at
   most 365, and a proposal's travel at most 14 each way.

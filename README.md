@@ -86,7 +86,8 @@ These hold for any limits, and for any records that the calculation is given.
 
 **One person's days**
 - They can work a day exactly if they're in the crew, aren't resting or on duty of their own, and
-  that day and the days kept back for their booked duty fit within the limit.
+  that day and the days kept back for their booked duty fit within the limit. That supposes that
+  they work each earlier day that they can.
 - Enough is kept back: if they rest whenever they aren't booked, booked duty doesn't take them past
   the limit before their next full rest. If it would never take them past it, the day isn't held
   back.
@@ -119,8 +120,9 @@ These hold for any limits, and for any records that the calculation is given.
   comparison fails, are only tested.
 
 ### Only tested
-- The SQL. The proofs suppose that it returns the right people, needs and commitments, and all of
-  their records from the day that it's asked for.
+- Reading the records. The proofs suppose that this gives the right people, needs and commitments,
+  and all of their recorded days from the one that it's asked for. It merges like entries, and cuts
+  a crew's to each membership.
 - Gathering counts, forecasts and offers into a reply, the order of offers, a replacement's
   `reason`, and that no replacement or shortage is listed twice.
 - Who may call what.
@@ -129,4 +131,5 @@ The tests compare whole forecasts and offers with a plain model, on random seaso
 of limits, lapsing qualifications and each crew's own travel. Leaders also make random edits as days
 go by, and each has to be accepted or refused as the model says. A script runs the built program
 with 500 crews, 10,000 firefighters and three seasons of records. A search of all of those crews
-takes under a second, or about three for the longest trip.
+takes under a second, or about three for the longest trip. Two more scripts run it with 100,000
+overlapping entries in one crew's log, and with 25 crews of the largest type.
