@@ -3,19 +3,6 @@
 ## Open questions
 The spec leaves these open. Each has the answer that the program gives today.
 
-1. **Is a day with nothing recorded a day of rest?** No. It adds no duty, but it isn't rest either,
-   and it breaks a rest period. A forgotten entry then can't pass for a rest. The cost is that a
-   leader has to record a rest even between seasons.
-2. **May one person meet two required qualifications at once?** Yes. A crew boss who is also an EMT
-   counts for both, and once toward the crew's size. If they're separate posts, this offers too much.
-3. **Is a crew offered if it can only finish with a replacement?** Only once that replacement is
-   recorded as a member. Until then it's listed apart, with the dates and what it would lack.
-4. **Who may correct a day that was recorded as worked?** Only the agency, once that day has begun.
-5. **Do the limits differ by person, crew or season?** No. There's one pair for everybody, and a
-   change to it applies to past days too.
-6. **Must each person's qualification last until they're home?** No, only the crew's. Someone counts
-   toward one through its last valid day, and another member may cover it after that. A lapse that
-   leaves the crew short is listed as a shortage, and not as a replacement.
 7. **May an offer rely on a rest that nobody has recorded?** Yes, before later booked duty. A crew
    with 14 days booked is offered 14 more that end two free days earlier. The offer doesn't say that
    those must be rest, and until they're recorded so, the count reaches 28. The alternative is to
@@ -26,11 +13,6 @@ The spec leaves these open. Each has the answer that the program gives today.
 9. **May a leader remove an entry for someone who isn't in their crew?** Yes, if it's in their
    crew's log and takes away no worked day. That lets them cancel plans for someone who has left,
    but also a booking that the agency put there. The alternative is that only the agency does both.
-10. **Should a plan save someone's days for later in a trip?** No. They're charged each day that
-    they could work, even in a stretch too short to travel out and home. So a crew can be refused
-    although it could cover the trip by keeping someone back.
-11. **Should there be a cap on what one leader records?** There's none, on entries, memberships or
-    a crew's members. Leaders are trusted not to fill the database.
 
 ## What must always hold
 1. My duty days follow me. Changing crews or fires never takes away a day that I've worked.
@@ -45,6 +27,9 @@ The spec leaves these open. Each has the answer that the program gives today.
    qualifications. Questions 8 and 9 say how far a leader's reach goes.
 
 ## Other rules
+- A day with nothing recorded adds no duty, but it isn't rest either, and it breaks a rest period.
+  So a leader has to record a rest even between seasons.
+- There's one pair of limits for everybody, and a change to it applies to past days too.
 - An entry for a whole crew applies to whoever is a member on each of its days, even if the
   membership is recorded later. Someone's own entry stays with them after they leave.
 - Where entries share a day, duty wins over rest. The exception is someone's own rest, which excuses
@@ -54,6 +39,8 @@ The spec leaves these open. Each has the answer that the program gives today.
 - A leader records someone's own days only within one membership in that crew. The agency can record
   any, such as days before they joined.
 - A leader's change that would take away duty on today or an earlier day gets 409 `already_worked`.
+  Only the agency corrects such a day.
+- There's no cap on the entries or memberships that a leader records, or on a crew's members.
 - Until the agency sets limits, counts, forecasts and offers get 409 `limits_not_set`.
 - Planned entries count as if they'll happen, so a planned full rest resets a count for later days.
 - In a forecast or an offer, a member isn't counted on during a rest that only another crew gave
@@ -61,6 +48,15 @@ The spec leaves these open. Each has the answer that the program gives today.
   to reset their count, their present leader has to record it too.
 - Nobody is counted on for a day that would push their later, booked duty past the limit, unless
   enough days are free for a full rest in between. That rest still has to be recorded.
+- A plan doesn't save someone's days for later in a trip. They're charged each day that they could
+  work, even in a stretch too short to travel out and home. So a crew can be refused although it
+  could cover the trip by keeping someone back.
+- One person may meet several required qualifications at once, and counts once toward the size.
+- A crew's qualifications have to last until it's home, but each person's needn't. Someone counts
+  toward one through its last valid day, and another member may cover it after that. A lapse that
+  leaves the crew short is listed as a shortage, and not as a replacement.
+- A crew that can only finish with a replacement is offered once that person is recorded as a
+  member. Until then it's listed apart, with the dates and what it would lack.
 - In an offer, someone who drops out needs the trip's days home first, and someone who joins late
   needs its days out. A replacement's date is the day on which the one who drops out has to leave.
 - A forecast looks 366 days ahead. If the crew lasts that long, `stand_down_on` is null.
