@@ -2,6 +2,7 @@
 // simulated network and clock, which starts on 2027-03-01.
 import json
 import keys { FakeKeys }
+import time { Date }
 import server/db { Schema }
 import server/scenarios { Reply, TestClient, as_user }
 import server/test_db
@@ -18,6 +19,9 @@ pub fn test_keys() -> FakeKeys {
 pub fn with_server(settings: [Str] = [], scene: fn()) {
   test_db.run(main.main, database.Migrations.steps, settings: settings, scene)
 }
+
+// Day 0 is 2027-03-01.
+pub fn day(number: Int) -> Text { "{Date.from_day_number(20_878 + number)}" }
 
 fn with_token(name: Str, token: Str) -> TestClient {
   as_user(name).with_header("authorization", "Bearer {token}")
@@ -72,6 +76,16 @@ pub fn TestCrew.kept_by(self, other: TestClient) -> TestCrew { TestCrew { id: @i
 pub fn TestCrew.join(self, firefighter_id: Int, first_day: Str) -> Reply {
   body = json.object().int("firefighter_id", firefighter_id).text("first_day", first_day).finish()
   @leader.post("/crews/{@id}/memberships", body)
+}
+
+// Adds a membership that ends, and returns its id.
+pub fn TestCrew.join_for(self, firefighter_id: Int, first: Int, last: Int) -> Int {
+  body = json.object().int("firefighter_id", firefighter_id).text("first_day", day(first))
+  @leader.post("/crews/{@id}/memberships", body.text("last_day", day(last)).finish()).int_at("id")
+}
+
+pub fn TestCrew.remove_membership(self, id: Int) -> Reply {
+  @leader.delete("/crews/{@id}/memberships/{id}")
 }
 
 pub fn TestCrew.end_membership(self, id: Int, last_day: Str) -> Reply {

@@ -1,7 +1,7 @@
 import keys
 import tasks
 import server/scenarios
-import ./fixtures { add_account, add_crew, add_firefighter, agency, with_server }
+import ./fixtures { add_account, add_crew, add_firefighter, agency, day, duty_days, with_server }
 
 with scenarios
 with Keys, keys.KeyChecks = fixtures.test_keys()
@@ -55,5 +55,38 @@ test "a membership needs a real firefighter, and can't end before it begins" {
     expect alpine.end_membership(id, "2027-03-04").status() == 400
     expect alpine.leader.patch("/crews/{alpine.id}/memberships/{id}", "\{}").status() == 400
     expect alpine.end_membership(id, "2027-03-05").status() == 204
+  })
+}
+
+test "a leader can't delete a stranger's membership and leave behind the rest that they gave her" {
+  with_server(() => {
+    fixtures.set_limits(14, 2)
+    (alpine, basin, cy) = (add_crew("alpine"), add_crew("basin"), add_firefighter("Cy"))
+    _ = basin.join_for(cy, -14, -3)
+    _ = basin.record("assignment", day(-14), day(-3))
+
+    membership = alpine.join_for(cy, -2, -1)
+    rest = alpine.record("rest", day(-2), day(-1), cy).int_at("id")
+    expect duty_days(cy, day(0)) == 0
+    refused = alpine.remove_membership(membership)
+    expect refused.status() == 409 and refused.text_at("code") == "has_entries"
+    expect alpine.end_membership(membership, day(-2)).status() == 204
+    expect alpine.remove_membership(membership).text_at("code") == "has_entries"
+
+    expect alpine.remove_entry(rest).status() == 204
+    expect alpine.remove_membership(membership).status() == 204
+    expect duty_days(cy, day(0)) == 12
+  })
+}
+
+test "an entry in another membership doesn't hold one back, and none holds the agency back" {
+  with_server(() => {
+    (alpine, cy) = (add_crew("alpine"), add_firefighter("Cy"))
+    (first, second) = (alpine.join_for(cy, 1, 5), alpine.join_for(cy, 10, 15))
+    rest = alpine.record("rest", day(12), day(13), cy).int_at("id")
+    expect alpine.remove_membership(first).status() == 204
+    expect alpine.remove_membership(second).text_at("code") == "has_entries"
+    expect alpine.kept_by(agency()).remove_membership(second).status() == 204
+    expect agency().get("/crews/{alpine.id}/entries").int_at("items.0.id") == rest
   })
 }
