@@ -90,3 +90,61 @@ test "an entry in another membership doesn't hold one back, and none holds the a
     expect agency().get("/crews/{alpine.id}/entries").int_at("items.0.id") == rest
   })
 }
+
+test "a membership is held back by just the days, from its first on, that no other there covers" {
+  with_server(() => {
+    (alpine, basin) = (add_crew("alpine"), add_crew("basin"))
+    (cy, di) = (add_firefighter("Cy"), add_firefighter("Di"))
+    _ = (alpine.join_for(cy, 7, 7), alpine.join_for(cy, 8, 9), basin.join_for(cy, 10, 10))
+    _ = alpine.join(cy, day(11))
+
+    // None of these is Cy's own entry in Alpine's log, or a membership of hers.
+    _ = alpine.join(di, day(1))
+    _ = alpine.record("rest", day(1), day(12), di)
+    _ = alpine.record("rest", day(1), day(12))
+    _ = basin.kept_by(agency()).record("rest", day(1), day(12), cy)
+
+    var membership = alpine.join_for(cy, 3, 4)
+    for first in 1..=12 {
+      for last in first..=12 {
+        activity = ["travel", "assignment", "rest"][(first + last) % 3]
+        entry = alpine.kept_by(agency()).record(activity, day(first), day(last), cy).int_at("id")
+        reply = alpine.remove_membership(membership)
+        if [3, 4, 5, 6, 10].any(uncovered => first <= uncovered <= last) {
+          expect reply.text_at("code") == "has_entries"
+        } else {
+          expect reply.status() == 204
+          membership = alpine.join_for(cy, 3, 4)
+        }
+
+        expect alpine.remove_entry(entry).status() == 204
+      }
+    }
+  })
+}
+
+test "a membership that has worked days and entries is refused for the worked days" {
+  with_server(() => {
+    (alpine, ann) = (add_crew("alpine"), add_firefighter("Ann"))
+    membership = alpine.join_for(ann, -5, 5)
+    _ = alpine.record("assignment", day(-2), day(-1))
+    _ = alpine.record("rest", day(1), day(2), ann)
+    expect alpine.remove_membership(membership).text_at("code") == "already_worked"
+  })
+}
+
+test "a rest can't be recorded at the same time as its membership is deleted" {
+  with_server(() => {
+    (alpine, cy) = (add_crew("alpine"), add_firefighter("Cy"))
+    membership = alpine.join_for(cy, 1, 5)
+    statuses = tasks.map_index(2, i => {
+      if i == 0 {
+        alpine.record("rest", day(1), day(2), cy).status()
+      } else {
+        alpine.remove_membership(membership).status()
+      }
+    })
+
+    expect statuses == [201, 409] or statuses == [409, 204]
+  })
+}

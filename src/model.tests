@@ -342,6 +342,14 @@ fn Season.objection(self, after: Season, written: Logged? = none) -> Text? {
     }
   }
 
+  for gone in @joined.filter(each => not after.joined.any(kept => kept.id == each.id)) {
+    for entry in @logged.filter(each => each.crew == gone.crew and each.person == gone.person) {
+      for day in max(entry.first, gone.first)..entry.last + 1 {
+        if after.crew_of(gone.person, day) != gone.crew { return "has_entries" }
+      }
+    }
+  }
+
   none
 }
 
@@ -568,6 +576,7 @@ test "a leader's edit is refused just when the model objects, as the days go by"
       expect outcomes.has((kind, "already_worked")) == (kind != :join)
     }
 
+    expect outcomes.has((:remove_membership, "has_entries"))
     expect offers_seen > 0
   })
 }
