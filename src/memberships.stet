@@ -78,6 +78,28 @@ fn remove_membership(recorder: Recorder, edit tx: Tx, id: Int) {
   worked_days.change_memberships(recorder, edit tx, person, first_day, (same, rows) => {
     same.must_change("delete from {rows} where id = {id}")
   })
+
+  // This comes last, so that `already_worked` is the refusal if both apply.
+  if not recorder.is_agency and has_stray_entry(recorder, edit tx, person, first_day) {
+    fail error.conflict(
+      "This crew's log has entries for that firefighter. Remove those first.",
+      code: "has_entries",
+    )
+  }
+}
+
+// Whether the crew's log has their own entry on a day, from `since` on, when they aren't a member.
+// There's no last day, since a membership can be shortened before it's deleted.
+fn has_stray_entry(recorder: Recorder, edit tx: Tx, firefighter_id: Int, since: Day) -> Bool {
+  tx.one<Int>("""
+    select id from {recorder.entries()}
+    where firefighter_id = {firefighter_id} and last_day >= {since}
+      and not daterange(first_day, last_day, '[]') * daterange({since}, null) <@ (
+        select coalesce(range_agg(days), datemultirange()) from {recorder.memberships()}
+        where firefighter_id = {firefighter_id})
+    limit 1
+    """)
+    is not none
 }
 
 // The database refuses a second crew on the same day. This only words its refusal.

@@ -31,13 +31,18 @@ type Edit = join | move_membership_end | remove_membership | record | move_entry
 // Has the leader try an edit near today, which may be refused.
 fn TestCrew.try_edit(self, people: [Int], edit rng: random.Rng) {
   (person, first) = (people[rng.below(people.size)], rng.below(10) - 3)
-  membership = rng.choice(@list("memberships").map(each => each.id)) else 0
+  memberships = @list("memberships")
+  membership = rng.choice(memberships)
+    else Listed { id: 0, firefighter_id: person, first_day: day(first) }
   entry = rng.choice(@list("entries").map(each => each.id)) else 0
   reply = match Edit.all[rng.below(Edit.all.size)] {
     :join => @join(person, day(first))
-    :move_membership_end => @end_membership(membership, day(first))
-    :remove_membership => @remove_membership(membership)
-    :record => @record(["rest", "travel"][rng.below(2)], day(first), day(first + 1), person)
+    :move_membership_end => @end_membership(membership.id, day(first))
+    :remove_membership => @remove_membership(membership.id)
+    :record => {
+      on = if day(first) < membership.first_day { copy membership.first_day } else { day(first) }
+      @record(["rest", "travel"][rng.below(2)], on, on, membership.firefighter_id)
+    }
     :move_entry_end => @end_entry(entry, day(first))
     :remove_entry => @remove_entry(entry)
   }
