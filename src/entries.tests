@@ -1,6 +1,6 @@
 import keys
 import server/scenarios
-import ./fixtures { add_account, add_crew, add_firefighter, agency, with_server }
+import ./fixtures { add_account, add_crew, add_firefighter, agency, day, with_server }
 
 with scenarios
 with Keys, keys.KeyChecks = fixtures.test_keys()
@@ -67,6 +67,21 @@ test "a leader records someone's own days only while they're in the crew" {
     expect alpine.kept_by(agency()).record("travel", "2027-03-04", "2027-03-04", ann).status()
       == 201
     expect alpine.kept_by(agency()).record("travel", "2027-03-04", "2027-03-04", 99).status() == 404
+  })
+}
+
+test "a leader can't cancel a stranger's booking, but can for someone who has left" {
+  with_server(() => {
+    (alpine, ann, cy) = (add_crew("alpine"), add_firefighter("Ann"), add_firefighter("Cy"))
+    membership = alpine.join(ann, day(-30)).int_at("id")
+    booking = alpine.kept_by(agency()).record("assignment", day(5), day(10), cy).int_at("id")
+    refused = alpine.remove_entry(booking)
+    expect refused.status() == 409 and refused.text_at("code") == "not_a_member"
+    expect alpine.kept_by(agency()).remove_entry(booking).status() == 204
+
+    plan = alpine.record("assignment", day(5), day(10), ann).int_at("id")
+    expect alpine.end_membership(membership, day(2)).status() == 204
+    expect alpine.remove_entry(plan).status() == 204
   })
 }
 
