@@ -85,6 +85,23 @@ test "a leader can't cancel a stranger's booking, but can for someone who has le
   })
 }
 
+test "any membership in that crew lets its leader remove an entry, but never a worked day" {
+  with_server(() => {
+    (alpine, basin, cy) = (add_crew("alpine"), add_crew("basin"), add_firefighter("Cy"))
+    _ = basin.join_for(cy, -9, 20)
+    worked = alpine.kept_by(agency()).record("travel", day(-1), day(-1), cy).int_at("id")
+    expect alpine.remove_entry(worked).text_at("code") == "already_worked"
+
+    for (first, last) in [(-30, -20), (30, 40)] {
+      rest = alpine.kept_by(agency()).record("rest", day(-3), day(-2), cy).int_at("id")
+      expect alpine.remove_entry(rest).text_at("code") == "not_a_member"
+      membership = alpine.join_for(cy, first, last)
+      expect alpine.remove_entry(rest).status() == 204
+      _ = alpine.kept_by(agency()).remove_membership(membership)
+    }
+  })
+}
+
 // This runs many times, and loses a different reply inside `simulate` each time.
 test "a retry doesn't record an entry twice, even if a reply is lost" {
   with_server(() => {

@@ -350,6 +350,13 @@ fn Season.objection(self, after: Season, written: Logged? = none) -> Text? {
     }
   }
 
+  for gone in @logged.filter(each => not after.logged.any(kept => kept.id == each.id)) {
+    person = gone.person else continue
+    if not @joined.any(each => each.person == person and each.crew == gone.crew) {
+      return "not_a_member"
+    }
+  }
+
   none
 }
 

@@ -10,7 +10,7 @@ with scenarios
 with Keys, keys.KeyChecks = fixtures.test_keys()
 
 // A membership, or someone's own entry.
-data Listed { id: Int, firefighter_id: Int, first_day: Text }
+data Listed { id: Int, firefighter_id: Int, first_day: Text, last_day: Text? = none }
 
 fn TestCrew.list(self, rows: Str) -> List<Listed> {
   page = json.parse(agency().get("/crews/{@id}/{rows}").body)
@@ -20,6 +20,7 @@ fn TestCrew.list(self, rows: Str) -> List<Listed> {
       id: item.at("id").int(),
       firefighter_id: item.at("firefighter_id").int(),
       first_day: item.at("first_day").text(),
+      last_day: item.at("last_day").opt_text(),
     })
   }
 
@@ -66,6 +67,30 @@ test "whatever leaders do, what they've recorded for someone follows a membershi
           each => each.firefighter_id == entry.firefighter_id and each.first_day <= entry.first_day
         )
       }
+    }
+
+    expect entries_seen > 0
+  })
+}
+
+test "whatever leaders do, the entries of someone with no membership in their crew stay as they are" {
+  var rng = random.new(u64(each(0..3)))
+  with_server(() => {
+    both = [add_crew("alpine"), add_crew("basin")]
+    people = [add_firefighter("Ann"), add_firefighter("Bo"), add_firefighter("Cy")]
+    var entries_seen = 0
+    for _ in 0..100 {
+      (crew, first) = (both[rng.below(2)], rng.below(10) - 3)
+      if rng.below(4) == 0 {
+        (activity, person) = (["rest", "travel", "assignment"][rng.below(3)], people[rng.below(3)])
+        _ = crew.kept_by(agency()).record(activity, day(first), day(first + 3), person)
+      }
+
+      members = crew.list("memberships").map(each => each.firefighter_id)
+      before = crew.list("entries").filter(each => not members.has(each.firefighter_id))
+      crew.try_edit(people, edit rng)
+      expect crew.list("entries").filter(each => not members.has(each.firefighter_id)) == before
+      entries_seen += before.size
     }
 
     expect entries_seen > 0
