@@ -7,9 +7,6 @@ The spec leaves these open. Each has the answer that the program gives today.
    with 14 days booked is offered 14 more that end two free days earlier. The offer doesn't say that
    those must be rest, and until they're recorded so, the count reaches 28. The alternative is to
    offer it only once that rest is recorded.
-9. **May a leader remove an entry for someone who isn't in their crew?** Yes, if it's in their
-   crew's log and takes away no worked day. That lets them cancel plans for someone who has left,
-   but also a booking that the agency put there. The alternative is that only the agency does both.
 
 ## What must always hold
 1. My duty days follow me. Changing crews or fires never takes away a day that I've worked.
@@ -22,7 +19,8 @@ The spec leaves these open. Each has the answer that the program gives today.
 6. I'm never in two crews on the same day.
 7. Only my crew's leader or the agency records my days, and only the agency sets limits and
    qualifications.
-8. A leader can't delete my last membership and leave behind what they recorded for me.
+8. A leader can't delete my last membership and leave behind what they recorded for me, or delete my
+   entries if I have none in their crew.
 
 ## Other rules
 - A day with nothing recorded adds no duty, but it isn't rest either, and it breaks a rest period.
@@ -42,6 +40,8 @@ The spec leaves these open. Each has the answer that the program gives today.
 - A leader's DELETE of a membership gets 409 `has_entries` while that crew's log has the person's
   own entry on any day from its first day on, apart from days in their other memberships there.
   `already_worked` comes first. The agency may delete it, and the entries then stay.
+- A leader's DELETE of someone's own entry gets 409 `not_a_member` if that person has no membership
+  in the crew, past, present or planned. `already_worked` comes first. The agency may delete it.
 - There's no cap on the entries or memberships that a leader records, or on a crew's members.
 - Until the agency sets limits, counts, forecasts and offers get 409 `limits_not_set`.
 - Planned entries count as if they'll happen, so a planned full rest resets a count for later days.

@@ -102,4 +102,16 @@ fn remove_entry(recorder: Recorder, edit tx: Tx, id: Int) {
   worked_days.change_entries(recorder, edit tx, person, first_day, (same, rows) => {
     same.must_change("delete from {rows} where id = {id}")
   })
+
+  // This comes last, so that `already_worked` is the refusal if both apply. A membership on any
+  // days will do, since a leader cancels the plans of someone who has left.
+  if not recorder.is_agency and person is some(firefighter_id) {
+    _ = tx.one<Int>(
+      "select id from {recorder.memberships()} where firefighter_id = {firefighter_id} limit 1"
+    )
+      else fail error.conflict(
+        "That firefighter has no membership in this crew.",
+        code: "not_a_member",
+      )
+  }
 }
