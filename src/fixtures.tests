@@ -116,3 +116,10 @@ pub fn TestCrew.remove_entry(self, id: Int) -> Reply { @leader.delete("/crews/{@
 pub fn duty_days(firefighter_id: Int, through: Str) -> Int {
   agency().get("/firefighters/{firefighter_id}/duty?through={through}").int_at("duty_days")
 }
+
+// Asks for offers, with a day's travel each way.
+pub fn propose(first: Int, last: Int) -> Reply {
+  body = json.object().text("first_day", day(first)).text("last_day", day(last))
+  travel = json.object().int("days_out", 1).int("days_home", 1)
+  agency().post("/offers", body.object("travel", travel).finish())
+}
