@@ -14,10 +14,28 @@ import ./records
 
 pub data Person { firefighter: Firefighter, known: Countable }
 
-// `people` has everyone who's a member on any of the days that it was read for, once each.
-pub data Roster { crew: Crew, needs: List<Need>, people: List<Person> }
+// `people` has everyone who's a member on any of the days that it was read for, once each. Only
+// this module can build or change one, so what `load` claims of the needs holds wherever it goes.
+pub type Roster {
+  pub readonly crew: Crew,
+  pub readonly needs: List<Need>,
+  pub readonly people: List<Person>,
+}
 
 // ## The rule, for claims
+
+// Whether these are the type's size and each of its qualifications, and nothing else.
+spec fn are_needs_of(crew_type: CrewType, needs: [Need]) -> Bool {
+  needs.size == crew_type.required.value.size + 1
+    and (any need in needs {
+      need.qualification is none and need.count == crew_type.min_size
+    })
+    and every code, count in crew_type.required.value {
+      any need in needs {
+        need.qualification is some(needed) and needed == code and need.count == count
+      }
+    }
+}
 
 // Whether everyone's history goes back far enough to count from on `day`.
 pub spec fn Roster.is_read_for(self, day: Int, limits: Limits) -> Bool {
@@ -100,16 +118,7 @@ pub fn Roster.tour(self, days: Span, travel: Travel, limits: Limits) -> Tour {
 }
 
 fn needs_of(crew_type: CrewType) -> List<Need> {
-  claim result.size == crew_type.required.value.size + 1
-  claim any need in result {
-    need.qualification is none and need.count == crew_type.min_size
-  }
-
-  claim every code, count in crew_type.required.value {
-    any need in result {
-      need.qualification is some(needed) and needed == code and need.count == count
-    }
-  }
+  claim are_needs_of(crew_type, result)
 
   [Need { qualification: none, count: crew_type.min_size }]
     + crew_type.required.value.map((code, count) => Need { qualification: code, count })
@@ -121,6 +130,17 @@ pub fn load(edit tx: Tx, wanted: [Crew], days: Span, limits: Limits) -> List<Ros
   claim if succeeds {
     result.size == wanted.size and every at, roster in result {
       roster.crew == wanted[at] and roster.is_read_for(days.first, limits)
+    }
+  }
+
+  // Each crew has the needs of its own type, as the database gave it.
+  claim if succeeds {
+    any Tx.all<CrewType>(_, _) returned found {
+      every roster in result {
+        any crew_type in found {
+          crew_type.id == roster.crew.crew_type_id and are_needs_of(crew_type, roster.needs)
+        }
+      }
     }
   }
 
