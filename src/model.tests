@@ -147,10 +147,13 @@ fn Season.letters(self, person: Int, from: Int, to: Int) -> List<u8> {
   List.filled_by(to - from + 1, at => @letter(person, from + at))
 }
 
+fn Season.since_full_rest(self, letters: [u8]) -> Text {
+  "{letters.utf8_lossy()}".split_text("r".repeat(@rest_days)).list().last() else ""
+}
+
 // The duty among the letters that follow the last full rest.
 fn Season.count(self, letters: [u8]) -> Int {
-  since = "{letters.utf8_lossy()}".split_text("r".repeat(@rest_days)).list()
-  (since.last() else "").bytes.count(letter => letter is 'o' | 'c')
+  @since_full_rest(letters).bytes.count(letter => letter is 'o' | 'c' | 't')
 }
 
 // The records, if the crew had duty on each of these days that it hadn't planned to rest.
@@ -294,6 +297,57 @@ fn Season.replacements(self, trip: Trip) -> List<Replacement> {
   }
 
   found
+}
+
+data RestNeeded is Json {
+  firefighter_id: Int,
+  name: Text,
+  first_day: Text,
+  last_day: Text,
+  over_limit_on: Text,
+}
+
+// Their letters from `first_day` on, with a t for each day of the trip that they can work.
+fn Season.letters_on(self, trip: Trip, person: Int) -> List<u8> {
+  var lived = @letters(person, first_day, last_day)
+  for day in trip.from..=trip.to {
+    if @crew_of(person, day) != trip.crew { continue }
+    is_rested_here = @logged.any(each => {
+      each.crew == trip.crew
+        and (each.person else person) == person
+        and each.first <= day <= each.last
+    })
+
+    edit letter = lived[day - first_day]
+    if letter == 'r' and not is_rested_here { letter = '.' }
+    if trip.excuses_in(person, day, day).is_empty() { letter = 't' }
+  }
+
+  lived
+}
+
+fn Season.rests_needed(self, trip: Trip) -> List<RestNeeded> {
+  var found = List<RestNeeded>()
+  for person in 1..=people_count {
+    var lived = @letters_on(trip, person)
+    for at in trip.from - first_day..lived.size {
+      if not (lived[at] is 'o' | 'c') or @count(lived[..at + 1]) <= @max_duty_days { continue }
+      if not @since_full_rest(lived[..at + 1]).has('t') { continue }
+
+      var start = (lived[..at].find_last('t') else panic("it's in the count")) + 1
+      while lived[start..start + @rest_days].any(letter => letter is 'o' | 'c' | 't') { start += 1 }
+      for resting in start..start + @rest_days { lived[resting] = 'r' }
+      found.push(RestNeeded {
+        firefighter_id: person,
+        name: "{person}",
+        first_day: date(first_day + start),
+        last_day: date(first_day + start + @rest_days - 1),
+        over_limit_on: date(first_day + at),
+      })
+    }
+  }
+
+  found.sorted_by(rest => (rest.first_day[..], rest.firefighter_id))
 }
 
 fn Season.refusal(self, trip: Trip) -> Text? {
@@ -455,6 +509,7 @@ data Offer is Json {
   home_on: Text,
   stand_down_on: Text,
   replacements: List<Replacement>,
+  rests_needed: List<RestNeeded>,
 }
 
 data Unable is Json {
@@ -476,8 +531,8 @@ data Proposal is Json {
   crew_type_id: Int?,
 }
 
-// Returns how many crews were offered.
-fn Season.compare_offers(self, edit rng: random.Rng) -> Int {
+// Returns the offers.
+fn Season.compare_offers(self, edit rng: random.Rng) -> List<Offer> {
   first = rng.below(35)
   last = first + rng.below(@max_duty_days / 2 + 1)
   var proposal = Proposal {
@@ -509,6 +564,7 @@ fn Season.compare_offers(self, edit rng: random.Rng) -> Int {
         home_on: date(trip.to),
         stand_down_on: @shortages(@trip(crew, trip.from, last_day))[0].from,
         replacements,
+        rests_needed: @rests_needed(trip),
       })
       some(reason) if reason == "incomplete" => unable.push(Unable {
         crew_id: crew,
@@ -525,11 +581,11 @@ fn Season.compare_offers(self, edit rng: random.Rng) -> Int {
   reply = agency().post("/offers", json.encode(proposal))
   expect reply.json_at("offered") == json.encode(offered)
   expect reply.json_at("unable") == json.encode(unable)
-  offered.size
+  offered
 }
 
-// Returns how many crews were offered.
-fn Season.compare_answers(self, edit rng: random.Rng) -> Int {
+// Returns the offers.
+fn Season.compare_answers(self, edit rng: random.Rng) -> List<Offer> {
   for person in 1..=people_count {
     day = rng.below(60) - 20
     expect fixtures.duty_days(person, date(day)) == @count(@letters(person, first_day, day))
@@ -537,9 +593,9 @@ fn Season.compare_answers(self, edit rng: random.Rng) -> Int {
 
   for from in [-3, 0, 9, 20] { @compare_forecasts(from) }
 
-  var offers_seen = 0
-  for _ in 0..25 { offers_seen += @compare_offers(edit rng) }
-  offers_seen
+  var offered = List<Offer>()
+  for _ in 0..25 { offered.append(@compare_offers(edit rng)) }
+  offered
 }
 
 test "counts, forecasts and offers agree with the model" {
@@ -549,7 +605,7 @@ test "counts, forecasts and offers agree with the model" {
   var season = random_season(edit rng, max_duty_days, rest_days)
   with_server(() => {
     _ = season.send()
-    expect season.compare_answers(edit rng) > 0
+    expect not season.compare_answers(edit rng).is_empty()
   })
 }
 
@@ -559,7 +615,7 @@ test "a leader's edit is refused just when the model objects, as the days go by"
   var season = random_season(edit rng, 8, 2)
   with_server(() => {
     crews = season.send()
-    var outcomes = List<(Edit, Text?)>(), offers_seen = 0
+    var outcomes = List<(Edit, Text?)>(), offered = List<Offer>()
     for _ in 0..6 {
       // Each day a crew reports recent duty, so that there's always some to take away.
       (crew, today) = (1 + season.today % crew_count, season.today)
@@ -572,7 +628,7 @@ test "a leader's edit is refused just when the model objects, as the days go by"
         }
       }
 
-      offers_seen += season.compare_answers(edit rng)
+      offered.append(season.compare_answers(edit rng))
       scenarios.wait(24h)
       season.today += 1
     }
@@ -584,6 +640,6 @@ test "a leader's edit is refused just when the model objects, as the days go by"
     }
 
     expect outcomes.has((:remove_membership, "has_entries"))
-    expect offers_seen > 0
+    expect offered.any(offer => not offer.rests_needed.is_empty())
   })
 }

@@ -1,8 +1,9 @@
 // The rests that an offer says it relies on.
 import json
 import keys
+import random
 import server/scenarios
-import ./fixtures { TestCrew, add_crew, add_firefighter, agency, day, with_server }
+import ./fixtures { TestCrew, add_crew, add_firefighter, agency, day, duty_days, with_server }
 
 with scenarios
 with Keys, keys.KeyChecks = fixtures.test_keys()
@@ -103,5 +104,56 @@ test "a booking decades ahead needs a rest too, since days with no record aren't
   with_server(() => {
     _ = crew_of_two().record("travel", "2099-12-31", "2099-12-31", bo)
     expect rests_offered(2, 13) == listing([(bo, 15, 26_603)])
+  })
+}
+
+// This judges an offer by the counts from the records, once its leader has acted on it. Ann is the
+// whole crew, so she works every day of a trip that's offered.
+test "a trip and its listed rests never take booked duty past the limit, and each rest is needed" {
+  (limit, rest_days) = each((5, 2), (4, 1), (7, 3))
+  var rng = random.new(u64(limit))
+  with_server(() => {
+    fixtures.set_limits(limit, rest_days)
+    crew = add_crew("alpine").kept_by(agency())
+    _ = crew.join(add_firefighter("Ann"), day(-30))
+    var offers_seen = 0, rests_seen = 0
+    for _ in 0..40 {
+      var ids = List<Int>(), booked = List<Int>()
+      for _ in 0..4 {
+        (first, is_rest) = (rng.below(28) - 6, rng.below(4) == 0)
+        last = first + rng.below(limit)
+        who: Int? = if rng.below(2) == 0 { ann } else { none }
+        activity = if is_rest { "rest" } else { "travel" }
+        ids.push(crew.record(activity, day(first), day(last), who).int_at("id"))
+        if not is_rest {
+          booked.extend(List.filled_by(last - first + 1, at => first + at))
+        }
+      }
+
+      last = 2 + rng.below(limit - 2)
+      offer = fixtures.propose(2, last)
+      if offer.int_at("offered.size") == 1 {
+        offers_seen += 1
+        without_trip = booked.map(on => duty_days(ann, day(on)))
+        ids.push(crew.record("assignment", day(1), day(last + 1)).int_at("id"))
+        for at in 0..offer.int_at("offered.0.rests_needed.size") {
+          rests_seen += 1
+          rest = "offered.0.rests_needed.{at}"
+          expect duty_days(ann, offer.text_at("{rest}.over_limit_on")) > limit
+          (first_day, last_day) =
+            (offer.text_at("{rest}.first_day"), offer.text_at("{rest}.last_day"))
+          ids.push(crew.record("rest", first_day, last_day, ann).int_at("id"))
+        }
+
+        // Booked duty may be past the limit by itself.
+        for at, on in booked {
+          expect duty_days(ann, day(on)) <= max(limit, without_trip[at])
+        }
+      }
+
+      for id in ids { _ = crew.remove_entry(id) }
+    }
+
+    expect 0 < rests_seen < offers_seen
   })
 }
