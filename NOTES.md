@@ -1,12 +1,7 @@
 # Notes
 
 ## Open questions
-The spec leaves these open. Each has the answer that the program gives today.
-
-7. **May an offer rely on a rest that nobody has recorded?** Yes, before later booked duty. A crew
-   with 14 days booked is offered 14 more that end two free days earlier. The offer doesn't say that
-   those must be rest, and until they're recorded so, the count reaches 28. The alternative is to
-   offer it only once that rest is recorded.
+None.
 
 ## What must always hold
 1. My duty days follow me. Changing crews or fires never takes away a day that I've worked.
@@ -21,6 +16,9 @@ The spec leaves these open. Each has the answer that the program gives today.
    qualifications.
 8. A leader can't delete my last membership and leave behind what they recorded for me, or delete my
    entries if I have none in their crew.
+9. If I work an offered trip as planned and take the rests that it lists, that trip never takes me
+   past the limit on duty that's already booked.
+10. An offer lists a rest for me only if I'd pass the limit without one.
 
 ## Other rules
 - A day with nothing recorded adds no duty, but it isn't rest either, and it breaks a rest period.
@@ -49,7 +47,15 @@ The spec leaves these open. Each has the answer that the program gives today.
   them. Those days count as duty, which they'd be once this crew's work was recorded. For the rest
   to reset their count, their present leader has to record it too.
 - Nobody is counted on for a day that would push their later, booked duty past the limit, unless
-  enough days are free for a full rest in between. That rest still has to be recorded.
+  enough days are free for a full rest in between. The crew is offered before that rest is recorded.
+- An offer's `rests_needed` supposes that each member works every trip day that they can, and that
+  their other days are as recorded. On a trip day when they're in the crew, a rest that only another
+  crew gave them is taken as unrecorded. `over_limit_on` is the first day of recorded duty on which
+  their count would be past the limit and include a trip day. The rest is the earliest `rest_days`
+  in a row without duty after the last trip day that they'd work before then, and some may be rest
+  already. With that rest supposed too, they may need another.
+- A crew's assignment is duty for every member, even on days that its offer didn't count on them.
+  Its leader has to excuse them from those days, or their count will be higher than it supposed.
 - A plan doesn't save someone's days for later in a trip. They're charged each day that they could
   work, even in a stretch too short to travel out and home. So a crew can be refused although it
   could cover the trip by keeping someone back.

@@ -68,8 +68,13 @@ has to end before that day.
 **Offers** are in `offered`, with those that need the fewest replacements first. Every other crew is
 in `unable`, with a `reason`: `too_late` to leave, `committed` to other duty, or `incomplete`.
 
-Both list **replacements**: who drops out, the day that one is `needed_on`, whether they're
-essential, and a `reason`, which is `at_limit`, `resting`, `on_other_duty`, `not_in_crew` or
+An offer's **`rests_needed`** are the rests that it relies on, so that the trip doesn't take anyone
+past the limit on duty that's already booked. Each has `firefighter_id`, `name`, `first_day`,
+`last_day`, and `over_limit_on`, the day that they'd pass it otherwise. They're in order of
+`first_day` and then `firefighter_id`, and the crew's leader still has to record them.
+
+Forecasts and offers list **replacements**: who drops out, the day that one is `needed_on`, whether
+they're essential, and a `reason`, which is `at_limit`, `resting`, `on_other_duty`, `not_in_crew` or
 `booked_later`. A forecast and an incomplete crew also have **shortages**: the first day on which
 the crew is short of each qualification, or of people if `qualification` is null.
 

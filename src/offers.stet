@@ -16,6 +16,7 @@ import ./fields { Day }
 import ./forecasts
 import ./history { Activity, Span }
 import ./limits
+import ./offered_rests { RestNeeded }
 import ./readiness { Replacement, Shortage, Travel, TravelDays }
 import ./rosters { Roster }
 import ./today
@@ -77,6 +78,7 @@ data Offer {
   home_on: Date,
   stand_down_on: Date?,
   replacements: List<Replacement>,
+  rests_needed: List<RestNeeded>,
 }
 
 Offer is Json { writes_null = true }
@@ -153,6 +155,7 @@ fn judge(
       home_on: Date.from_day_number(trip.days.last),
       stand_down_on: forecasts.open_ended(roster, trip.days.first, in_force).stand_down_on(),
       replacements: trip.replacements(),
+      rests_needed: offered_rests.needed(roster, trip, in_force),
     })
     some(:incomplete) => :unable(Unable {
       crew_id,

@@ -25,7 +25,8 @@ test "a crew is offered only if it can also get home within the limit" {
     _ = rested_crew("alpine")
     expect propose(2, 12, 2).body
       == `{"offered":[{"crew_id":1,"name":"alpine","leaves_on":"2027-03-01",`
-        + `"home_on":"2027-03-14","stand_down_on":"2027-03-15","replacements":[]}],"unable":[]}`
+        + `"home_on":"2027-03-14","stand_down_on":"2027-03-15","replacements":[],`
+        + `"rests_needed":[]}],"unable":[]}`
 
     reply = propose(2, 12, 3)
     expect reply.int_at("offered.size") == 0 and reply.text_at("unable.0.reason") == "incomplete"
