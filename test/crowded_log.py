@@ -44,5 +44,13 @@ def check():
     repeat_entry(100_000)
     expect_answers("100,000 more")
 
+    # Each of one person's entries has to be compared with their hundreds of other memberships.
+    sql("update entry set firefighter_id = 1")
+    leader = call("POST", "/accounts/2/token")["token"]
+    joins = {"firefighter_id": 1, "first_day": day(-400), "last_day": day(-400)}
+    membership = call("POST", "/crews/1/memberships", joins)["id"]
+    timed("deleting a membership", "DELETE", f"/crews/1/memberships/{membership}", None, leader)
+    timed("deleting an entry", "DELETE", "/crews/1/entries/1", None, leader)
+
 
 with_server(check)
