@@ -72,8 +72,9 @@ spec fn is_planned_well(
 }
 
 // The booked days from `from` on, until there's room for a full rest. `room` days are free already.
-spec fn booked_in(is_booked: [Bool], from: Int, room: Int, rest_days: Int) -> Int {
+pub spec fn booked_in(is_booked: [Bool], from: Int, room: Int, rest_days: Int) -> Int {
   decreases is_booked.size - from
+  claim result >= 0
 
   if from < 0 or from >= is_booked.size or room >= rest_days { return 0 }
   if is_booked[from] { return 1 + booked_in(is_booked, from + 1, 0, rest_days) }
@@ -166,12 +167,12 @@ spec fn kind_if_absent(records: History, crew_id: Int, day: Int) -> DayKind {
 }
 
 // Recorded duty that a plan for `days` has to leave room for.
-spec fn is_booked_on(records: History, crew_id: Int, days: Span, day: Int) -> Bool {
+pub spec fn is_booked_on(records: History, crew_id: Int, days: Span, day: Int) -> Bool {
   history.worked(records, day) and (day > days.last or not is_free_for(records, crew_id, day))
 }
 
 // Like `booked_in`, but straight from the records, however far ahead they go.
-spec fn booked_from(
+pub spec fn booked_from(
   records: History,
   crew_id: Int,
   days: Span,

@@ -90,6 +90,23 @@ pub proof fn unrecorded_days_add_nothing(days: [DayKind], blank: [DayKind], limi
   }
 }
 
+// Whether each of `a`'s days is no more work than the same one of `b`'s, and no less rest.
+pub spec fn is_no_harder(a: [DayKind], b: [DayKind]) -> Bool {
+  a.size == b.size and every at in 0..a.size {
+    (if a[at] == :duty { b[at] == :duty }) and (if b[at] == :rest { a[at] == :rest })
+  }
+}
+
+pub proof fn easier_days_count_no_more(a: [DayKind], b: [DayKind], limits: Limits) {
+  require is_no_harder(a, b)
+  claim rest_run(a) >= rest_run(b)
+  claim duty_count(a, limits.rest_days) <= duty_count(b, limits.rest_days)
+
+  if not a.is_empty() {
+    easier_days_count_no_more(a[..a.size - 1], b[..b.size - 1], limits)
+  }
+}
+
 // ## Counting
 
 // Where someone stands after some days. `rest_days` is the rest in a row that they've just had.

@@ -121,6 +121,7 @@ fn judge(
       and offer.leaves_on.day_number() == days.first
       and offer.home_on.day_number() == days.last
       and readiness.lists_replacements(planned, offer.replacements)
+      and offer.rests_needed == offered_rests.needed(roster, planned, in_force)
   }
 
   claim if result is :unable(unable) and unable.reason == :incomplete {

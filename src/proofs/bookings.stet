@@ -98,7 +98,7 @@ proof fn one_day_on(
 }
 
 // Flags that reach the last entry give the same count as the records do.
-proof fn flags_count_alike(
+pub proof fn flags_count_alike(
   records: History,
   crew_id: Int,
   days: Span,

@@ -1,0 +1,116 @@
+// Shows that a plan always leaves room for the rest that an overrun needs.
+part of offered_rests
+
+spec fn is_tally_of(days: [DayKind], tally: Tally, limits: Limits) -> Bool {
+  tally.duty_days == duty.duty_count(days, limits.rest_days)
+    and min(tally.rest_days, limits.rest_days) == min(duty.rest_run(days), limits.rest_days)
+}
+
+// The count on day `at`, and the booked days that follow before there's room for a full rest.
+spec fn load_on(past: [DayKind], days: [Supposed], at: Int, room: Int, limits: Limits) -> Int {
+  count_on(past, days, at, limits)
+    + availability.booked_in(days.map(day => day == :booked), at + 1, room, limits.rest_days)
+}
+
+spec fn keeps_days_back(past: [DayKind], days: [Supposed], limits: Limits) -> Bool {
+  every at, day in days {
+    if day == :on_trip { load_on(past, days, at, 0, limits) <= limits.max_duty_days }
+  }
+}
+
+// The `room` days that end with `at` have no duty.
+proof fn room_comes_before_an_overrun(
+  past: [DayKind],
+  days: [Supposed],
+  at: Int,
+  room: Int,
+  over: Int,
+  limits: Limits,
+) {
+  require 0 <= room <= at < over < days.size and room < limits.rest_days
+  require every free in at + 1 - room..at + 1 { days[free].kind != :duty }
+  require load_on(past, days, at, room, limits) <= limits.max_duty_days
+  require every later in at + 1..over { days[later] != :on_trip }
+  require days[over] == :booked and count_on(past, days, over, limits) > limits.max_duty_days
+  decreases over - at
+  claim any first in at + 1 - room..over - limits.rest_days + 1 { is_room(days, first, limits) }
+
+  prove lived(past, days, at + 2) == lived(past, days, at + 1) + [days[at + 1].kind]
+
+  if days[at + 1] == :booked {
+    prove load_on(past, days, at + 1, 0, limits) <= limits.max_duty_days
+    room_comes_before_an_overrun(past, days, at + 1, 0, over, limits)
+  } else if room + 1 < limits.rest_days {
+    room_comes_before_an_overrun(past, days, at + 1, room + 1, over, limits)
+  } else {
+    prove is_room(days, at + 1 - room, limits)
+  }
+}
+
+proof fn resting_keeps_days_back(
+  past: [DayKind],
+  before: [Supposed],
+  after: [Supposed],
+  limits: Limits,
+) {
+  require keeps_days_back(past, before, limits) and after.size == before.size
+  require every at, day in after {
+    day == before[at] or (day == :rest and before[at].kind != :duty)
+  }
+
+  claim keeps_days_back(past, after, limits)
+
+  prove after.map(day => day == :booked) == before.map(day => day == :booked)
+  prove every at in 0..after.size {
+    count_on(past, after, at, limits) <= count_on(past, before, at, limits)
+  } by {
+    duty.easier_days_count_no_more(lived(past, after, at + 1), lived(past, before, at + 1), limits)
+  }
+}
+
+proof fn a_plan_keeps_days_back(known: Countable, crew_id: Int, trip: Span, limits: Limits) {
+  require trip.first <= trip.last
+
+  spec (past, days) = (known.past(trip.first), supposed_days(known, crew_id, trip, limits))
+  claim keeps_days_back(past, days, limits)
+
+  prove every at, day in days {
+    if day == :on_trip { load_on(past, days, at, 0, limits) <= limits.max_duty_days }
+  } by {
+    spec planned = past + availability.days_planned(known, crew_id, trip, trip.first + at, limits)
+    no_harder_than_planned(known, crew_id, trip, at, limits)
+    duty.easier_days_count_no_more(lived(past, days, at), planned, limits)
+    prove lived(past, days, at + 1) == lived(past, days, at) + [DayKind.duty]
+    availability.flags_count_alike(
+      known.history,
+      crew_id,
+      trip,
+      days.map(each => each == :booked),
+      at + 1,
+      0,
+      limits,
+    )
+  }
+}
+
+proof fn no_harder_than_planned(
+  known: Countable,
+  crew_id: Int,
+  trip: Span,
+  end: Int,
+  limits: Limits,
+) {
+  require 0 <= end <= trip.last - trip.first
+  decreases end
+
+  spec (past, days) = (known.past(trip.first), supposed_days(known, crew_id, trip, limits))
+  claim duty.is_no_harder(
+    lived(past, days, end),
+    past + availability.days_planned(known, crew_id, trip, trip.first + end, limits),
+  )
+
+  if end > 0 {
+    no_harder_than_planned(known, crew_id, trip, end - 1, limits)
+    prove lived(past, days, end) == lived(past, days, end - 1) + [days[end - 1].kind]
+  }
+}
