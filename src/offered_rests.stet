@@ -102,6 +102,33 @@ spec fn are_the_rests(past: [DayKind], days: [Supposed], rests: [Rest], limits: 
     }
 }
 
+// The harm to rule out, without asking which days are in a count. With the rests taken, booked duty
+// is within the limit, or no further past it than if they hadn't worked the trip.
+pub proof fn the_trip_takes_nobody_past_the_limit(
+  past: [DayKind],
+  days: [Supposed],
+  rests: [Rest],
+  at: Int,
+  limits: Limits,
+) {
+  require are_the_rests(past, days, rests, limits) and 0 <= at < days.size and days[at] == :booked
+  claim count_on(past, with_rests(days, rests, limits), at, limits)
+    <= max(limits.max_duty_days, count_on(past, without_trip(days), at, limits))
+
+  spec rested = with_rests(days, rests, limits)
+  rests_replace_no_duty(past, days, rests, limits)
+  an_uncounted_trip_adds_nothing(past, rested, at, limits)
+  duty.easier_days_count_no_more(
+    lived(past, without_trip(rested), at + 1),
+    lived(past, without_trip(days), at + 1),
+    limits,
+  )
+}
+
+spec fn without_trip(days: [Supposed]) -> [Supposed] {
+  days.map(day => if day == :on_trip { Supposed.unrecorded } else { day })
+}
+
 // ## One person's calendar
 
 fn first_overrun(

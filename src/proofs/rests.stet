@@ -1,4 +1,4 @@
-// Shows that a plan always leaves room for the rest that an overrun needs.
+// Shows that a plan always leaves room for the rest that an overrun needs, and what that rest does.
 part of offered_rests
 
 spec fn is_tally_of(days: [DayKind], tally: Tally, limits: Limits) -> Bool {
@@ -112,5 +112,41 @@ proof fn no_harder_than_planned(
   if end > 0 {
     no_harder_than_planned(known, crew_id, trip, end - 1, limits)
     prove lived(past, days, end) == lived(past, days, end - 1) + [days[end - 1].kind]
+  }
+}
+
+proof fn rests_replace_no_duty(past: [DayKind], days: [Supposed], rests: [Rest], limits: Limits) {
+  require every n, rest in rests {
+    is_next_rest(past, with_rests(days, rests[..n], limits), rest, limits)
+  }
+
+  decreases rests.size
+  claim every at, day in with_rests(days, rests, limits) {
+    day == days[at] or (day == :rest and days[at].kind != :duty)
+  }
+
+  if not rests.is_empty() {
+    rests_replace_no_duty(past, days, rests[..rests.size - 1], limits)
+  }
+}
+
+proof fn an_uncounted_trip_adds_nothing(
+  past: [DayKind],
+  days: [Supposed],
+  at: Int,
+  limits: Limits,
+) {
+  require -1 <= at < days.size
+  decreases at + 1
+
+  spec stayed = without_trip(days)
+  claim duty.rest_run(lived(past, days, at + 1)) == duty.rest_run(lived(past, stayed, at + 1))
+  claim counts_the_trip(past, days, at, limits)
+    or count_on(past, days, at, limits) == count_on(past, stayed, at, limits)
+
+  if at >= 0 {
+    an_uncounted_trip_adds_nothing(past, days, at - 1, limits)
+    prove lived(past, days, at + 1) == lived(past, days, at) + [days[at].kind]
+    prove lived(past, stayed, at + 1) == lived(past, stayed, at) + [stayed[at].kind]
   }
 }
