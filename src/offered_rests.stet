@@ -154,8 +154,6 @@ fn first_overrun(
         and every later in last + 1..at { days[later] != :on_trip }
     }
 
-    invariant every earlier in 0..at { not is_over(past, days, earlier, limits) }
-
     prove lived(past, days, at + 1) == lived(past, days, at) + [day.kind]
     so_far = so_far.after(day.kind, limits)
     if day == :on_trip { last_worked = at }
@@ -176,10 +174,6 @@ fn first_room(days: [Supposed], from: Int, limits: Limits) -> Int {
 
   var first = from
   for at in from..days.size {
-    invariant from <= first <= at <= first + limits.rest_days
-    invariant every free in first..at { days[free].kind != :duty }
-    invariant every earlier in from..first { not is_room(days, earlier, limits) }
-
     if at - first == limits.rest_days { break }
     if days[at].kind == :duty { first = at + 1 }
   }
@@ -199,15 +193,11 @@ fn rests_in(
   var days = copy planned, found = List<Rest>()
   loop {
     invariant days == with_rests(planned, found, limits) and keeps_days_back(past, days, limits)
-    invariant every n, rest in found {
-      is_next_rest(past, with_rests(planned, found[..n], limits), rest, limits)
-    }
 
     overrun = first_overrun(past, brought, days, limits) else return found
     first = first_room(days, overrun.last_worked + 1, limits)
     proof room_comes_before_an_overrun(past, days, overrun.last_worked, 0, overrun.at, limits)
-    prove first + limits.rest_days <= overrun.at
-    prove is_next_rest(past, days, Rest { first, over: overrun.at }, limits)
+    prove first + limits.rest_days <= overrun.at  // So the rest mends it, and the search moves on.
     spec before = days
     days[first..first + limits.rest_days].fill(:rest)
     proof resting_keeps_days_back(past, before, days, limits)

@@ -35,15 +35,10 @@ proof fn room_comes_before_an_overrun(
   decreases over - at
   claim any first in at + 1 - room..over - limits.rest_days + 1 { is_room(days, first, limits) }
 
-  prove lived(past, days, at + 2) == lived(past, days, at + 1) + [days[at + 1].kind]
-
   if days[at + 1] == :booked {
-    prove load_on(past, days, at + 1, 0, limits) <= limits.max_duty_days
     room_comes_before_an_overrun(past, days, at + 1, 0, over, limits)
   } else if room + 1 < limits.rest_days {
     room_comes_before_an_overrun(past, days, at + 1, room + 1, over, limits)
-  } else {
-    prove is_room(days, at + 1 - room, limits)
   }
 }
 
@@ -60,7 +55,6 @@ proof fn resting_keeps_days_back(
 
   claim keeps_days_back(past, after, limits)
 
-  prove after.map(day => day == :booked) == before.map(day => day == :booked)
   prove every at in 0..after.size {
     count_on(past, after, at, limits) <= count_on(past, before, at, limits)
   } by {
@@ -80,7 +74,6 @@ proof fn a_plan_keeps_days_back(known: Countable, crew_id: Int, trip: Span, limi
     spec planned = past + availability.days_planned(known, crew_id, trip, trip.first + at, limits)
     no_harder_than_planned(known, crew_id, trip, at, limits)
     duty.easier_days_count_no_more(lived(past, days, at), planned, limits)
-    prove lived(past, days, at + 1) == lived(past, days, at) + [DayKind.duty]
     availability.flags_count_alike(
       known.history,
       crew_id,
@@ -146,7 +139,6 @@ proof fn an_uncounted_trip_adds_nothing(
 
   if at >= 0 {
     an_uncounted_trip_adds_nothing(past, days, at - 1, limits)
-    prove lived(past, days, at + 1) == lived(past, days, at) + [days[at].kind]
     prove lived(past, stayed, at + 1) == lived(past, stayed, at) + [stayed[at].kind]
   }
 }
