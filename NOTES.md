@@ -1,7 +1,15 @@
 # Notes
 
 ## Open questions
-None.
+Each has the answer that the program gives today.
+
+1. **Should a membership that a leader has only just added let them cancel a booking?** It does,
+   since a planned one counts. So a leader can add a stranger for one free day, delete the agency's
+   booking of them from that crew's log, and delete the membership again.
+2. **Should entries from before someone's last membership stop its DELETE?** They don't, since the
+   log doesn't say who recorded an entry, and the agency records days from before someone joined. So
+   if the agency deletes the membership that a leader's entry was in, the leader can delete a later
+   one and leave that entry. That's the one exception to rule 8.
 
 ## What must always hold
 1. My duty days follow me. Changing crews or fires never takes away a day that I've worked.

@@ -55,7 +55,7 @@ list is `{items, next}`, and takes `after` and `limit`. A write may have an `Ide
 | `POST /crews`, `PUT /crews/:id` | agency | `name`, `crew_type_id`, `leader_id` |
 | `POST /crews/:id/memberships` | its leader | `firefighter_id`, `first_day`, `last_day?` |
 | `POST /crews/:id/entries` | its leader | An `activity` of `travel`, `assignment` or `rest`, `first_day`, `last_day`, `incident` (an assignment needs one), and `firefighter_id?` if it's not for the whole crew |
-| `PATCH`, `DELETE /crews/:id/memberships/:id` and `/crews/:id/entries/:id` | its leader | A PATCH sets `last_day`. A null reopens a membership |
+| `PATCH`, `DELETE /crews/:id/memberships/:id` and `/crews/:id/entries/:id` | its leader | A PATCH sets `last_day`. A null reopens a membership. NOTES.md says when a leader is refused |
 | `GET /limits`, `/crew-types`, `/firefighters`, `/firefighters/:id`, `/crews`, `/crews/:id/entries`, `/crews/:id/memberships` | anyone | Memberships take `on?` |
 | `GET /firefighters/:id/duty` | anyone | `through?`, which is today by default |
 | `GET /forecasts`, `/crews/:id/forecast` | anyone | `from?`, which is today by default |
@@ -115,6 +115,18 @@ These hold for any limits, and for any records that the calculation is given.
   have left a day later.
 - The shortages have the first day on which each need isn't met, with how many there are then, and
   nothing else, earliest first. An incomplete crew always has one.
+- A crew's needs are the size and qualifications of the type that has its `crew_type_id`, among the
+  types that the database returned, and nothing else.
+
+**The rests that an offer lists,** for someone who works each trip day that they can, and whose
+other days are as NOTES.md says
+- With those rests, their booked duty is within the limit, or no further past it than if they hadn't
+  worked those trip days.
+- Each rest is needed: with only their earlier ones, `over_limit_on` is the first booked day on
+  which their count is past the limit and includes a trip day.
+- Each is the earliest full rest that fits after the last trip day before then, and it always ends
+  before `over_limit_on`.
+- The offer has every member's rests and no others, in order of `first_day` and `firefighter_id`.
 
 ### Checked on every write
 - The database refuses two crews for one person on one day.
@@ -125,16 +137,17 @@ These hold for any limits, and for any records that the calculation is given.
   comparison fails, are only tested.
 
 ### Only tested
-- Reading the records. The proofs suppose that this gives the right people, needs and commitments,
-  and all of their recorded days from the one that it's asked for. It merges like entries, and cuts
-  a crew's to each membership.
+- Reading the records. The proofs suppose that this gives the right people, crew types and
+  commitments, and all of their recorded days from the one that it's asked for. It merges like
+  entries, and cuts a crew's to each membership.
 - Gathering counts, forecasts and offers into a reply, the order of offers, a replacement's
-  `reason`, and that no replacement or shortage is listed twice.
-- Who may call what.
+  `reason`, and that no replacement, shortage or rest is listed twice.
+- Who may call what, and refusing a leader's DELETE with `has_entries` or `not_a_member`.
 
 The tests compare whole forecasts and offers with a plain model, on random seasons with five pairs
 of limits, lapsing qualifications and each crew's own travel. Leaders also make random edits as days
-go by, and each has to be accepted or refused as the model says. A script runs the built program
-with 500 crews, 10,000 firefighters and three seasons of records. A search of all of those crews
-takes under a second, or about three for the longest trip. Two more scripts run it with 100,000
-overlapping entries in one crew's log, and with 25 crews of the largest type.
+go by, and each has to be accepted or refused as the model says. Other tests record offered trips
+and their rests, and read the counts back. A script runs the built program with 500 crews, 10,000
+firefighters and three seasons of records. A search of all of those crews takes under a second, or
+about three for the longest trip. More scripts run it with 100,000 overlapping entries in one crew's
+log, with 25 crews of the largest type, and with 18,000 rests in one offer.
