@@ -3,13 +3,10 @@
 ## Open questions
 Each has the answer that the program gives today.
 
-1. **Should a membership that a leader has only just added let them cancel a booking?** It does,
-   since a planned one counts. So a leader can add a stranger for one free day, delete the agency's
-   booking of them from that crew's log, and delete the membership again.
-2. **Should entries from before someone's last membership stop its DELETE?** They don't, since the
-   log doesn't say who recorded an entry, and the agency records days from before someone joined. So
-   if the agency deletes the membership that a leader's entry was in, the leader can delete a later
-   one and leave that entry. That's the one exception to rule 8.
+1. **Should a trip that gets home after 2099 be booked?** It gets 400, though the crew is offered
+   for it, since its travel home would be an entry with a date that no entry may have.
+2. **Should a booking split a rest of over 366 days?** It doesn't, since touching days make one
+   entry. Someone who stays behind for the longest trip gets a single rest of 393 days.
 
 ## What must always hold
 1. My duty days follow me. Changing crews or fires never takes away a day that I've worked.
@@ -20,13 +17,19 @@ Each has the answer that the program gives today.
 5. A crew is offered only if it's free, and has enough qualified people on every day from leaving to
    getting home.
 6. I'm never in two crews on the same day.
-7. Only my crew's leader or the agency records my days, and only the agency sets limits and
-   qualifications.
-8. A leader can't delete my last membership and leave behind what they recorded for me, or delete my
-   entries if I have none in their crew.
+7. Only my crew's leader or the agency records my days, apart from a dispatcher's booking. Only the
+   agency sets limits and qualifications.
+8. A leader can't delete my last membership and leave behind what they recorded for me, unless the
+   agency has deleted the earlier membership that it was recorded in. Nor can they delete my entries
+   if I have no membership in their crew.
 9. If I work an offered trip as planned and take the rests that it lists, that trip never takes me
    past the limit on duty that's already booked.
 10. An offer lists a rest for me only if I'd pass the limit without one.
+11. Making a booking never takes me past the limit, or further past it, on its trip or on duty
+    that's already recorded. A new booking has no warnings.
+12. A crew never has two bookings on one day. This and rule 11 hold however many dispatchers book at
+    once.
+13. A booking's entries are all in the log, or none is. A refused request changes nothing.
 
 ## Other rules
 - A day with nothing recorded adds no duty, but it isn't rest either, and it breaks a rest period.
@@ -45,11 +48,14 @@ Each has the answer that the program gives today.
 - A leader may backdate a membership, and a rest on days with no duty, since paperwork comes late.
 - A leader's DELETE of a membership gets 409 `has_entries` while that crew's log has the person's
   own entry on any day from its first day on, apart from days in their other memberships there.
-  `already_worked` comes first. The agency may delete it, and the entries then stay.
+  `already_worked` comes first. The agency may delete it, and the entries then stay. Entries from
+  before its first day don't stop it, since the log doesn't say who recorded them.
 - A leader's DELETE of someone's own entry gets 409 `not_a_member` if that person has no membership
   in the crew, past, present or planned. `already_worked` comes first. The agency may delete it.
+  A membership that's only just been added counts, so a leader can add a stranger for one free day,
+  delete her entry from that crew's log, and delete the membership again.
 - There's no cap on the entries or memberships that a leader records, or on a crew's members.
-- Until the agency sets limits, counts, forecasts and offers get 409 `limits_not_set`.
+- Until the agency sets limits, counts, forecasts, offers and new bookings get 409 `limits_not_set`.
 - Planned entries count as if they'll happen, so a planned full rest resets a count for later days.
 - In a forecast or an offer, a member isn't counted on during a rest that only another crew gave
   them. Those days count as duty, which they'd be once this crew's work was recorded. For the rest
@@ -62,8 +68,9 @@ Each has the answer that the program gives today.
   their count would be past the limit and include a trip day. The rest is the earliest `rest_days`
   in a row without duty after the last trip day that they'd work before then, and some may be rest
   already. With that rest supposed too, they may need another.
-- A crew's assignment is duty for every member, even on days that its offer didn't count on them.
-  Its leader has to excuse them from those days, or their count will be higher than it supposed.
+- A crew's assignment is duty for every member, even on days that its offer didn't count on them. A
+  booking excuses them from those days. A leader who records the trip by hand has to do so too, or
+  their count will be higher than the offer supposed.
 - A plan doesn't save someone's days for later in a trip. They're charged each day that they could
   work, even in a stretch too short to travel out and home. So a crew can be refused although it
   could cover the trip by keeping someone back.
@@ -77,12 +84,28 @@ Each has the answer that the program gives today.
   needs its days out. A replacement's date is the day on which the one who drops out has to leave.
 - A forecast looks 366 days ahead. If the crew lasts that long, `stand_down_on` is null.
 - An offer's `stand_down_on` is a forecast's, so a crew that's kept longer has to be home before it.
-- An offer books nothing, so two dispatchers can be offered the same crew until its leader records
-  the assignment.
+- An offer books nothing, so two dispatchers can be offered the same crew until one of them books it
+  or its leader records the assignment.
+- On a booked trip, a member goes on each day that the offer counts on them, and on the `days_out`
+  before and `days_home` after each such day. On every other trip day when they're in the crew and
+  have no duty of their own, the booking gives them their own rest, even if they're resting already.
+- A booking records each of `rests_needed` as that person's own rest, even if they'll have left the
+  crew. One person's new rest days that overlap or touch make one entry.
+- A booking's entries count like any others, also for `has_entries`. A PATCH or DELETE of one gets
+  409 `part_of_booking`, even from the agency, ahead of any other 409. Only its assignment names the
+  incident.
+- A booking doesn't stop any other entry or membership from being recorded. Its warnings show the
+  harm, for its trip days from today on.
+- In a booking's `shortages`, someone counts on a day if they're on the crew's duty then, and on the
+  `days_out` before and `days_home` after it, within the trip, even where those days have passed.
+  They may be past the limit.
+- Cancelling a booking removes its entries and nothing else, even a rest that a later booking relied
+  on. A dispatcher gets 409 `already_worked` from the day that it leaves, but the agency may cancel.
+- `GET /bookings` gets 404 for a `crew_id` that doesn't exist.
 - ADMIN_TOKEN works until the setting is changed. A token that's issued for the same account works
   beside it, and outlasts that change.
 - Everyone who is signed in can read every crew's and firefighter's records.
-- Dates are in 2000 to 2099. An entry is at most 366 days, each limit and a proposed assignment at
-  most 365, and a proposal's travel at most 14 each way.
+- Dates are in 2000 to 2099. An entry that's recorded by hand is at most 366 days, each limit and a
+  proposed or booked assignment at most 365, and its travel at most 14 each way.
 - A crew type needs at most 200 people and 50 qualifications, and a firefighter holds at most 100.
   A qualification's code is up to 16 capitals, digits and hyphens.
