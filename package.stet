@@ -12,3 +12,4 @@ limits src/main.stet
   // So no route can change someone's days without the check that keeps those they've worked.
   only src/worked_days may use src/access.Recorder.entries_to_write
   only src/worked_days may use src/access.Recorder.memberships_to_write
+  only src/worked_days may use src/access.booked_entries_to_write

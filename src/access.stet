@@ -10,6 +10,7 @@ import time { Date }
 import server/auth
 import server/db { Tx }
 import server/http { SignedIn, Staff }
+import server/row_ids
 import server/tables
 import server/verbs
 
@@ -142,7 +143,7 @@ pub type Entries {}
 
 Entries is tables.Shared {
   name = "entry"
-  fixed = ["crew_id", "firefighter_id"]
+  fixed = ["crew_id", "firefighter_id", "booking_id"]
 }
 
 pub fn entries() -> sql.Rows<Entries> { Entries.rows().read_only() }
@@ -158,4 +159,21 @@ pub fn Recorder.entries_to_write(self, firefighter_id: Int?, since: Date) -> Wri
     crew_id = {@crew_id} and firefighter_id is not distinct from {firefighter_id}
     and first_day >= {since}
     """)
+}
+
+// One booking's entries that begin on `since` or later. Only src/worked_days may call this.
+pub fn booked_entries_to_write(_: Dispatcher, booking_id: Int, since: Date) -> WritableEntries {
+  Entries.rows().restrict_to("booking_id = {booking_id} and first_day >= {since}")
+}
+
+pub type Bookings {}
+Bookings is tables.Shared { name = "booking" }
+
+pub Bookings is row_ids.Table {
+  Key = Int
+  fn column() -> row_ids.Column { Bookings.whole().ids_in("id") }
+}
+
+pub fn bookings_for_dispatcher(_: Dispatcher) -> sql.Writable<Bookings, sql.Everyone> {
+  Bookings.rows()
 }

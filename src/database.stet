@@ -88,5 +88,29 @@ pub Migrations is db.Schema {
         create index entry_by_firefighter on entry (firefighter_id, last_day)
         """,
     ),
+    db.step(
+      "create_booking",
+      """
+        create table booking (
+          id bigserial primary key,
+          crew_id bigint not null references crew,
+          incident text not null,
+          first_day date not null,
+          last_day date not null check (last_day >= first_day),
+          days_out integer not null check (days_out >= 0),
+          days_home integer not null check (days_home >= 0),
+          constraint one_booking_at_a_time exclude using gist (
+            int8range(crew_id, crew_id, '[]') with &&,
+            daterange(first_day - days_out, last_day + days_home, '[]') with &&));
+        create index booking_by_crew on booking (crew_id, id)
+        """,
+    ),
+    db.step(
+      "add_entry_booking",
+      """
+        alter table entry add column booking_id bigint references booking;
+        create index entry_by_booking on entry (booking_id) where booking_id is not null
+        """,
+    ),
   ]
 }

@@ -32,7 +32,7 @@ data Details is Json, Row {
   firefighter_id: Int? = none,
 }
 
-data Entry is Json, Row { id: Int, details: format.Flat<Details> }
+data Entry is Json, Row { id: Int, details: format.Flat<Details>, booking_id: Int? }
 
 fn list_entries(_: SignedIn<Text>, edit tx: Tx, crew_id: Int, paging: Paging) -> Page<Entry> {
   _ = crews.find(edit tx, crew_id)

@@ -123,3 +123,18 @@ pub fn propose(first: Int, last: Int) -> Reply {
   travel = json.object().int("days_out", 1).int("days_home", 1)
   agency().post("/offers", body.object("travel", travel).finish())
 }
+
+pub fn booking_body(crew_id: Int, first_day: Str, last_day: Str, out: Int, home: Int) -> Text {
+  json.object()
+    .int("crew_id", crew_id)
+    .text("incident", "Ridge Fire")
+    .text("first_day", first_day)
+    .text("last_day", last_day)
+    .object("travel", json.object().int("days_out", out).int("days_home", home))
+    .finish()
+}
+
+// The days are those at the incident.
+pub fn TestCrew.book(self, by: TestClient, first: Int, last: Int, travel: Int = 1) -> Reply {
+  by.post("/bookings", booking_body(@id, day(first), day(last), travel, travel))
+}

@@ -10,6 +10,7 @@ import server/db { Db }
 import server/http
 import ./access { Role }
 import ./accounts
+import ./bookings
 import ./crew_types
 import ./crews
 import ./database
@@ -37,6 +38,7 @@ pub fn add_routes(edit router: http.Router<Text>) {
   router.with(http.Options { cpu: 2s }, group => {
     forecasts.add_routes(edit group)
     offers.add_routes(edit group)
+    bookings.add_routes(edit group)
   })
 
   router.health("/healthz", () => true)

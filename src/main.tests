@@ -59,17 +59,18 @@ fn set_up_crew(name: Str) -> Customer {
     "/offers",
     "{proposal.trim_suffix("}")},\"travel_by_crew\":[{trips.join(",")}]}",
   )
+  _ = crew.book(dispatcher, 10, 11)
   Customer {
     people: [agency(), crew.leader, dispatcher],
     refused: [
-      (dispatcher, "POST PUT PATCH DELETE /* except /offers"),
+      (dispatcher, "POST PUT PATCH DELETE /* except /offers /bookings"),
       (crew.leader, "POST PUT PATCH DELETE /* except /crews/:crew_id/*"),
     ],
   }
 }
 
 // This finds each route by itself, so it also covers any that's added later.
-test "a dispatcher writes nothing, and a leader only a crew's records" {
+test "a dispatcher writes only bookings, and a leader only a crew's records" {
   set_time_limit(5m)
   access_test.run(scene => with_server(scene), set_up_crew, [:shared("/*")])
 }

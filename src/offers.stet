@@ -23,10 +23,10 @@ import ./today
 
 pub fn add_routes(edit router: http.Router<Text>) { router.query("POST /offers", find_offers) }
 
-data CrewTravel is Json { crew_id: Int, days_out: TravelDays, days_home: TravelDays }
+pub data CrewTravel is Json { crew_id: Int, days_out: TravelDays, days_home: TravelDays }
 
 // The days are those at the incident. `travel` is for any crew that `travel_by_crew` doesn't list.
-data Proposal is Json {
+pub data Proposal is Json {
   first_day: Day,
   last_day: Day,
   travel: Travel,
@@ -36,7 +36,15 @@ data Proposal is Json {
 
 const max_assignment_days = 365
 
-fn Proposal.days(self) -> Span { Span.of_dates(@first_day, @last_day) }
+pub fn Proposal.days(self) -> Span { Span.of_dates(@first_day, @last_day) }
+
+// This has every crew's trip, and its forecast from the day that it leaves.
+pub fn Proposal.days_to_read(self) -> Span {
+  Span {
+    first: @days().first - readiness.max_travel_days,
+    last: forecasts.days_ahead(@days().last).last,
+  }
+}
 
 fn Proposal.travel_of(self, crew_id: Int) -> Travel {
   claim if @travel_by_crew.any(own => own.crew_id == crew_id) {
@@ -54,7 +62,7 @@ fn Proposal.travel_of(self, crew_id: Int) -> Travel {
 }
 
 // A mistyped crew would otherwise leave the real one with the wrong trip home.
-fn Proposal.check(self, all_crews: [Crew]) {
+pub fn Proposal.check(self, all_crews: [Crew]) {
   fields.check_order(@first_day, @last_day)
   if time.days_between(@first_day, @last_day) >= max_assignment_days {
     fail error.bad_request("An assignment is at most 365 days.", code: "too_long")
@@ -71,7 +79,7 @@ fn Proposal.check(self, all_crews: [Crew]) {
 }
 
 // `stand_down_on` is its forecast from the day that it leaves, in case it's kept longer.
-data Offer {
+pub data Offer {
   crew_id: Int,
   name: Text,
   leaves_on: Date,
@@ -81,11 +89,11 @@ data Offer {
   rests_needed: List<RestNeeded>,
 }
 
-Offer is Json { writes_null = true }
+pub Offer is Json { writes_null = true }
 
 // The lists are only filled in for a crew that's incomplete, since a replacement could help that
 // one.
-data Unable is Json {
+pub data Unable is Json {
   crew_id: Int,
   name: Text,
   reason: Refusal,
@@ -95,9 +103,9 @@ data Unable is Json {
 
 data Answer is Json { offered: List<Offer> = [], unable: List<Unable> = [] }
 
-type Verdict = offered(Offer) | unable(Unable)
+pub type Verdict = offered(Offer) | unable(Unable)
 
-fn judge(
+pub fn judge(
   roster: Roster,
   commitments: [Span],
   proposal: Proposal,
@@ -169,7 +177,18 @@ fn judge(
   }
 }
 
-data Commitment is Row { crew_id: Int, first_day: Day, last_day: Day }
+pub data Commitment is Row { crew_id: Int, first_day: Day, last_day: Day }
+
+pub fn Commitment.days(self) -> Span { Span.of_dates(@first_day, @last_day) }
+
+// The duty that's recorded for each of these whole crews, and isn't over.
+pub fn commitments_of(edit tx: Tx, wanted: [Crew], now: Date) -> List<Commitment> {
+  tx.all<Commitment>("""
+    select crew_id, first_day, last_day from {access.entries()}
+    where crew_id = any({wanted.map(crew => crew.id)}) and firefighter_id is null
+      and activity <> {Activity.rest} and last_day >= {now}
+    """)
+}
 
 // Reading this many at a time bounds a request's memory.
 const crews_per_batch = 25
@@ -182,26 +201,13 @@ fn find_offers(_: Dispatcher, edit tx: Tx, proposal: Proposal) -> Answer {
     candidates.retain(crew => crew.crew_type_id == type_id)
   }
 
-  (in_force, now, assignment) = (limits.current(edit tx), today.date(), proposal.days())
-
-  // This has every crew's trip, and its forecast from the day that it leaves.
-  widest = Span {
-    first: assignment.first - readiness.max_travel_days,
-    last: forecasts.days_ahead(assignment.last).last,
-  }
-
+  (in_force, now) = (limits.current(edit tx), today.date())
   var answer = Answer {}
   for batch in candidates.chunks(crews_per_batch) {
-    commitments = tx.all<Commitment>("""
-      select crew_id, first_day, last_day from {access.entries()}
-      where crew_id = any({batch.map(crew => crew.id)}) and firefighter_id is null
-        and activity <> {Activity.rest} and last_day >= {now}
-      """)
-    for roster in rosters.load(edit tx, batch, widest, in_force) {
+    commitments = commitments_of(edit tx, batch, now)
+    for roster in rosters.load(edit tx, batch, proposal.days_to_read(), in_force) {
       _ = tasks.yield_now()  // If the request is canceled, the next batch's first read fails.
-      own = commitments
-        .filter(each => each.crew_id == roster.crew.id)
-        .map(each => Span.of_dates(each.first_day, each.last_day))
+      own = commitments.filter(each => each.crew_id == roster.crew.id).map(each => each.days())
       match judge(roster, own, proposal, now.day_number(), in_force) {
         :offered(offer) => answer.offered.push(offer)
         :unable(unable) => answer.unable.push(unable)

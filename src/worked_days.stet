@@ -5,10 +5,12 @@
 // from when, and that decides both which rows it can reach and whose days are compared. So if it
 // names the wrong person or day, its write fails.
 import error
+import sql { Row }
 import time { Date }
 import server/db { Tx }
-import ./access { Recorder, WritableEntries, WritableMemberships }
-import ./history { History, Span }
+import ./access { Dispatcher, Recorder, WritableEntries, WritableMemberships }
+import ./fields { Day }
+import ./history { Activity, History, Span }
 import ./records
 import ./today
 
@@ -43,6 +45,27 @@ pub fn change_memberships<T: Owned>(
   keep(recorder, edit tx, [firefighter_id], since, same => {
     write(edit same, recorder.memberships_to_write(firefighter_id, since))
   })
+}
+
+pub data BookedEntry is Row {
+  booking_id: Int,
+  crew_id: Int,
+  firefighter_id: Int?,
+  activity: Activity,
+  incident: Text?,
+  first_day: Day,
+  last_day: Day,
+}
+
+// There's nothing to compare here, since a booking records rest only on days without duty.
+pub fn add_booked_entries(
+  dispatcher: Dispatcher,
+  edit tx: Tx,
+  booking_id: Int,
+  leaves_on: Date,
+  entries: [BookedEntry],
+) {
+  _ = tx.insert_all(access.booked_entries_to_write(dispatcher, booking_id, leaves_on), entries)
 }
 
 // Runs a write that can affect only these firefighters, and only from `since` on. Unless the agency

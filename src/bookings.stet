@@ -1,0 +1,85 @@
+// A dispatcher books a crew that would be offered, which puts its trip in its log.
+import error
+import format
+import json { Json }
+import time { Date }
+import server/db { Tx }
+import server/http { Created }
+import server/row_ids { Id }
+import server/verbs { Verbs }
+import ./access { Bookings, Dispatcher }
+import ./crews
+import ./dispatch { Refusal }
+import ./fields { Day, Name }
+import ./history { Span }
+import ./limits
+import ./offers { Offer, Proposal }
+import ./readiness { Travel }
+import ./rosters
+import ./today
+import ./trip_log
+import ./worked_days
+
+pub fn add_routes(edit router: http.Router<Text>) { router.change("POST /bookings", add_booking) }
+
+// The days are those at the incident.
+data Details is Json { crew_id: Int, incident: Name, first_day: Day, last_day: Day, travel: Travel }
+
+// A repeat gets this reply until the booking is cancelled. Its names are of crews and firefighters,
+// which are never deleted.
+data Booked is Json { id: Id<Bookings>, offer: format.Flat<Offer> }
+Booked is row_ids.Searchable { skip offer }
+
+fn refused(reason: Refusal) -> error.Error {
+  match reason {
+    :too_late => error.conflict("The crew would have had to leave already.", code: "too_late")
+    :committed => error.conflict("The crew has other duty on those days.", code: "committed")
+    :incomplete => error.conflict("The crew wouldn't stay complete.", code: "incomplete")
+  }
+}
+
+fn add_booking(dispatcher: Dispatcher, edit tx: Tx, new: Details) -> Created<Booked> {
+  proposal = Proposal { first_day: new.first_day, last_day: new.last_day, travel: new.travel }
+  proposal.check([])
+  if Day.of(Date.from_day_number(proposal.days().last + new.travel.days_home)) is none {
+    fail error.bad_request("A trip has to get home by the end of 2099.", code: "home_too_late")
+  }
+
+  crew = crews.find(edit tx, new.crew_id)
+  (in_force, now) = (limits.current(edit tx), today.date())
+  commitments = offers.commitments_of(edit tx, [crew], now).map(each => each.days())
+  roster = rosters.load(edit tx, [crew], proposal.days_to_read(), in_force)[0]
+  offer = match offers.judge(roster, commitments, proposal, now.day_number(), in_force) {
+    :offered(offer) => offer
+    :unable(unable) => fail refused(unable.reason)
+  }
+
+  id = insert(dispatcher, edit tx, new)
+  entries = trip_log.crew_entries(crew.id, proposal.days(), new.travel).map(entry => {
+    worked_days.BookedEntry {
+      booking_id: id,
+      crew_id: crew.id,
+      firefighter_id: none,
+      activity: entry.activity,
+      incident: if entry.activity == :assignment { new.incident } else { none },
+      first_day: Date.from_day_number(entry.days.first),
+      last_day: Date.from_day_number(entry.days.last),
+    }
+  })
+
+  worked_days.add_booked_entries(dispatcher, edit tx, id, offer.leaves_on, entries)
+  Created(Booked { id: Id<Bookings>(id), offer: format.Flat(offer) })
+}
+
+// Without `on conflict`, dispatchers who book one crew at once could deadlock on its constraint.
+fn insert(dispatcher: Dispatcher, edit tx: Tx, new: Details) -> Int {
+  tx.execute_one<Int>("""
+    insert into {access.bookings_for_dispatcher(dispatcher)}
+      (crew_id, incident, first_day, last_day, days_out, days_home)
+    values (
+      {new.crew_id}, {new.incident}, {new.first_day}, {new.last_day},
+      {new.travel.days_out}, {new.travel.days_home})
+    on conflict do nothing returning id
+    """)
+    else fail refused(:committed)
+}
