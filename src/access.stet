@@ -153,11 +153,11 @@ pub fn Recorder.entries(self) -> sql.Rows<Entries> { entries().where("crew_id = 
 pub type WritableEntries = sql.Writable<Entries, sql.Everyone>
 
 // One person's own entries in this crew's log, or else the whole crew's, that begin on `since` or
-// later. Only src/worked_days may call this.
+// later and aren't a booking's. Only src/worked_days may call this.
 pub fn Recorder.entries_to_write(self, firefighter_id: Int?, since: Date) -> WritableEntries {
   Entries.rows().restrict_to("""
     crew_id = {@crew_id} and firefighter_id is not distinct from {firefighter_id}
-    and first_day >= {since}
+    and first_day >= {since} and booking_id is null
     """)
 }
 

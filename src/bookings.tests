@@ -111,6 +111,21 @@ test "a trip has to get home on a day that an entry may have" {
   })
 }
 
+test "nobody changes or removes a booking's entry, or adds one to it" {
+  with_server(() => {
+    (crew, dee) = crew_of_two()
+    expect crew.book(dee, 0, 3, travel: 0).status() == 201
+    for keeper in [crew, crew.kept_by(agency())] {
+      expect conflict(keeper.end_entry(1, day(2))) == "part_of_booking"
+      expect conflict(keeper.remove_entry(1)) == "part_of_booking"
+    }
+
+    body = `{"activity":"rest","first_day":"2027-03-09","last_day":"2027-03-09","booking_id":1}`
+    expect crew.leader.post("/crews/{crew.id}/entries", body).status() == 400
+    expect crew.log() == ["#1 assignment 0..3"] and duty_days(ann, day(0)) == 1
+  })
+}
+
 // This runs many times, and something different goes wrong inside `simulate` each time.
 test "whatever fails, a booking's entries are all in the log or none is, and a retry books once" {
   with_server(() => {

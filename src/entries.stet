@@ -81,14 +81,22 @@ fn add_entry(recorder: Recorder, edit tx: Tx, new: Details) -> Created<Added> {
   }))
 }
 
-fn find(recorder: Recorder, edit tx: Tx, id: Int) -> Details {
-  error.found(tx.find<Entry>(recorder.entries(), id)).details.value
+fn find_to_change(recorder: Recorder, edit tx: Tx, id: Int) -> Details {
+  entry = error.found(tx.find<Entry>(recorder.entries(), id))
+  if entry.booking_id is not none {
+    fail error.conflict(
+      "That entry is part of a booking, which can only be cancelled whole.",
+      code: "part_of_booking",
+    )
+  }
+
+  entry.details.value
 }
 
 data NewLastDay is Json { last_day: Day }
 
 fn move_last_day(recorder: Recorder, edit tx: Tx, id: Int, new: NewLastDay) {
-  entry = find(recorder, edit tx, id)
+  entry = find_to_change(recorder, edit tx, id)
   check(recorder, edit tx, Details { ..entry, last_day: new.last_day })
   (person, first_day) = (entry.firefighter_id, entry.first_day)
   worked_days.change_entries(recorder, edit tx, person, first_day, (same, rows) => {
@@ -97,7 +105,7 @@ fn move_last_day(recorder: Recorder, edit tx: Tx, id: Int, new: NewLastDay) {
 }
 
 fn remove_entry(recorder: Recorder, edit tx: Tx, id: Int) {
-  entry = find(recorder, edit tx, id)
+  entry = find_to_change(recorder, edit tx, id)
   (person, first_day) = (entry.firefighter_id, entry.first_day)
   worked_days.change_entries(recorder, edit tx, person, first_day, (same, rows) => {
     same.must_change("delete from {rows} where id = {id}")

@@ -144,3 +144,14 @@ test "a new route can't take away a worked day by naming the wrong person or day
     expect duty_days(ann, "2027-03-01") == 10
   })
 }
+
+test "a new route can't reach a booking's entries, even for the agency" {
+  test_db.run(careless_main, database.Migrations.steps, () => {
+    fixtures.set_limits(14, 2)
+    crew = add_crew("alpine")
+    _ = crew.join(add_firefighter("Ann"), "2027-02-01")
+    expect crew.book(agency(), 2, 3).status() == 201
+    expect agency().delete("/crews/{crew.id}/entries?since=2027-02-01").status() == 404
+    expect agency().get("/crews/{crew.id}/entries").int_at("items.size") == 3
+  })
+}
