@@ -1,4 +1,4 @@
-// A dispatcher books a crew that would be offered, which puts its trip in its log.
+// A dispatcher books a crew that would be offered, which puts its trip and rests in its log.
 import error
 import format
 import json { Json }
@@ -11,19 +11,31 @@ import ./access { Bookings, Dispatcher }
 import ./crews
 import ./dispatch { Refusal }
 import ./fields { Day, Name }
-import ./history { Span }
+import ./history { Entry }
 import ./limits
 import ./offers { Offer, Proposal }
 import ./readiness { Travel }
 import ./rosters
 import ./today
 import ./trip_log
-import ./worked_days
+import ./worked_days { BookedEntry }
 
 pub fn add_routes(edit router: http.Router<Text>) { router.change("POST /bookings", add_booking) }
 
 // The days are those at the incident.
 data Details is Json { crew_id: Int, incident: Name, first_day: Day, last_day: Day, travel: Travel }
+
+fn Details.row(self, booking_id: Int, firefighter_id: Int?, entry: Entry) -> BookedEntry {
+  BookedEntry {
+    booking_id,
+    crew_id: entry.crew_id,
+    firefighter_id,
+    activity: entry.activity,
+    incident: if entry.activity == :assignment { @incident } else { none },
+    first_day: Date.from_day_number(entry.days.first),
+    last_day: Date.from_day_number(entry.days.last),
+  }
+}
 
 // A repeat gets this reply until the booking is cancelled. Its names are of crews and firefighters,
 // which are never deleted.
@@ -55,17 +67,14 @@ fn add_booking(dispatcher: Dispatcher, edit tx: Tx, new: Details) -> Created<Boo
   }
 
   id = insert(dispatcher, edit tx, new)
-  entries = trip_log.crew_entries(crew.id, proposal.days(), new.travel).map(entry => {
-    worked_days.BookedEntry {
-      booking_id: id,
-      crew_id: crew.id,
-      firefighter_id: none,
-      activity: entry.activity,
-      incident: if entry.activity == :assignment { new.incident } else { none },
-      first_day: Date.from_day_number(entry.days.first),
-      last_day: Date.from_day_number(entry.days.last),
+  var entries = trip_log.crew_entries(crew.id, proposal.days(), new.travel)
+    .map(entry => new.row(id, none, entry))
+  trip = dispatch.round_trip(roster, proposal.days(), new.travel, in_force)
+  for at, person in roster.people {
+    for rest in trip_log.rests_of(roster, trip, at, in_force) {
+      entries.push(new.row(id, person.firefighter.id, rest))
     }
-  })
+  }
 
   worked_days.add_booked_entries(dispatcher, edit tx, id, offer.leaves_on, entries)
   Created(Booked { id: Id<Bookings>(id), offer: format.Flat(offer) })

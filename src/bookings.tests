@@ -11,6 +11,7 @@ with Keys, keys.KeyChecks = fixtures.test_keys()
 
 const ann = 1
 const bo = 2
+const cy = 3
 
 // A crew that needs one person and has had Ann and Bo since day -30, and a dispatcher.
 fn crew_of_two() -> (TestCrew, TestClient) {
@@ -111,6 +112,98 @@ test "a trip has to get home on a day that an entry may have" {
   })
 }
 
+const trip: List<Text> = ["#1 travel 1..1", "#1 assignment 2..13", "#1 travel 14..14"]
+
+test "whoever stays behind or comes home early rests for the remainder of the trip" {
+  with_server(() => {
+    (crew, dee) = crew_of_two()
+    _ = crew.join(add_firefighter("Cy"), day(-30))
+    _ = crew.record("assignment", day(-6), day(-1), ann)
+    _ = crew.record("assignment", day(-13), day(-1), cy)
+
+    booked = crew.book(dee, 2, 13)
+    expect booked.int_at("replacements.size") == 2
+    for at, (who, on) in [(cy, 1), (ann, 8)] {
+      expect booked.int_at("replacements.{at}.firefighter_id") == who
+      expect booked.text_at("replacements.{at}.needed_on") == day(on)
+    }
+
+    expect crew.log()[2..] == trip + ["#1 Ann rest 9..14", "#1 Cy rest 1..14"]
+    expect duty_days(ann, day(8)) == 14 and duty_days(ann, day(14)) == 0
+    expect duty_days(cy, day(1)) == 13
+  })
+}
+
+test "a booking records the rest that's needed before a later one" {
+  with_server(() => {
+    (crew, dee) = crew_of_two()
+    expect crew.book(dee, 18, 29).status() == 201 and crew.book(dee, 2, 13).status() == 201
+    expect crew.log()[6..] == ["#2 Ann rest 15..16", "#2 Bo rest 15..16"]
+    expect duty_days(ann, day(30)) == 14
+  })
+}
+
+test "rest days that overlap make one entry, and someone's own duty gets none" {
+  with_server(() => {
+    (crew, dee) = crew_of_two()
+    _ = crew.record("assignment", day(-10), day(-1), ann)
+    _ = crew.record("assignment", day(8), day(9), ann)
+    expect crew.book(dee, 2, 9).status() == 201
+    expect crew.log()[5..] == ["#1 Ann rest 5..7", "#1 Ann rest 10..10"]
+    expect duty_days(ann, day(10)) == 2
+  })
+}
+
+// Ann could work on day 14, so the rest that she needs follows it. But she's come home by then.
+test "rest days that touch make one entry, and someone who is resting already gets one too" {
+  with_server(() => {
+    (crew, dee) = crew_of_two()
+    _ = crew.join(add_firefighter("Cy"), day(-30))
+    _ = crew.record("travel", day(13), day(13), ann)
+    _ = crew.record("assignment", day(20), day(24), ann)
+    _ = crew.record("rest", day(1), day(2), bo)
+    _ = add_crew("basin").kept_by(agency()).record("rest", day(3), day(4), bo)
+    expect crew.book(dee, 2, 13).text_at("rests_needed.0.first_day") == day(15)
+    expect crew.log()[6..] == ["#1 Ann rest 14..16", "#1 Bo rest 1..4"]
+  })
+}
+
+test "a needed rest is recorded for someone who will have left the crew" {
+  with_server(() => {
+    (crew, dee) = crew_of_two()
+    _ = crew.end_membership(1, day(14))
+    _ = crew.kept_by(agency()).record("assignment", day(17), day(20), ann)
+    expect crew.book(dee, 2, 13).status() == 201
+    expect crew.log()[1..] == trip + ["#1 Ann rest 15..16"]
+    expect duty_days(ann, day(20)) == 4
+  })
+}
+
+test "a booking's rest keeps a leader from deleting that person's membership" {
+  with_server(() => {
+    (crew, dee) = crew_of_two()
+    membership = crew.join_for(add_firefighter("Cy"), 5, 6)
+    expect crew.book(dee, 2, 13).status() == 201
+    expect crew.log() == trip + ["#1 Cy rest 5..6"]
+    expect conflict(crew.remove_membership(membership)) == "has_entries"
+    expect conflict(crew.end_entry(4, day(9))) == "part_of_booking"
+  })
+}
+
+// Each trip is within her limit, but the two together aren't.
+test "two crews that share someone can't both count on her, if they're booked at once" {
+  with_server(() => {
+    fixtures.set_limits(14, 2)
+    both = [add_crew("alpine"), add_crew("basin")]
+    _ = both[0].join_for(add_firefighter("Ann"), -30, 10)
+    _ = both[1].join(ann, day(11))
+    replies = tasks.map_index(2, i => both[i].book(agency(), 2 + 10 * i, 9 + 10 * i))
+    expect replies.count(reply => reply.status() == 201) == 1
+    expect replies.any(reply => reply.status() != 201 and conflict(reply) == "incomplete")
+    expect duty_days(ann, day(20)) == 10
+  })
+}
+
 test "nobody changes or removes a booking's entry, or adds one to it" {
   with_server(() => {
     (crew, dee) = crew_of_two()
@@ -131,10 +224,10 @@ test "whatever fails, a booking's entries are all in the log or none is, and a r
   with_server(() => {
     (crew, dee) = crew_of_two()
     retrying = dee.with_header("idempotency-key", "k")
+    _ = crew.record("assignment", day(-6), day(-1), ann)
     _ = simulate(() => crew.book(retrying, 2, 13))
-    entries = agency().get("/crews/{crew.id}/entries").int_at("items.size")
-    expect entries == 3 * test_db.rows("select id from booking").size
+    expect crew.log().size == 1 + 4 * test_db.rows("select id from booking").size
     expect crew.book(retrying, 2, 13).status() == 201
-    expect crew.log().size == 3
+    expect crew.log().size == 5
   })
 }

@@ -287,7 +287,7 @@ spec fn lists_rests_of(
 }
 
 // `at` is the person's place in both the roster and the tour.
-fn needed_by(roster: Roster, tour: Tour, at: Int, limits: Limits) -> List<RestNeeded> {
+pub fn needed_by(roster: Roster, tour: Tour, at: Int, limits: Limits) -> List<RestNeeded> {
   require 0 <= at < roster.people.size
   proved require roster.is_planned_by(tour, limits) and tour.days.first <= tour.days.last
   claim lists_rests_of(roster.people[at], roster.crew.id, tour.days, result, limits)

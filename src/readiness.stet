@@ -97,6 +97,19 @@ fn Tour.presence(self, member: Member) -> List<Bool> {
   List.filled_by(member.plan.size, at => @absence(member, @days.first + at) is none)
 }
 
+// Whether the member is on the trip, for each of its days. Besides those on which the crew counts
+// on them, that's their own way out and home.
+pub fn Tour.days_gone(self, member: Member) -> List<Bool> {
+  require member.plan.size == @days.last - @days.first + 1
+
+  presence = @presence(member)
+  List.filled_by(presence.size, at => {
+    presence[max(at - @travel.days_home, 0)..min(at + @travel.days_out + 1, presence.size)].has(
+      true
+    )
+  })
+}
+
 // How many count toward a need, on each of a tour's days.
 data Supply { need: Need, available: List<Int> }
 
