@@ -174,6 +174,8 @@ pub Bookings is row_ids.Table {
   fn column() -> row_ids.Column { Bookings.whole().ids_in("id") }
 }
 
+pub fn bookings() -> sql.Rows<Bookings> { Bookings.rows().read_only() }
+
 pub fn bookings_for_dispatcher(_: Dispatcher) -> sql.Writable<Bookings, sql.Everyone> {
   Bookings.rows()
 }

@@ -272,3 +272,13 @@ pub fn with_crew(known: Countable, crew_id: Int, days: Span, limits: Limits) -> 
 
   planned
 }
+
+// Their days as they're recorded, for a crew whose duty on all of them is in its log. No limit
+// holds anyone back, since duty past a limit is worked all the same.
+pub fn as_recorded(records: History, crew_id: Int, days: Span) -> List<PlannedDay> {
+  marks = records.marks(days)
+  List.filled_by(marks.size, at => PlannedDay {
+    kind: marks[at].kind,
+    absence: conflict_for(records.is_member(crew_id, days.first + at), marks[at]),
+  })
+}

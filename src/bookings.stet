@@ -2,28 +2,44 @@
 import error
 import format
 import json { Json }
+import sql { Row }
 import time { Date }
-import server/db { Tx }
-import server/http { Created }
+import server/db { Page, Tx }
+import server/http { Created, SignedIn }
 import server/row_ids { Id }
 import server/verbs { Verbs }
 import ./access { Bookings, Dispatcher }
 import ./crews
 import ./dispatch { Refusal }
-import ./fields { Day, Name }
-import ./history { Entry }
+import ./fields { Day, Name, Paging }
+import ./history { Entry, Span }
 import ./limits
 import ./offers { Offer, Proposal }
 import ./readiness { Travel }
 import ./rosters
 import ./today
 import ./trip_log
+import ./warnings { Warnings }
 import ./worked_days { BookedEntry }
 
-pub fn add_routes(edit router: http.Router<Text>) { router.change("POST /bookings", add_booking) }
+pub fn add_routes(edit router: http.Router<Text>) {
+  router.query("GET /bookings", list_bookings)
+  router.query("GET /bookings/:id", show_booking)
+  router.change("POST /bookings", add_booking)
+}
 
 // The days are those at the incident.
-data Details is Json { crew_id: Int, incident: Name, first_day: Day, last_day: Day, travel: Travel }
+data Details is Json, Row {
+  crew_id: Int,
+  incident: Name,
+  first_day: Day,
+  last_day: Day,
+  travel: Travel,
+}
+
+fn Details.trip(self) -> Span { @travel.around(Span.of_dates(@first_day, @last_day)) }
+
+// ## Booking
 
 fn Details.row(self, booking_id: Int, firefighter_id: Int?, entry: Entry) -> BookedEntry {
   BookedEntry {
@@ -53,7 +69,7 @@ fn refused(reason: Refusal) -> error.Error {
 fn add_booking(dispatcher: Dispatcher, edit tx: Tx, new: Details) -> Created<Booked> {
   proposal = Proposal { first_day: new.first_day, last_day: new.last_day, travel: new.travel }
   proposal.check([])
-  if Day.of(Date.from_day_number(proposal.days().last + new.travel.days_home)) is none {
+  if Day.of(Date.from_day_number(new.trip().last)) is none {
     fail error.bad_request("A trip has to get home by the end of 2099.", code: "home_too_late")
   }
 
@@ -91,4 +107,59 @@ fn insert(dispatcher: Dispatcher, edit tx: Tx, new: Details) -> Int {
     on conflict do nothing returning id
     """)
     else fail refused(:committed)
+}
+
+// ## Reading
+
+data Booking is Row { id: Int, details: Details }
+
+fn find(edit tx: Tx, id: Int) -> Booking {
+  tx.find<Booking>(access.bookings(), id) else fail error.not_found("There's no such booking.")
+}
+
+data Report is Json {
+  id: Int,
+  details: format.Flat<Details>,
+  leaves_on: Date,
+  home_on: Date,
+  warnings: format.Flat<Warnings>,
+}
+
+fn warnings_of(edit tx: Tx, details: Details) -> Warnings {
+  (trip, now) = (details.trip(), today.date().day_number())
+  if trip.last < now { return Warnings {} }
+  (crew, in_force) = (crews.find(edit tx, details.crew_id), limits.current(edit tx))
+  roster = rosters.load(edit tx, [crew], trip, in_force)[0]
+  warnings.of_trip(roster, trip, details.travel, now, in_force)
+}
+
+fn report(edit tx: Tx, booking: Booking) -> Report {
+  trip = booking.details.trip()
+  Report {
+    id: booking.id,
+    details: format.Flat(booking.details),
+    leaves_on: Date.from_day_number(trip.first),
+    home_on: Date.from_day_number(trip.last),
+    warnings: format.Flat(warnings_of(edit tx, booking.details)),
+  }
+}
+
+fn show_booking(_: SignedIn<Text>, edit tx: Tx, id: Int) -> Report {
+  booking = find(edit tx, id)
+  report(edit tx, booking)
+}
+
+// `from` leaves out those that are home before it.
+data Filter is http.Query { crew_id: Int? = none, from: Day? = none }
+
+fn list_bookings(_: SignedIn<Text>, edit tx: Tx, filter: Filter, paging: Paging) -> Page<Report> {
+  var rows = access.bookings()
+  if filter.crew_id is some(crew_id) {
+    _ = crews.find(edit tx, crew_id)
+    rows = rows.where("crew_id = {crew_id}")
+  }
+
+  if filter.from is some(day) { rows = rows.where("last_day + days_home >= {day}") }
+  page = tx.page<Booking>(rows, "id", paging.page())
+  Page { items: page.items.map(booking => report(edit tx, booking)), next: page.next }
 }

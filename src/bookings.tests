@@ -12,6 +12,7 @@ with Keys, keys.KeyChecks = fixtures.test_keys()
 const ann = 1
 const bo = 2
 const cy = 3
+const names: List<Text> = ["Ann", "Bo", "Cy"]
 
 // A crew that needs one person and has had Ann and Bo since day -30, and a dispatcher.
 fn crew_of_two() -> (TestCrew, TestClient) {
@@ -29,7 +30,7 @@ fn TestCrew.log(self) -> List<Text> {
   var lines = List<Text>()
   for item in page.at("items").items() {
     booking = item.at("booking_id").opt_int().map(id => "#{id} ") else ""
-    who = item.at("firefighter_id").opt_int().map(id => ["Ann ", "Bo ", "Cy "][id - 1]) else ""
+    who = item.at("firefighter_id").opt_int().map(id => "{names[id - 1]} ") else ""
     (first, last) = (day_at(item.at("first_day")), day_at(item.at("last_day")))
     lines.push("{booking}{who}{item.at("activity").text()} {first}..{last}")
   }
@@ -40,6 +41,28 @@ fn TestCrew.log(self) -> List<Text> {
 fn conflict(reply: scenarios.Reply) -> Text {
   expect reply.status() == 409
   reply.text_at("code")
+}
+
+// Each is a line such as "Cy over on 9", or "EMT 0 of 1 from 10".
+fn warnings_on(id: Int) -> List<Text> {
+  booking = json.parse(agency().get("/bookings/{id}").body)
+  var lines = List<Text>()
+  for item in booking.at("over_limit").items() {
+    expect item.at("name").text() == names[item.at("firefighter_id").int() - 1]
+    lines.push("{item.at("name").text()} over on {day_at(item.at("over_limit_on"))}")
+  }
+
+  for item in booking.at("shortages").items() {
+    (what, from) = (item.at("qualification").opt_text() else "people", day_at(item.at("from")))
+    lines.push("{what} {item.at("available").int()} of {item.at("needed").int()} from {from}")
+  }
+
+  lines
+}
+
+fn listed(query: Str) -> List<Int> {
+  reply = agency().get("/bookings?{query}")
+  List.filled_by(reply.int_at("items.size"), at => reply.int_at("items.{at}.id"))
 }
 
 test "of eight dispatchers who book a crew at once, one gets it, and refusals record nothing" {
@@ -131,6 +154,7 @@ test "whoever stays behind or comes home early rests for the remainder of the tr
     expect crew.log()[2..] == trip + ["#1 Ann rest 9..14", "#1 Cy rest 1..14"]
     expect duty_days(ann, day(8)) == 14 and duty_days(ann, day(14)) == 0
     expect duty_days(cy, day(1)) == 13
+    expect warnings_on(1).is_empty()
   })
 }
 
@@ -140,6 +164,8 @@ test "a booking records the rest that's needed before a later one" {
     expect crew.book(dee, 18, 29).status() == 201 and crew.book(dee, 2, 13).status() == 201
     expect crew.log()[6..] == ["#2 Ann rest 15..16", "#2 Bo rest 15..16"]
     expect duty_days(ann, day(30)) == 14
+    expect warnings_on(1).is_empty() and warnings_on(2).is_empty()
+    expect listed("from={day(14)}") == [1, 2] and listed("from={day(15)}") == [1]
   })
 }
 
@@ -216,6 +242,71 @@ test "nobody changes or removes a booking's entry, or adds one to it" {
     body = `{"activity":"rest","first_day":"2027-03-09","last_day":"2027-03-09","booking_id":1}`
     expect crew.leader.post("/crews/{crew.id}/entries", body).status() == 400
     expect crew.log() == ["#1 assignment 0..3"] and duty_days(ann, day(0)) == 1
+  })
+}
+
+test "anyone who is signed in reads bookings, a page at a time or for one crew" {
+  with_server(() => {
+    expect listed("").is_empty() and agency().get("/bookings/1").status() == 404
+    (crew, dee) = crew_of_two()
+    basin = add_crew("basin")
+    _ = basin.join(add_firefighter("Cy"), day(0))
+    _ = dee.post("/bookings", booking_body(crew.id, day(2), day(3), 1, 2))
+    _ = basin.book(dee, 2, 3)
+    _ = crew.book(dee, 9, 9)
+
+    shown = `{"id":1,"crew_id":1,"incident":"Ridge Fire","first_day":"2027-03-03",`
+      + `"last_day":"2027-03-04","travel":{"days_out":1,"days_home":2},"leaves_on":"2027-03-02",`
+      + `"home_on":"2027-03-06","over_limit":[],"shortages":[]}`
+    expect basin.leader.get("/bookings/1").body == shown
+    expect basin.leader.get("/bookings").json_at("items.0") == shown
+    expect scenarios.anonymous().get("/bookings").status() == 401
+
+    next = agency().get("/bookings?limit=2").text_at("next")
+    expect listed("limit=2") == [1, 2] and listed("after={next}") == [3]
+    expect listed("crew_id={crew.id}") == [1, 3] and listed("crew_id=1&from={day(6)}") == [3]
+    expect agency().get("/bookings?crew_id=9").status() == 404
+  })
+}
+
+test "a booking's warnings follow the records" {
+  with_server(() => {
+    fixtures.set_limits(14, 2)
+    crew = add_crew("alpine", 1, `{"EMT":1}`)
+    _ = crew.join(add_firefighter("Ann", ["EMT"]), day(-30))
+    _ = crew.join(add_firefighter("Bo"), day(-30))
+    expect crew.book(add_account("dee", "dispatcher").client, 2, 13).status() == 201
+
+    _ = crew.join(add_firefighter("Cy"), day(0))
+    _ = crew.kept_by(agency()).record("assignment", day(-6), day(-1), cy)
+    expect warnings_on(1) == ["Cy over on 9"]
+    _ = crew.record("rest", day(9), day(14), cy)
+    expect warnings_on(1).is_empty()
+    _ = crew.end_membership(1, day(10))
+    expect warnings_on(1) == ["EMT 0 of 1 from 10"]
+  })
+}
+
+test "warnings go by the present limits and needs, and people past the limit still count" {
+  with_server(() => {
+    (crew, dee) = crew_of_two()
+    _ = crew.record("travel", day(-1), day(-1), bo)
+    _ = crew.book(dee, 2, 9)
+    fixtures.set_limits(5, 2)
+    expect warnings_on(1) == ["Bo over on 5", "Ann over on 6"]
+
+    // A day of his own isn't one with the crew, and he needs a day to leave and one to come back.
+    _ = crew.record("travel", day(5), day(5), bo)
+    _ = agency().put("/crew-types/1", fixtures.crew_type_body("alpine", 2, `{}`))
+    expect warnings_on(1) == ["Ann over on 6", "Bo over on 6", "people 1 of 2 from 4"]
+
+    // Days that have passed aren't warned of, but he's still on his way back on day 6.
+    scenarios.wait(24h * 6)
+    expect warnings_on(1) == ["Ann over on 6", "Bo over on 6", "people 1 of 2 from 6"]
+    scenarios.wait(24h * 4)
+    expect warnings_on(1) == ["Ann over on 10", "Bo over on 10"]
+    scenarios.wait(24h)
+    expect warnings_on(1).is_empty()
   })
 }
 

@@ -71,12 +71,7 @@ pub fn round_trip(roster: Roster, assignment: Span, travel: Travel, limits: Limi
     readiness.is_complete(result, day) == roster.is_complete(result.days, travel, day, limits)
   }
 
-  days = Span {
-    first: assignment.first - travel.days_out,
-    last: assignment.last + travel.days_home,
-  }
-
-  roster.tour(days, travel, limits)
+  roster.tour(travel.around(assignment), travel, limits)
 }
 
 // `commitments` has the days of the crew's own recorded duty.

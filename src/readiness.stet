@@ -1,5 +1,6 @@
 // Decides for how long a crew stays complete, and who would have to be replaced.
 import json { Json }
+import sql { Row }
 import time { Date, DayNumber }
 import ./availability { Absence, PlannedDay }
 import ./firefighters { Firefighter }
@@ -11,7 +12,12 @@ pub data Need { qualification: Text?, count: Int }
 pub const max_travel_days = 14
 
 pub type TravelDays = Int where 0 <= it <= max_travel_days
-pub data Travel is Json { days_out: TravelDays, days_home: TravelDays }
+pub data Travel is Json, Row { days_out: TravelDays, days_home: TravelDays }
+
+// From the day that the crew leaves for an assignment to the day that it gets home.
+pub fn Travel.around(self, assignment: Span) -> Span {
+  Span { first: assignment.first - @days_out, last: assignment.last + @days_home }
+}
 
 pub data Member { firefighter: Firefighter, plan: List<PlannedDay> }
 
@@ -154,16 +160,17 @@ fn Tour.supplies(self) -> List<Supply> {
   @needs.map(need => @supply_of(need, presences))
 }
 
-fn Tour.first_day_short_of(self, supply: Supply) -> DayNumber? {
+fn Tour.first_day_short_of(self, supply: Supply, from: DayNumber) -> DayNumber? {
+  require from >= @days.first
   claim if is_supply(self, supply) and result is some(day) {
-    @days.has(day) and not is_met(self, supply.need, day)
+    from <= day <= @days.last and not is_met(self, supply.need, day)
   }
 
   claim if is_supply(self, supply) {
-    every day in @days.first..(result else @days.last + 1) { is_met(self, supply.need, day) }
+    every day in from..(result else @days.last + 1) { is_met(self, supply.need, day) }
   }
 
-  for day in @days.first..@days.last + 1 {
+  for day in from..@days.last + 1 {
     if supply.available[day - @days.first] < supply.need.count { return day }
   }
 
@@ -174,7 +181,7 @@ fn Tour.first_day_short_of(self, supply: Supply) -> DayNumber? {
 pub fn Tour.stand_down_day(self) -> DayNumber? {
   claim is_stand_down_day(self, result)
 
-  @supplies().filter_map(supply => @first_day_short_of(supply)).min()
+  @supplies().filter_map(supply => @first_day_short_of(supply, @days.first)).min()
 }
 
 pub fn Tour.stand_down_on(self) -> Date? {
@@ -190,39 +197,44 @@ pub fn Tour.stand_down_on(self) -> Date? {
 pub data Shortage { from: Date, qualification: Text?, needed: Int, available: Int }
 pub Shortage is Json { writes_null = true }
 
-// Whether this gives the first day on which the need isn't met, and how many there are then.
-spec fn is_shortage_of(tour: Tour, need: Need, shortage: Shortage) -> Bool {
+// Whether this gives the first day from `from` on when the need isn't met, and how many there are.
+spec fn is_shortage_of(tour: Tour, from: Int, need: Need, shortage: Shortage) -> Bool {
   day = shortage.from.day_number()
   shortage.qualification == need.qualification
     and shortage.needed == need.count
-    and tour.days.has(day)
+    and from <= day <= tour.days.last
     and shortage.available == headcount(tour, need, day)
     and shortage.available < shortage.needed
-    and every earlier in tour.days.first..day { is_met(tour, need, earlier) }
+    and every earlier in from..day { is_met(tour, need, earlier) }
 }
 
 // Whether this has a shortage for each need that's ever unmet, and nothing else, earliest first.
 pub spec fn lists_shortages(tour: Tour, listed: [Shortage]) -> Bool {
+  lists_shortages_from(tour, tour.days.first, listed)
+}
+
+pub spec fn lists_shortages_from(tour: Tour, from: Int, listed: [Shortage]) -> Bool {
   (every shortage in listed {
-    any need in tour.needs { is_shortage_of(tour, need, shortage) }
+    any need in tour.needs { is_shortage_of(tour, from, need, shortage) }
   })
     and (every need in tour.needs {
-      (every day in tour.days.first..tour.days.last + 1 { is_met(tour, need, day) })
-        or any shortage in listed { is_shortage_of(tour, need, shortage) }
+      (every day in from..tour.days.last + 1 { is_met(tour, need, day) })
+        or any shortage in listed { is_shortage_of(tour, from, need, shortage) }
     })
     and every at in 1..listed.size { listed[at - 1].from <= listed[at].from }
 }
 
-fn Tour.shortage_of(self, supply: Supply) -> Shortage? {
+fn Tour.shortage_of(self, supply: Supply, from: DayNumber) -> Shortage? {
+  require from >= @days.first
   claim if is_supply(self, supply) {
     if result is some(shortage) {
-      is_shortage_of(self, supply.need, shortage)
+      is_shortage_of(self, from, supply.need, shortage)
     } else {
-      every day in @days.first..@days.last + 1 { is_met(self, supply.need, day) }
+      every day in from..@days.last + 1 { is_met(self, supply.need, day) }
     }
   }
 
-  day = try @first_day_short_of(supply)
+  day = try @first_day_short_of(supply, from)
   Shortage {
     from: Date.from_day_number(day),
     qualification: supply.need.qualification,
@@ -234,7 +246,14 @@ fn Tour.shortage_of(self, supply: Supply) -> Shortage? {
 pub fn Tour.shortages(self) -> List<Shortage> {
   claim lists_shortages(self, result)
 
-  @supplies().filter_map(supply => @shortage_of(supply)).sorted_by(shortage => shortage.from)
+  @shortages_from(@days.first)
+}
+
+pub fn Tour.shortages_from(self, from: DayNumber) -> List<Shortage> {
+  require from >= @days.first
+  claim lists_shortages_from(self, from, result)
+
+  @supplies().filter_map(supply => @shortage_of(supply, from)).sorted_by(shortage => shortage.from)
 }
 
 // ## Replacements

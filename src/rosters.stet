@@ -117,6 +117,18 @@ pub fn Roster.tour(self, days: Span, travel: Travel, limits: Limits) -> Tour {
   Tour { days, travel, needs: @needs, members }
 }
 
+// The crew on a trip that's in its log.
+pub fn Roster.recorded_tour(self, days: Span, travel: Travel) -> Tour {
+  require days.first <= days.last
+
+  members = @people.map(person => Member {
+    firefighter: person.firefighter,
+    plan: availability.as_recorded(person.known.history, @crew.id, days),
+  })
+
+  Tour { days, travel, needs: @needs, members }
+}
+
 fn needs_of(crew_type: CrewType) -> List<Need> {
   claim are_needs_of(crew_type, result)
 
