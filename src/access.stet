@@ -46,6 +46,10 @@ pub fn sign_in(request: http.SignInRequest, admin_token: keys.Key) -> auth.SignI
 // A dispatcher, whose rank is 1, or the agency.
 pub type Dispatcher = verbs.HasRole<Text, 1>
 
+pub fn acts_for_agency(dispatcher: Dispatcher) -> Bool {
+  dispatcher.caller.role == Int(Role.agency)
+}
+
 // Someone who may keep the records of the crew in the path: its leader, or the agency.
 pub check Recorder { pub readonly crew_id: Int, pub readonly is_agency: Bool }
 

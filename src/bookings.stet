@@ -26,6 +26,7 @@ pub fn add_routes(edit router: http.Router<Text>) {
   router.query("GET /bookings", list_bookings)
   router.query("GET /bookings/:id", show_booking)
   router.change("POST /bookings", add_booking)
+  router.change("DELETE /bookings/:id", cancel_booking)
 }
 
 // The days are those at the incident.
@@ -162,4 +163,13 @@ fn list_bookings(_: SignedIn<Text>, edit tx: Tx, filter: Filter, paging: Paging)
   if filter.from is some(day) { rows = rows.where("last_day + days_home >= {day}") }
   page = tx.page<Booking>(rows, "id", paging.page())
   Page { items: page.items.map(booking => report(edit tx, booking)), next: page.next }
+}
+
+// ## Cancelling
+
+// A foreign key refuses to remove the booking while any of its entries is left.
+fn cancel_booking(dispatcher: Dispatcher, edit tx: Tx, id: Int) {
+  leaves_on = Date.from_day_number(find(edit tx, id).details.trip().first)
+  worked_days.remove_booked_entries(dispatcher, edit tx, id, leaves_on)
+  tx.must_change("delete from {access.bookings_for_dispatcher(dispatcher)} where id = {id}")
 }

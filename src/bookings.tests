@@ -1,8 +1,11 @@
 import json
 import keys
 import tasks
+import server/db { Schema }
 import server/scenarios { TestClient }
 import server/test_db
+import ./database
+import ./main
 import ./fixtures { TestCrew, add_account, add_crew, add_firefighter, agency, day, duty_days }
 import ./fixtures { booking_body, with_server }
 
@@ -310,6 +313,51 @@ test "warnings go by the present limits and needs, and people past the limit sti
   })
 }
 
+test "cancelling removes a booking's entries, even a rest that a later booking relied on" {
+  with_server(() => {
+    (crew, dee) = crew_of_two()
+    _ = crew.record("assignment", day(-13), day(-1), ann)
+    _ = crew.book(dee, 2, 4)
+    _ = crew.book(dee, 11, 14)
+    second: List<Text> = ["#2 travel 10..10", "#2 assignment 11..14", "#2 travel 15..15"]
+    expect crew.log()[4] == "#1 Ann rest 1..5" and crew.log()[5..] == second
+
+    expect dee.delete("/bookings/1").status() == 204
+    expect dee.get("/bookings/1").status() == 404 and dee.delete("/bookings/1").status() == 404
+    expect crew.log()[0] == "Ann assignment -13..-1" and crew.log()[1..] == second
+    expect warnings_on(2) == ["Ann over on 11"]
+    expect fixtures.propose(2, 4).int_at("offered.size") == 1
+  })
+}
+
+test "only the agency cancels a booking that has left" {
+  with_server(() => {
+    (crew, dee) = crew_of_two()
+    _ = crew.book(dee, 0, 3, travel: 0)
+    expect crew.leader.delete("/bookings/1").status() == 403
+    expect conflict(dee.delete("/bookings/1")) == "already_worked"
+    expect crew.log() == ["#1 assignment 0..3"]
+    expect agency().delete("/bookings/1").status() == 204
+    expect crew.log().is_empty() and duty_days(ann, day(0)) == 0
+
+    // It's the day of leaving that matters, and not the first at the incident.
+    _ = crew.book(dee, 2, 3)
+    scenarios.wait(24h)
+    expect conflict(dee.delete("/bookings/2")) == "already_worked"
+  })
+}
+
+test "a booking is cancelled once, and a retry of its POST doesn't pretend that it stands" {
+  with_server(() => {
+    (crew, dee) = crew_of_two()
+    retrying = dee.with_header("idempotency-key", "k")
+    _ = crew.book(retrying, 2, 3)
+    statuses = tasks.map_index(3, _ => dee.delete("/bookings/1").status())
+    expect statuses.sorted() == [204, 404, 404]
+    expect crew.book(retrying, 2, 3).status() == 409 and crew.log().is_empty()
+  })
+}
+
 // This runs many times, and something different goes wrong inside `simulate` each time.
 test "whatever fails, a booking's entries are all in the log or none is, and a retry books once" {
   with_server(() => {
@@ -320,5 +368,35 @@ test "whatever fails, a booking's entries are all in the log or none is, and a r
     expect crew.log().size == 1 + 4 * test_db.rows("select id from booking").size
     expect crew.book(retrying, 2, 13).status() == 201
     expect crew.log().size == 5
+  })
+}
+
+test "whatever fails, a cancelled booking's entries are all in the log or none is" {
+  with_server(() => {
+    (crew, dee) = crew_of_two()
+    _ = crew.record("assignment", day(-6), day(-1), ann)
+    _ = crew.book(dee, 2, 13)
+    _ = simulate(() => dee.delete("/bookings/1"))
+    expect crew.log().size == 1 + 4 * listed("").size
+  })
+}
+
+test "records from before there were bookings still count, and can still be changed" {
+  inserts: [Sql] = [
+    """
+      insert into duty_limits (max_duty_days, rest_days) values (14, 2);
+      insert into crew_type (name, min_size, required) values ('any', 1, '\{}');
+      insert into crew (name, crew_type_id, leader_id) values ('alpine', 1, 1);
+      insert into firefighter (name, qualifications) values ('Ann', '[]');
+      insert into membership (crew_id, firefighter_id, first_day) values (1, 1, '2027-02-01');
+      insert into entry (crew_id, activity, first_day, last_day)
+        values (1, 'travel', '2027-03-03', '2027-03-03')
+      """,
+  ]
+
+  test_db.run(main.main, database.Migrations.steps[..8], inserts: inserts, () => {
+    crew = TestCrew { id: 1, leader: agency() }
+    expect crew.log() == ["travel 2..2"] and conflict(crew.book(agency(), 2, 13)) == "committed"
+    expect crew.remove_entry(1).status() == 204 and crew.book(agency(), 2, 13).status() == 201
   })
 }

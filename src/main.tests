@@ -60,10 +60,11 @@ fn set_up_crew(name: Str) -> Customer {
     "{proposal.trim_suffix("}")},\"travel_by_crew\":[{trips.join(",")}]}",
   )
   _ = crew.book(dispatcher, 10, 11)
+  _ = dispatcher.delete("/bookings/{crew.book(dispatcher, 14, 15).int_at("id")}")
   Customer {
     people: [agency(), crew.leader, dispatcher],
     refused: [
-      (dispatcher, "POST PUT PATCH DELETE /* except /offers /bookings"),
+      (dispatcher, "POST PUT PATCH DELETE /* except /offers /bookings/*"),
       (crew.leader, "POST PUT PATCH DELETE /* except /crews/:crew_id/*"),
     ],
   }

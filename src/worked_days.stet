@@ -68,6 +68,25 @@ pub fn add_booked_entries(
   _ = tx.insert_all(access.booked_entries_to_write(dispatcher, booking_id, leaves_on), entries)
 }
 
+// Unless the agency is making a correction, this fails once the trip has begun.
+pub fn remove_booked_entries(
+  dispatcher: Dispatcher,
+  edit tx: Tx,
+  booking_id: Int,
+  leaves_on: Date,
+) {
+  if leaves_on <= today.date() and not access.acts_for_agency(dispatcher) { fail already_worked() }
+  rows = access.booked_entries_to_write(dispatcher, booking_id, leaves_on)
+  tx.execute("delete from {rows} where booking_id = {booking_id}")
+}
+
+fn already_worked() -> error.Error {
+  error.conflict(
+    "That would take away a day that's already been worked. Only the agency can correct one.",
+    code: "already_worked",
+  )
+}
+
 // Runs a write that can affect only these firefighters, and only from `since` on. Unless the agency
 // is making a correction, it fails if the write took away duty on a day that has begun.
 fn keep<T: Owned>(
@@ -83,12 +102,7 @@ fn keep<T: Owned>(
   before = records.histories_since(edit tx, firefighter_ids, since)
   written = write(edit tx)
   after = records.histories_since(edit tx, firefighter_ids, since)
-  if not keeps_everyones_days(before, after, Span.of_dates(since, now)) {
-    fail error.conflict(
-      "That would take away a day that's already been worked. Only the agency can correct one.",
-      code: "already_worked",
-    )
-  }
+  if not keeps_everyones_days(before, after, Span.of_dates(since, now)) { fail already_worked() }
 
   written
 }
