@@ -4,7 +4,7 @@ import json { Json }
 import keys
 import random
 import time { Date }
-import server/scenarios { Reply }
+import server/scenarios { Reply, TestClient }
 import ./fixtures { TestCrew, add_crew, agency, with_server }
 
 with scenarios
@@ -39,7 +39,19 @@ fn needs_of(crew: Int) -> List<Need> {
 
 data Held { person: Int, code: Text, last: Int? }
 data Joined { person: Int, crew: Int, first: Int, last: Int, id: Int = 0 }
-data Logged { person: Int?, crew: Int, is_rest: Bool, first: Int, last: Int, id: Int = 0 }
+
+data Logged {
+  person: Int?,
+  crew: Int,
+  is_rest: Bool,
+  first: Int,
+  last: Int,
+  id: Int = 0,
+  booking: Int? = none,
+}
+
+// Its days run from leaving to getting home.
+data Booked { id: Int, crew: Int, from: Int, to: Int, out: Int, home: Int }
 
 data Season {
   max_duty_days: Int,
@@ -48,6 +60,7 @@ data Season {
   held: List<Held> = [],
   joined: List<Joined> = [],
   logged: List<Logged> = [],
+  booked: List<Booked> = [],
 }
 
 fn random_season(edit rng: random.Rng, max_duty_days: Int, rest_days: Int) -> Season {
@@ -245,9 +258,9 @@ fn Season.heads(self, trip: Trip, need: Need, day: Int) -> Int {
 data Shortage { from: Text, qualification: Text?, needed: Int, available: Int }
 Shortage is Json { writes_null = true }
 
-fn Season.shortages(self, trip: Trip) -> List<Shortage> {
+fn Season.shortages(self, trip: Trip, since: Int = first_day) -> List<Shortage> {
   var found = List<Shortage>()
-  for day in trip.from..=trip.to {
+  for day in max(trip.from, since)..=trip.to {
     for need in needs_of(trip.crew) {
       if found.any(earlier => earlier.qualification == need.code) { continue }
       available = @heads(trip, need, day)
@@ -369,6 +382,10 @@ fn Season.refusal(self, trip: Trip) -> Text? {
 // The code with which the server should refuse a leader who would leave the records as in `after`.
 // It looks at everybody's days since the season began, whatever the edit was.
 fn Season.objection(self, after: Season, written: Logged? = none) -> Text? {
+  is_of_a_booking = written?.booking is not none
+    or @logged.any(each => each.booking is not none and not after.logged.has(each))
+  if is_of_a_booking { return "part_of_booking" }
+
   if written is some(entry) and entry.person is some(person) {
     is_member = @joined.any(each => {
       each.person == person
@@ -486,6 +503,180 @@ fn Season.try_edit(edit self, crews: [TestCrew], kind: Edit, edit rng: random.Rn
 
 fn id_in(reply: Reply) -> Int {
   if reply.status() == 201 { reply.int_at("id") } else { 0 }
+}
+
+// ## Bookings
+
+fn Trip.goes(self, person: Int, day: Int) -> Bool {
+  for counted in @from..=@to {
+    if @is_there(person, counted) and counted - @out <= day <= counted + @home { return true }
+  }
+
+  false
+}
+
+// What booking the trip adds to the log, without ids.
+fn Season.entries_for(self, trip: Trip) -> List<Logged> {
+  (arrives, leaves) = (trip.from + trip.out, trip.to - trip.home)
+  var added = List<Logged>()
+  for (first, last) in [(trip.from, arrives - 1), (arrives, leaves), (leaves + 1, trip.to)] {
+    if first <= last {
+      added.push(Logged { person: none, crew: trip.crew, is_rest: false, first, last })
+    }
+  }
+
+  needed = @rests_needed(trip)
+  for person in 1..=people_count {
+    for day in trip.from..=last_day {
+      stays_behind = day <= trip.to
+        and @crew_of(person, day) == trip.crew
+        and @letter(person, day) != 'o'
+        and not trip.goes(person, day)
+      is_needed = needed.any(rest => {
+        rest.firefighter_id == person and rest.first_day <= date(day) <= rest.last_day
+      })
+
+      if not stays_behind and not is_needed { continue }
+      edit latest = added[added.size - 1]
+      if latest.person == person and latest.last == day - 1 {
+        latest.last = day
+      } else {
+        added.push(Logged { person, crew: trip.crew, is_rest: true, first: day, last: day })
+      }
+    }
+  }
+
+  added
+}
+
+data OverLimit is Json { firefighter_id: Int, name: Text, over_limit_on: Text }
+
+fn Season.is_with_crew(self, person: Int, crew: Int, day: Int) -> Bool {
+  @crew_of(person, day) == crew and @letter(person, day) == 'c'
+}
+
+fn Season.over_limit(self, booked: Booked) -> List<OverLimit> {
+  var found = List<OverLimit>()
+  for day in max(booked.from, @today)..=booked.to {
+    for person in 1..=people_count {
+      if found.any(earlier => earlier.firefighter_id == person) { continue }
+      if @is_with_crew(person, booked.crew, day)
+          and @count(@letters(person, first_day, day)) > @max_duty_days {
+        found.push(OverLimit { firefighter_id: person, name: "{person}", over_limit_on: date(day) })
+      }
+    }
+  }
+
+  found
+}
+
+fn Season.recorded_trip(self, booked: Booked) -> Trip {
+  Booked { crew, from, to, out, home, .. } = booked
+  excuses = List.filled_by(people_count, at => {
+    List.filled_by<Text?>(to - from + 1, n => {
+      if @is_with_crew(at + 1, crew, from + n) { none } else { "not with the crew" }
+    })
+  })
+
+  Trip { crew, from, to, out, home, excuses }
+}
+
+// This doesn't ask what a booking should have recorded, but only what it has done to people.
+fn Season.expect_no_harm(self, after: Season) {
+  for person in 1..=people_count {
+    (was, now) = (@letters(person, first_day, last_day), after.letters(person, first_day, last_day))
+    for at in @today - first_day..now.size {
+      if was[at] is 'o' | 'c' { expect now[at] == was[at] }
+      if now[at] is 'o' | 'c' {
+        expect @count(now[..at + 1]) <= max(@max_duty_days, @count(was[..at + 1]))
+      }
+    }
+  }
+}
+
+fn day_at(node: json.Node) -> Int { node.decode<Date>().day_number() - 20_878 }
+
+fn read_log(crew: Int) -> List<Logged> {
+  var found = List<Logged>(), after = ""
+  loop {
+    page = json.parse(agency().get("/crews/{crew}/entries?after={after}").body)
+    for item in page.at("items").items() {
+      found.push(Logged {
+        person: item.at("firefighter_id").opt_int(),
+        crew,
+        is_rest: item.at("activity").text() == "rest",
+        first: day_at(item.at("first_day")),
+        last: day_at(item.at("last_day")),
+        id: item.at("id").int(),
+        booking: item.at("booking_id").opt_int(),
+      })
+    }
+
+    after = page.at("next").opt_text() else return found
+  }
+}
+
+// Returns the refusal's code.
+fn Season.try_booking(edit self, dispatcher: TestClient, edit rng: random.Rng) -> Text? {
+  (crew, out, home) = (1 + rng.below(crew_count), rng.below(3), rng.below(3))
+  first = @today + rng.below(30)
+  last = first + rng.below(@max_duty_days / 2 + 1)
+  trip = @trip(crew, first - out, last + home, out, home)
+  reply =
+    dispatcher.post("/bookings", fixtures.booking_body(crew, date(first), date(last), out, home))
+  if @refusal(trip) is some(code) {
+    expect reply.status() == 409 and reply.text_at("code") == code
+    return code
+  }
+
+  expect reply.json_at("replacements") == json.encode(@replacements(trip))
+  expect reply.json_at("rests_needed") == json.encode(@rests_needed(trip))
+  id = reply.int_at("id")
+  added = read_log(crew).filter(each => each.booking == id)
+  expect added.map(each => Logged { ..each, id: 0, booking: none }) == @entries_for(trip)
+
+  before = copy self
+  @logged.extend(added)
+  @booked.push(Booked { id, crew, from: trip.from, to: trip.to, out, home })
+  before.expect_no_harm(self)
+  shown = dispatcher.get("/bookings/{id}")
+  expect shown.json_at("over_limit") == "[]" and shown.json_at("shortages") == "[]"
+  none
+}
+
+fn Season.try_cancelling(edit self, dispatcher: TestClient, edit rng: random.Rng) {
+  booked = rng.choice(copy @booked) else return
+  is_agency = rng.below(4) == 0
+  reply = (if is_agency { agency() } else { dispatcher }).delete("/bookings/{booked.id}")
+  if booked.from <= @today and not is_agency {
+    expect reply.status() == 409 and reply.text_at("code") == "already_worked"
+    return
+  }
+
+  expect reply.status() == 204
+  @booked.retain(each => each.id != booked.id)
+  @logged.retain(each => each.booking != booked.id)
+}
+
+// Returns how many of the bookings have someone past the limit, and how many have shortages.
+fn Season.compare_bookings(self) -> (Int, Int) {
+  for crew in 1..=crew_count {
+    expect read_log(crew) == @logged.filter(each => each.crew == crew)
+  }
+
+  reply = agency().get("/bookings")
+  expect reply.int_at("items.size") == @booked.size
+  var overruns = 0, short = 0
+  for at, booked in @booked {
+    (over_limit, shortages) = (@over_limit(booked), @shortages(@recorded_trip(booked), @today))
+    expect reply.int_at("items.{at}.id") == booked.id
+    expect reply.json_at("items.{at}.over_limit") == json.encode(over_limit)
+    expect reply.json_at("items.{at}.shortages") == json.encode(shortages)
+    if not over_limit.is_empty() { overruns += 1 }
+    if not shortages.is_empty() { short += 1 }
+  }
+
+  (overruns, short)
 }
 
 // ## The comparison
@@ -641,5 +832,47 @@ test "a leader's edit is refused just when the model objects, as the days go by"
 
     expect outcomes.has((:remove_membership, "has_entries"))
     expect offered.any(offer => not offer.rests_needed.is_empty())
+  })
+}
+
+test "bookings and their warnings agree with the model and harm nobody, as the days go by" {
+  set_time_limit(5m)
+  (max_duty_days, rest_days) = each((8, 2), (3, 1), (5, 3), (14, 2))
+  var rng = random.new(u64(max_duty_days))
+  var season = random_season(edit rng, max_duty_days, rest_days)
+  with_server(() => {
+    (crews, dispatcher) = (season.send(), fixtures.add_account("dee", "dispatcher").client)
+    var refusals = Set<Text?>(), overruns = 0, short = 0
+    for _ in 0..8 {
+      for _ in 0..20 { refusals.add(season.try_booking(dispatcher, edit rng)) }
+      for _ in 0..3 {
+        for kind in Edit.all { refusals.add(season.try_edit(crews, kind, edit rng)) }
+      }
+
+      // Someone is sent elsewhere while a crew counts on them, and a booking may be cancelled.
+      first = season.today + rng.below(20)
+      away = Logged {
+        person: 1 + rng.below(people_count),
+        crew: 1,
+        is_rest: false,
+        first,
+        last: first + 3,
+      }
+
+      season.logged.push(Logged { ..away, id: away.send(crews[0].kept_by(agency())).int_at("id") })
+      season.try_cancelling(dispatcher, edit rng)
+
+      scenarios.wait(48h)
+      season.today += 2
+      warned = season.compare_bookings()
+      overruns += warned.0
+      short += warned.1
+    }
+
+    _ = season.compare_answers(edit rng)
+    expect refusals.has(none) and overruns > 0 and short > 0
+    for code in ["too_late", "committed", "incomplete", "part_of_booking"] {
+      expect refusals.has(code)
+    }
   })
 }
