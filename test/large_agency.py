@@ -54,6 +54,17 @@ def check():
         assert len(list(pool.map(report, range(1, 101)))) == 100
         assert all(search.result()["offered"] == offered for search in searches)
 
+    # Dispatchers book every offered crew at once, and then cancel.
+    def book(offer):
+        body = {"crew_id": offer["crew_id"], "incident": "A fire", **proposal(1, 10, 1)}
+        return call("POST", "/bookings", body)["id"]
+
+    with ThreadPoolExecutor(12) as pool:
+        made = list(pool.map(book, offered))
+        page = timed("bookings", "GET", "/bookings")["items"]
+        assert len(page) == 100 and not any(one["over_limit"] or one["shortages"] for one in page)
+        list(pool.map(lambda id: call("DELETE", f"/bookings/{id}"), made))
+
     # The longest trip, under the longest limit.
     call("PUT", "/limits", {"max_duty_days": 365, "rest_days": 2})
     assert len(timed("longest trip", "POST", "/offers", proposal(14, 378, 14))["unable"]) == CREWS
