@@ -3,7 +3,8 @@ import error
 import format
 import json { Json }
 import sql { Row }
-import time { Date }
+import tasks
+import time { Date, DayNumber }
 import server/db { Page, Tx }
 import server/http { Created, SignedIn }
 import server/row_ids { Id }
@@ -126,28 +127,45 @@ data Report is Json {
   warnings: format.Flat<Warnings>,
 }
 
-fn warnings_of(edit tx: Tx, details: Details) -> Warnings {
-  (trip, now) = (details.trip(), today.date().day_number())
-  if trip.last < now { return Warnings {} }
-  (crew, in_force) = (crews.find(edit tx, details.crew_id), limits.current(edit tx))
-  roster = rosters.load(edit tx, [crew], trip, in_force)[0]
-  warnings.of_trip(roster, trip, details.travel, now, in_force)
+// These are all one crew's, so its records are read just once. The result is by booking.
+fn warnings_of(edit tx: Tx, crew_id: Int, booked: [Booking], now: DayNumber) -> Map<Int, Warnings> {
+  trips = booked.map(booking => booking.details.trip())
+  days = Span {
+    first: trips.map(trip => trip.first).min() else panic("a group is never empty"),
+    last: trips.map(trip => trip.last).max() else panic("a group is never empty"),
+  }
+
+  (crew, in_force) = (crews.find(edit tx, crew_id), limits.current(edit tx))
+  roster = rosters.load(edit tx, [crew], days, in_force)[0]
+  var found = Map<Int, Warnings>()
+  for at, booking in booked {
+    _ = tasks.yield_now()
+    found[booking.id] = warnings.of_trip(roster, trips[at], booking.details.travel, now, in_force)
+  }
+
+  found
 }
 
-fn report(edit tx: Tx, booking: Booking) -> Report {
-  trip = booking.details.trip()
-  Report {
+fn reports(edit tx: Tx, wanted: [Booking]) -> List<Report> {
+  now = today.date().day_number()
+  not_over = wanted.filter(booking => booking.details.trip().last >= now)
+  var found = Map<Int, Warnings>()
+  for crew_id, booked in not_over.group_by(booking => booking.details.crew_id) {
+    for id, warned in warnings_of(edit tx, crew_id, booked, now) { found[id] = warned }
+  }
+
+  wanted.map(booking => Report {
     id: booking.id,
     details: format.Flat(booking.details),
-    leaves_on: Date.from_day_number(trip.first),
-    home_on: Date.from_day_number(trip.last),
-    warnings: format.Flat(warnings_of(edit tx, booking.details)),
-  }
+    leaves_on: Date.from_day_number(booking.details.trip().first),
+    home_on: Date.from_day_number(booking.details.trip().last),
+    warnings: format.Flat(found.get(booking.id) else Warnings {}),  // A trip that's over has none.
+  })
 }
 
 fn show_booking(_: SignedIn<Text>, edit tx: Tx, id: Int) -> Report {
   booking = find(edit tx, id)
-  report(edit tx, booking)
+  reports(edit tx, [booking])[0]
 }
 
 // `from` leaves out those that are home before it.
@@ -162,7 +180,7 @@ fn list_bookings(_: SignedIn<Text>, edit tx: Tx, filter: Filter, paging: Paging)
 
   if filter.from is some(day) { rows = rows.where("last_day + days_home >= {day}") }
   page = tx.page<Booking>(rows, "id", paging.page())
-  Page { items: page.items.map(booking => report(edit tx, booking)), next: page.next }
+  Page { items: reports(edit tx, page.items), next: page.next }
 }
 
 // ## Cancelling

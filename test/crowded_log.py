@@ -44,6 +44,20 @@ def check():
     repeat_entry(100_000)
     expect_answers("100,000 more")
 
+    # A page of that crew's bookings reads its log once.
+    sql(f"""
+      with added as (
+        insert into booking (crew_id, incident, first_day, last_day, days_out, days_home)
+          select 1, 'A fire', date '{START}' + n, date '{START}' + n, 0, 0
+          from generate_series(0, 99) n
+        returning *)
+      insert into entry (booking_id, crew_id, activity, incident, first_day, last_day)
+        select id, crew_id, 'assignment', incident, first_day, last_day from added
+    """)
+    page = timed("bookings", "GET", "/bookings")["items"]
+    assert [len(each["over_limit"]) for each in page] == [20] * 21 + [0] * 79
+    sql("delete from entry where booking_id is not null; delete from booking")
+
     # Each of one person's entries has to be compared with their hundreds of other memberships.
     sql("update entry set firefighter_id = 1")
     leader = call("POST", "/accounts/2/token")["token"]
