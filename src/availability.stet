@@ -276,6 +276,11 @@ pub fn with_crew(known: Countable, crew_id: Int, days: Span, limits: Limits) -> 
 // Their days as they're recorded, for a crew whose duty on all of them is in its log. No limit
 // holds anyone back, since duty past a limit is worked all the same.
 pub fn as_recorded(records: History, crew_id: Int, days: Span) -> List<PlannedDay> {
+  claim result.size == max(days.last - days.first + 1, 0)
+  claim every at, day in result {
+    (day.absence is none) == is_free_for(records, crew_id, days.first + at)
+  }
+
   marks = records.marks(days)
   List.filled_by(marks.size, at => PlannedDay {
     kind: marks[at].kind,

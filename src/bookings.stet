@@ -140,6 +140,10 @@ fn warnings_of(edit tx: Tx, crew_id: Int, booked: [Booking], now: DayNumber) -> 
   var found = Map<Int, Warnings>()
   for at, booking in booked {
     _ = tasks.yield_now()
+    prove every person in roster.people { person.known.is_enough(trips[at].first, in_force) } by {
+      history.stays_enough(person.known, days.first, trips[at].first, in_force)
+    }
+
     found[booking.id] = warnings.of_trip(roster, trips[at], booking.details.travel, now, in_force)
   }
 

@@ -120,6 +120,13 @@ pub fn Roster.tour(self, days: Span, travel: Travel, limits: Limits) -> Tour {
 // The crew on a trip that's in its log.
 pub fn Roster.recorded_tour(self, days: Span, travel: Travel) -> Tour {
   require days.first <= days.last
+  claim result.days == days and result.travel == travel and result.needs == @needs
+  claim result.members.size == @people.size and every n, member in result.members {
+    identical(member.firefighter, @people[n].firefighter) and every at, day in member.plan {
+      (day.absence is none)
+        == availability.is_free_for(@people[n].known.history, @crew.id, days.first + at)
+    }
+  }
 
   members = @people.map(person => Member {
     firefighter: person.firefighter,
