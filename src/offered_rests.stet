@@ -260,8 +260,14 @@ pub data RestNeeded is Json {
   over_limit_on: Date,
 }
 
+pub spec fn has_day(rests: [RestNeeded], day: Int) -> Bool {
+  any rest in rests {
+    rest.first_day.day_number() <= day <= rest.last_day.day_number()
+  }
+}
+
 // Whether these are the rests that the person needs, by their records alone.
-spec fn lists_rests_of(
+pub spec fn lists_rests_of(
   person: Person,
   crew_id: Int,
   trip: Span,

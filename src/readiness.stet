@@ -35,11 +35,19 @@ pub spec fn is_qualified(firefighter: Firefighter, need: Need, day: Int) -> Bool
 }
 
 // Someone who arrives late or leaves early makes the journey alone, and has to be free for it.
-spec fn is_present(tour: Tour, member: Member, day: Int) -> Bool {
+pub spec fn is_present(tour: Tour, member: Member, day: Int) -> Bool {
   every at, planned in member.plan {
     if day - tour.travel.days_out <= tour.days.first + at <= day + tour.travel.days_home {
       planned.absence is none
     }
+  }
+}
+
+// They're on the trip on each day that they're present, and on their own way out and home.
+pub spec fn is_gone(tour: Tour, member: Member, day: Int) -> Bool {
+  any counted in tour.days.first..tour.days.last + 1 {
+    is_present(tour, member, counted)
+      and counted - tour.travel.days_out <= day <= counted + tour.travel.days_home
   }
 }
 
@@ -103,10 +111,11 @@ fn Tour.presence(self, member: Member) -> List<Bool> {
   List.filled_by(member.plan.size, at => @absence(member, @days.first + at) is none)
 }
 
-// Whether the member is on the trip, for each of its days. Besides those on which the crew counts
-// on them, that's their own way out and home.
+// Whether the member is on the trip, for each of its days.
 pub fn Tour.days_gone(self, member: Member) -> List<Bool> {
   require member.plan.size == @days.last - @days.first + 1
+  claim result.size == member.plan.size
+  claim every at, goes in result { goes == is_gone(self, member, @days.first + at) }
 
   presence = @presence(member)
   List.filled_by(presence.size, at => {

@@ -56,6 +56,22 @@ pub spec fn Roster.can_send(
   }
 }
 
+// They go on each day that they can be sent for, and on the days that it takes to get there and
+// home.
+pub spec fn Roster.takes_along(
+  self,
+  person: Person,
+  days: Span,
+  travel: Travel,
+  day: Int,
+  limits: Limits,
+) -> Bool {
+  any counted in days.first..days.last + 1 {
+    @can_send(person, days, travel, counted, limits)
+      and counted - travel.days_out <= day <= counted + travel.days_home
+  }
+}
+
 pub spec fn Roster.headcount(
   self,
   days: Span,
@@ -96,6 +112,23 @@ pub spec fn Roster.is_planned_by(self, tour: Tour, limits: Limits) -> Bool {
   tour.needs == @needs
     and tour.members.size == @people.size
     and every at, person in @people { @is_plan_of(person, tour.members[at], tour.days, limits) }
+}
+
+pub proof fn who_goes_follows_the_records(
+  roster: Roster,
+  tour: Tour,
+  at: Int,
+  day: Int,
+  limits: Limits,
+) {
+  require roster.is_planned_by(tour, limits) and 0 <= at < roster.people.size
+  claim readiness.is_gone(tour, tour.members[at], day)
+    == roster.takes_along(roster.people[at], tour.days, tour.travel, day, limits)
+
+  prove every counted in tour.days.first..tour.days.last + 1 {
+    readiness.is_present(tour, tour.members[at], counted)
+      == roster.can_send(roster.people[at], tour.days, tour.travel, counted, limits)
+  }
 }
 
 // ## Planning and reading

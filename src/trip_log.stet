@@ -2,12 +2,74 @@
 import time { DayNumber }
 import ./duty { Limits }
 import ./history { Activity, Entry, Span }
-import ./offered_rests
+import ./offered_rests { RestNeeded }
 import ./readiness { Tour, Travel }
-import ./rosters { Roster }
+import ./rosters { Person, Roster }
+
+// ## The rule, for claims
+
+spec fn covers(entries: [Entry], day: Int) -> Bool {
+  any entry in entries { entry.days.first <= day <= entry.days.last }
+}
+
+// Whether these are duty for the whole crew, on the trip's days and no others.
+spec fn is_the_trip(crew_id: Int, first: Int, last: Int, entries: [Entry]) -> Bool {
+  (every entry in entries {
+    entry.crew_id == crew_id and not entry.is_own and entry.activity != :rest
+  }) and every day: Int { covers(entries, day) == (first <= day <= last) }
+}
+
+spec fn stays_behind(roster: Roster, person: Person, tour: Tour, day: Int, limits: Limits) -> Bool {
+  tour.days.has(day)
+    and history.was_member(person.known.history, roster.crew.id, day)
+    and not history.worked_alone(person.known.history, day)
+    and not roster.takes_along(person, tour.days, tour.travel, day, limits)
+}
+
+// Whether these are the person's own rests, on just the days that they stay behind or need one.
+spec fn are_their_rests(
+  roster: Roster,
+  person: Person,
+  tour: Tour,
+  needed: [RestNeeded],
+  entries: [Entry],
+  limits: Limits,
+) -> Bool {
+  (every entry in entries {
+    entry.crew_id == roster.crew.id and entry.is_own and entry.activity == :rest
+  })
+    and every day: Int {
+      covers(entries, day)
+        == (stays_behind(roster, person, tour, day, limits) or offered_rests.has_day(needed, day))
+    }
+}
+
+// Whether these are in order, none is empty, and no two overlap or touch.
+spec fn are_apart(spans: [Span]) -> Bool {
+  (every span in spans { span.first <= span.last })
+    and every n in 1..spans.size { spans[n - 1].last + 1 < spans[n].first }
+}
+
+// ## The entries
 
 // Travel out, the assignment and travel home. Travel of zero days has no entry.
 pub fn crew_entries(crew_id: Int, assignment: Span, travel: Travel) -> List<Entry> {
+  require assignment.first <= assignment.last
+  claim is_the_trip(
+    crew_id,
+    assignment.first - travel.days_out,
+    assignment.last + travel.days_home,
+    result,
+  )
+  claim every entry in result {
+    entry.days.first <= entry.days.last
+      and if entry.activity == :assignment {
+        entry.days == assignment
+      } else {
+        not entry.days.overlaps(assignment)
+      }
+  }
+
   legs: List<(Activity, Span)> = [
     (:travel, Span { first: assignment.first - travel.days_out, last: assignment.first - 1 }),
     (:assignment, assignment),
@@ -21,8 +83,28 @@ pub fn crew_entries(crew_id: Int, assignment: Span, travel: Travel) -> List<Entr
 
 // The stretches of days that are flagged. The first flag is for the day `first`.
 fn stretches(first: DayNumber, flags: [Bool]) -> List<Span> {
+  claim are_apart(result)
+  claim every day: Int {
+    (any span in result { span.has(day) })
+      == (first <= day < first + flags.size and flags[day - first])
+  }
+
   var found = List<Span>()
   for at, is_set in flags {
+    invariant are_apart(found)
+    invariant every span in found { first <= span.first and span.last < first + at }
+    invariant (at > 0 and flags[at - 1])
+      == (not found.is_empty() and found[found.size - 1].last == first + at - 1)
+    invariant every span in found {
+      every day in span.first..span.last + 1 { flags[day - first] }
+    }
+
+    invariant every n in 0..at {
+      if flags[n] {
+        any span in found { span.has(first + n) }
+      }
+    }
+
     if not is_set { continue }
     day = first + at
     if at > 0 and flags[at - 1] {
@@ -35,26 +117,79 @@ fn stretches(first: DayNumber, flags: [Bool]) -> List<Span> {
   found
 }
 
+// Whether the person rests, for each day from the trip's first until the last that they do.
+fn resting_days(
+  roster: Roster,
+  tour: Tour,
+  at: Int,
+  needed: [RestNeeded],
+  limits: ProofOnly<Limits>,
+) -> List<Bool> {
+  proved require 0 <= at < roster.people.size and roster.is_planned_by(tour, limits)
+  claim tour.days.last < tour.days.first + result.size
+  claim every rest in needed { rest.last_day.day_number() < tour.days.first + result.size }
+  claim every n, is_resting in result {
+    is_resting
+      == (stays_behind(roster, roster.people[at], tour, tour.days.first + n, limits)
+        or offered_rests.has_day(needed, tour.days.first + n))
+  }
+
+  (records, trip) = (roster.people[at].known.history, tour.days)
+  (is_gone, marks) = (tour.days_gone(tour.members[at]), records.marks(trip))
+  prove every n, goes in is_gone {
+    goes == roster.takes_along(roster.people[at], trip, tour.travel, trip.first + n, limits)
+  } by {
+    rosters.who_goes_follows_the_records(roster, tour, at, trip.first + n, limits)
+  }
+
+  spans = needed.map(rest => Span.of_dates(rest.first_day, rest.last_day))
+  last = max(trip.last, spans.map(span => span.last).max() else trip.last)
+  List.filled_by(last - trip.first + 1, n => {
+    day = trip.first + n
+    is_behind = trip.has(day)
+      and not is_gone[n]
+      and marks[n] != :on_own_duty
+      and records.is_member(roster.crew.id, day)
+    is_behind or spans.any(span => span.has(day))
+  })
+}
+
 // Someone's own rests: the trip days on which they stay behind, and those that the offer relies on.
 // `at` is the person's place in both the roster and the tour.
 pub fn rests_of(roster: Roster, tour: Tour, at: Int, limits: Limits) -> List<Entry> {
   require 0 <= at < roster.people.size
   proved require roster.is_planned_by(tour, limits) and tour.days.first <= tour.days.last
+  claim are_their_rests(
+    roster,
+    roster.people[at],
+    tour,
+    offered_rests.needed_by(roster, tour, at, limits),
+    result,
+    limits,
+  )
+  claim are_apart(result.map(entry => entry.days))
 
-  (records, crew_id, trip) = (roster.people[at].known.history, roster.crew.id, tour.days)
-  (is_gone, marks) = (tour.days_gone(tour.members[at]), records.marks(trip))
   needed = offered_rests.needed_by(roster, tour, at, limits)
-    .map(rest => Span.of_dates(rest.first_day, rest.last_day))
-  last = max(trip.last, needed.map(rest => rest.last).max() else trip.last)
-  is_resting = List.filled_by(last - trip.first + 1, n => {
-    day = trip.first + n
-    stays_behind = trip.has(day)
-      and not is_gone[n]
-      and marks[n] != :on_own_duty
-      and records.is_member(crew_id, day)
-    stays_behind or needed.any(rest => rest.has(day))
-  })
+  prove every day: Int {
+    if offered_rests.has_day(needed, day) { day > tour.days.first }
+  } by {
+    offered_rests.rests_fall_on_free_days(
+      roster.people[at],
+      roster.crew.id,
+      tour.days,
+      needed,
+      day,
+      limits,
+    )
+  }
 
-  stretches(trip.first, is_resting)
-    .map(days => Entry { crew_id, is_own: true, activity: :rest, days })
+  is_resting = resting_days(roster, tour, at, needed, proof_only(limits))
+  spans = stretches(tour.days.first, is_resting)
+  entries =
+    spans.map(days => Entry { crew_id: roster.crew.id, is_own: true, activity: :rest, days })
+  prove every day: Int {
+    covers(entries, day) == any span in spans { span.has(day) }
+  }
+
+  entries
 }

@@ -142,3 +142,52 @@ proof fn an_uncounted_trip_adds_nothing(
     prove lived(past, stayed, at + 1) == lived(past, stayed, at) + [stayed[at].kind]
   }
 }
+
+// ## The listed rests, once they're recorded
+
+spec fn as_rests(trip: Span, listed: [RestNeeded]) -> [Rest] {
+  listed.map(each => Rest {
+    first: each.first_day.day_number() - trip.first,
+    over: each.over_limit_on.day_number() - trip.first,
+  })
+}
+
+spec fn is_in_a_rest(rests: [Rest], at: Int, limits: Limits) -> Bool {
+  any rest in rests { rest.first <= at < rest.first + limits.rest_days }
+}
+
+proof fn only_the_rests_change(days: [Supposed], rests: [Rest], at: Int, limits: Limits) {
+  require 0 <= at < days.size
+  decreases rests.size
+  claim with_rests(days, rests, limits)[at]
+    == if is_in_a_rest(rests, at, limits) { Supposed.rest } else { days[at] }
+
+  if not rests.is_empty() {
+    only_the_rests_change(days, rests[..rests.size - 1], at, limits)
+  }
+}
+
+// A listed rest is never on a day of booked duty, or on one that they could work on the trip.
+pub proof fn rests_fall_on_free_days(
+  person: Person,
+  crew_id: Int,
+  trip: Span,
+  listed: [RestNeeded],
+  day: Int,
+  limits: Limits,
+) {
+  require lists_rests_of(person, crew_id, trip, listed, limits) and has_day(listed, day)
+  claim day > trip.first and not availability.is_booked_on(person.known.history, crew_id, trip, day)
+  claim not (trip.has(day) and availability.can_work(person.known, crew_id, trip, day, limits))
+
+  spec (past, days) =
+    (person.known.past(trip.first), supposed_days(person.known, crew_id, trip, limits))
+  spec rests = as_rests(trip, listed)
+  prove is_in_a_rest(rests, day - trip.first, limits)
+  prove every rest in rests {
+    0 < rest.first and rest.first + limits.rest_days <= days.size
+  }
+
+  only_the_rests_change(days, rests, day - trip.first, limits)
+  rests_replace_no_duty(past, days, rests, limits)
+}
