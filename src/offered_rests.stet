@@ -4,7 +4,7 @@ import json { Json }
 import time { Date }
 import ./availability { PlannedDay }
 import ./duty { DayKind, Limits, Tally }
-import ./history { Countable, Mark, Span }
+import ./history { Countable, History, Mark, Span }
 import ./readiness { Tour }
 import ./rosters { Person, Roster }
 

@@ -1,10 +1,14 @@
 // Works out what a booking adds to its crew's log.
 import time { DayNumber }
+import ./availability
 import ./duty { Limits }
-import ./history { Activity, Entry, Span }
+import ./history { Activity, Countable, Entry, History, Span }
 import ./offered_rests { RestNeeded }
 import ./readiness { Tour, Travel }
 import ./rosters { Person, Roster }
+import ./warnings
+
+part proofs/booked_trips
 
 // ## The rule, for claims
 

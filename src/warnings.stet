@@ -17,7 +17,7 @@ pub spec fn is_on_duty_with(records: History, crew_id: Int, day: Int) -> Bool {
     and not history.worked_alone(records, day)
 }
 
-spec fn is_over(known: Countable, crew_id: Int, day: Int, limits: Limits) -> Bool {
+pub spec fn is_over(known: Countable, crew_id: Int, day: Int, limits: Limits) -> Bool {
   is_on_duty_with(known.history, crew_id, day)
     and duty.duty_count(known.past(day + 1), limits.rest_days) > limits.max_duty_days
 }

@@ -191,3 +191,109 @@ pub proof fn rests_fall_on_free_days(
   only_the_rests_change(days, rests, day - trip.first, limits)
   rests_replace_no_duty(past, days, rests, limits)
 }
+
+// Whether `now` has no duty but that of `days`, and every rest of both `days` and `was`. Its duty
+// is in `was` too, unless it's the trip's.
+spec fn is_eased(days: [Supposed], was: [DayKind], now: [DayKind]) -> Bool {
+  was.size == now.size and now.size <= days.size and every at, kind in now {
+    (if kind == :duty {
+      days[at] == :on_trip or (days[at] == :booked and was[at] == :duty)
+    }) and if days[at] == :rest or was[at] == :rest { kind == :rest }
+  }
+}
+
+proof fn eased_days_count_no_more(
+  past: [DayKind],
+  days: [Supposed],
+  was: [DayKind],
+  now: [DayKind],
+  end: Int,
+  limits: Limits,
+) {
+  require is_eased(days, was, now) and 0 <= end <= now.size
+  decreases end
+
+  spec count = duty.duty_count(past + now[..end], limits.rest_days)
+  claim duty.rest_run(past + now[..end]) >= duty.rest_run(past + was[..end])
+  claim duty.rest_run(past + now[..end]) >= duty.rest_run(lived(past, days, end))
+  claim count <= count_on(past, days, end - 1, limits)
+  claim counts_the_trip(past, days, end - 1, limits)
+    or count <= duty.duty_count(past + was[..end], limits.rest_days)
+
+  if end > 0 {
+    eased_days_count_no_more(past, days, was, now, end - 1, limits)
+    prove lived(past, days, end) == lived(past, days, end - 1) + [days[end - 1].kind]
+    prove past + now[..end] == past + now[..end - 1] + [now[end - 1]]
+    prove past + was[..end] == past + was[..end - 1] + [was[end - 1]]
+  }
+}
+
+// Whether `after` adds duty only on trip days that they can work, and has each rest that they had
+// or that's listed.
+pub spec fn keeps_to_the_offer(
+  known: Countable,
+  crew_id: Int,
+  trip: Span,
+  listed: [RestNeeded],
+  after: History,
+  day: Int,
+  limits: Limits,
+) -> Bool {
+  (if history.worked(after, day) {
+    availability.is_booked_on(known.history, crew_id, trip, day)
+      or (trip.has(day) and availability.can_work(known, crew_id, trip, day, limits))
+  })
+    and if history.rested(known.history, day) or has_day(listed, day) { history.rested(after, day) }
+}
+
+pub proof fn keeping_to_the_offer_is_safe(
+  person: Person,
+  crew_id: Int,
+  trip: Span,
+  listed: [RestNeeded],
+  after: History,
+  day: Int,
+  limits: Limits,
+) {
+  require trip.first <= trip.last and lists_rests_of(person, crew_id, trip, listed, limits)
+  require every each in trip.first..day + 1 {
+    keeps_to_the_offer(person.known, crew_id, trip, listed, after, each, limits)
+  }
+
+  require trip.first <= day and history.worked(after, day)
+
+  spec past = person.known.past(trip.first)
+  spec was = history.days_between(person.known.history, trip.first, day + 1)
+  spec now = history.days_between(after, trip.first, day + 1)
+  claim duty.duty_count(past + now, limits.rest_days)
+    <= max(limits.max_duty_days, duty.duty_count(past + was, limits.rest_days))
+  claim if trip.has(day) and availability.can_work(person.known, crew_id, trip, day, limits) {
+    duty.duty_count(past + now, limits.rest_days) <= limits.max_duty_days
+  }
+
+  spec (days, rests) = (supposed_days(person.known, crew_id, trip, limits), as_rests(trip, listed))
+  spec rested = with_rests(days, rests, limits)
+  spec last = day - trip.first
+  prove last < days.size
+  rests_replace_no_duty(past, days, rests, limits)
+  prove every at in 0..last + 1 {
+    if is_in_a_rest(rests, at, limits) { has_day(listed, trip.first + at) }
+  }
+
+  prove every at in 0..last + 1 {
+    rested[at] == days[at] or (rested[at] == :rest and has_day(listed, trip.first + at))
+  } by {
+    only_the_rests_change(days, rests, at, limits)
+  }
+
+  prove every at in 0..last + 1 {
+    days[at] == supposed_on(person.known, crew_id, trip, trip.first + at, limits)
+  }
+
+  prove is_eased(rested, was, now)
+  eased_days_count_no_more(past, rested, was, now, now.size, limits)
+  a_plan_keeps_days_back(person.known, crew_id, trip, limits)
+  resting_keeps_days_back(past, days, rested, limits)
+  prove not is_over(past, rested, last, limits)
+  prove if rested[last] == :on_trip { count_on(past, rested, last, limits) <= limits.max_duty_days }
+}

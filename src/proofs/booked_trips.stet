@@ -1,0 +1,177 @@
+// Shows what a booking's entries do to one of the crew's people.
+part of trip_log
+
+// What a booking adds for someone, and the rests that its offer listed for them.
+pub data Added { trip: List<Entry>, rests: List<Entry>, needed: List<RestNeeded> }
+
+// Whether `after` is their records once those are added. `crew_entries`, `rests_of` and `needed_by`
+// each claim their part of this.
+spec fn is_booked(
+  roster: Roster,
+  person: Person,
+  tour: Tour,
+  added: Added,
+  after: History,
+  limits: Limits,
+) -> Bool {
+  tour.days.first <= tour.days.last
+    and after.stays == person.known.history.stays
+    and after.entries == person.known.history.entries + added.trip + added.rests
+    and is_the_trip(roster.crew.id, tour.days.first, tour.days.last, added.trip)
+    and are_their_rests(roster, person, tour, added.needed, added.rests, limits)
+    and offered_rests.lists_rests_of(person, roster.crew.id, tour.days, added.needed, limits)
+}
+
+// Their count on any day of duty is within the limit, or no further past it than before. On the
+// trip's own duty it's within it, so a new booking has nobody in `over_limit`.
+pub proof fn a_booking_takes_nobody_past_the_limit(
+  roster: Roster,
+  person: Person,
+  tour: Tour,
+  added: Added,
+  after: Countable,
+  day: Int,
+  limits: Limits,
+) {
+  require is_booked(roster, person, tour, added, after.history, limits)
+  require after.since == person.known.since <= tour.days.first <= day
+    and history.worked(after.history, day)
+  claim duty.duty_count(after.past(day + 1), limits.rest_days)
+    <= max(limits.max_duty_days, duty.duty_count(person.known.past(day + 1), limits.rest_days))
+  claim if tour.days.has(day) { not warnings.is_over(after, roster.crew.id, day, limits) }
+
+  spec (known, crew_id, trip) = (person.known, roster.crew.id, tour.days)
+  prove every each in known.since..trip.first {
+    history.kind_on(after.history, each) == history.kind_on(known.history, each)
+  } by {
+    one_day_once_booked(roster, person, tour, added, after.history, each, limits)
+  }
+
+  prove every each in trip.first..day + 1 {
+    offered_rests.keeps_to_the_offer(
+      known, crew_id, trip, added.needed, after.history, each, limits,
+    )
+  } by {
+    one_day_once_booked(roster, person, tour, added, after.history, each, limits)
+  }
+
+  offered_rests.keeping_to_the_offer_is_safe(
+    person, crew_id, trip, added.needed, after.history, day, limits,
+  )
+  one_day_once_booked(roster, person, tour, added, after.history, day, limits)
+  prove after.past(day + 1)
+    == known.past(trip.first) + history.days_between(after.history, trip.first, day + 1)
+  prove known.past(day + 1)
+    == known.past(trip.first) + history.days_between(known.history, trip.first, day + 1)
+}
+
+// Whoever the offer counted on for a day counts toward it once it's booked, so a new booking has
+// no shortages.
+pub proof fn everyone_counted_on_goes(
+  roster: Roster,
+  person: Person,
+  tour: Tour,
+  added: Added,
+  after: History,
+  day: Int,
+  limits: Limits,
+) {
+  require is_booked(roster, person, tour, added, after, limits)
+  require tour.days.has(day) and roster.can_send(person, tour.days, tour.travel, day, limits)
+  claim every away in day - tour.travel.days_out..day + tour.travel.days_home + 1 {
+    if tour.days.has(away) { warnings.is_on_duty_with(after, roster.crew.id, away) }
+  } by {
+    one_day_once_booked(roster, person, tour, added, after, away, limits)
+  }
+}
+
+// If the crew had no other duty for them on the trip's days, its rests take no recorded duty away.
+pub proof fn a_booking_drops_no_duty(
+  roster: Roster,
+  person: Person,
+  tour: Tour,
+  added: Added,
+  after: History,
+  day: Int,
+  limits: Limits,
+) {
+  require is_booked(roster, person, tour, added, after, limits)
+  require not (tour.days.has(day)
+    and warnings.is_on_duty_with(person.known.history, roster.crew.id, day))
+  claim if history.worked(person.known.history, day) { history.worked(after, day) }
+
+  one_day_once_booked(roster, person, tour, added, after, day, limits)
+}
+
+proof fn one_day_once_booked(
+  roster: Roster,
+  person: Person,
+  tour: Tour,
+  added: Added,
+  after: History,
+  day: Int,
+  limits: Limits,
+) {
+  require is_booked(roster, person, tour, added, after, limits)
+
+  spec (known, before, crew_id, trip) =
+    (person.known, person.known.history, roster.crew.id, tour.days)
+  spec goes = trip.has(day) and roster.takes_along(person, trip, tour.travel, day, limits)
+  spec rests = covers(added.rests, day)
+  claim if day < trip.first {
+    history.kind_on(after, day) == history.kind_on(before, day)
+  } else {
+    offered_rests.keeps_to_the_offer(known, crew_id, trip, added.needed, after, day, limits)
+  }
+
+  claim if goes { availability.can_work(known, crew_id, trip, day, limits) }
+  claim if trip.has(day) { warnings.is_on_duty_with(after, crew_id, day) == goes }
+  claim if history.worked(before, day)
+      and not (trip.has(day) and warnings.is_on_duty_with(before, crew_id, day)) {
+    history.worked(after, day)
+  }
+
+  if offered_rests.has_day(added.needed, day) {
+    offered_rests.rests_fall_on_free_days(person, crew_id, trip, added.needed, day, limits)
+  }
+
+  prove if goes { availability.can_work(known, crew_id, trip, day, limits) }
+  prove rests
+    == (stays_behind(roster, person, tour, day, limits) or offered_rests.has_day(added.needed, day))
+  prove covers(added.trip, day) == trip.has(day)
+  marks_once_booked(before, after, crew_id, added.trip, added.rests, day)
+}
+
+// What a crew's duty and someone's own rests in its log make of a day, whichever days they're on.
+proof fn marks_once_booked(
+  before: History,
+  after: History,
+  crew_id: Int,
+  trip: [Entry],
+  rests: [Entry],
+  day: Int,
+) {
+  require after.stays == before.stays and after.entries == before.entries + trip + rests
+  require every entry in trip {
+    entry.crew_id == crew_id and not entry.is_own and entry.activity != :rest
+  }
+
+  require every entry in rests {
+    entry.crew_id == crew_id and entry.is_own and entry.activity == :rest
+  }
+
+  spec is_member = history.was_member(before, crew_id, day)
+  claim history.was_member(after, crew_id, day) == is_member
+  claim history.worked_alone(after, day) == history.worked_alone(before, day)
+  claim if is_member and covers(rests, day) {
+    history.worked(after, day) == history.worked_alone(before, day)
+  } else if is_member and covers(trip, day) {
+    history.worked(after, day) or history.rested(before, day)
+  } else {
+    history.worked(after, day) == history.worked(before, day)
+  }
+
+  claim if not history.worked(after, day) {
+    history.rested(after, day) == (history.rested(before, day) or covers(rests, day))
+  }
+}
