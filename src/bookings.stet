@@ -70,7 +70,7 @@ fn refused(reason: Refusal) -> error.Error {
 
 fn add_booking(dispatcher: Dispatcher, edit tx: Tx, new: Details) -> Created<Booked> {
   proposal = Proposal { first_day: new.first_day, last_day: new.last_day, travel: new.travel }
-  proposal.check([])
+  proposal.check(all_crews: [])  // Those are only for `travel_by_crew`.
   if Day.of(Date.from_day_number(new.trip().last)) is none {
     fail error.bad_request("A trip has to get home by the end of 2099.", code: "home_too_late")
   }

@@ -250,8 +250,6 @@ pub proof fn count_is_that_of_the_whole(
 pub proof fn stays_enough(known: Countable, day: Int, later: Int, limits: Limits) {
   require known.is_enough(day, limits) and day <= later
   claim known.is_enough(later, limits)
-
-  prove every end in 1..day - known.since + 1 { known.past(later)[..end] == known.past(day)[..end] }
 }
 
 // Returns none if the count on `day` could depend on days before `read_from`.

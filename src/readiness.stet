@@ -35,7 +35,7 @@ pub spec fn is_qualified(firefighter: Firefighter, need: Need, day: Int) -> Bool
 }
 
 // Someone who arrives late or leaves early makes the journey alone, and has to be free for it.
-pub spec fn is_present(tour: Tour, member: Member, day: Int) -> Bool {
+spec fn is_present(tour: Tour, member: Member, day: Int) -> Bool {
   every at, planned in member.plan {
     if day - tour.travel.days_out <= tour.days.first + at <= day + tour.travel.days_home {
       planned.absence is none
@@ -44,7 +44,7 @@ pub spec fn is_present(tour: Tour, member: Member, day: Int) -> Bool {
 }
 
 // They're on the trip on each day that they're present, and on their own way out and home.
-pub spec fn is_gone(tour: Tour, member: Member, day: Int) -> Bool {
+spec fn is_gone(tour: Tour, member: Member, day: Int) -> Bool {
   any counted in tour.days.first..tour.days.last + 1 {
     is_present(tour, member, counted)
       and counted - tour.travel.days_out <= day <= counted + tour.travel.days_home

@@ -114,23 +114,6 @@ pub spec fn Roster.is_planned_by(self, tour: Tour, limits: Limits) -> Bool {
     and every at, person in @people { @is_plan_of(person, tour.members[at], tour.days, limits) }
 }
 
-pub proof fn who_goes_follows_the_records(
-  roster: Roster,
-  tour: Tour,
-  at: Int,
-  day: Int,
-  limits: Limits,
-) {
-  require roster.is_planned_by(tour, limits) and 0 <= at < roster.people.size
-  claim readiness.is_gone(tour, tour.members[at], day)
-    == roster.takes_along(roster.people[at], tour.days, tour.travel, day, limits)
-
-  prove every counted in tour.days.first..tour.days.last + 1 {
-    readiness.is_present(tour, tour.members[at], counted)
-      == roster.can_send(roster.people[at], tour.days, tour.travel, counted, limits)
-  }
-}
-
 // ## Planning and reading
 
 // These have to be among the days that the roster was read for.

@@ -121,7 +121,7 @@ fn stretches(first: DayNumber, flags: [Bool]) -> List<Span> {
   found
 }
 
-// Whether the person rests, for each day from the trip's first until the last that they do.
+// Whether the person rests, for each day from the trip's first until it and `needed` are over.
 fn resting_days(
   roster: Roster,
   tour: Tour,
@@ -140,12 +140,6 @@ fn resting_days(
 
   (records, trip) = (roster.people[at].known.history, tour.days)
   (is_gone, marks) = (tour.days_gone(tour.members[at]), records.marks(trip))
-  prove every n, goes in is_gone {
-    goes == roster.takes_along(roster.people[at], trip, tour.travel, trip.first + n, limits)
-  } by {
-    rosters.who_goes_follows_the_records(roster, tour, at, trip.first + n, limits)
-  }
-
   spans = needed.map(rest => Span.of_dates(rest.first_day, rest.last_day))
   last = max(trip.last, spans.map(span => span.last).max() else trip.last)
   List.filled_by(last - trip.first + 1, n => {
@@ -174,26 +168,6 @@ pub fn rests_of(roster: Roster, tour: Tour, at: Int, limits: Limits) -> List<Ent
   claim are_apart(result.map(entry => entry.days))
 
   needed = offered_rests.needed_by(roster, tour, at, limits)
-  prove every day: Int {
-    if offered_rests.has_day(needed, day) { day > tour.days.first }
-  } by {
-    offered_rests.rests_fall_on_free_days(
-      roster.people[at],
-      roster.crew.id,
-      tour.days,
-      needed,
-      day,
-      limits,
-    )
-  }
-
-  is_resting = resting_days(roster, tour, at, needed, proof_only(limits))
-  spans = stretches(tour.days.first, is_resting)
-  entries =
-    spans.map(days => Entry { crew_id: roster.crew.id, is_own: true, activity: :rest, days })
-  prove every day: Int {
-    covers(entries, day) == any span in spans { span.has(day) }
-  }
-
-  entries
+  stretches(tour.days.first, resting_days(roster, tour, at, needed, proof_only(limits)))
+    .map(days => Entry { crew_id: roster.crew.id, is_own: true, activity: :rest, days })
 }

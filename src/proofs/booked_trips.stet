@@ -43,8 +43,6 @@ pub proof fn a_booking_takes_nobody_past_the_limit(
   spec (known, crew_id, trip) = (person.known, roster.crew.id, tour.days)
   prove every each in known.since..trip.first {
     history.kind_on(after.history, each) == history.kind_on(known.history, each)
-  } by {
-    one_day_once_booked(roster, person, tour, added, after.history, each, limits)
   }
 
   prove every each in trip.first..day + 1 {
@@ -58,7 +56,6 @@ pub proof fn a_booking_takes_nobody_past_the_limit(
   offered_rests.keeping_to_the_offer_is_safe(
     person, crew_id, trip, added.needed, after.history, day, limits,
   )
-  one_day_once_booked(roster, person, tour, added, after.history, day, limits)
   prove after.past(day + 1)
     == known.past(trip.first) + history.days_between(after.history, trip.first, day + 1)
   prove known.past(day + 1)
@@ -117,7 +114,6 @@ proof fn one_day_once_booked(
   spec (known, before, crew_id, trip) =
     (person.known, person.known.history, roster.crew.id, tour.days)
   spec goes = trip.has(day) and roster.takes_along(person, trip, tour.travel, day, limits)
-  spec rests = covers(added.rests, day)
   claim if day < trip.first {
     history.kind_on(after, day) == history.kind_on(before, day)
   } else {
@@ -135,43 +131,5 @@ proof fn one_day_once_booked(
     offered_rests.rests_fall_on_free_days(person, crew_id, trip, added.needed, day, limits)
   }
 
-  prove if goes { availability.can_work(known, crew_id, trip, day, limits) }
-  prove rests
-    == (stays_behind(roster, person, tour, day, limits) or offered_rests.has_day(added.needed, day))
   prove covers(added.trip, day) == trip.has(day)
-  marks_once_booked(before, after, crew_id, added.trip, added.rests, day)
-}
-
-// What a crew's duty and someone's own rests in its log make of a day, whichever days they're on.
-proof fn marks_once_booked(
-  before: History,
-  after: History,
-  crew_id: Int,
-  trip: [Entry],
-  rests: [Entry],
-  day: Int,
-) {
-  require after.stays == before.stays and after.entries == before.entries + trip + rests
-  require every entry in trip {
-    entry.crew_id == crew_id and not entry.is_own and entry.activity != :rest
-  }
-
-  require every entry in rests {
-    entry.crew_id == crew_id and entry.is_own and entry.activity == :rest
-  }
-
-  spec is_member = history.was_member(before, crew_id, day)
-  claim history.was_member(after, crew_id, day) == is_member
-  claim history.worked_alone(after, day) == history.worked_alone(before, day)
-  claim if is_member and covers(rests, day) {
-    history.worked(after, day) == history.worked_alone(before, day)
-  } else if is_member and covers(trip, day) {
-    history.worked(after, day) or history.rested(before, day)
-  } else {
-    history.worked(after, day) == history.worked(before, day)
-  }
-
-  claim if not history.worked(after, day) {
-    history.rested(after, day) == (history.rested(before, day) or covers(rests, day))
-  }
 }

@@ -183,10 +183,6 @@ pub proof fn rests_fall_on_free_days(
   spec (past, days) =
     (person.known.past(trip.first), supposed_days(person.known, crew_id, trip, limits))
   spec rests = as_rests(trip, listed)
-  prove is_in_a_rest(rests, day - trip.first, limits)
-  prove every rest in rests {
-    0 < rest.first and rest.first + limits.rest_days <= days.size
-  }
 
   only_the_rests_change(days, rests, day - trip.first, limits)
   rests_replace_no_duty(past, days, rests, limits)
@@ -223,8 +219,6 @@ proof fn eased_days_count_no_more(
   if end > 0 {
     eased_days_count_no_more(past, days, was, now, end - 1, limits)
     prove lived(past, days, end) == lived(past, days, end - 1) + [days[end - 1].kind]
-    prove past + now[..end] == past + now[..end - 1] + [now[end - 1]]
-    prove past + was[..end] == past + was[..end - 1] + [was[end - 1]]
   }
 }
 
@@ -290,10 +284,8 @@ pub proof fn keeping_to_the_offer_is_safe(
     days[at] == supposed_on(person.known, crew_id, trip, trip.first + at, limits)
   }
 
-  prove is_eased(rested, was, now)
+  prove is_eased(rested, was, now)  // What's recorded is no harder than what the offer supposed.
   eased_days_count_no_more(past, rested, was, now, now.size, limits)
   a_plan_keeps_days_back(person.known, crew_id, trip, limits)
   resting_keeps_days_back(past, days, rested, limits)
-  prove not is_over(past, rested, last, limits)
-  prove if rested[last] == :on_trip { count_on(past, rested, last, limits) <= limits.max_duty_days }
 }
