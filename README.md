@@ -3,7 +3,7 @@
 An HTTP service on Postgres that follows each firefighter's duty across crews and incidents, to
 predict when a whole crew must stand down. The agency sets duty limits and required qualifications,
 crew leaders record memberships, travel, assignments and rest, and dispatchers ask which crews can
-cover an assignment and get home. NOTES.md has the open questions and the finer rules.
+cover an assignment and get home, and book one. NOTES.md has the open questions and the finer rules.
 
 ## Running it
 `stet release` builds it as out/main. It needs Postgres 14 or later, and creates its own tables.
@@ -38,6 +38,11 @@ api GET /crews/1/forecast
 # Six days at a fire and a day each way fit. A second day to get home doesn't.
 api POST /offers '{"first_day":'$(day 2)',"last_day":'$(day 7)',"travel":{"days_out":1,"days_home":1}}'
 api POST /offers '{"first_day":'$(day 2)',"last_day":'$(day 7)',"travel":{"days_out":1,"days_home":2}}'
+
+# Book the trip that fits, and see that nothing is wrong with it.
+api POST /bookings '{"crew_id":1,"incident":"Pine Fire","first_day":'$(day 2)',"last_day":'$(day 7)',
+  "travel":{"days_out":1,"days_home":1}}'
+api GET /bookings/1
 ```
 
 ## Routes
@@ -60,6 +65,9 @@ list is `{items, next}`, and takes `after` and `limit`. A write may have an `Ide
 | `GET /firefighters/:id/duty` | anyone | `through?`, which is today by default |
 | `GET /forecasts`, `/crews/:id/forecast` | anyone | `from?`, which is today by default |
 | `POST /offers` | dispatcher | `first_day` and `last_day` at the incident, `travel: {days_out, days_home}`, `travel_by_crew?: [{crew_id, days_out, days_home}]`, `crew_type_id?` |
+| `POST /bookings` | dispatcher | `crew_id`, `incident`, and `first_day`, `last_day` and `travel` as for offers |
+| `GET /bookings`, `/bookings/:id` | anyone | The list takes `crew_id?`, and `from?` to leave out those that are home before it |
+| `DELETE /bookings/:id` | dispatcher | Removes it and its entries. From the day that it leaves, only the agency may |
 
 A **forecast** supposes that the crew works every day from `from` on, apart from planned rest. It has
 `complete_days`, and `stand_down_on`, the first day on which the crew isn't complete. Any trip home
@@ -71,7 +79,16 @@ in `unable`, with a `reason`: `too_late` to leave, `committed` to other duty, or
 An offer's **`rests_needed`** are the rests that it relies on, so that the trip doesn't take anyone
 past the limit on duty that's already booked. Each has `firefighter_id`, `name`, `first_day`,
 `last_day`, and `over_limit_on`, the day that they'd pass it otherwise. They're in order of
-`first_day` and then `firefighter_id`, and the crew's leader still has to record them.
+`first_day` and then `firefighter_id`, and booking the crew records them.
+
+A **booking** judges the crew as an offer does. It gets 409 with the crew's `reason` as its code, or
+201 with `id` and the offer's fields. The crew's log gains the trip, a rest for whoever stays
+behind, and the `rests_needed`. Those entries show a `booking_id`, and can't be changed one by one.
+
+A booking is read back with what was posted, `leaves_on`, `home_on` and two lists of **warnings**,
+which follow the present records for its trip days from today on. `over_limit` has `firefighter_id`,
+`name` and `over_limit_on`, for each member's first day of duty with the crew on which they're past
+the limit. `shortages` are as below, but from what's recorded.
 
 Forecasts and offers list **replacements**: who drops out, the day that one is `needed_on`, whether
 they're essential, and a `reason`, which is `at_limit`, `resting`, `on_other_duty`, `not_in_crew` or
@@ -128,13 +145,31 @@ other days are as NOTES.md says
   before `over_limit_on`.
 - The offer has every member's rests and no others, in order of `first_day` and `firefighter_id`.
 
+**The entries that a booking works out,** and one person's records once those are added
+- The crew's duty is on each day from leaving to getting home, and no other. Someone's rests are on
+  just the days that they stay behind or that the offer lists, and no two overlap or touch.
+- On every day of duty from the trip's first on, their count is within the limit, or no further past
+  it than before. On their duty with the crew during the trip, it's within the limit.
+- Whoever the offer counted on for a day is on the crew's duty then, and for their way out and home.
+- No day of duty that they had is taken away, provided that the crew had none for them on the trip's
+  days.
+
+**A booking's warnings,** from a crew's needs and its people's records
+- `over_limit` has each member's first trip day from today on when they're on the crew's duty and
+  past the limit, and nothing else, in order of that day and `firefighter_id`.
+- The shortages have the first trip day from today on when each need isn't met, with how many there
+  are then, and nothing else, earliest first. Someone counts if they're in the crew, and neither
+  resting nor away, on that day and for their way out and home.
+
 ### Checked on every write
-- The database refuses two crews for one person on one day.
+- The database refuses two crews for one person on one day, two bookings for one crew on one day,
+  and the removal of a booking without its entries. No PATCH or DELETE of an entry can reach a
+  booking's.
 - A leader's change to entries or memberships is refused if it would take away a worked day. The
-  comparison of the days before and after is proved. package.stet lets only that check use the
-  functions that give those tables to write, and a write can reach only the rows of the person, or
-  the crew, and the days that it names for checking. Finding a crew's members, and refusing when the
-  comparison fails, are only tested.
+  comparison of the days before and after is proved. package.stet lets only that check's module use
+  the functions that give those tables to write, and a leader's write can reach only the rows of the
+  person, or the crew, and the days that it names for checking. Finding a crew's members, and
+  refusing when the comparison fails, are only tested.
 
 ### Only tested
 - Reading the records. The proofs suppose that this gives the right people, crew types and
@@ -143,11 +178,17 @@ other days are as NOTES.md says
 - Gathering counts, forecasts and offers into a reply, the order of offers, a replacement's
   `reason`, and that no replacement, shortage or rest is listed twice.
 - Who may call what, and refusing a leader's DELETE with `has_entries` or `not_a_member`.
+- That a booking is refused just when its crew is unable, and saves the entries that were worked out
+  for it, all or none, even when dispatchers book at once. That a new booking has no warnings
+  follows from what's proved of each person, but for the whole crew it's only tested.
+- Cancelling a booking, and listing bookings, each with its own warnings.
 
 The tests compare whole forecasts and offers with a plain model, on random seasons with five pairs
 of limits, lapsing qualifications and each crew's own travel. Leaders also make random edits as days
-go by, and each has to be accepted or refused as the model says. Other tests record offered trips
-and their rests, and read the counts back. A script runs the built program with 500 crews, 10,000
-firefighters and three seasons of records. A search of all of those crews takes under a second, or
-about three for the longest trip. More scripts run it with 100,000 overlapping entries in one crew's
-log, with 25 crews of the largest type, and with 18,000 rests in one offer.
+go by, and dispatchers book and cancel. Each has to be accepted or refused as the model says, and
+leave its log and warnings. Other tests record offered trips and their rests, and read the counts
+back, or book and cancel while the network and the server fail. A script runs the built program with
+500 crews, 10,000 firefighters and three seasons of records. A search of all of those crews takes
+under a second, or about three for the longest trip. More scripts run it with 100,000 overlapping
+entries in one crew's log, with 25 crews of the largest type, with 18,000 rests in one offer or
+booking, and with 32 dispatchers booking at once.
