@@ -3,10 +3,14 @@
 ## Open questions
 Each has the answer that the program gives today.
 
-1. **Should a trip that gets home after 2099 be booked?** It gets 400, though the crew is offered
-   for it, since its travel home would be an entry with a date that no entry may have.
-2. **Should a booking split a rest of over 366 days?** It doesn't, since touching days make one
-   entry. Someone who stays behind for the longest trip gets a single rest of 393 days.
+1. **Should a dispatcher's release be able to take away a day that's been worked?** It gets 409
+   `already_worked`, since rule 1 outranks the ticket, and the agency may make it. That only happens
+   if the crew would have been home before today.
+2. **Should a release leave a rest that later duty relies on, even for someone who stayed behind?**
+   It does, since otherwise it would take them past the limit. So they may be free later than the
+   crew is. Cancelling still removes such a rest.
+3. **Should a rest that's still needed move up to the new `home_on`?** It stays on its days, since
+   the ticket only has rests stay or go. So it may begin later than a new booking's would.
 
 ## What must always hold
 1. My duty days follow me. Changing crews or fires never takes away a day that I've worked.
@@ -30,6 +34,9 @@ Each has the answer that the program gives today.
 12. A crew never has two bookings on one day. This and rule 11 hold however many dispatchers book at
     once.
 13. A booking's entries are all in the log, or none is. A refused request changes nothing.
+14. A booking's dates and its entries always agree, however many dispatchers release, cancel or book
+    at once.
+15. A release changes no entry but that booking's, and a refused one changes nothing.
 
 ## Other rules
 - A day with nothing recorded adds no duty, but it isn't rest either, and it breaks a rest period.
@@ -90,7 +97,10 @@ Each has the answer that the program gives today.
   before and `days_home` after each such day. On every other trip day when they're in the crew and
   have no duty of their own, the booking gives them their own rest, even if they're resting already.
 - A booking records each of `rests_needed` as that person's own rest, even if they'll have left the
-  crew. One person's new rest days that overlap or touch make one entry.
+  crew. One person's new rest days that overlap or touch make one entry, however long. So someone
+  who stays behind for the longest trip gets a single rest of 393 days.
+- A booking that would get home after 2099 gets 400 `home_too_late`, though the crew is offered for
+  it, since no entry may have such a date.
 - A booking's entries count like any others, also for `has_entries`. A PATCH or DELETE of one gets
   409 `part_of_booking`, even from the agency, ahead of any other 409. Only its assignment names the
   incident.
@@ -101,6 +111,15 @@ Each has the answer that the program gives today.
   They may be past the limit.
 - Cancelling a booking removes its entries and nothing else, even a rest that a later booking relied
   on. A dispatcher gets 409 `already_worked` from the day that it leaves, but the agency may cancel.
+- A release moves a booking's `last_day` earlier, and its travel home with it, without judging the
+  crew again. The present `last_day` changes nothing, a later one gets 409 `not_earlier`, and one
+  before `first_day` gets 400 `days_out_of_order`.
+- A dispatcher's release gets 409 `already_worked` if it would take away someone's duty on today or
+  an earlier day. A day at the incident may become one of travel home, since that's still duty.
+- A release leaves the booking's rests as they are up to the new `home_on`, and adds none. A later
+  day of them stays only if that person's recorded duty would otherwise be past the limit, or
+  further past it. That goes by the present records and limits. If either of two days could go, but
+  not both, the later one does.
 - `GET /bookings` gets 404 for a `crew_id` that doesn't exist.
 - ADMIN_TOKEN works until the setting is changed. A token that's issued for the same account works
   beside it, and outlasts that change.
