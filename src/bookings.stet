@@ -1,4 +1,5 @@
 // A dispatcher books a crew that would be offered, which puts its trip and rests in its log.
+// They may release it early, or cancel it.
 import error
 import format
 import json { Json }
@@ -12,8 +13,8 @@ import server/verbs { Verbs }
 import ./access { Bookings, Dispatcher }
 import ./crews
 import ./dispatch { Refusal }
-import ./fields { Day, Name, Paging }
-import ./history { Entry, Span }
+import ./fields { Day, Name, NewLastDay, Paging }
+import ./history { Activity, Entry, Span }
 import ./limits
 import ./offers { Offer, Proposal }
 import ./readiness { Travel }
@@ -27,6 +28,7 @@ pub fn add_routes(edit router: http.Router<Text>) {
   router.query("GET /bookings", list_bookings)
   router.query("GET /bookings/:id", show_booking)
   router.change("POST /bookings", add_booking)
+  router.change("PATCH /bookings/:id", release_crew)
   router.change("DELETE /bookings/:id", cancel_booking)
 }
 
@@ -119,16 +121,34 @@ fn find(edit tx: Tx, id: Int) -> Booking {
   tx.find<Booking>(access.bookings(), id) else fail error.not_found("There's no such booking.")
 }
 
+// This locks the booking ahead of its entries, so that changes to it can't deadlock.
+fn find_to_change(dispatcher: Dispatcher, edit tx: Tx, id: Int) -> Booking {
+  tx.find_for_update<Booking>(access.bookings_for_dispatcher(dispatcher), id)
+    else fail error.not_found("There's no such booking.")
+}
+
 data Report is Json {
-  id: Int,
+  id: Id<Bookings>,
   details: format.Flat<Details>,
   leaves_on: Date,
   home_on: Date,
   warnings: format.Flat<Warnings>,
 }
 
+// A repeat is treated as for Booked.
+Report is row_ids.Searchable {
+  skip details
+  skip warnings
+}
+
 // These are all one crew's, so its records are read just once. The result is by booking.
-fn warnings_of(edit tx: Tx, crew_id: Int, booked: [Booking], now: DayNumber) -> Map<Int, Warnings> {
+fn warnings_of(
+  edit tx: Tx,
+  crew_id: Int,
+  booked: [Booking],
+  now: DayNumber,
+  pause: fn(),
+) -> Map<Int, Warnings> {
   trips = booked.map(booking => booking.details.trip())
   days = Span {
     first: trips.map(trip => trip.first).min() else panic("a group is never empty"),
@@ -139,7 +159,7 @@ fn warnings_of(edit tx: Tx, crew_id: Int, booked: [Booking], now: DayNumber) -> 
   roster = rosters.load(edit tx, [crew], days, in_force)[0]
   var found = Map<Int, Warnings>()
   for at, booking in booked {
-    _ = tasks.yield_now()
+    pause()
     prove every person in roster.people { person.known.is_enough(trips[at].first, in_force) } by {
       history.stays_enough(person.known, days.first, trips[at].first, in_force)
     }
@@ -150,16 +170,17 @@ fn warnings_of(edit tx: Tx, crew_id: Int, booked: [Booking], now: DayNumber) -> 
   found
 }
 
-fn reports(edit tx: Tx, wanted: [Booking]) -> List<Report> {
+// `pause` is called before each one's warnings. A query yields there, which a change may not do.
+fn reports(edit tx: Tx, wanted: [Booking], pause: fn()) -> List<Report> {
   now = today.date().day_number()
   not_over = wanted.filter(booking => booking.details.trip().last >= now)
   var found = Map<Int, Warnings>()
   for crew_id, booked in not_over.group_by(booking => booking.details.crew_id) {
-    for id, warned in warnings_of(edit tx, crew_id, booked, now) { found[id] = warned }
+    for id, warned in warnings_of(edit tx, crew_id, booked, now, pause) { found[id] = warned }
   }
 
   wanted.map(booking => Report {
-    id: booking.id,
+    id: Id<Bookings>(booking.id),
     details: format.Flat(booking.details),
     leaves_on: Date.from_day_number(booking.details.trip().first),
     home_on: Date.from_day_number(booking.details.trip().last),
@@ -167,9 +188,11 @@ fn reports(edit tx: Tx, wanted: [Booking]) -> List<Report> {
   })
 }
 
+fn let_others_run() { _ = tasks.yield_now() }
+
 fn show_booking(_: SignedIn<Text>, edit tx: Tx, id: Int) -> Report {
   booking = find(edit tx, id)
-  reports(edit tx, [booking])[0]
+  reports(edit tx, [booking], let_others_run)[0]
 }
 
 // `from` leaves out those that are home before it.
@@ -184,14 +207,52 @@ fn list_bookings(_: SignedIn<Text>, edit tx: Tx, filter: Filter, paging: Paging)
 
   if filter.from is some(day) { rows = rows.where("last_day + days_home >= {day}") }
   page = tx.page<Booking>(rows, "id", paging.page())
-  Page { items: reports(edit tx, page.items), next: page.next }
+  Page { items: reports(edit tx, page.items, let_others_run), next: page.next }
+}
+
+// ## Releasing
+
+fn release_crew(dispatcher: Dispatcher, edit tx: Tx, id: Int, new: NewLastDay) -> Report {
+  booked = find_to_change(dispatcher, edit tx, id)
+  fields.check_order(booked.details.first_day, new.last_day)
+  if new.last_day > booked.details.last_day {
+    fail error.conflict("A release can't hold a crew longer.", code: "not_earlier")
+  }
+
+  released = Booking { id, details: Details { ..booked.details, last_day: new.last_day } }
+  if new.last_day < booked.details.last_day {
+    shorten_entries(dispatcher, edit tx, released)
+    tx.save(access.bookings_for_dispatcher(dispatcher), booked, released)
+  }
+
+  reports(edit tx, [released], () => {})[0]
+}
+
+// Brings a booking's entries into line with its new, earlier `last_day`.
+fn shorten_entries(dispatcher: Dispatcher, edit tx: Tx, released: Booking) {
+  (id, last_day, trip) = (released.id, released.details.last_day, released.details.trip())
+  (leaves_on, home_on) = (Date.from_day_number(trip.first), Date.from_day_number(trip.last))
+  worked_days.change_booked_entries(dispatcher, edit tx, id, leaves_on, (same, rows) => {
+    same.must_change("""
+      update {rows} set last_day = {last_day}
+      where booking_id = {id} and activity = {Activity.assignment}
+      """)
+    same.execute("""
+      update {rows} set first_day = {last_day}::date + 1, last_day = {home_on}
+      where booking_id = {id} and activity = {Activity.travel} and first_day > {last_day}
+      """)
+    same.execute("delete from {rows} where booking_id = {id} and first_day > {home_on}")
+    same.execute("""
+      update {rows} set last_day = {home_on} where booking_id = {id} and last_day > {home_on}
+      """)
+  })
 }
 
 // ## Cancelling
 
 // A foreign key refuses to remove the booking while any of its entries is left.
 fn cancel_booking(dispatcher: Dispatcher, edit tx: Tx, id: Int) {
-  leaves_on = Date.from_day_number(find(edit tx, id).details.trip().first)
+  leaves_on = Date.from_day_number(find_to_change(dispatcher, edit tx, id).details.trip().first)
   worked_days.remove_booked_entries(dispatcher, edit tx, id, leaves_on)
   tx.must_change("delete from {access.bookings_for_dispatcher(dispatcher)} where id = {id}")
 }

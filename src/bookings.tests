@@ -7,7 +7,7 @@ import server/test_db
 import ./database
 import ./main
 import ./fixtures { TestCrew, add_account, add_crew, add_firefighter, agency, day, duty_days }
-import ./fixtures { booking_body, with_server }
+import ./fixtures { booking_body, release, with_server }
 
 with scenarios
 with Keys, keys.KeyChecks = fixtures.test_keys()
@@ -398,5 +398,117 @@ test "records from before there were bookings still count, and can still be chan
     crew = TestCrew { id: 1, leader: agency() }
     expect crew.log() == ["travel 2..2"] and conflict(crew.book(agency(), 2, 13)) == "committed"
     expect crew.remove_entry(1).status() == 204 and crew.book(agency(), 2, 13).status() == 201
+  })
+}
+
+// ## Releasing
+
+// Booking #1's entries, once it has been released on `last` from a trip that left on day 1.
+fn trip_until(last: Int) -> List<Text> {
+  ["#1 travel 1..1", "#1 assignment 2..{last}", "#1 travel {last + 1}..{last + 1}"]
+}
+
+test "a release ends the trip early, and frees its other days" {
+  with_server(() => {
+    (crew, dee) = crew_of_two()
+    _ = crew.book(dee, 2, 13)
+    released = release(dee, 1, 5)
+    expect released.status() == 200 and released.body == dee.get("/bookings/1").body
+    expect released.int_at("id") == 1 and released.text_at("leaves_on") == day(1)
+    expect released.text_at("last_day") == day(5) and released.text_at("home_on") == day(6)
+    expect crew.log() == trip_until(5) and duty_days(ann, day(14)) == 6
+    expect agency().get("/crews/{crew.id}/entries").text_at("items.1.incident") == "Ridge Fire"
+    expect listed("from={day(6)}") == [1] and listed("from={day(7)}").is_empty()
+    expect conflict(crew.book(dee, 8, 14)) == "incomplete" and crew.book(dee, 8, 13).status() == 201
+  })
+}
+
+test "a crew that's out is released today, and keeps its days to get home" {
+  days_home = each(2, 0)
+  with_server(() => {
+    (crew, dee) = crew_of_two()
+    _ = dee.post("/bookings", booking_body(crew.id, day(0), day(9), 0, days_home))
+    expect release(dee, 1, 0).status() == 200
+    way_home: List<Text> = if days_home == 0 { [] } else { ["#1 travel 1..2"] }
+    expect crew.log()[0] == "#1 assignment 0..0" and crew.log()[1..] == way_home
+    expect duty_days(ann, day(11)) == 1 + days_home
+  })
+}
+
+test "whoever stayed behind is free along with the crew, each time that it's released" {
+  with_server(() => {
+    (crew, dee) = crew_of_two()
+    _ = crew.join(add_firefighter("Cy"), day(-30))
+    _ = crew.record("assignment", day(-6), day(-1), ann)
+    _ = crew.record("assignment", day(-13), day(-1), cy)
+    _ = crew.book(dee, 2, 13)
+    _ = release(dee, 1, 10)
+    expect crew.log()[2..] == trip_until(10) + ["#1 Ann rest 9..11", "#1 Cy rest 1..11"]
+    _ = release(dee, 1, 4)
+    expect crew.log()[2..] == trip_until(4) + ["#1 Cy rest 1..5"]
+    expect duty_days(ann, day(14)) == 11 and duty_days(cy, day(14)) == 0
+    expect warnings_on(1).is_empty()
+  })
+}
+
+test "a rest that only the longer trip needed goes, even for someone who will have left" {
+  with_server(() => {
+    (crew, dee) = crew_of_two()
+    _ = crew.end_membership(1, day(14))
+    _ = crew.kept_by(agency()).record("assignment", day(17), day(20), ann)
+    _ = crew.book(dee, 2, 13)
+    _ = release(dee, 1, 5)
+    expect crew.log()[1..] == trip_until(5) and duty_days(ann, day(20)) == 10
+  })
+}
+
+test "a crew that's short may be released, and its warnings follow the new dates" {
+  with_server(() => {
+    fixtures.set_limits(14, 2)
+    (crew, dee) = (add_crew("alpine", 1, `{"EMT":1}`), add_account("dee", "dispatcher").client)
+    _ = crew.join(add_firefighter("Ann", ["EMT"]), day(-30))
+    _ = crew.join(add_firefighter("Bo"), day(-30))
+    _ = crew.book(dee, 2, 13)
+    _ = crew.end_membership(1, day(10))
+    expect release(dee, 1, 11).body == dee.get("/bookings/1").body
+    expect warnings_on(1) == ["EMT 0 of 1 from 10"]
+    expect release(dee, 1, 9).json_at("shortages") == "[]"
+  })
+}
+
+test "a release that's refused, or that gives the present last day, changes nothing" {
+  with_server(() => {
+    (crew, dee) = crew_of_two()
+    _ = crew.book(dee, 2, 13)
+    shown = dee.get("/bookings/1").body
+    expect release(crew.leader, 1, 5).status() == 403 and release(dee, 2, 5).status() == 404
+    expect conflict(release(dee, 1, 14)) == "not_earlier"
+    early = release(dee, 1, 1)
+    expect early.status() == 400 and early.text_at("code") == "days_out_of_order"
+    for bad in [`{"first_day":"2027-03-03","last_day":"2027-03-06"}`, `{"last_day":null}`, `{}`] {
+      expect dee.patch("/bookings/1", bad).status() == 400
+    }
+
+    same = release(dee, 1, 13)
+    expect same.status() == 200 and same.body == shown and crew.log() == trip
+  })
+}
+
+test "of eight releases at once the earliest stands, and the leader's entries are left alone" {
+  with_server(() => {
+    (crew, dee) = crew_of_two()
+    _ = crew.book(dee, 2, 13)
+    _ = crew.record("assignment", day(12), day(12), bo)
+    _ = crew.record("rest", day(15), day(16))
+    leaders: List<Text> = ["Bo assignment 12..12", "rest 15..16"]
+
+    for reply in tasks.map_index(8, i => release(dee, 1, 10 - i)) {
+      expect reply.status() == 200 or conflict(reply) == "not_earlier"
+    }
+
+    expect dee.get("/bookings/1").text_at("last_day") == day(3)
+    expect crew.log() == trip_until(3) + leaders
+    expect conflict(crew.remove_entry(3)) == "part_of_booking"
+    expect dee.delete("/bookings/1").status() == 204 and crew.log() == leaders
   })
 }

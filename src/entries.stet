@@ -11,7 +11,7 @@ import server/row
 import server/verbs { Verbs }
 import ./access { Recorder }
 import ./crews
-import ./fields { Added, Day, Name, Paging }
+import ./fields { Added, Day, Name, NewLastDay, Paging }
 import ./firefighters
 import ./history { Activity }
 import ./worked_days
@@ -85,15 +85,13 @@ fn find_to_change(recorder: Recorder, edit tx: Tx, id: Int) -> Details {
   entry = error.found(tx.find<Entry>(recorder.entries(), id))
   if entry.booking_id is not none {
     fail error.conflict(
-      "That entry is part of a booking, which can only be cancelled whole.",
+      "That entry is part of a booking, which can only be released early or cancelled whole.",
       code: "part_of_booking",
     )
   }
 
   entry.details.value
 }
-
-data NewLastDay is Json { last_day: Day }
 
 fn move_last_day(recorder: Recorder, edit tx: Tx, id: Int, new: NewLastDay) {
   entry = find_to_change(recorder, edit tx, id)

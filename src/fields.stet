@@ -26,5 +26,8 @@ fn is_code(text: Str) -> Bool {
 // Reads a list's `after` and `limit` from the query string.
 pub type Paging = owned.Wanted<100>
 
+// The body of a request that moves the end of an entry or a booking.
+pub data NewLastDay is Json { last_day: Day }
+
 // The reply to a request that adds a row.
 pub data Added is Json, Row { id: Int }

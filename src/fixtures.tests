@@ -138,3 +138,7 @@ pub fn booking_body(crew_id: Int, first_day: Str, last_day: Str, out: Int, home:
 pub fn TestCrew.book(self, by: TestClient, first: Int, last: Int, travel: Int = 1) -> Reply {
   by.post("/bookings", booking_body(@id, day(first), day(last), travel, travel))
 }
+
+pub fn release(by: TestClient, booking_id: Int, last: Int) -> Reply {
+  by.patch("/bookings/{booking_id}", json.object().text("last_day", day(last)).finish())
+}

@@ -59,7 +59,7 @@ fn set_up_crew(name: Str) -> Customer {
     "/offers",
     "{proposal.trim_suffix("}")},\"travel_by_crew\":[{trips.join(",")}]}",
   )
-  _ = crew.book(dispatcher, 10, 11)
+  _ = fixtures.release(dispatcher, crew.book(dispatcher, 10, 12).int_at("id"), 11)
   _ = dispatcher.delete("/bookings/{crew.book(dispatcher, 14, 15).int_at("id")}")
   Customer {
     people: [agency(), crew.leader, dispatcher],

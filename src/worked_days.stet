@@ -68,6 +68,16 @@ pub fn add_booked_entries(
   _ = tx.insert_all(access.booked_entries_to_write(dispatcher, booking_id, leaves_on), entries)
 }
 
+pub fn change_booked_entries(
+  dispatcher: Dispatcher,
+  edit tx: Tx,
+  booking_id: Int,
+  leaves_on: Date,
+  write: fn(edit Tx, WritableEntries) fails error.Error,
+) {
+  write(edit tx, access.booked_entries_to_write(dispatcher, booking_id, leaves_on))
+}
+
 // Unless the agency is making a correction, this fails once the trip has begun.
 pub fn remove_booked_entries(
   dispatcher: Dispatcher,
