@@ -512,3 +512,33 @@ test "of eight releases at once the earliest stands, and the leader's entries ar
     expect dee.delete("/bookings/1").status() == 204 and crew.log() == leaders
   })
 }
+
+test "a dispatcher's release takes away no day that's been worked, but the agency's may" {
+  with_server(() => {
+    (crew, dee) = crew_of_two()
+    _ = crew.book(dee, 2, 13)
+    scenarios.wait(24h * 7)
+    expect conflict(release(dee, 1, 5)) == "already_worked"
+    expect crew.log() == trip and dee.get("/bookings/1").text_at("last_day") == day(13)
+
+    // Today is still duty, as the day of travel home.
+    expect release(dee, 1, 6).status() == 200 and duty_days(ann, day(7)) == 7
+
+    scenarios.wait(24h * 7)
+    expect release(dee, 1, 6).status() == 200 and conflict(release(dee, 1, 5)) == "already_worked"
+    expect release(agency(), 1, 3).status() == 200
+    expect crew.log() == trip_until(3) and duty_days(ann, day(14)) == 4
+  })
+}
+
+test "a late release is judged by the days that it takes away, also from someone who has left" {
+  with_server(() => {
+    (crew, dee) = crew_of_two()
+    _ = crew.book(dee, 2, 13)
+    _ = crew.end_membership(1, day(5))
+    _ = crew.record("rest", day(4), day(14), bo)
+    scenarios.wait(24h * 9)
+    expect conflict(release(dee, 1, 3)) == "already_worked"
+    expect release(dee, 1, 4).status() == 200 and duty_days(ann, day(9)) == 5
+  })
+}

@@ -8,11 +8,19 @@ import error
 import sql { Row }
 import time { Date }
 import server/db { Tx }
+import server/row
 import ./access { Dispatcher, Recorder, WritableEntries, WritableMemberships }
 import ./fields { Day }
 import ./history { Activity, History, Span }
 import ./records
 import ./today
+
+fn members_since(edit tx: Tx, crew_id: Int, since: Date) -> List<Int> {
+  tx.all<Int>("""
+    select distinct firefighter_id from {access.memberships()}
+    where crew_id = {crew_id} and (last_day is null or last_day >= {since})
+    """)
+}
 
 // With no `firefighter_id`, they're the entries about the whole crew.
 pub fn change_entries<T: Owned>(
@@ -24,13 +32,10 @@ pub fn change_entries<T: Owned>(
 ) -> T {
   people = match firefighter_id {
     some(id) => [id]
-    none => tx.all<Int>("""
-      select distinct firefighter_id from {recorder.memberships()}
-      where last_day is null or last_day >= {since}
-      """)
+    none => members_since(edit tx, recorder.crew_id, since)
   }
 
-  keep(recorder, edit tx, people, since, same => {
+  keep(recorder.is_agency, edit tx, people, since, same => {
     write(edit same, recorder.entries_to_write(firefighter_id, since))
   })
 }
@@ -42,7 +47,7 @@ pub fn change_memberships<T: Owned>(
   since: Date,
   write: fn(edit Tx, WritableMemberships) -> T fails error.Error,
 ) -> T {
-  keep(recorder, edit tx, [firefighter_id], since, same => {
+  keep(recorder.is_agency, edit tx, [firefighter_id], since, same => {
     write(edit same, recorder.memberships_to_write(firefighter_id, since))
   })
 }
@@ -68,6 +73,7 @@ pub fn add_booked_entries(
   _ = tx.insert_all(access.booked_entries_to_write(dispatcher, booking_id, leaves_on), entries)
 }
 
+// A booking's only duty is its whole crew's, so it's the members' days that are compared.
 pub fn change_booked_entries(
   dispatcher: Dispatcher,
   edit tx: Tx,
@@ -75,7 +81,12 @@ pub fn change_booked_entries(
   leaves_on: Date,
   write: fn(edit Tx, WritableEntries) fails error.Error,
 ) {
-  write(edit tx, access.booked_entries_to_write(dispatcher, booking_id, leaves_on))
+  crew_id =
+    row.required(tx.one<Int>("select crew_id from {access.bookings()} where id = {booking_id}"))
+  people = members_since(edit tx, crew_id, leaves_on)
+  keep(access.acts_for_agency(dispatcher), edit tx, people, leaves_on, same => {
+    write(edit same, access.booked_entries_to_write(dispatcher, booking_id, leaves_on))
+  })
 }
 
 // Unless the agency is making a correction, this fails once the trip has begun.
@@ -100,14 +111,14 @@ fn already_worked() -> error.Error {
 // Runs a write that can affect only these firefighters, and only from `since` on. Unless the agency
 // is making a correction, it fails if the write took away duty on a day that has begun.
 fn keep<T: Owned>(
-  recorder: Recorder,
+  is_agency: Bool,
   edit tx: Tx,
   firefighter_ids: [Int],
   since: Date,
   write: fn(edit Tx) -> T fails error.Error,
 ) -> T {
   now = today.date()
-  if recorder.is_agency or since > now { return write(edit tx) }
+  if is_agency or since > now { return write(edit tx) }
 
   before = records.histories_since(edit tx, firefighter_ids, since)
   written = write(edit tx)
