@@ -542,3 +542,82 @@ test "a late release is judged by the days that it takes away, also from someone
     expect release(dee, 1, 4).status() == 200 and duty_days(ann, day(9)) == 5
   })
 }
+
+test "a rest that the shorter trip still needs stays, until it's short enough to do without" {
+  with_server(() => {
+    (crew, dee) = crew_of_two()
+    _ = crew.end_membership(1, day(14))
+    _ = crew.kept_by(agency()).record("assignment", day(17), day(20), ann)
+    _ = crew.book(dee, 2, 13)
+    entry = agency().get("/crews/{crew.id}/entries").json_at("items.4")
+    _ = release(dee, 1, 10)
+    expect crew.log()[1..] == trip_until(10) + ["#1 Ann rest 15..16"]
+    expect agency().get("/crews/{crew.id}/entries").json_at("items.4") == entry
+    expect duty_days(ann, day(20)) == 4
+    _ = release(dee, 1, 9)
+    expect crew.log()[1..] == trip_until(9) and duty_days(ann, day(20)) == 14
+  })
+}
+
+test "a release keeps a later booking within the limit, and its freed days can be booked" {
+  with_server(() => {
+    (crew, dee) = crew_of_two()
+    _ = crew.book(dee, 18, 29)
+    _ = crew.book(dee, 2, 13)
+    _ = release(dee, 2, 5)
+    expect crew.log()[6..] == ["#2 Ann rest 15..16", "#2 Bo rest 15..16"]
+    expect crew.book(dee, 8, 13).status() == 201
+    expect warnings_on(1).is_empty() and duty_days(ann, day(30)) == 14
+  })
+}
+
+test "of a long rest, just the earliest days that later duty needs stay" {
+  (last, left) = each((11, "9..12"), (8, "9..10"), (5, "9..10"))
+  with_server(() => {
+    (crew, dee) = crew_of_two()
+    _ = crew.record("assignment", day(-6), day(-1), ann)
+    _ = crew.record("assignment", day(17), day(20), ann)
+    _ = crew.book(dee, 2, 13)
+    expect crew.log()[5..] == ["#1 Ann rest 9..14"]
+    _ = release(dee, 1, last)
+    expect crew.log()[5..] == ["#1 Ann rest {left}"] and duty_days(ann, day(20)) == 4
+  })
+}
+
+test "a rest that duty has since come to rely on stays, in two parts if that's broken" {
+  with_server(() => {
+    (crew, dee) = crew_of_two()
+    _ = crew.record("assignment", day(-13), day(-1), ann)
+    _ = crew.book(dee, 1, 13, travel: 0)
+    _ = crew.record("travel", day(3), day(3), ann)
+    _ = crew.record("assignment", day(17), day(20), ann)
+    expect crew.log()[2] == "#1 Ann rest 2..13"
+    expect duty_days(ann, day(3)) == 15
+
+    _ = release(dee, 1, 2)
+    expect crew.log().filter(line => line.starts_with("#"))
+      == ["#1 assignment 1..2", "#1 Ann rest 2..2", "#1 Ann rest 4..5"]
+    expect duty_days(ann, day(20)) == 4
+  })
+}
+
+test "a rest stays if it excuses someone from crew duty that would take them past the limit" {
+  with_server(() => {
+    (crew, dee) = crew_of_two()
+    _ = crew.record("assignment", day(-6), day(-1), ann)
+    _ = crew.book(dee, 2, 13)
+    _ = crew.record("assignment", day(9), day(11))
+    _ = release(dee, 1, 6)
+    expect crew.log()[4] == "#1 Ann rest 9..10" and duty_days(ann, day(11)) == 1
+  })
+}
+
+test "the present last day leaves even a rest that's no longer needed" {
+  with_server(() => {
+    (crew, dee) = crew_of_two()
+    _ = crew.record("assignment", day(17), day(20), ann)
+    _ = crew.book(dee, 2, 13)
+    _ = crew.remove_entry(1)
+    expect release(dee, 1, 13).status() == 200 and crew.log() == trip + ["#1 Ann rest 15..16"]
+  })
+}

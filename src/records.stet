@@ -26,8 +26,14 @@ fn EntryRow.entry(self) -> Entry {
   }
 }
 
-// Returns a history for each of the firefighters, which is whole from `since` on.
-pub fn histories_since(edit tx: Tx, firefighter_ids: [Int], since: Date) -> Map<Int, History> {
+// Returns a history for each of the firefighters, which is whole from `since` on, apart from any
+// entries of `without_booking`.
+pub fn histories_since(
+  edit tx: Tx,
+  firefighter_ids: [Int],
+  since: Date,
+  without_booking: Int? = none,
+) -> Map<Int, History> {
   claim if succeeds {
     every id in firefighter_ids { result.has(id) }
   }
@@ -49,6 +55,7 @@ pub fn histories_since(edit tx: Tx, firefighter_ids: [Int], since: Date) -> Map<
       where last_day >= {since} and (
         firefighter_id = any({firefighter_ids})
         or (firefighter_id is null and crew_id = any({crew_ids})))
+        and (booking_id = {without_booking}) is not true
       group by crew_id, firefighter_id, activity) merged
     """)
 
@@ -88,6 +95,7 @@ pub fn histories_to_count(
   firefighter_ids: [Int],
   day: DayNumber,
   limits: Limits,
+  without_booking: Int? = none,
 ) -> Map<Int, Countable> {
   claim if succeeds {
     every id in firefighter_ids { result.has(id) }
@@ -105,7 +113,8 @@ pub fn histories_to_count(
     invariant every id in firefighter_ids { found.has(id) or (tried < 3 and unsettled.has(id)) }
 
     if unsettled.is_empty() { break }
-    histories = histories_since(edit tx, unsettled, Date.from_day_number(read_from))
+    histories =
+      histories_since(edit tx, unsettled, Date.from_day_number(read_from), without_booking)
     unsettled.clear()
     for id, read in histories {
       invariant every wanted in firefighter_ids {

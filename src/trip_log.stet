@@ -86,7 +86,7 @@ pub fn crew_entries(crew_id: Int, assignment: Span, travel: Travel) -> List<Entr
 }
 
 // The stretches of days that are flagged. The first flag is for the day `first`.
-fn stretches(first: DayNumber, flags: [Bool]) -> List<Span> {
+pub fn stretches(first: DayNumber, flags: [Bool]) -> List<Span> {
   claim are_apart(result)
   claim every day: Int {
     (any span in result { span.has(day) })
