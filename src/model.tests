@@ -379,6 +379,18 @@ fn Season.refusal(self, trip: Trip) -> Text? {
 
 // ## Leaders' edits
 
+fn Season.loses_a_worked_day(self, after: Season) -> Bool {
+  for person in 1..=people_count {
+    for day in first_day..=@today {
+      if @letter(person, day) is 'o' | 'c' and after.letter(person, day) is 'r' | '.' {
+        return true
+      }
+    }
+  }
+
+  false
+}
+
 // The code with which the server should refuse a leader who would leave the records as in `after`.
 // It looks at everybody's days since the season began, whatever the edit was.
 fn Season.objection(self, after: Season, written: Logged? = none) -> Text? {
@@ -405,13 +417,7 @@ fn Season.objection(self, after: Season, written: Logged? = none) -> Text? {
     }
   }
 
-  for person in 1..=people_count {
-    for day in first_day..=@today {
-      if @letter(person, day) is 'o' | 'c' and after.letter(person, day) is 'r' | '.' {
-        return "already_worked"
-      }
-    }
-  }
+  if @loses_a_worked_day(after) { return "already_worked" }
 
   for gone in @joined.filter(each => not after.joined.any(kept => kept.id == each.id)) {
     for entry in @logged.filter(each => each.crew == gone.crew and each.person == gone.person) {
@@ -617,10 +623,15 @@ fn read_log(crew: Int) -> List<Logged> {
 }
 
 // Returns the refusal's code.
-fn Season.try_booking(edit self, dispatcher: TestClient, edit rng: random.Rng) -> Text? {
+fn Season.try_booking(
+  edit self,
+  dispatcher: TestClient,
+  edit rng: random.Rng,
+  extra_days: Int = 0,
+) -> Text? {
   (crew, out, home) = (1 + rng.below(crew_count), rng.below(3), rng.below(3))
   first = @today + rng.below(30)
-  last = first + rng.below(@max_duty_days / 2 + 1)
+  last = first + extra_days + rng.below(@max_duty_days / 2 + 1)
   trip = @trip(crew, first - out, last + home, out, home)
   reply =
     dispatcher.post("/bookings", fixtures.booking_body(crew, date(first), date(last), out, home))
@@ -677,6 +688,103 @@ fn Season.compare_bookings(self) -> (Int, Int) {
   }
 
   (overruns, short)
+}
+
+// ## Releases
+
+// Whether any of their duty is past the limit in `after`, and further past it than it is now.
+fn Season.is_harmed(self, after: Season, person: Int) -> Bool {
+  (was, now) = (@letters(person, first_day, last_day), after.letters(person, first_day, last_day))
+  for at, letter in now {
+    if letter is 'o' | 'c' and @count(now[..at + 1]) > max(@max_duty_days, @count(was[..at + 1])) {
+      return true
+    }
+  }
+
+  false
+}
+
+// The records once the booking has these new days. Each day of its entries is an entry here.
+fn Season.released(self, booked: Booked) -> Season {
+  var shorter = copy self
+  shorter.logged.retain(each => each.booking != booked.id)
+  for each in @logged.filter(each => each.booking == booked.id) {
+    for day in each.first..=each.last {
+      if each.is_rest or day <= booked.to {
+        shorter.logged.push(Logged { ..each, first: day, last: day })
+      }
+    }
+  }
+
+  var after = copy shorter
+  later = shorter.logged.filter(each => each.booking == booked.id and each.first > booked.to)
+  for rest in later.sorted_by(each => -each.first) {
+    var without = copy after
+    without.logged.retain(each => each != rest)
+    if not shorter.is_harmed(without, rest.person else panic("it's a rest")) { after = without }
+  }
+
+  after
+}
+
+// Each day of these entries' rests, with whose it is.
+fn rest_days_in(entries: [Logged]) -> List<(Int, Int)> {
+  var found = List<(Int, Int)>()
+  for each in entries {
+    for day in each.first..=each.last { found.push((each.person else break, day)) }
+  }
+
+  found.sorted()
+}
+
+// Returns the refusal's code, or else what became of its rests after the crew is home.
+fn Season.try_release(edit self, at: Int, dispatcher: TestClient, edit rng: random.Rng) -> Text {
+  was = @booked[at]
+  (first, present) = (was.from + was.out, was.to - was.home)
+  (last, is_agency) = (present + 1 - rng.below(6), rng.below(4) == 0)
+  reply = fixtures.release(if is_agency { agency() } else { dispatcher }, was.id, last)
+
+  booked = Booked { ..was, to: last + was.home }
+  after = if first <= last < present { @released(booked) } else { copy self }
+  refusal: (Int, Text)? = match last {
+    _ if last < first => (400, "days_out_of_order")
+    _ if last > present => (409, "not_earlier")
+    _ if not is_agency and @loses_a_worked_day(after) => (409, "already_worked")
+    else => none
+  }
+
+  log = read_log(was.crew)
+  if refusal is some((status, code)) {
+    expect reply.status() == status and reply.text_at("code") == code
+    expect log == @logged.filter(each => each.crew == was.crew)
+    return code
+  }
+
+  expect reply.status() == 200 and reply.body == dispatcher.get("/bookings/{was.id}").body
+  expect reply.text_at("last_day") == date(last) and reply.text_at("home_on") == date(booked.to)
+  expect log.filter(each => each.booking != was.id)
+    == @logged.filter(each => each.crew == was.crew and each.booking != was.id)
+
+  own = log.filter(each => each.booking == was.id)
+  legs: List<(Int, Int)> = [(was.from, first - 1), (first, last), (last + 1, booked.to)]
+  expect own.filter(each => not each.is_rest).map(each => (each.first, each.last))
+    == legs.filter(leg => leg.0 <= leg.1)
+  rests = rest_days_in(own)
+  expect rests == rest_days_in(after.logged.filter(each => each.booking == was.id))
+
+  before = copy self
+  @logged.retain(each => each.crew != was.crew)
+  @logged.extend(log)
+  @booked[at] = booked
+  for person in 1..=people_count { expect not before.is_harmed(self, person) }
+
+  if last == present { return "unchanged" }
+  if rests.any(rest => rest.1 > booked.to) { return "some stay" }
+  if rests == rest_days_in(before.logged.filter(each => each.booking == was.id)) {
+    "there were none"
+  } else {
+    "all go"
+  }
 }
 
 // ## The comparison
@@ -873,6 +981,83 @@ test "bookings and their warnings agree with the model and harm nobody, as the d
     expect refusals.has(none) and overruns > 0 and short > 0
     for code in ["too_late", "committed", "incomplete", "part_of_booking"] {
       expect refusals.has(code)
+    }
+  })
+}
+
+// The usual season leaves few crews able to take a trip that's long enough to cut short. In this
+// one, three people in each crew have nothing else to do. The fourth is tired, and changes crews.
+fn season_for_long_trips(edit rng: random.Rng, max_duty_days: Int, rest_days: Int) -> Season {
+  var season = Season { max_duty_days, rest_days }
+  for person in 1..=people_count {
+    for code in ["CRWB", "EMT"] { season.held.push(Held { person, code, last: none }) }
+    (crew, is_fourth) = (1 + person % crew_count, person <= crew_count)
+    moves_on = if is_fourth { 10 + rng.below(40) } else { last_day }
+    season.joined.push(Joined { person, crew, first: first_day, last: moves_on })
+    if not is_fourth { continue }
+    season.joined.push(Joined {
+      person,
+      crew: 1 + crew % crew_count,
+      first: moves_on + 1,
+      last: last_day,
+    })
+
+    season.logged.push(Logged {
+      person,
+      crew,
+      is_rest: false,
+      first: -1 - rng.below(max_duty_days),
+      last: -1,
+    })
+  }
+
+  season
+}
+
+test "releases agree with the model and harm nobody, as the days go by" {
+  set_time_limit(5m)
+  (max_duty_days, rest_days) = each((14, 2), (10, 1), (12, 3), (21, 5))
+  var rng = random.new(u64(max_duty_days))
+  var season = season_for_long_trips(edit rng, max_duty_days, rest_days)
+  with_server(() => {
+    (crews, dispatcher) = (season.send(), fixtures.add_account("dee", "dispatcher").client)
+    var outcomes = Set<Text>()
+    for _ in 0..3 {
+      for _ in 0..20 { _ = season.try_booking(dispatcher, edit rng, extra_days: 2) }
+      for kind in Edit.all { _ = season.try_edit(crews, kind, edit rng) }
+
+      // Some of those who've been given a rest are sent elsewhere as it ends, or during it.
+      for rest in season.logged.filter(each => each.booking is not none and each.is_rest) {
+        if rest.last < season.today or rng.below(2) == 0 { continue }
+        first = rest.last - 2 + rng.below(6)
+        away = Logged {
+          person: rest.person,
+          crew: 1,
+          is_rest: false,
+          first,
+          last: first + rng.below(max_duty_days),
+        }
+
+        season.logged.push(Logged {
+          ..away,
+          id: away.send(crews[0].kept_by(agency())).int_at("id"),
+        })
+      }
+
+      // By then some of the new trips are over, some are under way, and some haven't left.
+      scenarios.wait(24h * 16)
+      season.today += 16
+      for at in 0..season.booked.size {
+        for _ in 0..2 { outcomes.add(season.try_release(at, dispatcher, edit rng)) }
+      }
+
+      _ = season.compare_bookings()
+    }
+
+    for outcome in [
+      "days_out_of_order", "not_earlier", "already_worked", "unchanged", "some stay", "all go",
+    ] {
+      expect outcomes.has(outcome)
     }
   })
 }
