@@ -621,3 +621,53 @@ test "the present last day leaves even a rest that's no longer needed" {
     expect release(dee, 1, 13).status() == 200 and crew.log() == trip + ["#1 Ann rest 15..16"]
   })
 }
+
+test "a booking's dates and entries agree while dispatchers release, cancel and book at once" {
+  is_cancelled = each(false, true)
+  with_server(() => {
+    (crew, dee) = crew_of_two()
+    _ = crew.book(dee, 2, 13)
+    replies = simulate(only: [], () => tasks.map_index(4, i => match i {
+      0 => release(dee, 1, 5)
+      1 => release(dee, 1, 9)
+      2 => crew.book(dee, 8, 13)
+      else => if is_cancelled { dee.delete("/bookings/1") } else { release(dee, 1, 4) }
+    }))
+
+    var expected = List<Text>()
+    if is_cancelled { expect replies[3].status() == 204 } else { expected = trip_until(4) }
+    if replies[2].status() == 201 {
+      id = replies[2].int_at("id")
+      expected.extend(["#{id} travel 7..7", "#{id} assignment 8..13", "#{id} travel 14..14"])
+    } else {
+      expect conflict(replies[2]) == "committed"
+    }
+
+    expect crew.log() == expected and listed("").size * 3 == expected.size
+    if not is_cancelled { expect dee.get("/bookings/1").text_at("last_day") == day(4) }
+  })
+}
+
+test "whatever fails, a release changes a booking's dates and all of its entries, or nothing" {
+  with_server(() => {
+    (crew, dee) = crew_of_two()
+    _ = crew.record("assignment", day(-6), day(-1), ann)
+    _ = crew.book(dee, 2, 13)
+    _ = simulate(() => release(dee, 1, 10))
+    last = day_at(json.parse(dee.get("/bookings/1").body).at("last_day"))
+    expect last is 10 | 13 and crew.log()[1..] == trip_until(last) + ["#1 Ann rest 9..{last + 1}"]
+  })
+}
+
+test "a retry of a release gets its first reply, until the booking is cancelled" {
+  with_server(() => {
+    (crew, dee) = crew_of_two()
+    retrying = dee.with_header("idempotency-key", "k")
+    _ = crew.book(dee, 2, 13)
+    first = release(retrying, 1, 9).body
+    _ = release(dee, 1, 5)
+    expect release(retrying, 1, 9).body == first and crew.log() == trip_until(5)
+    _ = dee.delete("/bookings/1")
+    expect release(retrying, 1, 9).status() == 409
+  })
+}
