@@ -1,5 +1,5 @@
 #!/usr/bin/env python3
-"""Runs the built program on the largest bookings, and with many dispatchers booking at once."""
+"""Runs the built program on the largest bookings and releases, and with many dispatchers at once."""
 import json, urllib.error
 from concurrent.futures import ThreadPoolExecutor
 from harness import START, call, day, proposal, sql, timed, with_server
@@ -11,6 +11,10 @@ CODES = [f"QUALIFICATION{n:03}" for n in range(100)]
 
 def booking(crew_id, first, last, travel):
     return {"crew_id": crew_id, "incident": "A fire", **proposal(first, last, travel)}
+
+
+def release(title, id, last):
+    return timed(title, "PATCH", f"/bookings/{id}", {"last_day": day(last)})
 
 
 def set_limits(max_duty_days, rest_days):
@@ -78,6 +82,45 @@ def check_dispatchers_at_once():
     assert call("GET", "/crews/2/entries")["items"] == []
 
 
+def check_releases_at_once():
+    """Each booking is released on eight days, every third is cancelled, and freed days are booked."""
+    crews = range(2, 14)
+    made = [call("POST", "/bookings", booking(crew, 1, 9, 1))["id"] for crew in crews]
+
+    def send(request):
+        try:
+            call(*request)
+        except urllib.error.HTTPError as refusal:
+            if refusal.code == 404:
+                assert request[0] == "PATCH" and int(request[1].split("/")[2]) in made[::3]
+            else:
+                assert refusal.code == 409, refusal
+                assert json.load(refusal)["code"] in ["not_earlier", "committed"]
+
+    requests = []
+    for crew, id in zip(crews, made):
+        requests += [("PATCH", f"/bookings/{id}", {"last_day": day(n)}) for n in range(8, 0, -1)]
+        requests.insert(-2, ("POST", "/bookings", booking(crew, 8, 9, 1)))
+        if id in made[::3]:
+            requests.insert(-4, ("DELETE", f"/bookings/{id}"))
+    with ThreadPoolExecutor(32) as pool:
+        list(pool.map(send, requests))
+
+    shown = read_all("/bookings")
+    released = [(each["id"], each["last_day"]) for each in shown if each["id"] in made]
+    assert released == [(id, day(1)) for id in made if id not in made[::3]]
+    for crew in crews:
+        log = read_all(f"/crews/{crew}/entries")
+        assert [(each["booking_id"], each["first_day"], each["last_day"]) for each in log] == [
+            (each["id"], each[first], each[last])
+            for each in shown
+            if each["crew_id"] == crew
+            for first, last in [("leaves_on",) * 2, ("first_day", "last_day"), ("home_on",) * 2]
+        ]
+    for each in shown:
+        call("DELETE", f"/bookings/{each['id']}")
+
+
 def check_longest_trip():
     """Half of the crew works for a year, and the others take over. One stays behind throughout."""
     set_limits(365, 2)
@@ -95,6 +138,16 @@ def check_longest_trip():
     assert not has_warnings(call("GET", f"/bookings/{id}"))
     set_limits(14, 2)
     assert len(timed("its warnings", "GET", f"/bookings/{id}")["over_limit"]) == SIZE - 1
+
+    # Their rests are weighed against duty on the latest day, for which the first to go need one.
+    sql("""
+      insert into entry (crew_id, activity, first_day, last_day)
+        values (1, 'travel', '2099-12-31', '2099-12-31')
+    """)
+    assert release("releasing it", id, 14)["home_on"] == day(28)
+    rests = [each for each in read_all("/crews/1/entries") if each.get("booking_id")][3:]
+    later = [(each["first_day"], each["last_day"]) for each in rests if each["last_day"] > day(28)]
+    assert later == [(day(365), day(366))] * (SIZE // 2 - 1)
     call("DELETE", f"/bookings/{id}")
 
 
@@ -112,6 +165,8 @@ def check_most_rests():
     booked = timed("a rest every four days", "POST", "/bookings", booking(1, 0, 364, 0))
     assert len(booked["rests_needed"]) == 365 * SIZE // 4
     assert not has_warnings(timed("their warnings", "GET", f"/bookings/{booked['id']}"))
+    assert not has_warnings(release("releasing them a day early", booked["id"], 363))
+    assert not has_warnings(release("and then after six months", booked["id"], 180))
     timed("cancelling them", "DELETE", f"/bookings/{booked['id']}")
 
 
@@ -140,6 +195,7 @@ def check_full_page():
 def check():
     fill_database()
     check_dispatchers_at_once()
+    check_releases_at_once()
     check_longest_trip()
     check_most_rests()
     check_full_page()
