@@ -671,3 +671,17 @@ test "a retry of a release gets its first reply, until the booking is cancelled"
     expect release(retrying, 1, 9).status() == 409
   })
 }
+
+test "a rest stays if it excuses someone who is fully rested, but is booked up to the limit" {
+  with_server(() => {
+    (crew, dee) = crew_of_two()
+    _ = crew.record("assignment", day(-13), day(-1), ann)
+    _ = crew.book(dee, 2, 13)
+    _ = crew.record("travel", day(14), day(14))
+    _ = crew.record("assignment", day(15), day(28), ann)
+    _ = release(dee, 1, 5)
+    expect crew.log().filter(line => line.starts_with("#1 Ann"))
+      == ["#1 Ann rest 1..6", "#1 Ann rest 14..14"]
+    expect duty_days(ann, day(28)) == 14
+  })
+}

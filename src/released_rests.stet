@@ -12,7 +12,8 @@ data Ahead { rest_days: Int = 0, room: Int? = none }
 
 fn Ahead.bears(self, brought: Tally, limits: Limits) -> Bool {
   room = @room else return true
-  brought.rest_days + @rest_days >= limits.rest_days or brought.duty_days <= room
+  is_reset = brought.rest_days + @rest_days >= limits.rest_days
+  (if is_reset { 0 } else { brought.duty_days }) <= room
 }
 
 // The same, with one more day in front. If that's duty, it may take the count up to `most`.
