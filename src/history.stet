@@ -59,7 +59,7 @@ spec fn is_about(history: History, entry: Entry, day: Int) -> Bool {
 spec fn is_duty(entry: Entry) -> Bool { entry.activity == :travel or entry.activity == :assignment }
 
 // Only the crew that someone is in can let them rest while it works.
-spec fn is_excused(history: History, day: Int) -> Bool {
+pub spec fn is_excused(history: History, day: Int) -> Bool {
   any entry in history.entries {
     is_about(history, entry, day)
       and entry.is_own

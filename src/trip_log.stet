@@ -12,12 +12,12 @@ part proofs/booked_trips
 
 // ## The rule, for claims
 
-spec fn covers(entries: [Entry], day: Int) -> Bool {
+pub spec fn covers(entries: [Entry], day: Int) -> Bool {
   any entry in entries { entry.days.first <= day <= entry.days.last }
 }
 
 // Whether these are duty for the whole crew, on the trip's days and no others.
-spec fn is_the_trip(crew_id: Int, first: Int, last: Int, entries: [Entry]) -> Bool {
+pub spec fn is_the_trip(crew_id: Int, first: Int, last: Int, entries: [Entry]) -> Bool {
   (every entry in entries {
     entry.crew_id == crew_id and not entry.is_own and entry.activity != :rest
   }) and every day: Int { covers(entries, day) == (first <= day <= last) }
@@ -49,7 +49,7 @@ spec fn are_their_rests(
 }
 
 // Whether these are in order, none is empty, and no two overlap or touch.
-spec fn are_apart(spans: [Span]) -> Bool {
+pub spec fn are_apart(spans: [Span]) -> Bool {
   (every span in spans { span.first <= span.last })
     and every n in 1..spans.size { spans[n - 1].last + 1 < spans[n].first }
 }

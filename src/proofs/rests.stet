@@ -1,7 +1,7 @@
 // Shows that a plan always leaves room for the rest that an overrun needs, and what that rest does.
 part of offered_rests
 
-spec fn is_tally_of(days: [DayKind], tally: Tally, limits: Limits) -> Bool {
+pub spec fn is_tally_of(days: [DayKind], tally: Tally, limits: Limits) -> Bool {
   tally.duty_days == duty.duty_count(days, limits.rest_days)
     and min(tally.rest_days, limits.rest_days) == min(duty.rest_run(days), limits.rest_days)
 }
