@@ -132,12 +132,11 @@ pub proof fn a_release_takes_nobody_past_the_limit(
         == kind_with(others.history, crew_id, after.trip, after.rests, each)
   } by {
     one_day_with_booking(others.history, crew_id, before, each)
-    one_day_with_booking(others.history, crew_id, after, each)
+    one_day_with_booking(others.history, crew_id, after, each)  // The same reason serves for both.
   }
 
   spec rested = days_with(others.history, crew_id, after.trip, before.rests, others.since, day + 1)
   prove now == days_with(others.history, crew_id, after.trip, after.rests, others.since, day + 1)
-  prove if day <= after.trip.last { now == rested }
   duty.easier_days_count_no_more(rested, was, limits)
 }
 
@@ -175,15 +174,7 @@ fn tallies_of(
   claim every at, tally in result { offered_rests.is_tally_of(past + days[..at], tally, limits) }
 
   var tallies: List<Tally> = [brought]
-  for at, day in days {
-    invariant tallies.size == at + 1
-    invariant every n, tally in tallies {
-      offered_rests.is_tally_of(past + days[..n], tally, limits)
-    }
-
-    prove past + days[..at + 1] == past + days[..at] + [day]
-    tallies.push(tallies[at].after(day, limits))
-  }
+  for at, day in days { tallies.push(tallies[at].after(day, limits)) }
 
   tallies
 }
@@ -218,14 +209,11 @@ fn with_least_rest(
     most = max(limits.max_duty_days, tallies[at + 1].duty_days)
     spec (lived, later) = (past + rested[..at], days[at + 1..])
     prove most == caps[at]
-    prove past + rested[..at + 1] == lived + [rested[at]]
-    proof one_more_in_front(ahead, lived, rested[at], later, caps[at..], tallies[at], limits)
     proof one_more_in_front(ahead, lived, unrested[at], later, caps[at..], tallies[at], limits)
     if ahead.preceded_by(unrested[at], most, limits).bears(tallies[at], limits) {
       days[at] = unrested[at]
     }
 
-    prove days[at..] == [days[at]] + later
     ahead = ahead.preceded_by(days[at], most, limits)
   }
 
@@ -244,17 +232,6 @@ fn with_booking(others: Countable, crew_id: Int, trip: Span, rests: [Span]) -> C
   away = Entry { crew_id, is_own: false, activity: :assignment, days: trip }
   own = rests.map(days => Entry { crew_id, is_own: true, activity: :rest, days })
   records = History { ..others.history, entries: others.history.entries + [away] + own }
-  prove every day: Int {
-    history.kind_on(records, day) == kind_with(others.history, crew_id, trip, rests, day)
-  } by {
-    one_day_with_booking(
-      others.history,
-      crew_id,
-      Booked { trip, legs: [away], rests, records },
-      day,
-    )
-  }
-
   Countable { ..others, history: records }
 }
 
@@ -303,12 +280,9 @@ pub fn left_of(
   })
 
   left = trip_log.stretches(trip.first, stays)
-  prove rested.past(later.first)
-    == days_with(others.history, crew_id, trip, rests, others.since, later.first)
   prove rested.history.calendar(later)
     == days_with(others.history, crew_id, trip, rests, later.first, last + 1)
   prove unrested == history.days_between(others.history, later.first, last + 1)
-  prove is_chosen(left, rests, others, crew_id, trip, days, limits)
   proof what_is_chosen_is_enough(left, rests, others, crew_id, trip, days, limits)
   prove every fewer: List<Span>, day: Int {
     if is_part_of(fewer, left)

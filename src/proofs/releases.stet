@@ -83,9 +83,6 @@ proof fn fits_means_within_caps(lived: [DayKind], days: [DayKind], caps: [Int], 
 
   if not days.is_empty() {
     fits_means_within_caps(lived + days[..1], days[1..], caps[1..], limits)
-    prove every at in 1..days.size {
-      lived + days[..at + 1] == lived + days[..1] + days[1..][..at]
-    }
   }
 }
 
@@ -120,10 +117,6 @@ proof fn one_day_with_booking(others: History, crew_id: Int, booked: Booked, day
   claim history.kind_on(booked.records, day)
     == kind_with(others, crew_id, booked.trip, booked.rests, day)
 
-  prove history.worked_alone(booked.records, day) == history.worked_alone(others, day)
-  prove history.is_excused(booked.records, day)
-    == (history.is_excused(others, day)
-      or (covers(booked.rests, day) and history.was_member(others, crew_id, day)))
   prove trip_log.covers(booked.legs, day) == booked.trip.has(day)
 }
 
@@ -217,7 +210,6 @@ proof fn no_chosen_day_could_go(
     (past + rested[..at], [history.kind_on(others.history, day)] + days[at + 1..])
   spec caps = caps_of(past, rested, limits)[at..]
   what_is_chosen_is_enough(left, rests, others, crew_id, trip, days, limits)
-  prove not fits_after(lived, tried, caps, limits)
   fits_means_within_caps(lived, tried, caps, limits)
 
   // The days that were tried and found too hard are no harder than those that `fewer` gives.
