@@ -43,6 +43,9 @@ api POST /offers '{"first_day":'$(day 2)',"last_day":'$(day 7)',"travel":{"days_
 api POST /bookings '{"crew_id":1,"incident":"Pine Fire","first_day":'$(day 2)',"last_day":'$(day 7)',
   "travel":{"days_out":1,"days_home":1}}'
 api GET /bookings/1
+
+# The fire is contained early, so the crew is home on day 5.
+api PATCH /bookings/1 '{"last_day":'$(day 4)'}'
 ```
 
 ## Routes
@@ -67,6 +70,7 @@ list is `{items, next}`, and takes `after` and `limit`. A write may have an `Ide
 | `POST /offers` | dispatcher | `first_day` and `last_day` at the incident, `travel: {days_out, days_home}`, `travel_by_crew?: [{crew_id, days_out, days_home}]`, `crew_type_id?` |
 | `POST /bookings` | dispatcher | `crew_id`, `incident`, and `first_day`, `last_day` and `travel` as for offers |
 | `GET /bookings`, `/bookings/:id` | anyone | The list takes `crew_id?`, and `from?` to leave out those that are home before it |
+| `PATCH /bookings/:id` | dispatcher | An earlier `last_day`, which releases the crew. Only the agency may take away a day that's been worked |
 | `DELETE /bookings/:id` | dispatcher | Removes it and its entries. From the day that it leaves, only the agency may |
 
 A **forecast** supposes that the crew works every day from `from` on, apart from planned rest. It has
@@ -89,6 +93,10 @@ A booking is read back with what was posted, `leaves_on`, `home_on` and two list
 which follow the present records for its trip days from today on. `over_limit` has `firefighter_id`,
 `name` and `over_limit_on`, for each member's first day of duty with the crew on which they're past
 the limit. `shortages` are as below, but from what's recorded.
+
+A **release** ends the assignment on the new `last_day`, and the travel home follows it. The reply
+is the booking as it's now read back. Its rests after the new `home_on` go, apart from any days that
+someone still needs so as not to pass the limit on later duty.
 
 Forecasts and offers list **replacements**: who drops out, the day that one is `needed_on`, whether
 they're essential, and a `reason`, which is `at_limit`, `resting`, `on_other_duty`, `not_in_crew` or
@@ -161,15 +169,23 @@ other days are as NOTES.md says
   are then, and nothing else, earliest first. Someone counts if they're in the crew, and neither
   resting nor away, on that day and for their way out and home.
 
+**The rests that a release works out,** from one person's records and their rests in the booking
+- Those stay as they are up to the new `home_on`, and no day of rest is added.
+- With the shorter trip and the rests that are left, their count on every day of duty is within the
+  limit, or no further past it than before the release.
+- No later day of those rests could go as well. Without it, some duty of theirs would be past the
+  limit, and further past it than if all of the rests had stayed.
+
 ### Checked on every write
 - The database refuses two crews for one person on one day, two bookings for one crew on one day,
   and the removal of a booking without its entries. No PATCH or DELETE of an entry can reach a
   booking's.
-- A leader's change to entries or memberships is refused if it would take away a worked day. The
-  comparison of the days before and after is proved. package.stet lets only that check's module use
-  the functions that give those tables to write, and a leader's write can reach only the rows of the
-  person, or the crew, and the days that it names for checking. Finding a crew's members, and
-  refusing when the comparison fails, are only tested.
+- A leader's change to entries or memberships, or a dispatcher's release, is refused if it would
+  take away a worked day. The comparison of the days before and after is proved. package.stet lets
+  only that check's module use the functions that give those tables to write. A leader's write can
+  reach only the rows of the person, or the crew, and the days that it names for checking, and a
+  release only its booking's entries. Finding a crew's members, and refusing when the comparison
+  fails, are only tested.
 
 ### Only tested
 - Reading the records. The proofs suppose that this gives the right people, crew types and
@@ -181,14 +197,17 @@ other days are as NOTES.md says
 - That a booking is refused just when its crew is unable, and saves the entries that were worked out
   for it, all or none, even when dispatchers book at once. That a new booking has no warnings
   follows from what's proved of each person, but for the whole crew it's only tested.
+- That a release moves the booking's dates and its trip's entries together, and saves the rests that
+  were worked out, all or none, even when dispatchers release, cancel and book at once. Its other
+  refusals, and which days of rest stay when several would do, are only tested too.
 - Cancelling a booking, and listing bookings, each with its own warnings.
 
 The tests compare whole forecasts and offers with a plain model, on random seasons with five pairs
 of limits, lapsing qualifications and each crew's own travel. Leaders also make random edits as days
-go by, and dispatchers book and cancel. Each has to be accepted or refused as the model says, and
-leave its log and warnings. Other tests record offered trips and their rests, and read the counts
-back, or book and cancel while the network and the server fail. A script runs the built program with
-500 crews, 10,000 firefighters and three seasons of records. A search of all of those crews takes
-under a second, or about three for the longest trip. More scripts run it with 100,000 overlapping
-entries in one crew's log, with 25 crews of the largest type, with 18,000 rests in one offer or
-booking, and with 32 dispatchers booking at once.
+go by, and dispatchers book, release and cancel. Each has to be accepted or refused as the model
+says, and leave its log and warnings. Other tests record offered trips and their rests, and read the
+counts back, or book, release and cancel while the network and the server fail. A script runs the
+built program with 500 crews, 10,000 firefighters and three seasons of records. A search of all of
+those crews takes under a second, or about three for the longest trip. More scripts run it with
+100,000 overlapping entries in one crew's log, with 25 crews of the largest type, with 18,000 rests
+in one offer, booking or release, and with 32 dispatchers at once.
