@@ -105,52 +105,61 @@ the crew is short of each qualification, or of people if `qualification` is null
 
 ## What's proved, and what's tested
 ### Proved
-These hold for any limits, and for any records that the calculation is given.
+These hold for any limits, and for the records as they are when the answer is worked out. A later
+change can still take someone past the limit, as when a booking is cancelled and its rests go.
+
+Someone's *count* is their days of duty since their last full rest. Their *later duty* is what's
+already recorded for them, by hand or by a booking, apart from the crew's work that's being planned.
 
 **Counts**
-- A day of travel or assignment is one day of duty, whichever crew or fire it was for, unless it was
-  the crew's and the person was on a rest that their crew recorded for them.
+- A day of travel or assignment is one day of duty, whichever crew or fire it was for. The exception
+  is that someone's own rest, in their crew's log, excuses them from that crew's duty.
 - A count rises by one with each day of duty, and falls only when a full, unbroken rest is complete.
 - The server reads back to a full rest, or to before any record. Whatever it left unread, the count
   is the one that the whole history would give.
 
-**One person's days**
+**The days that one person can work,** in an offer or a forecast
 - They can work a day exactly if they're in the crew, aren't resting or on duty of their own, and
-  that day and the days kept back for their booked duty fit within the limit. That supposes that
-  they work each earlier day that they can.
-- Enough is kept back: if they rest whenever they aren't booked, booked duty doesn't take them past
-  the limit before their next full rest. If it would never take them past it, the day isn't held
-  back.
-- A day that's taken for rest is still a rest once the crew's duty is recorded, unless that duty
+  their count has room for that day and their later duty. That supposes that they work each earlier
+  day that they can. A rest that only another crew gave them, while they're in this one, counts as
+  duty.
+- That leaves enough room. If they rest on every day that's free of later duty, it doesn't take them
+  past the limit before their next full rest. And if it would never take them past the limit, they
+  aren't held back for it.
+- A day that's counted as rest is still a rest once the crew's duty is recorded, unless that duty
   falls on a rest of the whole crew.
 - Someone who is free throughout, with no duty afterward, can work a whole trip exactly if its days
-  and those that they bring fit within the limit.
+  and their count so far fit within the limit.
 
 **Offers and forecasts,** from a crew's needs and its people's records
-- A crew is offered exactly if it needn't have left already, has no other duty, and has enough
-  people and valid qualifications on every day from leaving to getting home. The offer has those two
-  dates, and the stand-down day of a forecast from the first. Any other crew's `reason` is the first
-  of those three conditions that it fails.
-- Someone counts toward a crew on a day only if they can also work the days to travel out and home.
-  So from that day until they're home, they're within the limit by their whole history. They count
-  toward a qualification only on the days that it's valid.
-- A forecast's stand-down day is exactly the first on which the crew lacks people or qualifications.
+- A crew is offered exactly if it can leave today or later, has no other duty during the trip, and
+  has enough people and valid qualifications on every day from leaving to getting home. Any other
+  crew's `reason` is the first of those three conditions that it fails.
+- An offer has the days of leaving and getting home, and the stand-down day of a forecast from the
+  day of leaving.
+- An offer counts on someone for a day only if they can also work the days to travel out and home.
+  So from that day until they're home, they're within the limit by their whole history. A forecast
+  leaves no days for travel.
+- Someone counts toward a qualification only on the days that it's valid.
+- A forecast's stand-down day is exactly the first on which the crew lacks people or qualifications,
+  looking 366 days ahead.
 - The replacements have each day on which someone drops out, with whether they're essential, and
-  nothing else, earliest first. One who drops out partway has the days to get home, and couldn't
-  have left a day later.
+  nothing else, earliest first. In an offer, one who drops out partway has the days to get home, and
+  couldn't have left a day later.
 - The shortages have the first day on which each need isn't met, with how many there are then, and
   nothing else, earliest first. An incomplete crew always has one.
 - A crew's needs are the size and qualifications of the type that has its `crew_type_id`, among the
   types that the database returned, and nothing else.
 
-**The rests that an offer lists,** for someone who works each trip day that they can, and whose
-other days are as NOTES.md says
-- With those rests, their booked duty is within the limit, or no further past it than if they hadn't
+**The rests that an offer lists,** supposing that someone works each trip day that they can. Their
+other days are as recorded, except that on a trip day when they're in this crew, a rest that only
+another crew gave them doesn't count.
+- With those rests, their later duty is within the limit, or no further past it than if they hadn't
   worked those trip days.
-- Each rest is needed: with only their earlier ones, `over_limit_on` is the first booked day on
-  which their count is past the limit and includes a trip day.
-- Each is the earliest full rest that fits after the last trip day before then, and it always ends
-  before `over_limit_on`.
+- Each rest is needed. With only the rests before it, `over_limit_on` is the first day of later duty
+  on which their count is past the limit and includes a trip day.
+- Each ends before `over_limit_on`. It's the earliest full rest that fits after the last trip day
+  that they work before then.
 - The offer has every member's rests and no others, in order of `first_day` and `firefighter_id`.
 
 **The entries that a booking works out,** and one person's records once those are added
@@ -184,19 +193,21 @@ other days are as NOTES.md says
   take away a worked day. The comparison of the days before and after is proved. package.stet lets
   only that check's module use the functions that give those tables to write. A leader's write can
   reach only the rows of the person, or the crew, and the days that it names for checking, and a
-  release only its booking's entries. Finding a crew's members, and refusing when the comparison
-  fails, are only tested.
+  release only its booking's entries. Choosing the people and days to compare, and refusing when the
+  comparison fails, are only tested.
 
 ### Only tested
 - Reading the records. The proofs suppose that this gives the right people, crew types and
-  commitments, and all of their recorded days from the one that it's asked for. It merges like
-  entries, and cuts a crew's to each membership.
+  crews' duty, and all of each person's recorded days from the one that it's asked for. It merges
+  like entries, and cuts a crew's to each membership. For a release, it has to keep the booking's
+  entries apart from the others.
 - Gathering counts, forecasts and offers into a reply, the order of offers, a replacement's
   `reason`, and that no replacement, shortage or rest is listed twice.
 - Who may call what, and refusing a leader's DELETE with `has_entries` or `not_a_member`.
-- That a booking is refused just when its crew is unable, and saves the entries that were worked out
-  for it, all or none, even when dispatchers book at once. That a new booking has no warnings
-  follows from what's proved of each person, but for the whole crew it's only tested.
+- That a booking is refused just when its crew is unable, works out its entries for the trip that
+  was offered, and saves them all or none, even when dispatchers book at once. That a new booking
+  has no warnings follows from what's proved of each person, but for the whole crew it's only
+  tested.
 - That a release moves the booking's dates and its trip's entries together, and saves the rests that
   were worked out, all or none, even when dispatchers release, cancel and book at once. Its other
   refusals, and which days of rest stay when several would do, are only tested too.
