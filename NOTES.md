@@ -1,16 +1,7 @@
 # Notes
 
 ## Open questions
-Each has the answer that the program gives today.
-
-1. **Should a dispatcher's release be able to take away a day that's been worked?** It gets 409
-   `already_worked`, since rule 1 outranks the ticket, and the agency may make it. That only happens
-   if the crew would have been home before today.
-2. **Should a release leave a rest that later duty relies on, even for someone who stayed behind?**
-   It does, since otherwise it would take them past the limit. So they may be free later than the
-   crew is. Cancelling still removes such a rest.
-3. **Should a rest that's still needed move up to the new `home_on`?** It stays on its days, since
-   the ticket only has rests stay or go. So it may begin later than a new booking's would.
+None.
 
 ## What must always hold
 1. My duty days follow me. Changing crews or fires never takes away a day that I've worked.
@@ -99,6 +90,8 @@ Each has the answer that the program gives today.
 - A booking records each of `rests_needed` as that person's own rest, even if they'll have left the
   crew. One person's new rest days that overlap or touch make one entry, however long. So someone
   who stays behind for the longest trip gets a single rest of 393 days.
+- A booking's rest holds someone for all of its days, even once they've fully rested or moved to
+  another crew.
 - A booking that would get home after 2099 gets 400 `home_too_late`, though the crew is offered for
   it, since no entry may have such a date.
 - A booking's entries count like any others, also for `has_entries`. A PATCH or DELETE of one gets
@@ -115,11 +108,14 @@ Each has the answer that the program gives today.
   crew again. The present `last_day` changes nothing, a later one gets 409 `not_earlier`, and one
   before `first_day` gets 400 `days_out_of_order`.
 - A dispatcher's release gets 409 `already_worked` if it would take away someone's duty on today or
-  an earlier day. A day at the incident may become one of travel home, since that's still duty.
+  an earlier day, which only happens if the crew would have been home before today. The agency may
+  make it. A day at the incident may become one of travel home, since that's still duty.
 - A release leaves the booking's rests as they are up to the new `home_on`, and adds none. A later
   day of them stays only if that person's recorded duty would otherwise be past the limit, or
   further past it. That goes by the present records and limits. If either of two days could go, but
   not both, the later one does.
+- A release keeps such a rest even for someone who stayed behind, so they may be free later than the
+  crew is. The rest stays on its days, and doesn't move up to the new `home_on`.
 - `GET /bookings` gets 404 for a `crew_id` that doesn't exist.
 - ADMIN_TOKEN works until the setting is changed. A token that's issued for the same account works
   beside it, and outlasts that change.
