@@ -685,3 +685,52 @@ test "a rest stays if it excuses someone who is fully rested, but is booked up t
     expect duty_days(ann, day(28)) == 14
   })
 }
+
+// ## A crew that's kept at a fire
+
+test "a crew that works through a booking's rest is on duty, apart from whoever its leader rests" {
+  with_server(() => {
+    (crew, dee) = crew_of_two()
+    _ = (crew.book(dee, 18, 29), crew.book(dee, 2, 13))
+    kept = crew.record("assignment", day(15), day(16)).int_at("id")
+    for who in [ann, bo] {
+      expect duty_days(who, day(16)) == 16 and duty_days(who, day(30)) == 30
+    }
+
+    expect warnings_on(1) == ["Ann over on 17", "Bo over on 17"]
+
+    expect crew.record("rest", day(15), day(16), ann).status() == 201
+    expect duty_days(ann, day(16)) == 0 and duty_days(bo, day(16)) == 16
+    expect warnings_on(1) == ["Bo over on 17"]
+
+    expect crew.remove_entry(kept).status() == 204 and duty_days(bo, day(16)) == 0
+    expect warnings_on(1).is_empty() and warnings_on(2).is_empty()
+  })
+}
+
+test "whoever a booking leaves behind is on the duty that's recorded by hand for the whole crew" {
+  with_server(() => {
+    (crew, dee) = crew_of_two()
+    _ = crew.join(add_firefighter("Cy"), day(-30))
+    _ = crew.record("assignment", day(-14), day(-1), cy)
+    _ = crew.book(dee, 2, 13)
+    expect crew.log()[4] == "#1 Cy rest 1..14" and duty_days(cy, day(14)) == 0
+
+    _ = crew.record("assignment", day(0), day(6))
+    expect duty_days(cy, day(6)) == 21 and duty_days(cy, day(8)) == 0
+    expect warnings_on(1) == ["Cy over on 1", "Ann over on 14", "Bo over on 14"]
+  })
+}
+
+test "a day that was worked through a booking's rest is one that only the agency can take away" {
+  with_server(() => {
+    (crew, dee) = crew_of_two()
+    _ = (crew.book(dee, 18, 29), crew.book(dee, 2, 13))
+    kept = crew.record("travel", day(15), day(15)).int_at("id")
+    scenarios.wait(24h * 15)
+    expect conflict(crew.remove_entry(kept)) == "already_worked"
+    expect conflict(crew.record("rest", day(15), day(15), ann)) == "already_worked"
+    expect crew.kept_by(agency()).record("rest", day(15), day(15), ann).status() == 201
+    expect duty_days(ann, day(16)) == 0 and duty_days(bo, day(16)) == 15
+  })
+}
