@@ -87,6 +87,7 @@ fn Logged.entry(self) -> Entry {
   Entry {
     crew_id: if @is_alpines { alpine } else { basin },
     is_own: @is_own,
+    is_by_hand: true,
     activity: if @booking.is_rest { :rest } else { :travel },
     days: Span { first: @booking.first, last: @booking.first + @booking.more_days },
   }

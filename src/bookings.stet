@@ -264,7 +264,7 @@ fn rest_changes(edit tx: Tx, released: Booking) -> RestChanges {
 
       if first != rest.days() { changes.cut.push((rest.id, first)) }
       for days in parts[1..] {
-        entry = Entry { crew_id, is_own: true, activity: :rest, days }
+        entry = Entry { crew_id, is_own: true, is_by_hand: false, activity: :rest, days }
         changes.added.push(released.details.row(id, person, entry))
       }
     }

@@ -31,8 +31,9 @@ pub fn Span.of_dates(first: Date, last: Date?) -> Span {
 // The days on which someone is a member of a crew.
 pub data Stay { crew_id: Int, days: Span }
 
-// An entry in a crew's log. It's either this person's own, or about the whole crew.
-pub data Entry { crew_id: Int, is_own: Bool, activity: Activity, days: Span }
+// An entry in a crew's log. It's either this person's own, or about the whole crew. A leader or
+// the agency recorded it by hand, or else it's a booking's.
+pub data Entry { crew_id: Int, is_own: Bool, is_by_hand: Bool, activity: Activity, days: Span }
 
 pub data History { stays: List<Stay> = [], entries: List<Entry> = [] }
 
@@ -111,6 +112,14 @@ pub spec fn days_between(history: History, first: Int, end: Int) -> [DayKind] {
 
 pub spec fn all_before(history: History, day: Int) -> [DayKind] {
   days_between(history, start_of_time, day)
+}
+
+// The harm to rule out, without asking which entry wins. A day that's duty by what was recorded by
+// hand is still duty, whatever bookings add.
+pub proof fn bookings_hide_no_duty(by_hand: History, whole: History, day: Int) {
+  require by_hand.stays == whole.stays
+  require by_hand.entries == whole.entries.filter(entry => entry.is_by_hand)
+  claim if worked(by_hand, day) { worked(whole, day) }
 }
 
 // ## The calendar

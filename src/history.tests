@@ -6,11 +6,11 @@ pub fn stay(crew_id: Int, first: DayNumber, last: DayNumber) -> Stay {
 }
 
 pub fn of_crew(crew_id: Int, activity: Activity, first: DayNumber, last: DayNumber) -> Entry {
-  Entry { crew_id, is_own: false, activity, days: Span { first, last } }
+  Entry { crew_id, is_own: false, is_by_hand: true, activity, days: Span { first, last } }
 }
 
 pub fn own(crew_id: Int, activity: Activity, first: DayNumber, last: DayNumber) -> Entry {
-  Entry { crew_id, is_own: true, activity, days: Span { first, last } }
+  Entry { crew_id, is_own: true, is_by_hand: true, activity, days: Span { first, last } }
 }
 
 // Shows days 0 to 9 as one letter each: d for duty, r for rest, and a dot for nothing recorded.

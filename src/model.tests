@@ -151,7 +151,10 @@ fn Season.letter(self, person: Int, day: Int) -> u8 {
   own = today.filter(each => each.person == person)
   shared = today.filter(each => each.person is none and some(each.crew) == crew)
   if own.any(each => not each.is_rest) { return 'o' }
-  if own.any(each => some(each.crew) == crew) { return 'r' }
+  excusing = own.filter(each => some(each.crew) == crew)
+  if excusing.any(each => each.booking is none) { return 'r' }
+  if shared.any(each => not each.is_rest and each.booking is none) { return 'c' }
+  if not excusing.is_empty() { return 'r' }
   if shared.any(each => not each.is_rest) { return 'c' }
   if own.size + shared.size > 0 { 'r' } else { '.' }
 }
@@ -169,13 +172,20 @@ fn Season.count(self, letters: [u8]) -> Int {
   @since_full_rest(letters).bytes.count(letter => letter is 'o' | 'c' | 't')
 }
 
-// The records, if the crew had duty on each of these days that it hadn't planned to rest.
+// The records, if the crew were booked for each of these days that it hadn't planned to rest.
 fn Season.with_crew_sent(self, crew: Int, from: Int, to: Int) -> Season {
   rests = @logged.filter(each => each.person is none and each.crew == crew and each.is_rest)
   var sent = copy self
   for day in from..=to {
     if rests.any(rest => rest.first <= day <= rest.last) { continue }
-    sent.logged.push(Logged { person: none, crew, is_rest: false, first: day, last: day })
+    sent.logged.push(Logged {
+      person: none,
+      crew,
+      is_rest: false,
+      first: day,
+      last: day,
+      booking: 0,
+    })
   }
 
   sent
@@ -1059,5 +1069,47 @@ test "releases agree with the model and harm nobody, as the days go by" {
     ] {
       expect outcomes.has(outcome)
     }
+  })
+}
+
+// Has the agency record something on some days of a booking's rest, or next to them.
+fn Season.record_near(edit self, rest: Logged, crews: [TestCrew], edit rng: random.Rng) {
+  first = rest.first - 1 + rng.below(rest.last - rest.first + 2)
+  person: Int? = if rng.below(3) == 0 { rest.person } else { none }
+  is_rest = rng.below(4) < if person is none { 1 } else { 3 }
+  new = Logged { person, crew: rest.crew, is_rest, first, last: first + rng.below(4) }
+  @logged.push(Logged { ..new, id: new.send(crews[new.crew - 1].kept_by(agency())).int_at("id") })
+}
+
+test "answers agree with the model when days are recorded by hand on top of bookings' rests" {
+  set_time_limit(5m)
+  (max_duty_days, rest_days) = each((14, 2), (10, 1), (12, 3))
+  var rng = random.new(u64(max_duty_days))
+  var season = season_for_long_trips(edit rng, max_duty_days, rest_days)
+  with_server(() => {
+    (crews, dispatcher) = (season.send(), fixtures.add_account("dee", "dispatcher").client)
+    var days_kept = 0
+    for _ in 0..2 {
+      for _ in 0..15 { _ = season.try_booking(dispatcher, edit rng, extra_days: 2) }
+      rests = season.logged.filter(each => each.booking is not none and each.is_rest)
+      for rest in rests {
+        for _ in 0..2 { season.record_near(rest, crews, edit rng) }
+      }
+
+      for (person, day) in rest_days_in(rests) {
+        if season.letter(person, day) == 'c' { days_kept += 1 }
+        expect fixtures.duty_days(person, date(day))
+          == season.count(season.letters(person, first_day, day))
+      }
+
+      _ = season.compare_bookings()
+      _ = season.compare_answers(edit rng)
+      scenarios.wait(24h * 8)
+      season.today += 8
+      for kind in Edit.all { _ = season.try_edit(crews, kind, edit rng) }
+      for at in 0..season.booked.size { _ = season.try_release(at, dispatcher, edit rng) }
+    }
+
+    expect days_kept > 0
   })
 }

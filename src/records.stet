@@ -12,6 +12,7 @@ data StayRow is Row { firefighter_id: Int, crew_id: Int, first_day: Day, last_da
 data EntryRow is Row {
   crew_id: Int,
   firefighter_id: Int?,
+  is_by_hand: Bool,
   activity: Activity,
   first_day: Day,
   last_day: Day,
@@ -21,6 +22,7 @@ fn EntryRow.entry(self) -> Entry {
   Entry {
     crew_id: @crew_id,
     is_own: @firefighter_id is not none,
+    is_by_hand: @is_by_hand,
     activity: @activity,
     days: Span.of_dates(@first_day, @last_day),
   }
@@ -47,16 +49,17 @@ pub fn histories_since(
 
   // Like entries are merged, so a log that repeats itself costs no more to count from.
   rows = tx.all<EntryRow>("""
-    select crew_id, firefighter_id, activity, lower(days) as first_day, upper(days) - 1 as last_day
+    select crew_id, firefighter_id, is_by_hand, activity,
+      lower(days) as first_day, upper(days) - 1 as last_day
     from (
-      select crew_id, firefighter_id, activity,
+      select crew_id, firefighter_id, booking_id is null as is_by_hand, activity,
         unnest(range_agg(daterange(first_day, last_day, '[]'))) as days
       from {access.entries()}
       where last_day >= {since} and (
         firefighter_id = any({firefighter_ids})
         or (firefighter_id is null and crew_id = any({crew_ids})))
         and (booking_id = {without_booking}) is not true
-      group by crew_id, firefighter_id, activity) merged
+      group by crew_id, firefighter_id, is_by_hand, activity) merged
     """)
 
   var histories = Map.of(firefighter_ids, id => (id, History {}))

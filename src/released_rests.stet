@@ -98,7 +98,14 @@ pub spec data Booked { trip: Span, legs: List<Entry>, rests: List<Span>, records
 
 // Whether their records are `others` and the booking's entries.
 spec fn has_booking(others: History, crew_id: Int, booked: Booked) -> Bool {
-  own = booked.rests.map(days => Entry { crew_id, is_own: true, activity: :rest, days })
+  own = booked.rests.map(days => Entry {
+    crew_id,
+    is_own: true,
+    is_by_hand: false,
+    activity: :rest,
+    days,
+  })
+
   booked.records.stays == others.stays
     and booked.records.entries == others.entries + booked.legs + own
     and trip_log.is_the_trip(crew_id, booked.trip.first, booked.trip.last, booked.legs)
@@ -229,8 +236,8 @@ fn with_booking(others: Countable, crew_id: Int, trip: Span, rests: [Span]) -> C
     history.kind_on(result.history, day) == kind_with(others.history, crew_id, trip, rests, day)
   }
 
-  away = Entry { crew_id, is_own: false, activity: :assignment, days: trip }
-  own = rests.map(days => Entry { crew_id, is_own: true, activity: :rest, days })
+  away = Entry { crew_id, is_own: false, is_by_hand: false, activity: :assignment, days: trip }
+  own = rests.map(days => Entry { crew_id, is_own: true, is_by_hand: false, activity: :rest, days })
   records = History { ..others.history, entries: others.history.entries + [away] + own }
   Countable { ..others, history: records }
 }

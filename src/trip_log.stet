@@ -82,7 +82,7 @@ pub fn crew_entries(crew_id: Int, assignment: Span, travel: Travel) -> List<Entr
 
   legs
     .filter(((_, days)) => days.first <= days.last)
-    .map(((activity, days)) => Entry { crew_id, is_own: false, activity, days })
+    .map(((activity, days)) => Entry { crew_id, is_own: false, is_by_hand: false, activity, days })
 }
 
 // The stretches of days that are flagged. The first flag is for the day `first`.
@@ -169,5 +169,11 @@ pub fn rests_of(roster: Roster, tour: Tour, at: Int, limits: Limits) -> List<Ent
 
   needed = offered_rests.needed_by(roster, tour, at, limits)
   stretches(tour.days.first, resting_days(roster, tour, at, needed, proof_only(limits)))
-    .map(days => Entry { crew_id: roster.crew.id, is_own: true, activity: :rest, days })
+    .map(days => Entry {
+      crew_id: roster.crew.id,
+      is_own: true,
+      is_by_hand: false,
+      activity: :rest,
+      days,
+    })
 }
