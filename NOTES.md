@@ -28,6 +28,7 @@ None.
 14. A booking's dates and its entries always agree, however many dispatchers release, cancel or book
     at once.
 15. A release changes no entry but that booking's, and a refused one changes nothing.
+16. A booking's rest never hides a day of duty that my leader or the agency recorded for my crew.
 
 ## Other rules
 - A day with nothing recorded adds no duty, but it isn't rest either, and it breaks a rest period.
@@ -36,7 +37,10 @@ None.
 - An entry for a whole crew applies to whoever is a member on each of its days, even if the
   membership is recorded later. Someone's own entry stays with them after they leave.
 - Where entries share a day, duty wins over rest. The exception is someone's own rest, which excuses
-  them from the duty of the crew that recorded it.
+  them from the duty of the crew that recorded it. A booking's rest excuses them only from a
+  booking's duty, so duty that's recorded by hand for the whole crew wins over it, on any day.
+- A leader says who really stayed behind by recording that person's own rest. Once today or an
+  earlier day counts as their duty, that gets `already_worked`, so it's best recorded first.
 - On a day of their own travel or assignment, someone is away and doesn't count toward their crew.
 - Duty past a limit can be recorded, and `days_left` is then negative.
 - A leader records someone's own days only within one membership in that crew. The agency can record
@@ -67,8 +71,8 @@ None.
   in a row without duty after the last trip day that they'd work before then, and some may be rest
   already. With that rest supposed too, they may need another.
 - A crew's assignment is duty for every member, even on days that its offer didn't count on them. A
-  booking excuses them from those days. A leader who records the trip by hand has to do so too, or
-  their count will be higher than the offer supposed.
+  booking excuses them from those days. A leader who records the trip by hand has to do so too, even
+  on days of a booking's rest, or their count will be higher than the offer supposed.
 - A plan doesn't save someone's days for later in a trip. They're charged each day that they could
   work, even in a stretch too short to travel out and home. So a crew can be refused although it
   could cover the trip by keeping someone back.
@@ -90,13 +94,13 @@ None.
 - A booking records each of `rests_needed` as that person's own rest, even if they'll have left the
   crew. One person's new rest days that overlap or touch make one entry, however long. So someone
   who stays behind for the longest trip gets a single rest of 393 days.
-- A booking's rest holds someone for all of its days, even once they've fully rested or moved to
-  another crew.
+- In offers and forecasts, a booking's rest holds someone on each day when no duty wins over it,
+  even once they've fully rested or moved to another crew.
 - A booking that would get home after 2099 gets 400 `home_too_late`, though the crew is offered for
   it, since no entry may have such a date.
-- A booking's entries count like any others, also for `has_entries`. A PATCH or DELETE of one gets
-  409 `part_of_booking`, even from the agency, ahead of any other 409. Only its assignment names the
-  incident.
+- A booking's entries count for `has_entries`, as any others do. A PATCH or DELETE of
+  one gets 409 `part_of_booking`, even from the agency, ahead of any other 409. Only its assignment
+  names the incident.
 - A booking doesn't stop any other entry or membership from being recorded. Its warnings show the
   harm, for its trip days from today on.
 - In a booking's `shortages`, someone counts on a day if they're on the crew's duty then, and on the

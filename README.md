@@ -88,6 +88,7 @@ past the limit on duty that's already booked. Each has `firefighter_id`, `name`,
 A **booking** judges the crew as an offer does. It gets 409 with the crew's `reason` as its code, or
 201 with `id` and the offer's fields. The crew's log gains the trip, a rest for whoever stays
 behind, and the `rests_needed`. Those entries show a `booking_id`, and can't be changed one by one.
+If the crew is kept working, duty that's recorded by hand for all of it wins over those rests.
 
 A booking is read back with what was posted, `leaves_on`, `home_on` and two lists of **warnings**,
 which follow the present records for its trip days from today on. `over_limit` has `firefighter_id`,
@@ -113,7 +114,9 @@ already recorded for them, by hand or by a booking, apart from the crew's work t
 
 **Counts**
 - A day of travel or assignment is one day of duty, whichever crew or fire it was for. The exception
-  is that someone's own rest, in their crew's log, excuses them from that crew's duty.
+  is that someone's own rest, in their crew's log, excuses them from that crew's duty. A booking's
+  rest excuses them only from a booking's duty.
+- A day that's duty by what was recorded by hand is still duty, whatever bookings add.
 - A count rises by one with each day of duty, and falls only when a full, unbroken rest is complete.
 - The server reads back to a full rest, or to before any record. Whatever it left unread, the count
   is the one that the whole history would give.
@@ -127,7 +130,7 @@ already recorded for them, by hand or by a booking, apart from the crew's work t
   past the limit before their next full rest. And if it would never take them past the limit, they
   aren't held back for it.
 - A day that's counted as rest is still a rest once the crew's duty is recorded, unless that duty
-  falls on a rest of the whole crew.
+  falls on a rest of the whole crew, or is recorded by hand and falls on a booking's rest.
 - Someone who is free throughout, with no duty afterward, can work a whole trip exactly if its days
   and their count so far fit within the limit.
 
@@ -166,7 +169,8 @@ another crew gave them doesn't count.
 - The crew's duty is on each day from leaving to getting home, and no other. Someone's rests are on
   just the days that they stay behind or that the offer lists, and no two overlap or touch.
 - On every day of duty from the trip's first on, their count is within the limit, or no further past
-  it than before. On their duty with the crew during the trip, it's within the limit.
+  it than before. On their duty with the crew during the trip, it's within the limit. That
+  supposes that they had no duty with the crew on the trip's days that was recorded by hand.
 - Whoever the offer counted on for a day is on the crew's duty then, and for their way out and home.
 - No day of duty that they had is taken away, provided that the crew had none for them on the trip's
   days.
@@ -199,8 +203,8 @@ another crew gave them doesn't count.
 ### Only tested
 - Reading the records. The proofs suppose that this gives the right people, crew types and
   crews' duty, and all of each person's recorded days from the one that it's asked for. It merges
-  like entries, and cuts a crew's to each membership. For a release, it has to keep the booking's
-  entries apart from the others.
+  like entries, and cuts a crew's to each membership. It has to say which were recorded by
+  hand, and for a release, to keep the booking's entries apart from the others.
 - Gathering counts, forecasts and offers into a reply, the order of offers, a replacement's
   `reason`, and that no replacement, shortage or rest is listed twice.
 - Who may call what, and refusing a leader's DELETE with `has_entries` or `not_a_member`.

@@ -103,10 +103,10 @@ fn booked_after_each(is_booked: [Bool], limits: Limits) -> List<Int> {
 }
 
 table conflict_for(is_member: Bool, mark: Mark) -> Absence? {
-  false | _                    => :not_in_crew
-  true  | :resting or :resting_elsewhere or :excused => :resting
-  true  | :on_own_duty         => :on_other_duty
-  true  | :blank or :with_crew => none
+  false | _                                     => :not_in_crew
+  true  | :resting or :resting_elsewhere or :excused or :excused_by_booking => :resting
+  true  | :on_own_duty                          => :on_other_duty
+  true  | :blank or :with_crew or :with_booking => none
 }
 
 fn openings_for(known: Countable, crew_id: Int, days: Span, limits: Limits) -> List<Opening> {

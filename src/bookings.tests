@@ -601,14 +601,37 @@ test "a rest that duty has since come to rely on stays, in two parts if that's b
   })
 }
 
-test "a rest stays if it excuses someone from crew duty that would take them past the limit" {
+test "a rest goes if the crew's duty was recorded by hand on its days, since it excuses nobody" {
   with_server(() => {
     (crew, dee) = crew_of_two()
     _ = crew.record("assignment", day(-6), day(-1), ann)
     _ = crew.book(dee, 2, 13)
     _ = crew.record("assignment", day(9), day(11))
     _ = release(dee, 1, 6)
-    expect crew.log()[4] == "#1 Ann rest 9..10" and duty_days(ann, day(11)) == 1
+    expect crew.log()[1..] == trip_until(6) + ["assignment 9..11"]
+    expect duty_days(ann, day(11)) == 16
+  })
+}
+
+// Booking #1 is home on day 11, and rests Ann on days 15 and 16 for her assignment on days 17
+// to 20. Only that excuses her from booking #2, which is made for `first` to 16 while she's due to
+// leave.
+fn excuse_ann_from_second_booking(crew: TestCrew, dee: TestClient, first: Int) {
+  _ = crew.end_membership(1, day(14))
+  _ = crew.kept_by(agency()).record("assignment", day(17), day(20), ann)
+  _ = crew.book(dee, 2, 13)
+  _ = release(dee, 1, 10)
+  expect crew.book(dee, first, 16, travel: 0).status() == 201
+  expect crew.end_membership(1, day(99)).status() == 204
+  expect crew.log()[4..] == ["#1 Ann rest 15..16", "#2 assignment {first}..16"]
+}
+
+test "a rest stays if it excuses someone from a booking that would take them past the limit" {
+  with_server(() => {
+    (crew, dee) = crew_of_two()
+    excuse_ann_from_second_booking(crew, dee, 15)
+    _ = release(dee, 1, 9)
+    expect crew.log()[4] == "#1 Ann rest 15..16" and duty_days(ann, day(20)) == 4
   })
 }
 
@@ -675,14 +698,12 @@ test "a retry of a release gets its first reply, until the booking is cancelled"
 test "a rest stays if it excuses someone who is fully rested, but is booked up to the limit" {
   with_server(() => {
     (crew, dee) = crew_of_two()
-    _ = crew.record("assignment", day(-13), day(-1), ann)
-    _ = crew.book(dee, 2, 13)
-    _ = crew.record("travel", day(14), day(14))
-    _ = crew.record("assignment", day(15), day(28), ann)
+    excuse_ann_from_second_booking(crew, dee, 16)
+    _ = crew.record("rest", day(12), day(13), ann)
+    _ = crew.record("assignment", day(21), day(30), ann)
     _ = release(dee, 1, 5)
-    expect crew.log().filter(line => line.starts_with("#1 Ann"))
-      == ["#1 Ann rest 1..6", "#1 Ann rest 14..14"]
-    expect duty_days(ann, day(28)) == 14
+    expect crew.log().filter(line => line.starts_with("#1 Ann")) == ["#1 Ann rest 16..16"]
+    expect duty_days(ann, day(30)) == 14
   })
 }
 

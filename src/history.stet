@@ -60,13 +60,22 @@ spec fn is_about(history: History, entry: Entry, day: Int) -> Bool {
 spec fn is_duty(entry: Entry) -> Bool { entry.activity == :travel or entry.activity == :assignment }
 
 // Only the crew that someone is in can let them rest while it works.
+spec fn excuses(history: History, entry: Entry, day: Int) -> Bool {
+  is_about(history, entry, day)
+    and entry.is_own
+    and not is_duty(entry)
+    and was_member(history, entry.crew_id, day)
+}
+
 pub spec fn is_excused(history: History, day: Int) -> Bool {
-  any entry in history.entries {
-    is_about(history, entry, day)
-      and entry.is_own
-      and not is_duty(entry)
-      and was_member(history, entry.crew_id, day)
-  }
+  any entry in history.entries { excuses(history, entry, day) }
+}
+
+// From duty that was recorded by hand, only a rest that was recorded by hand excuses them.
+pub spec fn worked_by_hand(history: History, day: Int) -> Bool {
+  (any entry in history.entries {
+    entry.is_by_hand and is_about(history, entry, day) and is_duty(entry)
+  }) and not any entry in history.entries { entry.is_by_hand and excuses(history, entry, day) }
 }
 
 pub spec fn worked_alone(history: History, day: Int) -> Bool {
@@ -77,6 +86,7 @@ pub spec fn worked_alone(history: History, day: Int) -> Bool {
 
 pub spec fn worked(history: History, day: Int) -> Bool {
   worked_alone(history, day)
+    or worked_by_hand(history, day)
     or (not is_excused(history, day)
       and any entry in history.entries { is_about(history, entry, day) and is_duty(entry) })
 }
@@ -126,27 +136,31 @@ pub proof fn bookings_hide_no_duty(by_hand: History, whole: History, day: Int) {
 
 // What an entry makes of a day. Where entries share a day, the stronger mark wins, which
 // is the later one here.
-pub table Mark      | kind: DayKind {
-  blank             | :unrecorded
-  resting_elsewhere | :rest
-  resting           | :rest
-  with_crew         | :duty
-  excused           | :rest
-  on_own_duty       | :duty
+pub table Mark       | kind: DayKind {
+  blank              | :unrecorded
+  resting_elsewhere  | :rest
+  resting            | :rest
+  with_booking       | :duty
+  excused_by_booking | :rest
+  with_crew          | :duty
+  excused            | :rest
+  on_own_duty        | :duty
 }
 
-table mark_for(activity: Activity, is_own: Bool, is_member: Bool) -> Mark {
-  _                      | false | false => :blank
-  :travel or :assignment | false | true  => :with_crew
-  :travel or :assignment | true  | _     => :on_own_duty
-  :rest                  | true  | true  => :excused
-  :rest                  | true  | false => :resting_elsewhere
-  :rest                  | false | true  => :resting
+table mark_for(activity: Activity, is_own: Bool, is_member: Bool, is_by_hand: Bool) -> Mark {
+  _                      | false | false | _     => :blank
+  :travel or :assignment | false | true  | true  => :with_crew
+  :travel or :assignment | false | true  | false => :with_booking
+  :travel or :assignment | true  | _     | _     => :on_own_duty
+  :rest                  | true  | true  | true  => :excused
+  :rest                  | true  | true  | false => :excused_by_booking
+  :rest                  | true  | false | _     => :resting_elsewhere
+  :rest                  | false | true  | _     => :resting
 }
 
 fn History.mark_by(self, entry: Entry, day: Int) -> Mark {
   if not entry.days.has(day) { return :blank }
-  mark_for(entry.activity, entry.is_own, @is_member(entry.crew_id, day))
+  mark_for(entry.activity, entry.is_own, @is_member(entry.crew_id, day), entry.is_by_hand)
 }
 
 // Whether this is the strongest mark that the first `done` entries give the day.

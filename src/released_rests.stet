@@ -15,7 +15,7 @@ spec fn covers(rests: [Span], day: Int) -> Bool {
 
 // What a day is for someone who has the records in `others`, and a booking's trip and rests.
 spec fn kind_with(others: History, crew_id: Int, trip: Span, rests: [Span], day: Int) -> DayKind {
-  if history.worked_alone(others, day) { return :duty }
+  if history.worked_alone(others, day) or history.worked_by_hand(others, day) { return :duty }
   if history.was_member(others, crew_id, day) {
     if covers(rests, day) { return :rest }
     if trip.has(day) and not history.is_excused(others, day) { return :duty }

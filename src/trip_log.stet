@@ -16,10 +16,13 @@ pub spec fn covers(entries: [Entry], day: Int) -> Bool {
   any entry in entries { entry.days.first <= day <= entry.days.last }
 }
 
-// Whether these are duty for the whole crew, on the trip's days and no others.
+// Whether these are a booking's duty for the whole crew, on the trip's days and no others.
 pub spec fn is_the_trip(crew_id: Int, first: Int, last: Int, entries: [Entry]) -> Bool {
   (every entry in entries {
-    entry.crew_id == crew_id and not entry.is_own and entry.activity != :rest
+    entry.crew_id == crew_id
+      and not entry.is_own
+      and not entry.is_by_hand
+      and entry.activity != :rest
   }) and every day: Int { covers(entries, day) == (first <= day <= last) }
 }
 
@@ -40,7 +43,10 @@ spec fn are_their_rests(
   limits: Limits,
 ) -> Bool {
   (every entry in entries {
-    entry.crew_id == roster.crew.id and entry.is_own and entry.activity == :rest
+    entry.crew_id == roster.crew.id
+      and entry.is_own
+      and not entry.is_by_hand
+      and entry.activity == :rest
   })
     and every day: Int {
       covers(entries, day)

@@ -22,6 +22,12 @@ spec fn is_booked(
     and offered_rests.lists_rests_of(person, roster.crew.id, tour.days, added.needed, limits)
 }
 
+// Whether they're on duty that was recorded by hand for the crew. A booking's rest can't excuse
+// them from that, but a crew that has any on a trip's days is refused as `committed`.
+spec fn is_kept(records: History, crew_id: Int, day: Int) -> Bool {
+  warnings.is_on_duty_with(records, crew_id, day) and history.worked_by_hand(records, day)
+}
+
 // Their count on any day of duty is within the limit, or no further past it than before. On the
 // trip's own duty it's within it, so a new booking has nobody in `over_limit`.
 pub proof fn a_booking_takes_nobody_past_the_limit(
@@ -36,6 +42,10 @@ pub proof fn a_booking_takes_nobody_past_the_limit(
   require is_booked(roster, person, tour, added, after.history, limits)
   require after.since == person.known.since <= tour.days.first <= day
     and history.worked(after.history, day)
+  require every each in tour.days.first..tour.days.last + 1 {
+    not is_kept(person.known.history, roster.crew.id, each)
+  }
+
   claim duty.duty_count(after.past(day + 1), limits.rest_days)
     <= max(limits.max_duty_days, duty.duty_count(person.known.past(day + 1), limits.rest_days))
   claim if tour.days.has(day) { not warnings.is_over(after, roster.crew.id, day, limits) }
@@ -114,14 +124,18 @@ proof fn one_day_once_booked(
   spec (known, before, crew_id, trip) =
     (person.known, person.known.history, roster.crew.id, tour.days)
   spec goes = trip.has(day) and roster.takes_along(person, trip, tour.travel, day, limits)
+  spec kept = trip.has(day) and is_kept(before, crew_id, day)
   claim if day < trip.first {
     history.kind_on(after, day) == history.kind_on(before, day)
-  } else {
+  } else if not kept {
     offered_rests.keeps_to_the_offer(known, crew_id, trip, added.needed, after, day, limits)
   }
 
   claim if goes { availability.can_work(known, crew_id, trip, day, limits) }
-  claim if trip.has(day) { warnings.is_on_duty_with(after, crew_id, day) == goes }
+  claim if trip.has(day) {
+    warnings.is_on_duty_with(after, crew_id, day) == (goes or kept)
+  }
+
   claim if history.worked(before, day)
       and not (trip.has(day) and warnings.is_on_duty_with(before, crew_id, day)) {
     history.worked(after, day)

@@ -40,7 +40,8 @@ pub proof fn nobody_works_past_the_limit(
 }
 
 // A day that a plan takes for rest is still a rest once `added` is recorded for the whole crew.
-// That can be any entry, on days that the crew hadn't planned to rest.
+// That can be any entry, on days that the crew hadn't planned to rest. If it's recorded by hand,
+// they can't be days of a booking's rest either.
 pub proof fn a_planned_rest_outlasts_the_booking(
   known: Countable,
   added: history.Entry,
@@ -53,7 +54,7 @@ pub proof fn a_planned_rest_outlasts_the_booking(
   require days.has(day) and not added.is_own
   require not any entry in known.history.entries {
     entry.crew_id == added.crew_id
-      and not entry.is_own
+      and (not entry.is_own or (added.is_by_hand and not entry.is_by_hand))
       and entry.activity == :rest
       and entry.days.has(day)
   }
