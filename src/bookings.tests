@@ -46,7 +46,7 @@ fn conflict(reply: scenarios.Reply) -> Text {
   reply.text_at("code")
 }
 
-// Each is a line such as "Cy over on 9", or "EMT 0 of 1 from 10".
+// Each is a line such as "Cy over on 9", "EMT 0 of 1 from 10" or "committed on 2".
 fn warnings_on(id: Int) -> List<Text> {
   booking = json.parse(agency().get("/bookings/{id}").body)
   var lines = List<Text>()
@@ -58,6 +58,10 @@ fn warnings_on(id: Int) -> List<Text> {
   for item in booking.at("shortages").items() {
     (what, from) = (item.at("qualification").opt_text() else "people", day_at(item.at("from")))
     lines.push("{what} {item.at("available").int()} of {item.at("needed").int()} from {from}")
+  }
+
+  if booking.at("committed_on").opt_text() is not none {
+    lines.push("committed on {day_at(booking.at("committed_on"))}")
   }
 
   lines
@@ -260,7 +264,7 @@ test "anyone who is signed in reads bookings, a page at a time or for one crew" 
 
     shown = `{"id":1,"crew_id":1,"incident":"Ridge Fire","first_day":"2027-03-03",`
       + `"last_day":"2027-03-04","travel":{"days_out":1,"days_home":2},"leaves_on":"2027-03-02",`
-      + `"home_on":"2027-03-06","over_limit":[],"shortages":[]}`
+      + `"home_on":"2027-03-06","over_limit":[],"shortages":[],"committed_on":null}`
     expect basin.leader.get("/bookings/1").body == shown
     expect basin.leader.get("/bookings").json_at("items.0") == shown
     expect scenarios.anonymous().get("/bookings").status() == 401
@@ -739,7 +743,7 @@ test "whoever a booking leaves behind is on the duty that's recorded by hand for
 
     _ = crew.record("assignment", day(0), day(6))
     expect duty_days(cy, day(6)) == 21 and duty_days(cy, day(8)) == 0
-    expect warnings_on(1) == ["Cy over on 1", "Ann over on 14", "Bo over on 14"]
+    expect warnings_on(1) == ["Cy over on 1", "Ann over on 14", "Bo over on 14", "committed on 1"]
   })
 }
 
@@ -753,5 +757,51 @@ test "a day that was worked through a booking's rest is one that only the agency
     expect conflict(crew.record("rest", day(15), day(15), ann)) == "already_worked"
     expect crew.kept_by(agency()).record("rest", day(15), day(15), ann).status() == 201
     expect duty_days(ann, day(16)) == 0 and duty_days(bo, day(16)) == 15
+  })
+}
+
+test "a booking warns of the first trip day, from today on, when its crew is still at another fire" {
+  with_server(() => {
+    (crew, dee) = crew_of_two()
+    fire = crew.record("assignment", day(-2), day(0)).int_at("id")
+    _ = crew.book(dee, 3, 8)
+    expect warnings_on(1).is_empty()
+    expect crew.end_entry(fire, day(1)).status() == 204 and warnings_on(1).is_empty()
+
+    expect crew.end_entry(fire, day(6)).status() == 204 and warnings_on(1) == ["committed on 2"]
+    expect dee.get("/bookings").text_at("items.0.committed_on") == day(2)
+    scenarios.wait(24h * 4)
+    expect warnings_on(1) == ["committed on 4"]
+    for _ in 0..2 {
+      scenarios.wait(24h * 3)
+      expect dee.get("/bookings/1").json_at("committed_on") == "null"
+    }
+  })
+}
+
+test "only the whole crew's duty on a trip day commits it, and a release's reply says so too" {
+  with_server(() => {
+    (crew, dee) = crew_of_two()
+    _ = crew.book(dee, 2, 13)
+    _ = crew.record("assignment", day(5), day(5), bo)
+    _ = crew.record("rest", day(6), day(6))
+    _ = crew.record("travel", day(15), day(15))
+    expect warnings_on(1).is_empty()
+
+    _ = crew.record("travel", day(14), day(14))
+    expect warnings_on(1) == ["committed on 14"]
+    expect release(dee, 1, 13).text_at("committed_on") == day(14)
+    released = release(dee, 1, 12)
+    expect released.status() == 200 and released.json_at("committed_on") == "null"
+  })
+}
+
+test "a crew is committed even on a day when it has no members" {
+  with_server(() => {
+    (crew, dee) = crew_of_two()
+    _ = crew.book(dee, 2, 13)
+    for membership in [1, 2] { _ = crew.end_membership(membership, day(0)) }
+    _ = crew.record("travel", day(5), day(5))
+    expect warnings_on(1) == ["people 0 of 1 from 1", "committed on 5"]
   })
 }
