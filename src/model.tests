@@ -586,6 +586,19 @@ fn Season.over_limit(self, booked: Booked) -> List<OverLimit> {
   found
 }
 
+fn Season.committed_on(self, booked: Booked) -> Text? {
+  others = @logged.filter(each => each.crew == booked.crew and each.booking != booked.id)
+  for day in max(booked.from, @today)..=booked.to {
+    if others.any(
+      each => each.person is none and not each.is_rest and each.first <= day <= each.last
+    ) {
+      return date(day)
+    }
+  }
+
+  none
+}
+
 fn Season.recorded_trip(self, booked: Booked) -> Trip {
   Booked { crew, from, to, out, home, .. } = booked
   excuses = List.filled_by(people_count, at => {
@@ -662,6 +675,7 @@ fn Season.try_booking(
   before.expect_no_harm(self)
   shown = dispatcher.get("/bookings/{id}")
   expect shown.json_at("over_limit") == "[]" and shown.json_at("shortages") == "[]"
+  expect shown.json_at("committed_on") == "null"
   none
 }
 
@@ -693,6 +707,7 @@ fn Season.compare_bookings(self) -> (Int, Int) {
     expect reply.int_at("items.{at}.id") == booked.id
     expect reply.json_at("items.{at}.over_limit") == json.encode(over_limit)
     expect reply.json_at("items.{at}.shortages") == json.encode(shortages)
+    expect reply.json_at("items.{at}.committed_on") == json.encode(@committed_on(booked))
     if not over_limit.is_empty() { overruns += 1 }
     if not shortages.is_empty() { short += 1 }
   }
@@ -1088,7 +1103,7 @@ test "answers agree with the model when days are recorded by hand on top of book
   var season = season_for_long_trips(edit rng, max_duty_days, rest_days)
   with_server(() => {
     (crews, dispatcher) = (season.send(), fixtures.add_account("dee", "dispatcher").client)
-    var days_kept = 0
+    var days_kept = 0, committed = 0
     for _ in 0..2 {
       for _ in 0..15 { _ = season.try_booking(dispatcher, edit rng, extra_days: 2) }
       rests = season.logged.filter(each => each.booking is not none and each.is_rest)
@@ -1108,8 +1123,10 @@ test "answers agree with the model when days are recorded by hand on top of book
       season.today += 8
       for kind in Edit.all { _ = season.try_edit(crews, kind, edit rng) }
       for at in 0..season.booked.size { _ = season.try_release(at, dispatcher, edit rng) }
+      _ = season.compare_bookings()
+      committed += season.booked.count(booked => season.committed_on(booked) is not none)
     }
 
-    expect days_kept > 0
+    expect days_kept > 0 and committed > 0
   })
 }
