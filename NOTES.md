@@ -29,6 +29,7 @@ None.
     at once.
 15. A release changes no entry but that booking's, and a refused one changes nothing.
 16. A booking's rest never hides a day of duty that my leader or the agency recorded for my crew.
+17. A booking warns whenever its whole crew has other duty on a trip day from today on.
 
 ## Other rules
 - A day with nothing recorded adds no duty, but it isn't rest either, and it breaks a rest period.

@@ -90,10 +90,11 @@ A **booking** judges the crew as an offer does. It gets 409 with the crew's `rea
 behind, and the `rests_needed`. Those entries show a `booking_id`, and can't be changed one by one.
 If the crew is kept working, duty that's recorded by hand for all of it wins over those rests.
 
-A booking is read back with what was posted, `leaves_on`, `home_on` and two lists of **warnings**,
-which follow the present records for its trip days from today on. `over_limit` has `firefighter_id`,
+A booking is read back with what was posted, `leaves_on`, `home_on` and three **warnings**, which
+follow the present records for its trip days from today on. `over_limit` has `firefighter_id`,
 `name` and `over_limit_on`, for each member's first day of duty with the crew on which they're past
-the limit. `shortages` are as below, but from what's recorded.
+the limit. `shortages` are as below, but from what's recorded. `committed_on` is the first day on
+which the log has other travel or another assignment for the whole crew, at any incident, or null.
 
 A **release** ends the assignment on the new `last_day`, and the travel home follows it. The reply
 is the booking as it's now read back. Its rests after the new `home_on` go, apart from any days that
@@ -175,12 +176,14 @@ another crew gave them doesn't count.
 - No day of duty that they had is taken away, provided that the crew had none for them on the trip's
   days.
 
-**A booking's warnings,** from a crew's needs and its people's records
+**A booking's warnings,** from a crew's needs, its other duty and its people's records
 - `over_limit` has each member's first trip day from today on when they're on the crew's duty and
   past the limit, and nothing else, in order of that day and `firefighter_id`.
 - The shortages have the first trip day from today on when each need isn't met, with how many there
   are then, and nothing else, earliest first. Someone counts if they're in the crew, and neither
   resting nor away, on that day and for their way out and home.
+- `committed_on` is the first trip day from today on that has any of that other duty, and is null
+  just when there's no such day.
 
 **The rests that a release works out,** from one person's records and their rests in the booking
 - Those stay as they are up to the new `home_on`, and no day of rest is added.
@@ -215,7 +218,8 @@ another crew gave them doesn't count.
 - That a release moves the booking's dates and its trip's entries together, and saves the rests that
   were worked out, all or none, even when dispatchers release, cancel and book at once. Its other
   refusals, and which days of rest stay when several would do, are only tested too.
-- Cancelling a booking, and listing bookings, each with its own warnings.
+- Cancelling a booking, and listing bookings, each with its own warnings. For `committed_on`, that
+  includes finding the whole crew's duty, and leaving out the booking's own.
 
 The tests compare whole forecasts and offers with a plain model, on random seasons with five pairs
 of limits, lapsing qualifications and each crew's own travel. Leaders also make random edits as days

@@ -159,6 +159,7 @@ fn warnings_of(
 
   (crew, in_force) = (crews.find(edit tx, crew_id), limits.current(edit tx))
   roster = rosters.load(edit tx, [crew], days, in_force)[0]
+  commitments = offers.commitments_of(edit tx, [crew], Date.from_day_number(now))
   var found = Map<Int, Warnings>()
   for at, booking in booked {
     pause()
@@ -166,7 +167,9 @@ fn warnings_of(
       history.stays_enough(person.known, days.first, trips[at].first, in_force)
     }
 
-    found[booking.id] = warnings.of_trip(roster, trips[at], booking.details.travel, now, in_force)
+    others = commitments.filter(each => each.booking_id != booking.id).map(each => each.days())
+    found[booking.id] =
+      warnings.of_trip(roster, trips[at], booking.details.travel, others, now, in_force)
   }
 
   found

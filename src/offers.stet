@@ -177,14 +177,14 @@ pub fn judge(
   }
 }
 
-pub data Commitment is Row { crew_id: Int, first_day: Day, last_day: Day }
+pub data Commitment is Row { crew_id: Int, booking_id: Int?, first_day: Day, last_day: Day }
 
 pub fn Commitment.days(self) -> Span { Span.of_dates(@first_day, @last_day) }
 
 // The duty that's recorded for each of these whole crews, and isn't over.
 pub fn commitments_of(edit tx: Tx, wanted: [Crew], now: Date) -> List<Commitment> {
   tx.all<Commitment>("""
-    select crew_id, first_day, last_day from {access.entries()}
+    select crew_id, booking_id, first_day, last_day from {access.entries()}
     where crew_id = any({wanted.map(crew => crew.id)}) and firefighter_id is null
       and activity <> {Activity.rest} and last_day >= {now}
     """)

@@ -7,7 +7,14 @@ import ./readiness { Shortage, Travel }
 import ./rosters { Person, Roster }
 
 pub data OverLimit is Json { firefighter_id: Int, name: Text, over_limit_on: Date }
-pub data Warnings is Json { over_limit: List<OverLimit> = [], shortages: List<Shortage> = [] }
+
+pub data Warnings {
+  over_limit: List<OverLimit> = [],
+  shortages: List<Shortage> = [],
+  committed_on: Date? = none,
+}
+
+pub Warnings is Json { writes_null = true }
 
 // ## The rule, for claims
 
@@ -64,6 +71,17 @@ spec fn lists_over_limit(
     and every n in 1..listed.size {
       (listed[n - 1].over_limit_on, listed[n - 1].firefighter_id)
         <= (listed[n].over_limit_on, listed[n].firefighter_id)
+    }
+}
+
+// Whether this is the first trip day, from `from` on, that has other duty, or none if none has.
+spec fn is_first_committed(commitments: [Span], trip: Span, from: Int, listed: Date?) -> Bool {
+  end = if listed is some(date) { date.day_number() } else { trip.last + 1 }
+  (every day in from..end {
+    not any other in commitments { other.first <= day <= other.last }
+  })
+    and if listed is not none {
+      from <= end <= trip.last and any other in commitments { other.first <= end <= other.last }
     }
 }
 
@@ -135,11 +153,21 @@ fn over_limit(roster: Roster, trip: Span, from: DayNumber, limits: Limits) -> Li
   found.sorted_by(each => (each.over_limit_on, each.firefighter_id))
 }
 
-// The trip has to be in the crew's log. Only its days from `today` on are warned of.
+fn committed_on(commitments: [Span], trip: Span, from: DayNumber) -> Date? {
+  claim is_first_committed(commitments, trip, from, result)
+
+  shared = commitments.map(other => other.shared_with(Span { first: from, last: trip.last }))
+  first = try shared.filter(days => days.first <= days.last).map(days => days.first).min()
+  Date.from_day_number(first)
+}
+
+// The trip has to be in the crew's log, and `commitments` has the days of the whole crew's other
+// duty. Only the trip's days from `today` on are warned of.
 pub fn of_trip(
   roster: Roster,
   trip: Span,
   travel: Travel,
+  commitments: [Span],
   today: DayNumber,
   limits: Limits,
 ) -> Warnings {
@@ -151,10 +179,12 @@ pub fn of_trip(
     max(today, trip.first),
     result.shortages,
   )
+  claim is_first_committed(commitments, trip, max(today, trip.first), result.committed_on)
 
   from = max(today, trip.first)
   Warnings {
     over_limit: over_limit(roster, trip, from, limits),
     shortages: roster.recorded_tour(trip, travel).shortages_from(from),
+    committed_on: committed_on(commitments, trip, from),
   }
 }

@@ -56,6 +56,12 @@ def check():
     """)
     page = timed("bookings", "GET", "/bookings")["items"]
     assert [len(each["over_limit"]) for each in page] == [20] * 21 + [0] * 79
+
+    # Each of them is then due elsewhere, by any of 100,000 entries.
+    sql("update entry set last_day = last_day + 200 where booking_id is null")
+    page = timed("bookings that are all committed", "GET", "/bookings")["items"]
+    assert [each["committed_on"] for each in page] == [day(n) for n in range(100)]
+    sql("update entry set last_day = last_day - 200 where booking_id is null")
     sql("delete from entry where booking_id is not null; delete from booking")
 
     # Each of one person's entries has to be compared with their hundreds of other memberships.

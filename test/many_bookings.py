@@ -31,7 +31,7 @@ def read_all(path):
 
 
 def has_warnings(shown):
-    return shown["over_limit"] or shown["shortages"]
+    return shown["over_limit"] or shown["shortages"] or shown["committed_on"]
 
 
 def fill_database():
