@@ -1,6 +1,6 @@
 #!/usr/bin/env python3
 """Requests that clash over one firefighter each get their answer, and none of them stalls."""
-import json, threading, time, urllib.error
+import json, random, threading, time, urllib.error
 from concurrent.futures import ThreadPoolExecutor
 from harness import call, day, with_server
 
@@ -67,8 +67,37 @@ def check_reopening():
         assert sorted(outcomes) == [REFUSED, "ok"], outcomes
 
 
+def check_any_clash():
+    """Draws writes that name one firefighter, on days before and after today, which is day -20."""
+    rng = random.Random(1)
+    call("PUT", "/limits", {"max_duty_days": 14, "rest_days": 2})
+    for _ in range(300):
+        person, crews = add_firefighter(), rng.sample(CREWS, 4)
+        stays = [(crews[0], -30), (crews[1], -10), (crews[2], 10)]
+        held = [(crew, n, call(*joining(crew, person, n, n + 5))["id"]) for crew, n in stays]
+
+        def draw():
+            crew, first, id = rng.choice(held)
+            other, begins = rng.choice(crews), rng.randrange(-40, 30)
+            days = {"first_day": day(first), "last_day": day(first)}
+            rest = {"activity": "rest", "firefighter_id": person, **days}
+            return rng.choice([
+                joining(other, person, begins),
+                joining(other, person, begins, begins + rng.randrange(9)),
+                ending(crew, id, None),
+                ending(crew, id, first + rng.randrange(30)),
+                ("DELETE", f"/crews/{crew}/memberships/{id}", None, tokens[crew]),
+                ("POST", f"/crews/{crew}/entries", rest, tokens[crew]),
+                ("PUT", f"/firefighters/{person}", {"name": f"Ann {begins}", "qualifications": []}),
+            ])
+
+        for outcome in at_once([draw() for _ in range(rng.randint(2, 16))]):
+            assert outcome == "ok" or outcome[:3] in ["404", "409"], outcome
+
+
 def check():
     add_crews()
+    check_any_clash()
     check_adding(CREWS)
     check_adding([1] * 16)
     check_reopening()
