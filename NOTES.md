@@ -11,7 +11,8 @@ None.
    home.
 5. A crew is offered only if it's free, and has enough qualified people on every day from leaving to
    getting home.
-6. I'm never in two crews on the same day.
+6. I'm never in two crews on the same day, and requests that clash over me each get their answer
+   without stalling.
 7. Only my crew's leader or the agency records my days, apart from a dispatcher's booking. Only the
    agency sets limits and qualifications.
 8. A leader can't delete my last membership and leave behind what they recorded for me, unless the

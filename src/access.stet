@@ -132,12 +132,17 @@ pub fn Recorder.memberships(self) -> sql.Rows<Memberships> {
 pub type WritableMemberships = sql.Writable<Memberships, sql.Everyone>
 
 // One person's memberships in this crew that begin on `since` or later. Only src/worked_days may
-// call this.
+// call this. It locks the firefighter, so that writes to their memberships take turns. Two that
+// reached the constraint against overlaps together would each wait for the other, and deadlock.
 pub fn Recorder.memberships_to_write(
   self,
+  edit tx: Tx,
   firefighter_id: Int,
   since: Date,
 ) -> WritableMemberships {
+  _ = tx.one<Int>(
+    "select id from {Firefighters.rows()} where id = {firefighter_id} for no key update"
+  )
   Memberships.rows().restrict_to(
     "crew_id = {@crew_id} and firefighter_id = {firefighter_id} and first_day >= {since}"
   )

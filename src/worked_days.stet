@@ -48,7 +48,8 @@ pub fn change_memberships<T: Owned>(
   write: fn(edit Tx, WritableMemberships) -> T fails error.Error,
 ) -> T {
   keep(recorder.is_agency, edit tx, [firefighter_id], since, same => {
-    write(edit same, recorder.memberships_to_write(firefighter_id, since))
+    rows = recorder.memberships_to_write(edit same, firefighter_id, since)
+    write(edit same, rows)
   })
 }
 
