@@ -1,5 +1,5 @@
 #!/usr/bin/env python3
-"""Requests that clash over one firefighter each get their answer, and none of them stalls."""
+"""Requests that clash over a firefighter or a name each get their answer, and none of them stalls."""
 import json, random, threading, time, urllib.error
 from concurrent.futures import ThreadPoolExecutor
 from harness import call, day, with_server
@@ -95,12 +95,28 @@ def check_any_clash():
             assert outcome == "ok" or outcome[:3] in ["404", "409"], outcome
 
 
+def check_renaming():
+    """Two or three crews, or crew types, are each given the next one's name."""
+    for n in [1, 2, 3]:
+        call("POST", "/crew-types", {"name": f"Type {n}", "min_size": 1, "required": {}})
+    for turn in range(200):
+        names = list(enumerate([[2, 1], [2, 3, 1]][turn % 2], 1))
+        crew, crew_type = {"crew_type_id": 1, "leader_id": 2}, {"min_size": 1, "required": {}}
+        for requests in [
+            [("PUT", f"/crews/{id}", {"name": f"Crew {n}", **crew}) for id, n in names],
+            [("PUT", f"/crew-types/{id + 1}", {"name": f"Type {n}", **crew_type}) for id, n in names],
+        ]:
+            outcomes = at_once(requests)
+            assert all(outcome.startswith("409") for outcome in outcomes), outcomes
+
+
 def check():
     add_crews()
     check_any_clash()
     check_adding(CREWS)
     check_adding([1] * 16)
     check_reopening()
+    check_renaming()
 
 
 with_server(check)
