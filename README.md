@@ -230,4 +230,4 @@ built program with 500 crews, 10,000 firefighters and three seasons of records. 
 those crews takes under a second, or about three for the longest trip. More scripts run it with
 100,000 overlapping entries in one crew's log, with 25 crews of the largest type, with 18,000 rests
 in one offer, booking or release, and with 32 dispatchers at once. Another has up to 16 requests
-clash over one firefighter, and expects every answer within a second.
+clash over a firefighter or a name, and expects every answer within a second.

@@ -45,8 +45,14 @@ fn add_crew_type(agency: Staff<Text>, edit tx: Tx, new: Details) -> Created<Adde
 }
 
 fn replace_crew_type(agency: Staff<Text>, edit tx: Tx, id: Int, new: Details) {
+  rows = access.crew_types_for_agency(agency)
+
+  // Without these locks, two types that are given each other's names at once could deadlock.
+  _ = tx.all<Int>(
+    "select id from {rows} where id = {id} or name = {new.name} order by id for no key update"
+  )
   tx.must_change("""
-    update {access.crew_types_for_agency(agency)}
+    update {rows}
     set name = {new.name}, min_size = {new.min_size}, required = {json.AsText(new.required)}
     where id = {id}
     """)

@@ -49,8 +49,14 @@ fn add_crew(agency: Staff<Text>, edit tx: Tx, new: Details) -> Created<Added> {
 
 fn replace_crew(agency: Staff<Text>, edit tx: Tx, id: Int, new: Details) {
   check_references(agency, edit tx, new)
+  rows = access.crews_for_agency(agency)
+
+  // Without these locks, two crews that are given each other's names at once could deadlock.
+  _ = tx.all<Int>(
+    "select id from {rows} where id = {id} or name = {new.name} order by id for no key update"
+  )
   tx.must_change("""
-    update {access.crews_for_agency(agency)}
+    update {rows}
     set name = {new.name}, crew_type_id = {new.crew_type_id}, leader_id = {new.leader_id}
     where id = {id}
     """)
