@@ -1,0 +1,71 @@
+import keys
+import server/scenarios { Reply, anonymous }
+import ./fixtures { TestCrew, add_crew, add_firefighter, agency, day, with_server }
+
+with scenarios
+with Keys, keys.KeyChecks = fixtures.test_keys()
+
+// Afterward there's a row of each kind with the id 1.
+fn booked_crew() -> TestCrew {
+  fixtures.set_limits(14, 2)
+  crew = add_crew("alpine")
+  _ = crew.join(add_firefighter("Ann"), day(-30))
+  expect crew.book(agency(), 2, 3).status() == 201
+  crew
+}
+
+fn unknown_name(reply: Reply) -> Text {
+  expect reply.status() == 400 and reply.text_at("code") == "unknown_name"
+  reply.text_at("field")
+}
+
+test "a misspelt query is refused as a misspelt body is, and changes nothing" {
+  with_server(() => {
+    _ = booked_crew()
+    expect unknown_name(agency().get("/crews/1/forecast?form={day(9)}")) == "form"
+    expect unknown_name(agency().get("/firefighters/1/duty?thru={day(9)}")) == "thru"
+    expect unknown_name(agency().get("/bookings?crew=1")) == "crew"
+    expect unknown_name(agency().get("/limits?x=1")) == "x"
+    expect unknown_name(agency().delete("/bookings/1?dry_run=1")) == "dry_run"
+    expect agency().get("/bookings/1").status() == 200
+
+    limits = `{"max_duty_days":9,"rest_days":9}`
+    expect agency().put("/limits?x=1", limits).body
+      == agency().put("/limits", limits.replace("}", `,"x":1}`)).body
+    expect agency().get("/limits").int_at("rest_days") == 2
+  })
+}
+
+test "a query's names are read as a route reads them, wherever they come" {
+  with_server(() => {
+    _ = booked_crew()
+    for (query, name) in [
+      ("limit=1&x", "x"),
+      ("x=&y=1", "x"),
+      ("From=", "From"),
+      ("a%20b=?", "a b"),
+    ] {
+      expect unknown_name(agency().get("/forecasts?{query}")) == name
+    }
+
+    expect agency().get("/crews/1/forecast?&%66rom={day(9)}&").text_at("from") == day(9)
+    expect agency().get("/limits?").status() == 200
+    expect agency().call("HEAD", "/forecasts?limit=1", "").status() == 200
+    expect agency().call("HEAD", "/forecasts?x=1", "").status() == 400
+  })
+}
+
+test "pages, the health check and the refusals that come first are answered as usual" {
+  with_server(() => {
+    (crew, _) = (booked_crew(), add_crew("basin"))
+    first_page = "/forecasts?from={day(9)}&limit=1"
+    next = agency().get(first_page).text_at("next")
+    expect agency().get("{first_page}&after={next}").text_at("items.0.name") == "basin"
+    expect anonymous().get("/healthz?x=1").status() == 200
+
+    expect anonymous().get("/limits?x=1").status() == 401
+    expect crew.leader.get("/accounts?x=1").status() == 403
+    expect agency().get("/nowhere?x=1").status() == 404
+    expect agency().delete("/limits?x=1").status() == 405
+  })
+}
