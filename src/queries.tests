@@ -69,3 +69,37 @@ test "pages, the health check and the refusals that come first are answered as u
     expect agency().delete("/limits?x=1").status() == 405
   })
 }
+
+// This finds each route by itself, so it also covers any that's added later. No name takes "!", so
+// a route that reads one refuses it too.
+test "no route ignores a name in its query, and each takes just those that README.md gives it" {
+  with_server(() => {
+    _ = booked_crew()
+    var taken = List<Text>()
+    for (method, pattern) in scenarios.served_routes().sorted() {
+      if pattern == "/healthz" { continue }
+      path = pattern.replace(":crew_id", "1").replace(":id", "1")
+      var names = List<Text>()
+      for name in ["after", "limit", "crew_id", "from", "on", "through", "id", "last_day", "x"] {
+        reply = agency().call(method, "{path}?{name}=!", "")
+        expect reply.status() == 400 and reply.text_at("field") == name
+        if not reply.contains("unknown_name") { names.push(name) }
+      }
+
+      if not names.is_empty() { taken.push("{method} {pattern} {names.join(" ")}") }
+    }
+
+    expect taken == [
+      "GET /accounts after limit",
+      "GET /bookings after limit crew_id from",
+      "GET /crew-types after limit",
+      "GET /crews after limit",
+      "GET /crews/:crew_id/entries after limit",
+      "GET /crews/:crew_id/memberships after limit on",
+      "GET /crews/:id/forecast from",
+      "GET /firefighters after limit",
+      "GET /firefighters/:id/duty through",
+      "GET /forecasts after limit from",
+    ]
+  })
+}
