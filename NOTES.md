@@ -122,6 +122,8 @@ None.
   not both, the later one does.
 - A release keeps such a rest even for someone who stayed behind, so they may be free later than the
   crew is. The rest stays on its days, and doesn't move up to the new `home_on`.
+- `unknown_name` for a query names its first such name. It comes after 401, and after a 403 for the
+  caller's role, but before the route looks for its rows or asks who leads the crew.
 - `GET /bookings` gets 404 for a `crew_id` that doesn't exist.
 - ADMIN_TOKEN works until the setting is changed. A token that's issued for the same account works
   beside it, and outlasts that change.

@@ -52,6 +52,7 @@ api PATCH /bookings/1 '{"last_day":'$(day 4)'}'
 Each takes `Authorization: Bearer TOKEN`, apart from `GET /healthz`. The agency may call them all.
 Dates look like 2027-07-04, and a range includes both of its ends. A `?` marks an optional field. A
 list is `{items, next}`, and takes `after` and `limit`. A write may have an `Idempotency-Key`.
+A name in a query or a body that the route doesn't take gets 400 `unknown_name`, with it as `field`.
 
 | Route | Who | Body or query |
 |-|-|-|
@@ -211,6 +212,7 @@ another crew gave them doesn't count.
 - Gathering counts, forecasts and offers into a reply, the order of offers, a replacement's
   `reason`, and that no replacement, shortage or rest is listed twice.
 - Who may call what, and refusing a leader's DELETE with `has_entries` or `not_a_member`.
+- Refusing a query's unknown names, which is tried on every route.
 - That a booking is refused just when its crew is unable, works out its entries for the trip that
   was offered, and saves them all or none, even when dispatchers book at once. That a new booking
   has no warnings follows from what's proved of each person, but for the whole crew it's only

@@ -21,6 +21,7 @@ import ./forecasts
 import ./limits
 import ./memberships
 import ./offers
+import ./queries
 import ./today
 
 pub fn add_routes(edit router: http.Router<Text>) {
@@ -76,6 +77,7 @@ pub fn main() {
         request => access.sign_in(request, admin_token),
         http.json_errors,
         add_routes,
+        order: queries.KnownNamesOnly {},
       )
     }
   })

@@ -82,8 +82,12 @@ test "no route ignores a name in its query, and each takes just those that READM
       var names = List<Text>()
       for name in ["after", "limit", "crew_id", "from", "on", "through", "id", "last_day", "x"] {
         reply = agency().call(method, "{path}?{name}=!", "")
-        expect reply.status() == 400 and reply.text_at("field") == name
-        if not reply.contains("unknown_name") { names.push(name) }
+        expect reply.status() == 400 and reply.text_at("error").starts_with(name)
+        if reply.contains("unknown_name") {
+          expect unknown_name(reply) == name
+        } else {
+          names.push(name)
+        }
       }
 
       if not names.is_empty() { taken.push("{method} {pattern} {names.join(" ")}") }
