@@ -130,5 +130,8 @@ None.
 - Everyone who is signed in can read every crew's and firefighter's records.
 - Dates are in 2000 to 2099. An entry that's recorded by hand is at most 366 days, each limit and a
   proposed or booked assignment at most 365, and its travel at most 14 each way.
+- A `name` or an `incident` gets 400 if it's only white space, which includes zero-width spaces. Any
+  other is kept exactly as it's sent. A blank one that's already saved is still read, but a PUT of
+  that row has to give it a real name.
 - A crew type needs at most 200 people and 50 qualifications, and a firefighter holds at most 100.
   A qualification's code is up to 16 capitals, digits and hyphens.

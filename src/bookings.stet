@@ -37,7 +37,7 @@ pub fn add_routes(edit router: http.Router<Text>) {
 // The days are those at the incident.
 data Details is Json, Row {
   crew_id: Int,
-  incident: Name,
+  incident: Text,
   first_day: Day,
   last_day: Day,
   travel: Travel,
@@ -72,7 +72,21 @@ fn refused(reason: Refusal) -> error.Error {
   }
 }
 
-fn add_booking(dispatcher: Dispatcher, edit tx: Tx, new: Details) -> Created<Booked> {
+data NewBooking is Json {
+  crew_id: Int,
+  incident: Name,
+  first_day: Day,
+  last_day: Day,
+  travel: Travel,
+}
+
+fn NewBooking.details(self) -> Details {
+  NewBooking { crew_id, incident, first_day, last_day, travel } = self
+  Details { crew_id, incident, first_day, last_day, travel }
+}
+
+fn add_booking(dispatcher: Dispatcher, edit tx: Tx, sent: NewBooking) -> Created<Booked> {
+  new = sent.details()
   proposal = Proposal { first_day: new.first_day, last_day: new.last_day, travel: new.travel }
   proposal.check(all_crews: [])  // Those are only for `travel_by_crew`.
   if Day.of(Date.from_day_number(new.trip().last)) is none {

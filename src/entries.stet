@@ -28,8 +28,8 @@ data Details is Json, Row {
   activity: Activity,
   first_day: Day,
   last_day: Day,
-  incident: Name? = none,
-  firefighter_id: Int? = none,
+  incident: Text?,
+  firefighter_id: Int?,
 }
 
 data Entry is Json, Row { id: Int, details: format.Flat<Details>, booking_id: Int? }
@@ -68,8 +68,21 @@ fn check(recorder: Recorder, edit tx: Tx, entry: Details) {
     )
 }
 
-fn add_entry(recorder: Recorder, edit tx: Tx, new: Details) -> Created<Added> {
-  check(recorder, edit tx, new)
+data NewEntry is Json {
+  activity: Activity,
+  first_day: Day,
+  last_day: Day,
+  incident: Name? = none,
+  firefighter_id: Int? = none,
+}
+
+fn NewEntry.details(self) -> Details {
+  NewEntry { activity, first_day, last_day, incident, firefighter_id } = self
+  Details { activity, first_day, last_day, incident, firefighter_id }
+}
+
+fn add_entry(recorder: Recorder, edit tx: Tx, new: NewEntry) -> Created<Added> {
+  check(recorder, edit tx, new.details())
   (person, first_day) = (new.firefighter_id, new.first_day)
   Created(worked_days.change_entries(recorder, edit tx, person, first_day, (same, rows) => {
     row.required(same.execute_one<Added>("""

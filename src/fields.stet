@@ -5,7 +5,10 @@ import sql { Row }
 import time
 import server/owned
 
-pub type Name = Text where 1 <= it.char_count() <= 100
+type ShortText = Text where 1 <= it.char_count() <= 100
+
+// This is for requests. A row has a Text, since one that was saved earlier may be blank.
+pub type Name = ShortText where not it.is_blank(), "can't be blank"
 
 // A year outside this century is a slip, and would make a calendar of many thousands of days.
 pub type Day = time.Date where 2000 <= it.year <= 2099, "must be in the years 2000 to 2099"
