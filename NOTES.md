@@ -1,7 +1,12 @@
 # Notes
 
 ## Open questions
-None.
+Each has the answer that the program gives today.
+
+1. **Should a leader be able to say afterward who stayed behind?** Once the whole crew's duty counts
+   for someone on today or an earlier day, their own rest on it gets 409 `already_worked`, since
+   rule 1 outranks the ticket. That's so even if a booking had rested them. So the leader has to
+   record the rest before the crew's duty, or else ask the agency.
 
 ## What must always hold
 1. My duty days follow me. Changing crews or fires never takes away a day that I've worked.
@@ -41,8 +46,7 @@ None.
 - Where entries share a day, duty wins over rest. The exception is someone's own rest, which excuses
   them from the duty of the crew that recorded it. A booking's rest excuses them only from a
   booking's duty, so duty that's recorded by hand for the whole crew wins over it, on any day.
-- A leader says who really stayed behind by recording that person's own rest. Once today or an
-  earlier day counts as their duty, that gets `already_worked`, so it's best recorded first.
+- A leader says who really stayed behind by recording that person's own rest.
 - On a day of their own travel or assignment, someone is away and doesn't count toward their crew.
 - Duty past a limit can be recorded, and `days_left` is then negative.
 - A leader records someone's own days only within one membership in that crew. The agency can record

@@ -225,11 +225,12 @@ another crew gave them doesn't count.
 
 The tests compare whole forecasts and offers with a plain model, on random seasons with five pairs
 of limits, lapsing qualifications and each crew's own travel. Leaders also make random edits as days
-go by, and dispatchers book, release and cancel. Each has to be accepted or refused as the model
-says, and leave its log and warnings. Other tests record offered trips and their rests, and read the
-counts back, or book, release and cancel while the network and the server fail. A script runs the
-built program with 500 crews, 10,000 firefighters and three seasons of records. A search of all of
-those crews takes under a second, or about three for the longest trip. More scripts run it with
-100,000 overlapping entries in one crew's log, with 25 crews of the largest type, with 18,000 rests
-in one offer, booking or release, and with 32 dispatchers at once. Another has up to 16 requests
-clash over a firefighter or a name, and expects every answer within a second.
+go by, dispatchers book, release and cancel, and days are recorded by hand on top of bookings'
+rests. Each has to be accepted or refused as the model says, and leave its log and warnings. Other
+tests record offered trips and their rests, and read the counts back, or book, release and cancel
+while the network and the server fail. A script runs the built program with 500 crews, 10,000
+firefighters and three seasons of records. A search of all of those crews takes under a second, or
+about three for the longest trip. More scripts run it with 100,000 overlapping entries in one crew's
+log, with 25 crews of the largest type, with 18,000 rests in one offer, booking or release, and with
+32 dispatchers at once. Another has up to 16 requests clash over a firefighter or a name, and
+expects every answer within a second.
