@@ -104,9 +104,9 @@ Each has the answer that the program gives today.
   even once they've fully rested or moved to another crew.
 - A booking that would get home after 2099 gets 400 `home_too_late`, though the crew is offered for
   it, since no entry may have such a date.
-- A booking's entries count for `has_entries`, as any others do. A PATCH or DELETE of
-  one gets 409 `part_of_booking`, even from the agency, ahead of any other 409. Only its assignment
-  names the incident.
+- A booking's entries count for `has_entries`, as any others do. A PATCH or DELETE of one gets 409
+  `part_of_booking`, even from the agency, ahead of any other 409. Only its assignment names the
+  incident.
 - A booking doesn't stop any other entry or membership from being recorded. Its warnings show the
   harm, for its trip days from today on.
 - In a booking's `shortages`, someone counts on a day if they're on the crew's duty then, and on the
