@@ -1,13 +1,5 @@
 # Notes
 
-## Open questions
-Each has the answer that the program gives today.
-
-1. **Should a leader be able to say afterward who stayed behind?** Once the whole crew's duty counts
-   for someone on today or an earlier day, their own rest on it gets 409 `already_worked`, since
-   rule 1 outranks the ticket. That's so even if a booking had rested them. So the leader has to
-   record the rest before the crew's duty, or else ask the agency.
-
 ## What must always hold
 1. My duty days follow me. Changing crews or fires never takes away a day that I've worked.
 2. Only a full rest period, with no break in it, resets my count.
@@ -52,7 +44,8 @@ Each has the answer that the program gives today.
 - A leader records someone's own days only within one membership in that crew. The agency can record
   any, such as days before they joined.
 - A leader's change that would take away duty on today or an earlier day gets 409 `already_worked`.
-  Only the agency corrects such a day.
+  Only the agency corrects such a day. So only the agency may say afterward that someone stayed
+  behind on a day that has begun and counts as their duty, even if a booking had rested them.
 - A leader may backdate a membership, and a rest on days with no duty, since paperwork comes late.
 - A leader's DELETE of a membership gets 409 `has_entries` while that crew's log has the person's
   own entry on any day from its first day on, apart from days in their other memberships there.
