@@ -7,7 +7,7 @@ import server/test_db
 import ./database
 import ./main
 import ./fixtures { TestCrew, add_account, add_crew, add_firefighter, agency, day, duty_days }
-import ./fixtures { booking_body, release, with_server }
+import ./fixtures { booking_body, day_at, release, with_server }
 
 with scenarios
 with Keys, keys.KeyChecks = fixtures.test_keys()
@@ -24,8 +24,6 @@ fn crew_of_two() -> (TestCrew, TestClient) {
   for name in ["Ann", "Bo"] { _ = crew.join(add_firefighter(name), day(-30)) }
   (crew, add_account("dee", "dispatcher").client)
 }
-
-fn day_at(node: json.Node) -> Int { node.decode<time.Date>().day_number() - 20_878 }
 
 // Each entry is a line such as "#1 Ann rest 9..14", where #1 is its booking.
 fn TestCrew.log(self) -> List<Text> {

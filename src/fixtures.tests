@@ -20,8 +20,16 @@ pub fn with_server(settings: [Str] = [], scene: fn()) {
   test_db.run(main.main, database.Migrations.steps, settings: settings, scene)
 }
 
-// Day 0 is 2027-03-01.
-pub fn day(number: Int) -> Text { "{Date.from_day_number(20_878 + number)}" }
+// Tests number their days from this one, which is today until a test waits.
+const day_zero = Date { year: 2027, month: 3, day: 1 }
+
+pub fn date(number: Int) -> Date { Date.from_day_number(day_zero.day_number() + number) }
+
+// A day as a request or a reply spells it.
+pub fn day(number: Int) -> Text { "{date(number)}" }
+
+// The number of a day in a reply.
+pub fn day_at(node: json.Node) -> Int { time.days_between(day_zero, node.decode<Date>()) }
 
 fn with_token(name: Str, token: Str) -> TestClient {
   as_user(name).with_header("authorization", "Bearer {token}")
@@ -117,11 +125,10 @@ pub fn duty_days(firefighter_id: Int, through: Str) -> Int {
   agency().get("/firefighters/{firefighter_id}/duty?through={through}").int_at("duty_days")
 }
 
-// Asks for offers, with a day's travel each way.
-pub fn propose(first: Int, last: Int) -> Reply {
-  body = json.object().text("first_day", day(first)).text("last_day", day(last))
-  travel = json.object().int("days_out", 1).int("days_home", 1)
-  agency().post("/offers", body.object("travel", travel).finish())
+// Asks for offers, with a day's travel out. `more` has any other fields, each after a comma.
+pub fn propose(first: Int, last: Int, days_home: Int = 1, more: Str = "") -> Reply {
+  days = "\"first_day\":\"{day(first)}\",\"last_day\":\"{day(last)}\""
+  agency().post("/offers", "\{{days},\"travel\":\{\"days_out\":1,\"days_home\":{days_home}}{more}}")
 }
 
 pub fn booking_body(crew_id: Int, first_day: Str, last_day: Str, out: Int, home: Int) -> Text {

@@ -5,14 +5,12 @@ import keys
 import random
 import time { Date }
 import server/scenarios { Reply, TestClient }
-import ./fixtures { TestCrew, add_crew, agency, with_server }
+import ./fixtures { TestCrew, add_crew, agency, date, day_at, with_server }
 
 with scenarios
 with Keys, keys.KeyChecks = fixtures.test_keys()
 
-// Day 0 is 2027-03-01, when the clock starts. The records start before the server's first look
-// back.
-fn date(day: Int) -> Text { "{Date.from_day_number(20_878 + day)}" }
+// The records start before the server's first look back.
 const first_day = -80
 
 // Nothing changes after this day, so the model needn't look further.
@@ -95,7 +93,7 @@ fn random_season(edit rng: random.Rng, max_duty_days: Int, rest_days: Int) -> Se
   season
 }
 
-data Qualification { code: Text, valid_through: Text? }
+data Qualification { code: Text, valid_through: Date? }
 data Firefighter is Json { name: Text, qualifications: List<Qualification> }
 
 // The agency sends it, since some of it corrects days that have passed.
@@ -129,13 +127,21 @@ fn Season.send(edit self) -> List<TestCrew> {
 }
 
 fn Joined.send(self, crew: TestCrew) -> Reply {
-  body = json.object().int("firefighter_id", @person).text("first_day", date(@first))
-  crew.leader.post("/crews/{crew.id}/memberships", body.text("last_day", date(@last)).finish())
+  body = json.object().int("firefighter_id", @person).text("first_day", fixtures.day(@first))
+  crew.leader.post(
+    "/crews/{crew.id}/memberships",
+    body.text("last_day", fixtures.day(@last)).finish(),
+  )
 }
 
 fn Logged.send(self, crew: TestCrew) -> Reply {
   duty = if @first % 2 == 0 { "travel" } else { "assignment" }
-  crew.record(if @is_rest { "rest" } else { duty }, date(@first), date(@last), @person)
+  crew.record(
+    if @is_rest { "rest" } else { duty },
+    fixtures.day(@first),
+    fixtures.day(@last),
+    @person,
+  )
 }
 
 // ## The model
@@ -265,7 +271,7 @@ fn Season.heads(self, trip: Trip, need: Need, day: Int) -> Int {
     .count(person => trip.is_there(person, day) and @counts_toward(person, need, day))
 }
 
-data Shortage { from: Text, qualification: Text?, needed: Int, available: Int }
+data Shortage { from: Date, qualification: Text?, needed: Int, available: Int }
 Shortage is Json { writes_null = true }
 
 fn Season.shortages(self, trip: Trip, since: Int = first_day) -> List<Shortage> {
@@ -289,7 +295,7 @@ fn Season.shortages(self, trip: Trip, since: Int = first_day) -> List<Shortage> 
 }
 
 data Replacement is Json {
-  needed_on: Text,
+  needed_on: Date,
   firefighter_id: Int,
   name: Text,
   reason: Text,
@@ -325,9 +331,9 @@ fn Season.replacements(self, trip: Trip) -> List<Replacement> {
 data RestNeeded is Json {
   firefighter_id: Int,
   name: Text,
-  first_day: Text,
-  last_day: Text,
-  over_limit_on: Text,
+  first_day: Date,
+  last_day: Date,
+  over_limit_on: Date,
 }
 
 // Their letters from `first_day` on, with a t for each day of the trip that they can work.
@@ -370,7 +376,7 @@ fn Season.rests_needed(self, trip: Trip) -> List<RestNeeded> {
     }
   }
 
-  found.sorted_by(rest => (rest.first_day[..], rest.firefighter_id))
+  found.sorted_by(rest => (rest.first_day, rest.firefighter_id))
 }
 
 fn Season.refusal(self, trip: Trip) -> Text? {
@@ -473,7 +479,7 @@ fn Season.try_edit(edit self, crews: [TestCrew], kind: Edit, edit rng: random.Rn
     :move_membership_end => {
       edit moved = after.joined[stay]
       moved.last = max(moved.first, day)
-      crews[moved.crew - 1].end_membership(moved.id, date(moved.last))
+      crews[moved.crew - 1].end_membership(moved.id, fixtures.day(moved.last))
     }
     :remove_membership => {
       gone = after.joined.remove(stay)
@@ -498,7 +504,7 @@ fn Season.try_edit(edit self, crews: [TestCrew], kind: Edit, edit rng: random.Rn
       edit moved = after.logged[entry]
       moved.last = max(moved.first, day - 2 + rng.below(6))
       written = moved
-      crews[moved.crew - 1].end_entry(moved.id, date(moved.last))
+      crews[moved.crew - 1].end_entry(moved.id, fixtures.day(moved.last))
     }
     :remove_entry => {
       gone = after.logged.remove(entry)
@@ -565,7 +571,7 @@ fn Season.entries_for(self, trip: Trip) -> List<Logged> {
   added
 }
 
-data OverLimit is Json { firefighter_id: Int, name: Text, over_limit_on: Text }
+data OverLimit is Json { firefighter_id: Int, name: Text, over_limit_on: Date }
 
 fn Season.is_with_crew(self, person: Int, crew: Int, day: Int) -> Bool {
   @crew_of(person, day) == crew and @letter(person, day) == 'c'
@@ -586,7 +592,7 @@ fn Season.over_limit(self, booked: Booked) -> List<OverLimit> {
   found
 }
 
-fn Season.committed_on(self, booked: Booked) -> Text? {
+fn Season.committed_on(self, booked: Booked) -> Date? {
   others = @logged.filter(each => each.crew == booked.crew and each.booking != booked.id)
   for day in max(booked.from, @today)..=booked.to {
     if others.any(
@@ -623,8 +629,6 @@ fn Season.expect_no_harm(self, after: Season) {
   }
 }
 
-fn day_at(node: json.Node) -> Int { node.decode<Date>().day_number() - 20_878 }
-
 fn read_log(crew: Int) -> List<Logged> {
   var found = List<Logged>(), after = ""
   loop {
@@ -656,8 +660,10 @@ fn Season.try_booking(
   first = @today + rng.below(30)
   last = first + extra_days + rng.below(@max_duty_days / 2 + 1)
   trip = @trip(crew, first - out, last + home, out, home)
-  reply =
-    dispatcher.post("/bookings", fixtures.booking_body(crew, date(first), date(last), out, home))
+  reply = dispatcher.post(
+    "/bookings",
+    fixtures.booking_body(crew, fixtures.day(first), fixtures.day(last), out, home),
+  )
   if @refusal(trip) is some(code) {
     expect reply.status() == 409 and reply.text_at("code") == code
     return code
@@ -786,7 +792,8 @@ fn Season.try_release(edit self, at: Int, dispatcher: TestClient, edit rng: rand
   }
 
   expect reply.status() == 200 and reply.body == dispatcher.get("/bookings/{was.id}").body
-  expect reply.text_at("last_day") == date(last) and reply.text_at("home_on") == date(booked.to)
+  expect reply.text_at("last_day") == fixtures.day(last)
+    and reply.text_at("home_on") == fixtures.day(booked.to)
   expect log.filter(each => each.booking != was.id)
     == @logged.filter(each => each.crew == was.crew and each.booking != was.id)
 
@@ -819,7 +826,7 @@ fn Season.compare_forecasts(self, from: Int) {
   for crew in 1..=crew_count {
     (item, trip) = ("items.{crew - 1}", @trip(crew, from, last_day))
     shortages = @shortages(trip)
-    expect reply.text_at("{item}.stand_down_on") == shortages[0].from
+    expect reply.text_at("{item}.stand_down_on") == "{shortages[0].from}"
     expect date(from + reply.int_at("{item}.complete_days")) == shortages[0].from
     expect reply.json_at("{item}.shortages") == json.encode(shortages)
     expect reply.json_at("{item}.replacements") == json.encode(@replacements(trip))
@@ -829,9 +836,9 @@ fn Season.compare_forecasts(self, from: Int) {
 data Offer is Json {
   crew_id: Int,
   name: Text,
-  leaves_on: Text,
-  home_on: Text,
-  stand_down_on: Text,
+  leaves_on: Date,
+  home_on: Date,
+  stand_down_on: Date,
   replacements: List<Replacement>,
   rests_needed: List<RestNeeded>,
 }
@@ -848,8 +855,8 @@ data Travel { days_out: Int, days_home: Int }
 data CrewTravel { crew_id: Int, days_out: Int, days_home: Int }
 
 data Proposal is Json {
-  first_day: Text,
-  last_day: Text,
+  first_day: Date,
+  last_day: Date,
   travel: Travel,
   travel_by_crew: List<CrewTravel>,
   crew_type_id: Int?,
@@ -912,7 +919,7 @@ fn Season.compare_offers(self, edit rng: random.Rng) -> List<Offer> {
 fn Season.compare_answers(self, edit rng: random.Rng) -> List<Offer> {
   for person in 1..=people_count {
     day = rng.below(60) - 20
-    expect fixtures.duty_days(person, date(day)) == @count(@letters(person, first_day, day))
+    expect fixtures.duty_days(person, fixtures.day(day)) == @count(@letters(person, first_day, day))
   }
 
   for from in [-3, 0, 9, 20] { @compare_forecasts(from) }
@@ -1113,7 +1120,7 @@ test "answers agree with the model when days are recorded by hand on top of book
 
       for (person, day) in rest_days_in(rests) {
         if season.letter(person, day) == 'c' { days_kept += 1 }
-        expect fixtures.duty_days(person, date(day))
+        expect fixtures.duty_days(person, fixtures.day(day))
           == season.count(season.letters(person, first_day, day))
       }
 

@@ -1,11 +1,9 @@
 import ./firefighters { Qualification }
+import ./fixtures { date }
 
 fn holding(code: Str, valid_through: Int? = none) -> Qualification {
   Qualification { code, valid_through: valid_through.map(day => date(day)) }
 }
-
-// Day 0 is 2027-03-01.
-fn date(day: Int) -> Date { Date.from_day_number(20_878 + day) }
 
 // `letters` has a w for each day that they can work, an n before they join, and an a at their
 // limit.

@@ -2,14 +2,10 @@ import keys
 import random
 import server/scenarios
 import server/test_db
-import ./fixtures { add_crew, add_firefighter, agency, with_server }
+import ./fixtures { add_crew, add_firefighter, agency, day, with_server }
 
 with scenarios
 with Keys, keys.KeyChecks = fixtures.test_keys()
-
-const first_day = 20_878  // 2027-03-01
-
-fn date(day: Int) -> Text { "{Date.from_day_number(first_day + day)}" }
 
 // A calendar visits every day of every entry, so this is what keeps its cost to the days it spans.
 test "a history says nothing twice, however the entries overlap and the memberships are split" {
@@ -20,20 +16,20 @@ test "a history says nothing twice, however the entries overlap and the membersh
     var joins = 0
     while joins < 40 {
       (crew, leaves) = (both[rng.below(2)], joins + rng.below(4))
-      _ = crew.end_membership(crew.join(ann, date(joins)).int_at("id"), date(leaves))
+      _ = crew.end_membership(crew.join(ann, day(joins)).int_at("id"), day(leaves))
       joins = leaves + 1 + rng.below(2)
     }
 
     for _ in 0..60 {
       (activity, first) = (["travel", "assignment", "rest"][rng.below(3)], rng.below(30))
       who: Int? = if rng.below(2) == 0 { ann } else { none }
-      expect both[rng.below(2)].record(activity, date(first), date(first + rng.below(10)), who)
+      expect both[rng.below(2)].record(activity, day(first), day(first + rng.below(10)), who)
           .status()
         == 201
     }
 
     with db.Pool = db.new_pool(), db.Db = test_db.of_scene() {
-      found = db.snapshot(tx => histories_since(edit tx, [ann], Date.from_day_number(first_day)))
+      found = db.snapshot(tx => histories_since(edit tx, [ann], fixtures.date(0)))
       entries = (found.get(ann) else panic("it was asked for")).entries
       expect not entries.is_empty()
       for entry in entries {
