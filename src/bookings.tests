@@ -6,24 +6,11 @@ import server/scenarios { TestClient }
 import server/test_db
 import ./database
 import ./main
-import ./fixtures { TestCrew, add_account, add_crew, add_firefighter, agency, day, duty_days }
-import ./fixtures { booking_body, day_at, release, with_server }
+import ./fixtures { TestCrew, add_crew, add_dispatcher, add_firefighter, agency, ann, bo }
+import ./fixtures { booking_body, crew_of, cy, day, day_at, duty_days, names, release, with_server }
 
 with scenarios
 with Keys, keys.KeyChecks = fixtures.test_keys()
-
-const ann = 1
-const bo = 2
-const cy = 3
-const names: List<Text> = ["Ann", "Bo", "Cy"]
-
-// A crew that needs one person and has had Ann and Bo since day -30, and a dispatcher.
-fn crew_of_two() -> (TestCrew, TestClient) {
-  fixtures.set_limits(14, 2)
-  crew = add_crew("alpine")
-  for name in ["Ann", "Bo"] { _ = crew.join(add_firefighter(name), day(-30)) }
-  (crew, add_account("dee", "dispatcher").client)
-}
 
 // Each entry is a line such as "#1 Ann rest 9..14", where #1 is its booking.
 fn TestCrew.log(self) -> List<Text> {
@@ -72,7 +59,7 @@ fn listed(query: Str) -> List<Int> {
 
 test "of eight dispatchers who book a crew at once, one gets it, and refusals record nothing" {
   with_server(() => {
-    (crew, dee) = crew_of_two()
+    (crew, dee) = (crew_of(2), add_dispatcher())
     expect conflict(crew.book(dee, 2, 14)) == "incomplete"
     expect conflict(crew.book(dee, 0, 3)) == "too_late"
     expect crew.book(crew.leader, 2, 13).status() == 403
@@ -93,7 +80,7 @@ test "of eight dispatchers who book a crew at once, one gets it, and refusals re
 
 test "the reply is the offer with an id, and travel of zero days has no entry" {
   with_server(() => {
-    (crew, _) = crew_of_two()
+    crew = crew_of(2)
     offer = fixtures.propose(2, 3).json_at("offered.0")
     expect crew.book(agency(), 2, 3).body == "\{\"id\":1,{offer[1..]}"
     expect agency().post("/bookings", booking_body(crew.id, day(5), day(6), 0, 2)).status() == 201
@@ -131,7 +118,7 @@ test "a booking's fields are checked as a proposal's or an entry's are" {
 
 test "a trip has to get home on a day that an entry may have" {
   with_server(() => {
-    (crew, dee) = crew_of_two()
+    (crew, dee) = (crew_of(2), add_dispatcher())
     late = dee.post("/bookings", booking_body(crew.id, "2099-12-30", "2099-12-30", 1, 2))
     expect late.status() == 400 and late.text_at("code") == "home_too_late"
     expect dee.post("/bookings", booking_body(crew.id, "2099-12-30", "2099-12-30", 1, 1)).status()
@@ -144,8 +131,7 @@ const trip: List<Text> = ["#1 travel 1..1", "#1 assignment 2..13", "#1 travel 14
 
 test "whoever stays behind or comes home early rests for the remainder of the trip" {
   with_server(() => {
-    (crew, dee) = crew_of_two()
-    _ = crew.join(add_firefighter("Cy"), day(-30))
+    (crew, dee) = (crew_of(3), add_dispatcher())
     _ = crew.record("assignment", day(-6), day(-1), ann)
     _ = crew.record("assignment", day(-13), day(-1), cy)
 
@@ -165,7 +151,7 @@ test "whoever stays behind or comes home early rests for the remainder of the tr
 
 test "a booking records the rest that's needed before a later one" {
   with_server(() => {
-    (crew, dee) = crew_of_two()
+    (crew, dee) = (crew_of(2), add_dispatcher())
     expect crew.book(dee, 18, 29).status() == 201 and crew.book(dee, 2, 13).status() == 201
     expect crew.log()[6..] == ["#2 Ann rest 15..16", "#2 Bo rest 15..16"]
     expect duty_days(ann, day(30)) == 14
@@ -176,7 +162,7 @@ test "a booking records the rest that's needed before a later one" {
 
 test "rest days that overlap make one entry, and someone's own duty gets none" {
   with_server(() => {
-    (crew, dee) = crew_of_two()
+    (crew, dee) = (crew_of(2), add_dispatcher())
     _ = crew.record("assignment", day(-10), day(-1), ann)
     _ = crew.record("assignment", day(8), day(9), ann)
     expect crew.book(dee, 2, 9).status() == 201
@@ -188,8 +174,7 @@ test "rest days that overlap make one entry, and someone's own duty gets none" {
 // Ann could work on day 14, so the rest that she needs follows it. But she's come home by then.
 test "rest days that touch make one entry, and someone who is resting already gets one too" {
   with_server(() => {
-    (crew, dee) = crew_of_two()
-    _ = crew.join(add_firefighter("Cy"), day(-30))
+    (crew, dee) = (crew_of(3), add_dispatcher())
     _ = crew.record("travel", day(13), day(13), ann)
     _ = crew.record("assignment", day(20), day(24), ann)
     _ = crew.record("rest", day(1), day(2), bo)
@@ -201,7 +186,7 @@ test "rest days that touch make one entry, and someone who is resting already ge
 
 test "a needed rest is recorded for someone who will have left the crew" {
   with_server(() => {
-    (crew, dee) = crew_of_two()
+    (crew, dee) = (crew_of(2), add_dispatcher())
     _ = crew.end_membership(1, day(14))
     _ = crew.kept_by(agency()).record("assignment", day(17), day(20), ann)
     expect crew.book(dee, 2, 13).status() == 201
@@ -212,7 +197,7 @@ test "a needed rest is recorded for someone who will have left the crew" {
 
 test "a booking's rest keeps a leader from deleting that person's membership" {
   with_server(() => {
-    (crew, dee) = crew_of_two()
+    (crew, dee) = (crew_of(2), add_dispatcher())
     membership = crew.join_for(add_firefighter("Cy"), 5, 6)
     expect crew.book(dee, 2, 13).status() == 201
     expect crew.log() == trip + ["#1 Cy rest 5..6"]
@@ -237,7 +222,7 @@ test "two crews that share someone can't both count on her, if they're booked at
 
 test "nobody changes or removes a booking's entry, or adds one to it" {
   with_server(() => {
-    (crew, dee) = crew_of_two()
+    (crew, dee) = (crew_of(2), add_dispatcher())
     expect crew.book(dee, 0, 3, travel: 0).status() == 201
     for keeper in [crew, crew.kept_by(agency())] {
       expect conflict(keeper.end_entry(1, day(2))) == "part_of_booking"
@@ -253,7 +238,7 @@ test "nobody changes or removes a booking's entry, or adds one to it" {
 test "anyone who is signed in reads bookings, a page at a time or for one crew" {
   with_server(() => {
     expect listed("").is_empty() and agency().get("/bookings/1").status() == 404
-    (crew, dee) = crew_of_two()
+    (crew, dee) = (crew_of(2), add_dispatcher())
     basin = add_crew("basin")
     _ = basin.join(add_firefighter("Cy"), day(0))
     _ = dee.post("/bookings", booking_body(crew.id, day(2), day(3), 1, 2))
@@ -274,13 +259,18 @@ test "anyone who is signed in reads bookings, a page at a time or for one crew" 
   })
 }
 
+// Ann and Bo's crew needs an EMT, and only she is one.
+fn crew_that_needs_ann() -> TestCrew {
+  crew = crew_of(2)
+  _ = agency().put("/crew-types/1", fixtures.crew_type_body("alpine", 1, `{"EMT":1}`))
+  _ = agency().put("/firefighters/{ann}", `{"name":"Ann","qualifications":[{"code":"EMT"}]}`)
+  crew
+}
+
 test "a booking's warnings follow the records" {
   with_server(() => {
-    fixtures.set_limits(14, 2)
-    crew = add_crew("alpine", 1, `{"EMT":1}`)
-    _ = crew.join(add_firefighter("Ann", ["EMT"]), day(-30))
-    _ = crew.join(add_firefighter("Bo"), day(-30))
-    expect crew.book(add_account("dee", "dispatcher").client, 2, 13).status() == 201
+    crew = crew_that_needs_ann()
+    expect crew.book(add_dispatcher(), 2, 13).status() == 201
 
     _ = crew.join(add_firefighter("Cy"), day(0))
     _ = crew.kept_by(agency()).record("assignment", day(-6), day(-1), cy)
@@ -294,7 +284,7 @@ test "a booking's warnings follow the records" {
 
 test "warnings go by the present limits and needs, and people past the limit still count" {
   with_server(() => {
-    (crew, dee) = crew_of_two()
+    (crew, dee) = (crew_of(2), add_dispatcher())
     _ = crew.record("travel", day(-1), day(-1), bo)
     _ = crew.book(dee, 2, 9)
     fixtures.set_limits(5, 2)
@@ -317,7 +307,7 @@ test "warnings go by the present limits and needs, and people past the limit sti
 
 test "cancelling removes a booking's entries, even a rest that a later booking relied on" {
   with_server(() => {
-    (crew, dee) = crew_of_two()
+    (crew, dee) = (crew_of(2), add_dispatcher())
     _ = crew.record("assignment", day(-13), day(-1), ann)
     _ = crew.book(dee, 2, 4)
     _ = crew.book(dee, 11, 14)
@@ -334,7 +324,7 @@ test "cancelling removes a booking's entries, even a rest that a later booking r
 
 test "only the agency cancels a booking that has left" {
   with_server(() => {
-    (crew, dee) = crew_of_two()
+    (crew, dee) = (crew_of(2), add_dispatcher())
     _ = crew.book(dee, 0, 3, travel: 0)
     expect crew.leader.delete("/bookings/1").status() == 403
     expect conflict(dee.delete("/bookings/1")) == "already_worked"
@@ -351,7 +341,7 @@ test "only the agency cancels a booking that has left" {
 
 test "a booking is cancelled once, and a retry of its POST doesn't pretend that it stands" {
   with_server(() => {
-    (crew, dee) = crew_of_two()
+    (crew, dee) = (crew_of(2), add_dispatcher())
     retrying = dee.with_header("idempotency-key", "k")
     _ = crew.book(retrying, 2, 3)
     statuses = tasks.map_index(3, _ => dee.delete("/bookings/1").status())
@@ -363,7 +353,7 @@ test "a booking is cancelled once, and a retry of its POST doesn't pretend that 
 // This runs many times, and something different goes wrong inside `simulate` each time.
 test "whatever fails, a booking's entries are all in the log or none is, and a retry books once" {
   with_server(() => {
-    (crew, dee) = crew_of_two()
+    (crew, dee) = (crew_of(2), add_dispatcher())
     retrying = dee.with_header("idempotency-key", "k")
     _ = crew.record("assignment", day(-6), day(-1), ann)
     _ = simulate(() => crew.book(retrying, 2, 13))
@@ -375,7 +365,7 @@ test "whatever fails, a booking's entries are all in the log or none is, and a r
 
 test "whatever fails, a cancelled booking's entries are all in the log or none is" {
   with_server(() => {
-    (crew, dee) = crew_of_two()
+    (crew, dee) = (crew_of(2), add_dispatcher())
     _ = crew.record("assignment", day(-6), day(-1), ann)
     _ = crew.book(dee, 2, 13)
     _ = simulate(() => dee.delete("/bookings/1"))
@@ -412,7 +402,7 @@ fn trip_until(last: Int) -> List<Text> {
 
 test "a release ends the trip early, and frees its other days" {
   with_server(() => {
-    (crew, dee) = crew_of_two()
+    (crew, dee) = (crew_of(2), add_dispatcher())
     _ = crew.book(dee, 2, 13)
     released = release(dee, 1, 5)
     expect released.status() == 200 and released.body == dee.get("/bookings/1").body
@@ -428,7 +418,7 @@ test "a release ends the trip early, and frees its other days" {
 test "a crew that's out is released today, and keeps its days to get home" {
   days_home = each(2, 0)
   with_server(() => {
-    (crew, dee) = crew_of_two()
+    (crew, dee) = (crew_of(2), add_dispatcher())
     _ = dee.post("/bookings", booking_body(crew.id, day(0), day(9), 0, days_home))
     expect release(dee, 1, 0).status() == 200
     way_home: List<Text> = if days_home == 0 { [] } else { ["#1 travel 1..2"] }
@@ -439,8 +429,7 @@ test "a crew that's out is released today, and keeps its days to get home" {
 
 test "whoever stayed behind is free along with the crew, each time that it's released" {
   with_server(() => {
-    (crew, dee) = crew_of_two()
-    _ = crew.join(add_firefighter("Cy"), day(-30))
+    (crew, dee) = (crew_of(3), add_dispatcher())
     _ = crew.record("assignment", day(-6), day(-1), ann)
     _ = crew.record("assignment", day(-13), day(-1), cy)
     _ = crew.book(dee, 2, 13)
@@ -455,7 +444,7 @@ test "whoever stayed behind is free along with the crew, each time that it's rel
 
 test "a rest that only the longer trip needed goes, even for someone who will have left" {
   with_server(() => {
-    (crew, dee) = crew_of_two()
+    (crew, dee) = (crew_of(2), add_dispatcher())
     _ = crew.end_membership(1, day(14))
     _ = crew.kept_by(agency()).record("assignment", day(17), day(20), ann)
     _ = crew.book(dee, 2, 13)
@@ -466,10 +455,7 @@ test "a rest that only the longer trip needed goes, even for someone who will ha
 
 test "a crew that's short may be released, and its warnings follow the new dates" {
   with_server(() => {
-    fixtures.set_limits(14, 2)
-    (crew, dee) = (add_crew("alpine", 1, `{"EMT":1}`), add_account("dee", "dispatcher").client)
-    _ = crew.join(add_firefighter("Ann", ["EMT"]), day(-30))
-    _ = crew.join(add_firefighter("Bo"), day(-30))
+    (crew, dee) = (crew_that_needs_ann(), add_dispatcher())
     _ = crew.book(dee, 2, 13)
     _ = crew.end_membership(1, day(10))
     expect release(dee, 1, 11).body == dee.get("/bookings/1").body
@@ -480,7 +466,7 @@ test "a crew that's short may be released, and its warnings follow the new dates
 
 test "a release that's refused, or that gives the present last day, changes nothing" {
   with_server(() => {
-    (crew, dee) = crew_of_two()
+    (crew, dee) = (crew_of(2), add_dispatcher())
     _ = crew.book(dee, 2, 13)
     shown = dee.get("/bookings/1").body
     expect release(crew.leader, 1, 5).status() == 403 and release(dee, 2, 5).status() == 404
@@ -498,7 +484,7 @@ test "a release that's refused, or that gives the present last day, changes noth
 
 test "of eight releases at once the earliest stands, and the leader's entries are left alone" {
   with_server(() => {
-    (crew, dee) = crew_of_two()
+    (crew, dee) = (crew_of(2), add_dispatcher())
     _ = crew.book(dee, 2, 13)
     _ = crew.record("assignment", day(12), day(12), bo)
     _ = crew.record("rest", day(15), day(16))
@@ -517,7 +503,7 @@ test "of eight releases at once the earliest stands, and the leader's entries ar
 
 test "a dispatcher's release takes away no day that's been worked, but the agency's may" {
   with_server(() => {
-    (crew, dee) = crew_of_two()
+    (crew, dee) = (crew_of(2), add_dispatcher())
     _ = crew.book(dee, 2, 13)
     scenarios.wait(24h * 7)
     expect conflict(release(dee, 1, 5)) == "already_worked"
@@ -535,7 +521,7 @@ test "a dispatcher's release takes away no day that's been worked, but the agenc
 
 test "a late release is judged by the days that it takes away, also from someone who has left" {
   with_server(() => {
-    (crew, dee) = crew_of_two()
+    (crew, dee) = (crew_of(2), add_dispatcher())
     _ = crew.book(dee, 2, 13)
     _ = crew.end_membership(1, day(5))
     _ = crew.record("rest", day(4), day(14), bo)
@@ -547,7 +533,7 @@ test "a late release is judged by the days that it takes away, also from someone
 
 test "a rest that the shorter trip still needs stays, until it's short enough to do without" {
   with_server(() => {
-    (crew, dee) = crew_of_two()
+    (crew, dee) = (crew_of(2), add_dispatcher())
     _ = crew.end_membership(1, day(14))
     _ = crew.kept_by(agency()).record("assignment", day(17), day(20), ann)
     _ = crew.book(dee, 2, 13)
@@ -563,7 +549,7 @@ test "a rest that the shorter trip still needs stays, until it's short enough to
 
 test "a release keeps a later booking within the limit, and its freed days can be booked" {
   with_server(() => {
-    (crew, dee) = crew_of_two()
+    (crew, dee) = (crew_of(2), add_dispatcher())
     _ = crew.book(dee, 18, 29)
     _ = crew.book(dee, 2, 13)
     _ = release(dee, 2, 5)
@@ -576,7 +562,7 @@ test "a release keeps a later booking within the limit, and its freed days can b
 test "of a long rest, just the earliest days that later duty needs stay" {
   (last, left) = each((11, "9..12"), (8, "9..10"), (5, "9..10"))
   with_server(() => {
-    (crew, dee) = crew_of_two()
+    (crew, dee) = (crew_of(2), add_dispatcher())
     _ = crew.record("assignment", day(-6), day(-1), ann)
     _ = crew.record("assignment", day(17), day(20), ann)
     _ = crew.book(dee, 2, 13)
@@ -588,7 +574,7 @@ test "of a long rest, just the earliest days that later duty needs stay" {
 
 test "a rest that duty has since come to rely on stays, in two parts if that's broken" {
   with_server(() => {
-    (crew, dee) = crew_of_two()
+    (crew, dee) = (crew_of(2), add_dispatcher())
     _ = crew.record("assignment", day(-13), day(-1), ann)
     _ = crew.book(dee, 1, 13, travel: 0)
     _ = crew.record("travel", day(3), day(3), ann)
@@ -605,7 +591,7 @@ test "a rest that duty has since come to rely on stays, in two parts if that's b
 
 test "a rest goes if the crew's duty was recorded by hand on its days, since it excuses nobody" {
   with_server(() => {
-    (crew, dee) = crew_of_two()
+    (crew, dee) = (crew_of(2), add_dispatcher())
     _ = crew.record("assignment", day(-6), day(-1), ann)
     _ = crew.book(dee, 2, 13)
     _ = crew.record("assignment", day(9), day(11))
@@ -630,7 +616,7 @@ fn excuse_ann_from_second_booking(crew: TestCrew, dee: TestClient, first: Int) {
 
 test "a rest stays if it excuses someone from a booking that would take them past the limit" {
   with_server(() => {
-    (crew, dee) = crew_of_two()
+    (crew, dee) = (crew_of(2), add_dispatcher())
     excuse_ann_from_second_booking(crew, dee, 15)
     _ = release(dee, 1, 9)
     expect crew.log()[4] == "#1 Ann rest 15..16" and duty_days(ann, day(20)) == 4
@@ -639,7 +625,7 @@ test "a rest stays if it excuses someone from a booking that would take them pas
 
 test "the present last day leaves even a rest that's no longer needed" {
   with_server(() => {
-    (crew, dee) = crew_of_two()
+    (crew, dee) = (crew_of(2), add_dispatcher())
     _ = crew.record("assignment", day(17), day(20), ann)
     _ = crew.book(dee, 2, 13)
     _ = crew.remove_entry(1)
@@ -650,7 +636,7 @@ test "the present last day leaves even a rest that's no longer needed" {
 test "a booking's dates and entries agree while dispatchers release, cancel and book at once" {
   is_cancelled = each(false, true)
   with_server(() => {
-    (crew, dee) = crew_of_two()
+    (crew, dee) = (crew_of(2), add_dispatcher())
     _ = crew.book(dee, 2, 13)
     replies = simulate(only: [], () => tasks.map_index(4, i => match i {
       0 => release(dee, 1, 5)
@@ -675,7 +661,7 @@ test "a booking's dates and entries agree while dispatchers release, cancel and 
 
 test "whatever fails, a release changes a booking's dates and all of its entries, or nothing" {
   with_server(() => {
-    (crew, dee) = crew_of_two()
+    (crew, dee) = (crew_of(2), add_dispatcher())
     _ = crew.record("assignment", day(-6), day(-1), ann)
     _ = crew.book(dee, 2, 13)
     _ = simulate(() => release(dee, 1, 10))
@@ -686,7 +672,7 @@ test "whatever fails, a release changes a booking's dates and all of its entries
 
 test "a retry of a release gets its first reply, until the booking is cancelled" {
   with_server(() => {
-    (crew, dee) = crew_of_two()
+    (crew, dee) = (crew_of(2), add_dispatcher())
     retrying = dee.with_header("idempotency-key", "k")
     _ = crew.book(dee, 2, 13)
     first = release(retrying, 1, 9).body
@@ -699,7 +685,7 @@ test "a retry of a release gets its first reply, until the booking is cancelled"
 
 test "a rest stays if it excuses someone who is fully rested, but is booked up to the limit" {
   with_server(() => {
-    (crew, dee) = crew_of_two()
+    (crew, dee) = (crew_of(2), add_dispatcher())
     excuse_ann_from_second_booking(crew, dee, 16)
     _ = crew.record("rest", day(12), day(13), ann)
     _ = crew.record("assignment", day(21), day(30), ann)
@@ -713,7 +699,7 @@ test "a rest stays if it excuses someone who is fully rested, but is booked up t
 
 test "a crew that works through a booking's rest is on duty, apart from whoever its leader rests" {
   with_server(() => {
-    (crew, dee) = crew_of_two()
+    (crew, dee) = (crew_of(2), add_dispatcher())
     _ = (crew.book(dee, 18, 29), crew.book(dee, 2, 13))
     kept = crew.record("assignment", day(15), day(16)).int_at("id")
     for who in [ann, bo] {
@@ -733,8 +719,7 @@ test "a crew that works through a booking's rest is on duty, apart from whoever 
 
 test "whoever a booking leaves behind is on the duty that's recorded by hand for the whole crew" {
   with_server(() => {
-    (crew, dee) = crew_of_two()
-    _ = crew.join(add_firefighter("Cy"), day(-30))
+    (crew, dee) = (crew_of(3), add_dispatcher())
     _ = crew.record("assignment", day(-14), day(-1), cy)
     _ = crew.book(dee, 2, 13)
     expect crew.log()[4] == "#1 Cy rest 1..14" and duty_days(cy, day(14)) == 0
@@ -747,7 +732,7 @@ test "whoever a booking leaves behind is on the duty that's recorded by hand for
 
 test "a day that was worked through a booking's rest is one that only the agency can take away" {
   with_server(() => {
-    (crew, dee) = crew_of_two()
+    (crew, dee) = (crew_of(2), add_dispatcher())
     _ = (crew.book(dee, 18, 29), crew.book(dee, 2, 13))
     kept = crew.record("travel", day(15), day(15)).int_at("id")
     scenarios.wait(24h * 15)
@@ -760,7 +745,7 @@ test "a day that was worked through a booking's rest is one that only the agency
 
 test "a booking warns of the first trip day, from today on, when its crew is still at another fire" {
   with_server(() => {
-    (crew, dee) = crew_of_two()
+    (crew, dee) = (crew_of(2), add_dispatcher())
     fire = crew.record("assignment", day(-2), day(0)).int_at("id")
     _ = crew.book(dee, 3, 8)
     expect warnings_on(1).is_empty()
@@ -779,7 +764,7 @@ test "a booking warns of the first trip day, from today on, when its crew is sti
 
 test "only the whole crew's duty on a trip day commits it, and a release's reply says so too" {
   with_server(() => {
-    (crew, dee) = crew_of_two()
+    (crew, dee) = (crew_of(2), add_dispatcher())
     _ = crew.book(dee, 2, 13)
     _ = crew.record("assignment", day(5), day(5), bo)
     _ = crew.record("rest", day(6), day(6))
@@ -796,7 +781,7 @@ test "only the whole crew's duty on a trip day commits it, and a release's reply
 
 test "a crew is committed even on a day when it has no members" {
   with_server(() => {
-    (crew, dee) = crew_of_two()
+    (crew, dee) = (crew_of(2), add_dispatcher())
     _ = crew.book(dee, 2, 13)
     for membership in [1, 2] { _ = crew.end_membership(membership, day(0)) }
     _ = crew.record("travel", day(5), day(5))

@@ -1,6 +1,6 @@
 import keys
 import server/scenarios
-import ./fixtures { add_crew, add_firefighter, agency, duty_days, with_server }
+import ./fixtures { add_crew, add_firefighter, agency, day, duty_days, with_server }
 
 with scenarios
 with Keys, keys.KeyChecks = fixtures.test_keys()
@@ -9,17 +9,17 @@ test "duty days follow a firefighter to another crew, until a full rest" {
   with_server(() => {
     fixtures.set_limits(14, 2)
     (alpine, basin, ann) = (add_crew("alpine"), add_crew("basin"), add_firefighter("Ann"))
-    _ = alpine.end_membership(alpine.join(ann, "2027-03-01").int_at("id"), "2027-03-08")
-    _ = alpine.record("travel", "2027-03-01", "2027-03-02")
-    _ = alpine.record("assignment", "2027-03-02", "2027-03-20")
-    _ = basin.join(ann, "2027-03-09")
-    _ = basin.record("rest", "2027-03-07", "2027-03-09")  // She's there for only one of these.
-    _ = basin.record("assignment", "2027-03-10", "2027-03-17")
-    _ = basin.record("rest", "2027-03-18", "2027-03-19")
+    _ = alpine.join_for(ann, 0, 7)
+    _ = alpine.record("travel", day(0), day(1))
+    _ = alpine.record("assignment", day(1), day(19))
+    _ = basin.join(ann, day(8))
+    _ = basin.record("rest", day(6), day(8))  // She's there for only one of these.
+    _ = basin.record("assignment", day(9), day(16))
+    _ = basin.record("rest", day(17), day(18))
 
-    expect duty_days(ann, "2027-03-09") == 8
-    expect duty_days(ann, "2027-03-18") == 16
-    expect duty_days(ann, "2027-03-19") == 0
+    expect duty_days(ann, day(8)) == 8
+    expect duty_days(ann, day(17)) == 16
+    expect duty_days(ann, day(18)) == 0
 
     report = agency().get("/firefighters/{ann}/duty?through=2027-03-18")
     expect report.int_at("days_left") == -2

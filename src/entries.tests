@@ -1,6 +1,6 @@
 import keys
 import server/scenarios
-import ./fixtures { add_account, add_crew, add_firefighter, agency, day, with_server }
+import ./fixtures { add_crew, add_dispatcher, add_firefighter, agency, day, with_server }
 
 with scenarios
 with Keys, keys.KeyChecks = fixtures.test_keys()
@@ -45,7 +45,7 @@ test "only a crew's own leader and the agency keep its log" {
   with_server(() => {
     (alpine, basin) = (add_crew("alpine"), add_crew("basin"))
     id = alpine.record("travel", "2027-03-05", "2027-03-06").int_at("id")
-    for other in [basin.leader, add_account("dee", "dispatcher").client] {
+    for other in [basin.leader, add_dispatcher()] {
       expect alpine.kept_by(other).record("rest", "2027-03-07", "2027-03-08").status() == 403
       expect alpine.kept_by(other).end_entry(id, "2027-03-05").status() == 403
       expect alpine.kept_by(other).remove_entry(id).status() == 403
@@ -60,13 +60,12 @@ test "only a crew's own leader and the agency keep its log" {
 test "a leader records someone's own days only while they're in the crew" {
   with_server(() => {
     (alpine, ann) = (add_crew("alpine"), add_firefighter("Ann"))
-    _ = alpine.end_membership(alpine.join(ann, "2027-03-05").int_at("id"), "2027-03-09")
-    expect alpine.record("rest", "2027-03-04", "2027-03-05", ann).text_at("code") == "not_a_member"
-    id = alpine.record("rest", "2027-03-05", "2027-03-09", ann).int_at("id")
-    expect alpine.end_entry(id, "2027-03-10").text_at("code") == "not_a_member"
-    expect alpine.kept_by(agency()).record("travel", "2027-03-04", "2027-03-04", ann).status()
-      == 201
-    expect alpine.kept_by(agency()).record("travel", "2027-03-04", "2027-03-04", 99).status() == 404
+    _ = alpine.join_for(ann, 4, 8)
+    expect alpine.record("rest", day(3), day(4), ann).text_at("code") == "not_a_member"
+    id = alpine.record("rest", day(4), day(8), ann).int_at("id")
+    expect alpine.end_entry(id, day(9)).text_at("code") == "not_a_member"
+    expect alpine.kept_by(agency()).record("travel", day(3), day(3), ann).status() == 201
+    expect alpine.kept_by(agency()).record("travel", day(3), day(3), 99).status() == 404
   })
 }
 

@@ -4,7 +4,7 @@ import server/db { Schema }
 import server/scenarios { Reply }
 import server/test_db
 import ./database
-import ./fixtures { TestCrew, add_crew, add_firefighter, agency, day, with_server }
+import ./fixtures { TestCrew, agency, crew_of, day, with_server }
 import ./main
 
 with scenarios
@@ -38,9 +38,7 @@ fn send_everywhere(name: Str, crew: TestCrew) -> List<(Text, Reply)> {
 
 test "a name or an incident that's only white space is refused, as an empty one is" {
   with_server(() => {
-    fixtures.set_limits(14, 2)
-    crew = add_crew("alpine")
-    _ = crew.join(add_firefighter("Ann"), day(-30))
+    crew = crew_of(1)
     for blank in ["", " ", "\t\u{a0}", "\r\n", "\u{3000}\u{2028}", "\u{200b} "] {
       for (field, reply) in send_everywhere(blank, crew) {
         expect reply.status() == 400 and reply.text_at("field") == field
@@ -51,9 +49,7 @@ test "a name or an incident that's only white space is refused, as an empty one 
 
 test "any other is kept just as it was sent" {
   with_server(() => {
-    fixtures.set_limits(14, 2)
-    crew = add_crew("alpine")
-    _ = crew.join(add_firefighter("Ann"), day(-30))
+    crew = crew_of(1)
 
     // Each PUT of a crew or its type clashes with the name that was just posted.
     expect send_everywhere(" Ann ", crew).map(sent => sent.1.status())

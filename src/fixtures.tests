@@ -46,6 +46,8 @@ pub fn add_account(name: Str, role: Str) -> Account {
   Account { id, client: with_token(name, token) }
 }
 
+pub fn add_dispatcher() -> TestClient { add_account("dee", "dispatcher").client }
+
 pub fn set_limits(max_duty_days: Int, rest_days: Int) {
   body = json.object().int("max_duty_days", max_duty_days).int("rest_days", rest_days).finish()
   expect agency().put("/limits", body).status() == 204
@@ -76,6 +78,22 @@ pub fn add_crew(name: Str, min_size: Int = 1, required: Str = `{}`) -> TestCrew 
   leader = add_account(name, "leader")
   body = crew_body(name, add_crew_type(name, min_size, required), leader.id)
   TestCrew { id: agency().post("/crews", body).int_at("id"), leader: leader.client }
+}
+
+// The ids of the people in `crew_of`, and their names in that order.
+pub const ann = 1
+pub const bo = 2
+pub const cy = 3
+pub const names: List<Text> = ["Ann", "Bo", "Cy"]
+
+// The usual start, on an empty database. The limits are 14 and 2, and the crew needs one person.
+// The first `size` of Ann, Bo and Cy have been in it since day -30, and their memberships have the
+// same ids as they do.
+pub fn crew_of(size: Int) -> TestCrew {
+  set_limits(14, 2)
+  crew = add_crew("alpine")
+  for name in names[..size] { _ = crew.join(add_firefighter(name), day(-30)) }
+  crew
 }
 
 // The same crew, with someone else sending its records.

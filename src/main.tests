@@ -1,6 +1,7 @@
 import server/access_test { Customer }
 import server/scenarios { anonymous, kill, set_peer, start }
-import ./fixtures { add_account, add_crew, add_firefighter, agency, crew_body, with_server }
+import ./fixtures { add_account, add_crew, add_firefighter, agency, crew_body, crew_of }
+import ./fixtures { with_server }
 
 with scenarios
 with Keys, KeyChecks = fixtures.test_keys()
@@ -18,13 +19,10 @@ test "only the agency hands out tokens, and a new token ends the last one" {
 
 test "counts outlast a restart, and no crew is offered while the database is down" {
   with_server(() => {
-    fixtures.set_limits(14, 2)
-    (alpine, ann) = (add_crew("alpine"), add_firefighter("Ann"))
-    _ = alpine.join(ann, "2027-02-01")
-    _ = alpine.record("assignment", "2027-02-20", "2027-02-28")
+    _ = crew_of(1).record("assignment", "2027-02-20", "2027-02-28")
     kill()
     start([])
-    expect fixtures.duty_days(ann, "2027-03-01") == 9
+    expect fixtures.duty_days(fixtures.ann, "2027-03-01") == 9
 
     set_peer("sql", :down)
     expect agency().post("/offers", proposal).status() == 503

@@ -1,7 +1,7 @@
 import keys
 import tasks
 import server/scenarios
-import ./fixtures { add_account, add_crew, add_firefighter, agency, day, duty_days, with_server }
+import ./fixtures { add_crew, add_dispatcher, add_firefighter, agency, day, duty_days, with_server }
 
 with scenarios
 with Keys, keys.KeyChecks = fixtures.test_keys()
@@ -35,7 +35,7 @@ test "only a crew's own leader and the agency change its members" {
   with_server(() => {
     (alpine, basin, ann) = (add_crew("alpine"), add_crew("basin"), add_firefighter("Ann"))
     id = alpine.join(ann, "2027-03-05").int_at("id")
-    for other in [basin.leader, add_account("dee", "dispatcher").client] {
+    for other in [basin.leader, add_dispatcher()] {
       expect alpine.kept_by(other).join(ann, "2027-01-01").status() == 403
       expect alpine.kept_by(other).end_membership(id, "2027-03-09").status() == 403
       expect other.delete("/crews/{alpine.id}/memberships/{id}").status() == 403

@@ -5,7 +5,7 @@ import keys
 import random
 import time { Date }
 import server/scenarios { Reply, TestClient }
-import ./fixtures { TestCrew, add_crew, agency, date, day_at, with_server }
+import ./fixtures { TestCrew, add_crew, add_dispatcher, agency, date, day_at, with_server }
 
 with scenarios
 with Keys, keys.KeyChecks = fixtures.test_keys()
@@ -981,7 +981,7 @@ test "bookings and their warnings agree with the model and harm nobody, as the d
   var rng = random.new(u64(max_duty_days))
   var season = random_season(edit rng, max_duty_days, rest_days)
   with_server(() => {
-    (crews, dispatcher) = (season.send(), fixtures.add_account("dee", "dispatcher").client)
+    (crews, dispatcher) = (season.send(), add_dispatcher())
     var refusals = Set<Text?>(), overruns = 0, short = 0
     for _ in 0..8 {
       for _ in 0..20 { refusals.add(season.try_booking(dispatcher, edit rng)) }
@@ -1052,7 +1052,7 @@ test "releases agree with the model and harm nobody, as the days go by" {
   var rng = random.new(u64(max_duty_days))
   var season = season_for_long_trips(edit rng, max_duty_days, rest_days)
   with_server(() => {
-    (crews, dispatcher) = (season.send(), fixtures.add_account("dee", "dispatcher").client)
+    (crews, dispatcher) = (season.send(), add_dispatcher())
     var outcomes = Set<Text>()
     for _ in 0..3 {
       for _ in 0..20 { _ = season.try_booking(dispatcher, edit rng, extra_days: 2) }
@@ -1109,7 +1109,7 @@ test "answers agree with the model when days are recorded by hand on top of book
   var rng = random.new(u64(max_duty_days))
   var season = season_for_long_trips(edit rng, max_duty_days, rest_days)
   with_server(() => {
-    (crews, dispatcher) = (season.send(), fixtures.add_account("dee", "dispatcher").client)
+    (crews, dispatcher) = (season.send(), add_dispatcher())
     var days_kept = 0, committed = 0
     for _ in 0..2 {
       for _ in 0..15 { _ = season.try_booking(dispatcher, edit rng, extra_days: 2) }

@@ -3,21 +3,10 @@ import json
 import keys
 import random
 import server/scenarios
-import ./fixtures { TestCrew, add_crew, add_firefighter, agency, day, duty_days, with_server }
+import ./fixtures { add_crew, agency, ann, bo, crew_of, day, duty_days, with_server }
 
 with scenarios
 with Keys, keys.KeyChecks = fixtures.test_keys()
-
-const ann = 1
-const bo = 2
-
-// A crew that needs one person, and has had Ann and Bo since day -30.
-fn crew_of_two() -> TestCrew {
-  fixtures.set_limits(14, 2)
-  crew = add_crew("alpine")
-  for name in ["Ann", "Bo"] { _ = crew.join(add_firefighter(name), day(-30)) }
-  crew
-}
 
 fn rests_offered(first: Int, last: Int) -> Text {
   fixtures.propose(first, last).json_at("offered.0.rests_needed")
@@ -28,7 +17,7 @@ fn listing(rests: [(Int, Int, Int)]) -> Text {
   items = rests.map(((who, first, over)) => {
     json.object()
       .int("firefighter_id", who)
-      .text("name", if who == ann { "Ann" } else { "Bo" })
+      .text("name", fixtures.names[who - 1])
       .text("first_day", day(first))
       .text("last_day", day(first + 1))
       .text("over_limit_on", day(over))
@@ -40,7 +29,7 @@ fn listing(rests: [(Int, Int, Int)]) -> Text {
 
 test "an offer lists the rest before the crew's next assignment, until all of it is recorded" {
   with_server(() => {
-    crew = crew_of_two()
+    crew = crew_of(2)
     _ = crew.record("assignment", day(17), day(30))
     expect rests_offered(2, 13) == listing([(ann, 15, 17), (bo, 15, 17)])
     _ = crew.record("rest", day(16), day(16))
@@ -52,7 +41,7 @@ test "an offer lists the rest before the crew's next assignment, until all of it
 
 test "no rest is listed if the trip and the booked duty fit within the limit together" {
   with_server(() => {
-    crew = crew_of_two()
+    crew = crew_of(2)
     booked = crew.record("assignment", day(20), day(28)).int_at("id")
     expect rests_offered(2, 4) == "[]"
     _ = crew.end_entry(booked, day(29))
@@ -62,7 +51,7 @@ test "no rest is listed if the trip and the booked duty fit within the limit tog
 
 test "a rest is the earliest that fits around someone's own duty, and the earliest is listed first" {
   with_server(() => {
-    crew = crew_of_two()
+    crew = crew_of(2)
     _ = crew.record("travel", day(12), day(12), ann)
     _ = crew.record("assignment", day(20), day(24), ann)
     expect rests_offered(2, 9) == listing([(ann, 13, 23)])
@@ -73,7 +62,7 @@ test "a rest is the earliest that fits around someone's own duty, and the earlie
 
 test "someone who drops out may need a rest during the trip, and another if they come back" {
   with_server(() => {
-    crew = crew_of_two()
+    crew = crew_of(2)
     _ = crew.record("assignment", day(-10), day(-1), ann)
     _ = crew.record("assignment", day(8), day(9), ann)
     expect fixtures.propose(2, 9).json_at("offered.0.replacements")
@@ -89,7 +78,7 @@ test "someone who drops out may need a rest during the trip, and another if they
 
 test "another crew's rest is neither rest nor duty on a trip day, and still a rest afterward" {
   with_server(() => {
-    (crew, basin) = (crew_of_two(), add_crew("basin").kept_by(agency()))
+    (crew, basin) = (crew_of(2), add_crew("basin").kept_by(agency()))
     _ = basin.record("rest", day(3), day(4), ann)
     booked = crew.record("assignment", day(11), day(20), ann).int_at("id")
     expect rests_offered(2, 5) == "[]"
@@ -102,7 +91,7 @@ test "another crew's rest is neither rest nor duty on a trip day, and still a re
 
 test "a booking decades ahead needs a rest too, since days with no record aren't one" {
   with_server(() => {
-    _ = crew_of_two().record("travel", "2099-12-31", "2099-12-31", bo)
+    _ = crew_of(2).record("travel", "2099-12-31", "2099-12-31", bo)
     expect rests_offered(2, 13) == listing([(bo, 15, 26_603)])
   })
 }
@@ -113,9 +102,8 @@ test "a trip and its listed rests never take booked duty past the limit, and eac
   (limit, rest_days) = each((5, 2), (4, 1), (7, 3))
   var rng = random.new(u64(limit))
   with_server(() => {
+    crew = crew_of(1).kept_by(agency())
     fixtures.set_limits(limit, rest_days)
-    crew = add_crew("alpine").kept_by(agency())
-    _ = crew.join(add_firefighter("Ann"), day(-30))
     var offers_seen = 0, rests_seen = 0
     for _ in 0..40 {
       var ids = List<Int>(), booked = List<Int>()

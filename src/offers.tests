@@ -1,6 +1,6 @@
 import keys
 import server/scenarios
-import ./fixtures { TestCrew, add_account, add_crew, add_firefighter, agency, day, propose }
+import ./fixtures { TestCrew, add_crew, add_dispatcher, add_firefighter, agency, day, propose }
 import ./fixtures { with_server }
 
 with scenarios
@@ -94,7 +94,7 @@ test "a proposal comes from a dispatcher, states its travel, and names only what
     (days, travel) =
       (`"first_day":"2027-03-02","last_day":"2028-02-29"`, `"days_out":1,"days_home":1`)
     body = "\{{days},\"travel\":\{{travel}}}"
-    expect add_account("dee", "dispatcher").client.post("/offers", body).status() == 200
+    expect add_dispatcher().post("/offers", body).status() == 200
     expect alpine.leader.post("/offers", body).status() == 403
     expect agency().post("/offers", body.replace("02-29", "03-01")).text_at("code") == "too_long"
     expect agency().post("/offers", "\{{days}}").status() == 400
@@ -120,7 +120,7 @@ test "an offer doesn't rely on a rest that the assignment itself would cancel" {
 
     // Alpine can set out with Bo, but needs Ann in order to finish.
     _ = alpine.join(ann, day(1))
-    _ = alpine.end_membership(alpine.join(add_firefighter("Bo"), day(-28)).int_at("id"), day(5))
+    _ = alpine.join_for(add_firefighter("Bo"), -28, 5)
 
     forecast = "/crews/{alpine.id}/forecast?from={day(1)}"
     expect propose(2, 11).int_at("offered.size") == 0

@@ -1,15 +1,13 @@
 import keys
 import server/scenarios { Reply, anonymous }
-import ./fixtures { TestCrew, add_crew, add_firefighter, agency, day, with_server }
+import ./fixtures { TestCrew, add_crew, agency, crew_of, day, with_server }
 
 with scenarios
 with Keys, keys.KeyChecks = fixtures.test_keys()
 
 // Afterward there's a row of each kind with the id 1.
 fn booked_crew() -> TestCrew {
-  fixtures.set_limits(14, 2)
-  crew = add_crew("alpine")
-  _ = crew.join(add_firefighter("Ann"), day(-30))
+  crew = crew_of(1)
   expect crew.book(agency(), 2, 3).status() == 201
   crew
 }

@@ -16,7 +16,7 @@ test "a history says nothing twice, however the entries overlap and the membersh
     var joins = 0
     while joins < 40 {
       (crew, leaves) = (both[rng.below(2)], joins + rng.below(4))
-      _ = crew.end_membership(crew.join(ann, day(joins)).int_at("id"), day(leaves))
+      _ = crew.join_for(ann, joins, leaves)
       joins = leaves + 1 + rng.below(2)
     }
 

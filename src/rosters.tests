@@ -2,7 +2,7 @@ import json { Json }
 import keys
 import random
 import server/scenarios { Reply }
-import ./fixtures { TestCrew, add_crew, agency, crew_body, crew_type_body, day, with_server }
+import ./fixtures { add_crew, agency, crew_body, crew_type_body, day, with_server }
 
 with scenarios
 with Keys, keys.KeyChecks = fixtures.test_keys()

@@ -7,7 +7,8 @@ import server/scenarios
 import server/test_db
 import server/verbs { Verbs }
 import ./database
-import ./fixtures { TestCrew, add_crew, add_firefighter, agency, duty_days, with_server }
+import ./fixtures { TestCrew, add_crew, add_firefighter, agency, crew_of, day, duty_days }
+import ./fixtures { with_server }
 import ./main
 
 with scenarios
@@ -77,10 +78,10 @@ test "of two entries for the same worked days, both can't be removed at once" {
 test "a crew's entry can't be removed if only someone who has since left worked it" {
   with_server(() => {
     (alpine, ann) = (add_crew("alpine"), add_firefighter("Ann"))
-    _ = alpine.end_membership(alpine.join(ann, "2027-02-01").int_at("id"), "2027-02-20")
-    id = alpine.record("assignment", "2027-02-20", "2027-02-25").int_at("id")
+    _ = alpine.join_for(ann, -28, -9)
+    id = alpine.record("assignment", day(-9), day(-4)).int_at("id")
     expect alpine.remove_entry(id).text_at("code") == "already_worked"
-    expect alpine.end_entry(id, "2027-02-20").status() == 204
+    expect alpine.end_entry(id, day(-9)).status() == 204
   })
 }
 
@@ -147,9 +148,7 @@ test "a new route can't take away a worked day by naming the wrong person or day
 
 test "a new route can't reach a booking's entries, even for the agency" {
   test_db.run(careless_main, database.Migrations.steps, () => {
-    fixtures.set_limits(14, 2)
-    crew = add_crew("alpine")
-    _ = crew.join(add_firefighter("Ann"), "2027-02-01")
+    crew = crew_of(1)
     expect crew.book(agency(), 2, 3).status() == 201
     expect agency().delete("/crews/{crew.id}/entries?since=2027-02-01").status() == 404
     expect agency().get("/crews/{crew.id}/entries").int_at("items.size") == 3
