@@ -2,19 +2,11 @@
 """Requests that clash over a firefighter or a name each get their answer, and none of them stalls."""
 import json, random, threading, time, urllib.error
 from concurrent.futures import ThreadPoolExecutor
-from harness import call, day, with_server
+from harness import add_crews, call, day, set_limits, with_server
 
 CREWS = range(1, 17)
 REFUSED = "409 already_in_a_crew"
 tokens = {}
-
-
-def add_crews():
-    call("POST", "/crew-types", {"name": "Any", "min_size": 1, "required": {}})
-    for crew in CREWS:
-        leader = call("POST", "/accounts", {"name": f"Leader {crew}", "role": "leader"})["id"]
-        tokens[crew] = call("POST", f"/accounts/{leader}/token")["token"]
-        call("POST", "/crews", {"name": f"Crew {crew}", "crew_type_id": 1, "leader_id": leader})
 
 
 def add_firefighter():
@@ -70,7 +62,7 @@ def check_reopening():
 def check_any_clash():
     """Draws writes that name one firefighter, on days before and after today, which is day -20."""
     rng = random.Random(1)
-    call("PUT", "/limits", {"max_duty_days": 14, "rest_days": 2})
+    set_limits(14, 2)
     for _ in range(300):
         person, crews = add_firefighter(), rng.sample(CREWS, 4)
         stays = [(crews[0], -30), (crews[1], -10), (crews[2], 10)]
@@ -97,21 +89,20 @@ def check_any_clash():
 
 def check_renaming():
     """Two or three crews, or crew types, are each given the next one's name."""
-    for n in [1, 2, 3]:
-        call("POST", "/crew-types", {"name": f"Type {n}", "min_size": 1, "required": {}})
     for turn in range(200):
         names = list(enumerate([[2, 1], [2, 3, 1]][turn % 2], 1))
         crew, crew_type = {"crew_type_id": 1, "leader_id": 2}, {"min_size": 1, "required": {}}
         for requests in [
             [("PUT", f"/crews/{id}", {"name": f"Crew {n}", **crew}) for id, n in names],
-            [("PUT", f"/crew-types/{id + 1}", {"name": f"Type {n}", **crew_type}) for id, n in names],
+            [("PUT", f"/crew-types/{id}", {"name": f"Type {n}", **crew_type}) for id, n in names],
         ]:
             outcomes = at_once(requests)
             assert all(outcome.startswith("409") for outcome in outcomes), outcomes
 
 
 def check():
-    add_crews()
+    for crew in CREWS:
+        tokens[crew] = add_crews(1)
     check_any_clash()
     check_adding(CREWS)
     check_adding([1] * 16)

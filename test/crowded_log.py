@@ -1,11 +1,12 @@
 #!/usr/bin/env python3
 """One crew's log, however repetitive, mustn't stop the search that every dispatcher depends on."""
-from harness import START, call, day, proposal, sql, timed, with_server
+from harness import START, add_crews, add_firefighters, call, day, proposal, set_limits, sql, timed
+from harness import with_server
 
 
 def expect_answers(title):
     offered = timed(f"offers, {title}", "POST", "/offers", proposal(1, 10, 1))["offered"]
-    assert [offer["name"] for offer in offered] == ["Tidy"]
+    assert [offer["name"] for offer in offered] == ["Crew 2"]
     page = timed(f"forecasts, {title}", "GET", f"/forecasts?from={day(0)}")["items"]
     assert [each["complete_days"] for each in page] == [0, 14]
     assert call("GET", f"/firefighters/1/duty?through={day(0)}")["duty_days"] == 365
@@ -20,16 +21,12 @@ def repeat_entry(times):
 
 
 def check():
-    call("PUT", "/limits", {"max_duty_days": 14, "rest_days": 2})
-    call("POST", "/crew-types", {"name": "Hand crew", "min_size": 20, "required": {}})
-    call("POST", "/accounts", {"name": "Lee", "role": "leader"})
-    for name in ["Crowded", "Tidy"]:
-        call("POST", "/crews", {"name": name, "crew_type_id": 1, "leader_id": 2})
+    set_limits(14, 2)
+    leader = add_crews(2, min_size=20)
+    add_firefighters(40)
 
     # The first crew has a membership for each person and day.
     sql(f"""
-      insert into firefighter (name, qualifications)
-        select 'Firefighter ' || n, '[]' from generate_series(1, 40) n;
       insert into membership (crew_id, firefighter_id, first_day, last_day)
         select 1, id, date '{START}' + n, date '{START}' + n
         from generate_series(1, 20) id, generate_series(-365, 20) n;
@@ -66,7 +63,6 @@ def check():
 
     # Each of one person's entries has to be compared with their hundreds of other memberships.
     sql("update entry set firefighter_id = 1")
-    leader = call("POST", "/accounts/2/token")["token"]
     joins = {"firefighter_id": 1, "first_day": day(-400), "last_day": day(-400)}
     membership = call("POST", "/crews/1/memberships", joins)["id"]
     timed("deleting a membership", "DELETE", f"/crews/1/memberships/{membership}", None, leader)

@@ -1,7 +1,11 @@
 """What the scripts share: starting the built program, calling it, and filling its database."""
-import datetime, json, os, subprocess, time, urllib.request
+import datetime, itertools, json, os, subprocess, time, urllib.request
 
 TOKEN = "the admin token for scripts"
+
+# The scripts run on the real clock, and their trips leave on day 0 or later. Day 0 is well ahead so
+# that none of those is `too_late`, even in another time zone or if a run crosses midnight. Any gap
+# of a few days would do, but scripts that write past days count on today being day -20.
 START = datetime.datetime.now(datetime.timezone.utc).date() + datetime.timedelta(20)
 
 
@@ -46,6 +50,46 @@ def proposal(first, last, travel):
 
 def sql(statements):
     subprocess.run(["psql", "-q", os.environ["DATABASE_URL"], "-c", statements], check=True)
+
+
+def set_limits(max_duty_days, rest_days):
+    call("PUT", "/limits", {"max_duty_days": max_duty_days, "rest_days": rest_days})
+
+
+type_ids, crew_ids = itertools.count(1), itertools.count(1)
+
+
+def add_crews(count, min_size=1, required=None):
+    """Adds crews that share a new type and a new leader, and returns that leader's token.
+
+    Crews and types are numbered from 1 as they're added, and named as in "Crew 1" and "Type 1".
+    """
+    type_id = next(type_ids)
+    crew_type = {"name": f"Type {type_id}", "min_size": min_size, "required": required or {}}
+    assert call("POST", "/crew-types", crew_type)["id"] == type_id
+    leader = call("POST", "/accounts", {"name": "Lee", "role": "leader"})["id"]
+    for id in itertools.islice(crew_ids, count):
+        crew = {"name": f"Crew {id}", "crew_type_id": type_id, "leader_id": leader}
+        assert call("POST", "/crews", crew)["id"] == id
+    return call("POST", f"/accounts/{leader}/token")["token"]
+
+
+def add_firefighters(count, codes=(), valid_through=None):
+    """Adds people who each hold all of the codes. They're numbered from 1 as they're added."""
+    lapse = {"valid_through": valid_through} if valid_through else {}
+    held = json.dumps([{"code": code, **lapse} for code in codes])
+    sql(f"""
+      insert into firefighter (name, qualifications)
+        select 'Firefighter ' || n, '{held}' from generate_series(1, {count}) n
+    """)
+
+
+def fill_crews(size):
+    """From day -30, the first `size` firefighters are in crew 1, the next in crew 2, and so on."""
+    sql(f"""
+      insert into membership (crew_id, firefighter_id, first_day)
+        select 1 + (id - 1) / {size}, id, '{day(-30)}' from firefighter
+    """)
 
 
 def with_server(check):

@@ -1,19 +1,15 @@
 #!/usr/bin/env python3
 """Runs the built program on a large agency: 500 crews of 20, with three seasons of records."""
 from concurrent.futures import ThreadPoolExecutor
-from harness import START, call, day, proposal, sql, timed, with_server
+from harness import START, add_crews, add_firefighters, call, day, proposal, set_limits, sql, timed
+from harness import with_server
 
 CREWS, SIZE = 500, 20
 
 
-def fill_database():
+def fill_records():
     """Every crew ends a full rest on day -7. The odd ones then work days -6 to -1."""
-    statements = f"""
-      insert into crew (name, crew_type_id, leader_id)
-        select 'Crew ' || n, 1, 2 from generate_series(1, {CREWS}) n;
-      insert into firefighter (name, qualifications)
-        select 'Firefighter ' || n, '[{{"code":"FFT2"}},{{"code":"CRWB"}},{{"code":"EMT"}}]'
-        from generate_series(1, {CREWS * SIZE}) n;
+    sql(f"""
       insert into membership (crew_id, firefighter_id, first_day, last_day)
         select 1 + (id + season) % {CREWS}, id, date '{START}' - 365 * season - 300,
           case when season > 0 then date '{START}' - 365 * season + 64 end
@@ -27,17 +23,14 @@ def fill_database():
       insert into entry (crew_id, activity, incident, first_day, last_day)
         select id, 'assignment', 'A fire', '{day(-6)}', '{day(-1)}' from crew where id % 2 = 1;
       analyze
-    """
-    sql(statements)
+    """)
 
 
 def check():
-    call("PUT", "/limits", {"max_duty_days": 14, "rest_days": 2})
-    required = {"CRWB": 1, "EMT": 2, "FFT2": 18}
-    call("POST", "/crew-types", {"name": "Hand crew", "min_size": 18, "required": required})
-    call("POST", "/accounts", {"name": "Lee", "role": "leader"})
-    leader = call("POST", "/accounts/2/token")["token"]
-    fill_database()
+    set_limits(14, 2)
+    leader = add_crews(CREWS, min_size=18, required={"CRWB": 1, "EMT": 2, "FFT2": 18})
+    add_firefighters(CREWS * SIZE, ["FFT2", "CRWB", "EMT"])
+    fill_records()
 
     offered = timed("offers", "POST", "/offers", proposal(1, 10, 1))["offered"]
     assert [offer["crew_id"] for offer in offered] == list(range(2, CREWS + 1, 2))
@@ -66,11 +59,11 @@ def check():
         list(pool.map(lambda id: call("DELETE", f"/bookings/{id}"), made))
 
     # The longest trip, under the longest limit.
-    call("PUT", "/limits", {"max_duty_days": 365, "rest_days": 2})
+    set_limits(365, 2)
     assert len(timed("longest trip", "POST", "/offers", proposal(14, 378, 14))["unable"]) == CREWS
 
     # No rest has ever been long enough, so every record has to be read.
-    call("PUT", "/limits", {"max_duty_days": 365, "rest_days": 365})
+    set_limits(365, 365)
     assert len(timed("whole history", "POST", "/offers", proposal(1, 10, 1))["unable"]) == CREWS
 
     # The latest day, with a century to look back over.

@@ -2,7 +2,8 @@
 """Runs the built program on the largest bookings and releases, and with many dispatchers at once."""
 import json, urllib.error
 from concurrent.futures import ThreadPoolExecutor
-from harness import START, call, day, proposal, sql, timed, with_server
+from harness import START, add_crews, add_firefighters, call, day, fill_crews, proposal, set_limits
+from harness import sql, timed, with_server
 
 # The first crew is of the largest type. Each person in the others moves to the next crew on day 11.
 SIZE, SMALL_CREWS, SMALL_SIZE = 200, 60, 20
@@ -15,10 +16,6 @@ def booking(crew_id, first, last, travel):
 
 def release(title, id, last):
     return timed(title, "PATCH", f"/bookings/{id}", {"last_day": day(last)})
-
-
-def set_limits(max_duty_days, rest_days):
-    call("PUT", "/limits", {"max_duty_days": max_duty_days, "rest_days": rest_days})
 
 
 def read_all(path):
@@ -35,19 +32,13 @@ def has_warnings(shown):
 
 
 def fill_database():
-    required = {code: 1 for code in CODES[50:]}
-    call("POST", "/crew-types", {"name": "Largest", "min_size": 1, "required": required})
-    call("POST", "/crew-types", {"name": "Hand crew", "min_size": SMALL_SIZE, "required": {}})
-    call("POST", "/accounts", {"name": "Lee", "role": "leader"})
-    held = json.dumps([{"code": code, "valid_through": "2099-12-31"} for code in CODES])
+    add_crews(1, required={code: 1 for code in CODES[50:]})
+    add_firefighters(SIZE, CODES, valid_through="2099-12-31")
+    fill_crews(SIZE)
+
+    add_crews(SMALL_CREWS, min_size=SMALL_SIZE)
+    add_firefighters(SMALL_CREWS * SMALL_SIZE)
     sql(f"""
-      insert into crew (name, crew_type_id, leader_id)
-        select 'Crew ' || n, least(n, 2), 2 from generate_series(1, {SMALL_CREWS + 1}) n;
-      insert into firefighter (name, qualifications)
-        select 'Firefighter ' || n, case when n <= {SIZE} then '{held}'::jsonb else '[]' end
-        from generate_series(1, {SIZE + SMALL_CREWS * SMALL_SIZE}) n;
-      insert into membership (crew_id, firefighter_id, first_day)
-        select 1, id, date '{START}' - 30 from firefighter where id <= {SIZE};
       insert into membership (crew_id, firefighter_id, first_day, last_day)
         select 2 + (id + moved) % {SMALL_CREWS}, id, date '{START}' + 11 * moved,
           case when moved = 0 then date '{START}' + 10 end

@@ -1,33 +1,29 @@
 #!/usr/bin/env python3
 """Runs the built program on the largest crews, with rests needed far ahead, and very often."""
-from harness import START, call, day, proposal, sql, timed, with_server
+from harness import START, add_crews, add_firefighters, day, fill_crews, proposal, set_limits, sql
+from harness import timed, with_server
 
 # This is a whole batch of a search.
 CREWS, SIZE = 25, 200
 
 
 def check():
-    call("PUT", "/limits", {"max_duty_days": 14, "rest_days": 2})
-    call("POST", "/crew-types", {"name": "Any", "min_size": 1, "required": {}})
-    call("POST", "/accounts", {"name": "Lee", "role": "leader"})
-    sql(f"""
-      insert into crew (name, crew_type_id, leader_id)
-        select 'Crew ' || n, 1, 2 from generate_series(1, {CREWS}) n;
-      insert into firefighter (name, qualifications)
-        select 'Firefighter ' || n, '[]' from generate_series(1, {CREWS * SIZE}) n;
-      insert into membership (crew_id, firefighter_id, first_day)
-        select 1 + (id - 1) / {SIZE}, id, date '{START}' - 30 from firefighter;
+    set_limits(14, 2)
+    add_crews(CREWS)
+    add_firefighters(CREWS * SIZE)
+    fill_crews(SIZE)
+    sql("""
       insert into entry (crew_id, activity, first_day, last_day)
         select id, 'travel', '2099-12-31', '2099-12-31' from crew
     """)
-    offered = timed("a booking on the latest day", "POST", "/offers", proposal(1, 12, 1))["offered"]
+    offered = timed("duty on the latest day", "POST", "/offers", proposal(1, 12, 1))["offered"]
     assert len(offered) == CREWS
     for offer in offered:
         rests = [(each["first_day"], each["over_limit_on"]) for each in offer["rests_needed"]]
         assert rests == [(day(14), "2099-12-31")] * SIZE
 
     # In every four days, each person in two crews works, is free, has duty of their own and rests.
-    call("PUT", "/limits", {"max_duty_days": 1, "rest_days": 1})
+    set_limits(1, 1)
     sql(f"""
       delete from entry;
       insert into entry (crew_id, firefighter_id, activity, first_day, last_day)
