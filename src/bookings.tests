@@ -116,6 +116,24 @@ test "a booking's fields are checked as a proposal's or an entry's are" {
   })
 }
 
+test "a booking's days are checked before its crew is looked for" {
+  with_server(() => {
+    fixtures.set_limits(14, 2)
+    dee = add_dispatcher()
+    for (first_day, last_day, code) in [
+      (day(3), day(2), "days_out_of_order"),
+      (day(2), day(367), "too_long"),
+      ("2098-12-31", "2099-12-31", "too_long"),
+      ("2099-12-31", "2099-12-31", "home_too_late"),
+    ] {
+      reply = dee.post("/bookings", booking_body(9, first_day, last_day, 1, 1))
+      expect reply.status() == 400 and reply.text_at("code") == code
+    }
+
+    expect dee.post("/bookings", booking_body(9, day(2), day(3), 1, 1)).status() == 404
+  })
+}
+
 test "a trip has to get home on a day that an entry may have" {
   with_server(() => {
     (crew, dee) = (crew_of(2), add_dispatcher())
@@ -301,6 +319,19 @@ test "warnings go by the present limits and needs, and people past the limit sti
     scenarios.wait(24h * 4)
     expect warnings_on(1) == ["Ann over on 10", "Bo over on 10"]
     scenarios.wait(24h)
+    expect warnings_on(1).is_empty()
+  })
+}
+
+test "a booking doesn't warn of duty after its trip, even once its rest is too short for that" {
+  with_server(() => {
+    (crew, dee) = (crew_of(2), add_dispatcher())
+    _ = crew.record("assignment", day(17), day(20), ann)
+    _ = crew.book(dee, 2, 13)
+    expect crew.log()[4..] == ["#1 Ann rest 15..16"] and duty_days(ann, day(20)) == 4
+
+    fixtures.set_limits(14, 3)
+    expect crew.log()[4..] == ["#1 Ann rest 15..16"] and duty_days(ann, day(20)) == 18
     expect warnings_on(1).is_empty()
   })
 }
@@ -581,11 +612,24 @@ test "a rest that duty has since come to rely on stays, in two parts if that's b
     _ = crew.record("assignment", day(17), day(20), ann)
     expect crew.log()[2] == "#1 Ann rest 2..13"
     expect duty_days(ann, day(3)) == 15
+    path = "/crews/{crew.id}/entries"
+    expect agency().get(path).int_at("items.2.id") == 3
 
     _ = release(dee, 1, 2)
     expect crew.log().filter(line => line.starts_with("#"))
       == ["#1 assignment 1..2", "#1 Ann rest 2..2", "#1 Ann rest 4..5"]
     expect duty_days(ann, day(20)) == 4
+
+    // The first part keeps its entry. The second has a new one, which is the booking's too.
+    expect agency().get(path).json_at("items.2")
+      == `{"id":3,"activity":"rest","first_day":"2027-03-03","last_day":"2027-03-03",`
+        + `"firefighter_id":1,"booking_id":1}`
+    expect agency().get(path).json_at("items.5")
+      == `{"id":6,"activity":"rest","first_day":"2027-03-05","last_day":"2027-03-06",`
+        + `"firefighter_id":1,"booking_id":1}`
+    expect conflict(crew.kept_by(agency()).remove_entry(6)) == "part_of_booking"
+    expect dee.delete("/bookings/1").status() == 204
+    expect crew.log() == ["Ann assignment -13..-1", "Ann travel 3..3", "Ann assignment 17..20"]
   })
 }
 
@@ -727,6 +771,25 @@ test "whoever a booking leaves behind is on the duty that's recorded by hand for
     _ = crew.record("assignment", day(0), day(6))
     expect duty_days(cy, day(6)) == 21 and duty_days(cy, day(8)) == 0
     expect warnings_on(1) == ["Cy over on 1", "Ann over on 14", "Bo over on 14", "committed on 1"]
+  })
+}
+
+test "a booking's rest holds someone who has moved to another crew, until that crew's duty wins" {
+  with_server(() => {
+    (crew, dee) = (crew_of(3), add_dispatcher())
+    _ = crew.record("assignment", day(-14), day(-1), cy)
+    _ = crew.book(dee, 2, 13)
+    expect crew.log()[4] == "#1 Cy rest 1..14" and crew.end_membership(cy, day(4)).status() == 204
+
+    basin = add_crew("basin")
+    _ = basin.join(cy, day(5))
+    expect conflict(basin.book(dee, 6, 9)) == "incomplete"
+    forecast = dee.get("/crews/{basin.id}/forecast?from={day(5)}")
+    expect forecast.int_at("complete_days") == 0
+    expect forecast.text_at("replacements.0.reason") == "resting"
+
+    expect basin.record("assignment", day(6), day(9)).status() == 201
+    expect duty_days(cy, day(9)) == 4 and duty_days(cy, day(11)) == 0
   })
 }
 

@@ -4,7 +4,7 @@ import server/db { Schema }
 import server/scenarios { Reply }
 import server/test_db
 import ./database
-import ./fixtures { TestCrew, agency, crew_of, day, with_server }
+import ./fixtures { TestCrew, agency, crew_of, crew_type_body, day, with_server }
 import ./main
 
 with scenarios
@@ -13,9 +13,9 @@ with Keys, keys.KeyChecks = fixtures.test_keys()
 // Sends the name to each route that takes one, and returns each reply with the field that it was
 // in. `crew` has to be the first, with a member.
 fn send_everywhere(name: Str, crew: TestCrew) -> List<(Text, Reply)> {
-  firefighter = "\{\"name\":{json.quote(name)},\"qualifications\":[]}"
+  firefighter = fixtures.firefighter_body(name, [])
   account = json.object().text("name", name).text("role", "leader").finish()
-  (crew_type, new_crew) = (fixtures.crew_type_body(name, 1, `{}`), fixtures.crew_body(name, 1, 2))
+  (crew_type, new_crew) = (crew_type_body(name, 1, `{}`), fixtures.crew_body(name, 1, 2))
   entry = json.object()
     .text("activity", "assignment")
     .text("incident", name)
@@ -104,5 +104,37 @@ test "blank ones that were saved earlier are still read, and stop nothing from w
     expect crew.end_entry(1, day(10)).status() == 204 and crew.remove_entry(1).status() == 204
     expect fixtures.release(agency(), 1, 3).text_at("incident") == " "
     expect agency().delete("/bookings/1").status() == 204
+  })
+}
+
+// The reply's status when the field has a size of `most`, and when it has one more.
+fn at_and_past(most: Int, send: fn(Int) -> Reply) -> (Int, Int) {
+  (send(most).status(), send(most + 1).status())
+}
+
+fn post_firefighter(name: Str, codes: [Text]) -> Reply {
+  agency().post("/firefighters", fixtures.firefighter_body(name, codes))
+}
+
+fn post_crew_type(min_size: Int, codes: [Text]) -> Reply {
+  required = json.encode(Map.of(codes, code => (code, 1)))
+  agency().post("/crew-types", crew_type_body("{min_size} {codes.size}", min_size, required))
+}
+
+fn put_limits(max_duty_days: Int, rest_days: Int) -> Reply {
+  agency().put("/limits", fixtures.limits_body(max_duty_days, rest_days))
+}
+
+fn distinct_codes(count: Int) -> List<Text> { List.filled_by(count, at => "Q{at}") }
+
+test "each field takes its largest value, and no more" {
+  with_server(() => {
+    expect at_and_past(100, size => post_firefighter("é".repeat(size), [])) == (201, 400)
+    expect at_and_past(16, size => post_firefighter("Ann", ["A".repeat(size)])) == (201, 400)
+    expect at_and_past(100, size => post_firefighter("Ann", distinct_codes(size))) == (201, 400)
+    expect at_and_past(200, size => post_crew_type(size, [])) == (201, 400)
+    expect at_and_past(50, size => post_crew_type(1, distinct_codes(size))) == (201, 400)
+    expect at_and_past(365, days => put_limits(days, 2)) == (204, 400)
+    expect at_and_past(365, days => put_limits(14, days)) == (204, 400)
   })
 }

@@ -31,7 +31,7 @@ pub fn day(number: Int) -> Text { "{date(number)}" }
 // The number of a day in a reply.
 pub fn day_at(node: json.Node) -> Int { time.days_between(day_zero, node.decode<Date>()) }
 
-fn with_token(name: Str, token: Str) -> TestClient {
+pub fn with_token(name: Str, token: Str) -> TestClient {
   as_user(name).with_header("authorization", "Bearer {token}")
 }
 
@@ -48,15 +48,21 @@ pub fn add_account(name: Str, role: Str) -> Account {
 
 pub fn add_dispatcher() -> TestClient { add_account("dee", "dispatcher").client }
 
-pub fn set_limits(max_duty_days: Int, rest_days: Int) {
-  body = json.object().int("max_duty_days", max_duty_days).int("rest_days", rest_days).finish()
-  expect agency().put("/limits", body).status() == 204
+pub fn limits_body(max_duty_days: Int, rest_days: Int) -> Text {
+  json.object().int("max_duty_days", max_duty_days).int("rest_days", rest_days).finish()
 }
 
-pub fn add_firefighter(name: Str, codes: [Str] = []) -> Int {
+pub fn set_limits(max_duty_days: Int, rest_days: Int) {
+  expect agency().put("/limits", limits_body(max_duty_days, rest_days)).status() == 204
+}
+
+pub fn firefighter_body(name: Str, codes: [Text]) -> Text {
   held = codes.map(code => json.object().text("code", code).finish()).join(",")
-  body = "\{\"name\":{json.quote(name)},\"qualifications\":[{held}]}"
-  agency().post("/firefighters", body).int_at("id")
+  "\{\"name\":{json.quote(name)},\"qualifications\":[{held}]}"
+}
+
+pub fn add_firefighter(name: Str, codes: [Text] = []) -> Int {
+  agency().post("/firefighters", firefighter_body(name, codes)).int_at("id")
 }
 
 pub fn crew_type_body(name: Str, min_size: Int, required: Str) -> Text {

@@ -1,7 +1,7 @@
 import server/access_test { Customer }
 import server/scenarios { anonymous, kill, set_peer, start }
 import ./fixtures { add_account, add_crew, add_firefighter, agency, crew_body, crew_of }
-import ./fixtures { with_server }
+import ./fixtures { with_server, with_token }
 
 with scenarios
 with Keys, KeyChecks = fixtures.test_keys()
@@ -14,6 +14,16 @@ test "only the agency hands out tokens, and a new token ends the last one" {
     expect lee.client.post("/accounts/{lee.id}/token", "").status() == 403
     expect agency().post("/accounts/{lee.id}/token", "").status() == 201
     expect lee.client.get("/limits").status() == 401
+  })
+}
+
+test "ADMIN_TOKEN works beside the latest token that's issued for its account" {
+  with_server(() => {
+    first = agency().post("/accounts/1/token", "").text_at("token")
+    second = agency().post("/accounts/1/token", "").text_at("token")
+    expect with_token("first", first).get("/accounts").status() == 401
+    expect with_token("second", second).get("/accounts").status() == 200
+    expect agency().get("/accounts").status() == 200
   })
 }
 
