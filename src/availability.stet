@@ -1,10 +1,13 @@
 // Works out on which days a crew could count on one person, if it worked every day.
+//
+// Their "later duty" is any that's already recorded for them, by hand or by a booking, apart from
+// the crew's work that's being planned. A plan has to keep days back for it.
 import json { Json }
 import time { DayNumber }
 import ./duty { DayKind, Limits, Tally }
 import ./history { Countable, History, Mark, Span }
 
-part proofs/bookings, proofs/plans
+part proofs/later_duty, proofs/plans
 
 // Why a crew can't count on someone.
 pub type Absence =
@@ -12,15 +15,16 @@ pub type Absence =
   | resting
   | on_other_duty
   | at_limit
-  | booked_later  // Working now would take them past the limit on duty that's already planned.
+  | later_duty  // Working now would take them past the limit on their later duty.
 
-pub Absence is Json
+// Callers know that case by its name from before there were bookings.
+pub Absence is Json { later_duty as "booked_later" }
 
 // `kind` is what the day would be for them. If they're absent, that's `kind_if_absent`.
 pub data PlannedDay { kind: DayKind, absence: Absence? }
 
 // A day on which the crew wants someone. `conflict` is what the record has against that.
-data Opening { if_absent: DayKind, conflict: Absence?, booked_after: Int }
+data Opening { if_absent: DayKind, conflict: Absence?, later_duty_after: Int }
 
 // Someone's count once the days of a plan have followed their past.
 pub spec fn count_after(past: [DayKind], plan: [PlannedDay], limits: Limits) -> Int {
@@ -30,7 +34,7 @@ pub spec fn count_after(past: [DayKind], plan: [PlannedDay], limits: Limits) -> 
 fn Opening.absence(self, duty_days: Int, limits: Limits) -> Absence? {
   if @conflict is not none { return @conflict }
   if duty_days >= limits.max_duty_days { return :at_limit }
-  if duty_days + @booked_after >= limits.max_duty_days { return :booked_later }
+  if duty_days + @later_duty_after >= limits.max_duty_days { return :later_duty }
   none
 }
 
@@ -65,38 +69,39 @@ spec fn is_planned_well(
   count = count_after(past, earlier, limits) + 1
   works = opening.conflict is none
     and count <= limits.max_duty_days
-    and count + opening.booked_after <= limits.max_duty_days
+    and count + opening.later_duty_after <= limits.max_duty_days
   (day.absence is none) == works
     and (day.absence is some(:not_in_crew)) == (opening.conflict is some(:not_in_crew))
     and day.kind == if works { :duty } else { opening.if_absent }
 }
 
-// The booked days from `from` on, until there's room for a full rest. `room` days are free already.
-pub spec fn booked_in(is_booked: [Bool], from: Int, room: Int, rest_days: Int) -> Int {
-  decreases is_booked.size - from
+// The days of later duty from `from` on, until there's room for a full rest. Each such day is
+// flagged, and `room` days are free already.
+pub spec fn later_duty_in(flags: [Bool], from: Int, room: Int, rest_days: Int) -> Int {
+  decreases flags.size - from
   claim result >= 0
 
-  if from < 0 or from >= is_booked.size or room >= rest_days { return 0 }
-  if is_booked[from] { return 1 + booked_in(is_booked, from + 1, 0, rest_days) }
-  booked_in(is_booked, from + 1, room + 1, rest_days)
+  if from < 0 or from >= flags.size or room >= rest_days { return 0 }
+  if flags[from] { return 1 + later_duty_in(flags, from + 1, 0, rest_days) }
+  later_duty_in(flags, from + 1, room + 1, rest_days)
 }
 
-// For each day, counts the booked days that follow it before there's room for a full rest. That's a
-// duty count run backward, in which any day that isn't booked could be a rest.
-fn booked_after_each(is_booked: [Bool], limits: Limits) -> List<Int> {
-  claim result.size == is_booked.size
-  claim every at, count in result { count == booked_in(is_booked, at + 1, 0, limits.rest_days) }
+// For each day, counts the later duty that follows it before there's room for a full rest. That's a
+// duty count run backward, in which any day that isn't flagged could be a rest.
+fn later_duty_after_each(flags: [Bool], limits: Limits) -> List<Int> {
+  claim result.size == flags.size
+  claim every at, count in result { count == later_duty_in(flags, at + 1, 0, limits.rest_days) }
 
-  var counts = List.filled(is_booked.size, 0), so_far = Tally {}
-  for at, booked in reverse is_booked {
+  var counts = List.filled(flags.size, 0), so_far = Tally {}
+  for at, is_duty in reverse flags {
     invariant if so_far.rest_days >= limits.rest_days { so_far.duty_days == 0 }
     invariant every room in 0..limits.rest_days + 1 {
-      booked_in(is_booked, at, room, limits.rest_days)
+      later_duty_in(flags, at, room, limits.rest_days)
         == if room + so_far.rest_days >= limits.rest_days { 0 } else { so_far.duty_days }
     }
 
     counts[at] = so_far.duty_days
-    so_far = so_far.after(if booked { :duty } else { :rest }, limits)
+    so_far = so_far.after(if is_duty { :duty } else { :rest }, limits)
   }
 
   counts
@@ -120,8 +125,8 @@ fn openings_for(known: Countable, crew_id: Int, days: Span, limits: Limits) -> L
   }
 
   claim every at, opening in result {
-    opening.booked_after
-      == booked_from(known.history, crew_id, days, days.first + at + 1, 0, limits)
+    opening.later_duty_after
+      == later_duty_from(known.history, crew_id, days, days.first + at + 1, 0, limits)
   }
 
   size = days.last - days.first + 1
@@ -131,22 +136,23 @@ fn openings_for(known: Countable, crew_id: Int, days: Span, limits: Limits) -> L
     conflict_for(known.history.is_member(crew_id, days.first + at), marks[at])
   })
 
-  // This crew's own duty on these days is what's being planned, so it doesn't count as booked.
-  is_booked = List.filled_by(marks.size, at => {
+  // This crew's own duty on these days is what's being planned, so it isn't later duty.
+  flags = List.filled_by(marks.size, at => {
     marks[at].kind == :duty and (at >= size or conflicts[at] is not none)
   })
 
-  booked_after = booked_after_each(is_booked, limits)
+  later_duty_after = later_duty_after_each(flags, limits)
   prove every at in 0..size {
-    booked_after[at] == booked_from(known.history, crew_id, days, days.first + at + 1, 0, limits)
+    later_duty_after[at]
+      == later_duty_from(known.history, crew_id, days, days.first + at + 1, 0, limits)
   } by {
-    flags_count_alike(known.history, crew_id, days, is_booked, at + 1, 0, limits)
+    flags_count_alike(known.history, crew_id, days, flags, at + 1, 0, limits)
   }
 
   List.filled_by(size, at => {
     is_canceled = marks[at] == :resting_elsewhere and conflicts[at] is some(:resting)
     if_absent = if is_canceled { DayKind.duty } else { marks[at].kind }
-    Opening { if_absent, conflict: conflicts[at], booked_after: booked_after[at] }
+    Opening { if_absent, conflict: conflicts[at], later_duty_after: later_duty_after[at] }
   })
 }
 
@@ -166,13 +172,14 @@ spec fn kind_if_absent(records: History, crew_id: Int, day: Int) -> DayKind {
   }
 }
 
-// Recorded duty that a plan for `days` has to leave room for.
-pub spec fn is_booked_on(records: History, crew_id: Int, days: Span, day: Int) -> Bool {
+// Whether the day has duty, recorded by hand or by a booking, that a plan for `days` has to leave
+// room for.
+pub spec fn is_later_duty(records: History, crew_id: Int, days: Span, day: Int) -> Bool {
   history.worked(records, day) and (day > days.last or not is_free_for(records, crew_id, day))
 }
 
-// Like `booked_in`, but straight from the records, however far ahead they go.
-pub spec fn booked_from(
+// Like `later_duty_in`, but straight from the records, however far ahead they go.
+pub spec fn later_duty_from(
   records: History,
   crew_id: Int,
   days: Span,
@@ -184,11 +191,11 @@ pub spec fn booked_from(
   claim result >= 0
 
   if from > history.end_of_time or room >= limits.rest_days { return 0 }
-  if is_booked_on(records, crew_id, days, from) {
-    return 1 + booked_from(records, crew_id, days, from + 1, 0, limits)
+  if is_later_duty(records, crew_id, days, from) {
+    return 1 + later_duty_from(records, crew_id, days, from + 1, 0, limits)
   }
 
-  booked_from(records, crew_id, days, from + 1, room + 1, limits)
+  later_duty_from(records, crew_id, days, from + 1, room + 1, limits)
 }
 
 // Whether they may work with the crew on `day`, once `planned` has followed their past.
@@ -202,7 +209,7 @@ spec fn may_work(
 ) -> Bool {
   count = duty.duty_count(known.past(days.first) + planned, limits.rest_days) + 1
   is_free_for(known.history, crew_id, day)
-    and count + booked_from(known.history, crew_id, days, day + 1, 0, limits)
+    and count + later_duty_from(known.history, crew_id, days, day + 1, 0, limits)
       <= limits.max_duty_days
 }
 

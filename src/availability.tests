@@ -43,21 +43,23 @@ test "they aren't counted on outside their membership, or on duty of their own" 
 
 test "days are kept back for later duty, unless there's room for a full rest first" {
   stays = [stay(alpine, 0, 4), stay(basin, 5, 99)]
-  expect letters(stays, [of_crew(basin, :assignment, 5, 7)]) == "wwwbbnnnnn"
-  expect letters(stays, [of_crew(basin, :assignment, 6, 8)]) == "wwwwbnnnnn"
+  expect letters(stays, [of_crew(basin, :assignment, 5, 7)]) == "wwwllnnnnn"
+  expect letters(stays, [of_crew(basin, :assignment, 6, 8)]) == "wwwwlnnnnn"
   expect letters(stays, [of_crew(basin, :assignment, 7, 9)]) == "wwwwwnnnnn"
-  expect letters([stay(alpine, 7, 99)], [of_crew(alpine, :assignment, 10, 13)]) == "nnnnnnnwbb"
+  expect letters([stay(alpine, 7, 99)], [of_crew(alpine, :assignment, 10, 13)]) == "nnnnnnnwll"
 }
 
 type SmallDay = Int where -6 <= it <= 16
 type Length = Int where 0 <= it <= 4
-data Booking { first: SmallDay, more_days: Length, is_rest: Bool }
 
-// The harm that `booked_later` is there to stop. It supposes that once the plan is made, they rest
+// An entry's days, and whether they're rest or duty.
+data Drawn { first: SmallDay, more_days: Length, is_rest: Bool }
+
+// The harm that `later_duty` is there to stop. It supposes that once the plan is made, they rest
 // on every day that has no duty.
-test "a plan never pushes duty that's already booked past the limit" (bookings: List<Booking>) {
+test "a plan never pushes later duty past the limit" (drawn: List<Drawn>) {
   limits = Limits { max_duty_days: 5, rest_days: 2 }
-  entries = bookings.first_items(5).map(each => {
+  entries = drawn.first_items(5).map(each => {
     own(basin, if each.is_rest { :rest } else { :travel }, each.first, each.first + each.more_days)
   })
 
@@ -81,15 +83,15 @@ test "a plan never pushes duty that's already booked past the limit" (bookings: 
   }
 }
 
-data Logged { is_alpines: Bool, is_own: Bool, booking: Booking }
+data Logged { is_alpines: Bool, is_own: Bool, drawn: Drawn }
 
 fn Logged.entry(self) -> Entry {
   Entry {
     crew_id: if @is_alpines { alpine } else { basin },
     is_own: @is_own,
     is_by_hand: true,
-    activity: if @booking.is_rest { :rest } else { :travel },
-    days: Span { first: @booking.first, last: @booking.first + @booking.more_days },
+    activity: if @drawn.is_rest { :rest } else { :travel },
+    days: Span { first: @drawn.first, last: @drawn.first + @drawn.more_days },
   }
 }
 
@@ -104,13 +106,13 @@ test "once the crew's duty is recorded, each day that was counted on is within t
   planned =
     with_crew(Countable { history: records, read_from: -6, since: -6 }, alpine, days, limits)
 
-  crew_rests = logged.filter(each => each.is_alpines and not each.is_own and each.booking.is_rest)
-  var booked = copy records
+  crew_rests = logged.filter(each => each.is_alpines and not each.is_own and each.drawn.is_rest)
+  var after = copy records
   for day in days.first..=days.last {
     if crew_rests.any(rest => rest.entry().days.has(day)) { continue }
-    booked.entries.push(of_crew(alpine, :assignment, day, day))
+    after.entries.push(of_crew(alpine, :assignment, day, day))
     if planned[day].absence is none {
-      expect duty.tally(booked.calendar(Span { first: -6, last: day }), limits).duty_days <= 5
+      expect duty.tally(after.calendar(Span { first: -6, last: day }), limits).duty_days <= 5
     }
   }
 }

@@ -727,7 +727,7 @@ test "a retry of a release gets its first reply, until the booking is cancelled"
   })
 }
 
-test "a rest stays if it excuses someone who is fully rested, but is booked up to the limit" {
+test "a rest stays if it excuses someone who is fully rested, but has later duty up to the limit" {
   with_server(() => {
     (crew, dee) = (crew_of(2), add_dispatcher())
     excuse_ann_from_second_booking(crew, dee, 16)

@@ -69,14 +69,14 @@ test "a leader records someone's own days only while they're in the crew" {
   })
 }
 
-test "a leader can't cancel a stranger's booking, but can for someone who has left" {
+test "a leader can't remove a stranger's planned assignment, but can for someone who has left" {
   with_server(() => {
     (alpine, ann, cy) = (add_crew("alpine"), add_firefighter("Ann"), add_firefighter("Cy"))
     membership = alpine.join(ann, day(-30)).int_at("id")
-    booking = alpine.kept_by(agency()).record("assignment", day(5), day(10), cy).int_at("id")
-    refused = alpine.remove_entry(booking)
+    strangers_plan = alpine.kept_by(agency()).record("assignment", day(5), day(10), cy).int_at("id")
+    refused = alpine.remove_entry(strangers_plan)
     expect refused.status() == 409 and refused.text_at("code") == "not_a_member"
-    expect alpine.kept_by(agency()).remove_entry(booking).status() == 204
+    expect alpine.kept_by(agency()).remove_entry(strangers_plan).status() == 204
 
     plan = alpine.record("assignment", day(5), day(10), ann).int_at("id")
     expect alpine.end_membership(membership, day(2)).status() == 204

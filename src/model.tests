@@ -203,12 +203,12 @@ fn Season.excuses(self, person: Int, crew: Int, from: Int, to: Int) -> List<Text
   recorded = @letters(person, from, last_day)
   if_sent = @with_crew_sent(crew, from, to).letters(person, from, to)
   for day in from..=to {
-    var booked = 0, room = 0
+    var later_duty = 0, room = 0
     for later in day + 1..=last_day {
       letter = recorded[later - from]
       is_ours = letter == 'c' and later <= to and @crew_of(person, later) == crew
       if letter is 'o' | 'c' and not is_ours {
-        booked += 1
+        later_duty += 1
         room = 0
       } else {
         room += 1
@@ -222,7 +222,7 @@ fn Season.excuses(self, person: Int, crew: Int, from: Int, to: Int) -> List<Text
       'r' => "resting"
       'o' => "on_other_duty"
       _ if @count(lived) + 1 > @max_duty_days => "at_limit"
-      _ if @count(lived) + 1 + booked > @max_duty_days => "booked_later"
+      _ if @count(lived) + 1 + later_duty > @max_duty_days => "booked_later"
       else => none
     }
 

@@ -1,5 +1,5 @@
-// Works out which rests a trip's people would need before the duty that's already booked for them.
-// A plan only leaves room for those, so an offer has to say where they are.
+// Works out which rests a trip's people would need before their later duty. A plan only leaves
+// room for those, so an offer has to say where they are.
 import json { Json }
 import time { Date }
 import ./availability { PlannedDay }
@@ -13,13 +13,13 @@ part proofs/rests
 // What a day would be for someone who goes on the trip.
 table Supposed | kind: DayKind {
   on_trip      | :duty
-  booked       | :duty
+  later_duty   | :duty
   rest         | :rest
   unrecorded   | :unrecorded
 }
 
-// A calendar's days are numbered from the one on which the trip begins. This has a booked day
-// that's past the limit, and the last trip day in its count.
+// A calendar's days are numbered from the one on which the trip begins. This has a day of later
+// duty that's past the limit, and the last trip day in its count.
 data Overrun { at: Int, last_worked: Int }
 
 // A full rest that begins on `first`, without which they'd be past the limit on `over`.
@@ -47,10 +47,10 @@ spec fn counts_the_trip(past: [DayKind], days: [Supposed], at: Int, limits: Limi
       and counts_the_trip(past, days, at - 1, limits))
 }
 
-// Whether the trip takes them past the limit on this day's booked duty.
+// Whether the trip takes them past the limit on this day's later duty.
 spec fn is_over(past: [DayKind], days: [Supposed], at: Int, limits: Limits) -> Bool {
   0 <= at < days.size
-    and days[at] == :booked
+    and days[at] == :later_duty
     and count_on(past, days, at, limits) > limits.max_duty_days
     and counts_the_trip(past, days, at, limits)
 }
@@ -102,7 +102,7 @@ spec fn are_the_rests(past: [DayKind], days: [Supposed], rests: [Rest], limits: 
     }
 }
 
-// The harm to rule out, without asking which days are in a count. With the rests taken, booked duty
+// The harm to rule out, without asking which days are in a count. With the rests taken, later duty
 // is within the limit, or no further past it than if they hadn't worked the trip.
 pub proof fn the_trip_takes_nobody_past_the_limit(
   past: [DayKind],
@@ -111,7 +111,9 @@ pub proof fn the_trip_takes_nobody_past_the_limit(
   at: Int,
   limits: Limits,
 ) {
-  require are_the_rests(past, days, rests, limits) and 0 <= at < days.size and days[at] == :booked
+  require are_the_rests(past, days, rests, limits)
+    and 0 <= at < days.size
+    and days[at] == :later_duty
   claim count_on(past, with_rests(days, rests, limits), at, limits)
     <= max(limits.max_duty_days, count_on(past, without_trip(days), at, limits))
 
@@ -158,7 +160,9 @@ fn first_overrun(
     so_far = so_far.after(day.kind, limits)
     if day == :on_trip { last_worked = at }
     if so_far.rest_days >= limits.rest_days { last_worked = none }
-    if day == :booked and so_far.duty_days > limits.max_duty_days and last_worked is some(last) {
+    if day == :later_duty
+        and so_far.duty_days > limits.max_duty_days
+        and last_worked is some(last) {
       return Overrun { at, last_worked: last }
     }
   }
@@ -211,7 +215,7 @@ fn rests_in(
 // the crew, so that its duty is what's being planned, and would cancel another crew's rest.
 table supposed_from(is_wanted: Bool, mark: Mark) -> Supposed {
   true | :with_crew or :with_booking or :resting_elsewhere => :unrecorded
-  _    | :with_crew or :with_booking or :on_own_duty => :booked
+  _    | :with_crew or :with_booking or :on_own_duty => :later_duty
   _    | :resting or :resting_elsewhere or :excused or :excused_by_booking => :rest
   _    | :blank                                      => :unrecorded
 }
@@ -225,7 +229,7 @@ spec fn supposed_on(
 ) -> Supposed {
   records = known.history
   if trip.has(day) and availability.can_work(known, crew_id, trip, day, limits) { return :on_trip }
-  if availability.is_booked_on(records, crew_id, trip, day) { return :booked }
+  if availability.is_later_duty(records, crew_id, trip, day) { return :later_duty }
   is_canceled = trip.has(day)
     and history.was_member(records, crew_id, day)
     and history.rested_elsewhere(records, day)

@@ -39,12 +39,12 @@ test "an offer lists the rest before the crew's next assignment, until all of it
   })
 }
 
-test "no rest is listed if the trip and the booked duty fit within the limit together" {
+test "no rest is listed if the trip and the later duty fit within the limit together" {
   with_server(() => {
     crew = crew_of(2)
-    booked = crew.record("assignment", day(20), day(28)).int_at("id")
+    later = crew.record("assignment", day(20), day(28)).int_at("id")
     expect rests_offered(2, 4) == "[]"
-    _ = crew.end_entry(booked, day(29))
+    _ = crew.end_entry(later, day(29))
     expect rests_offered(2, 4) == listing([(ann, 6, 29), (bo, 6, 29)])
   })
 }
@@ -80,16 +80,16 @@ test "another crew's rest is neither rest nor duty on a trip day, and still a re
   with_server(() => {
     (crew, basin) = (crew_of(2), add_crew("basin").kept_by(agency()))
     _ = basin.record("rest", day(3), day(4), ann)
-    booked = crew.record("assignment", day(11), day(20), ann).int_at("id")
+    later = crew.record("assignment", day(11), day(20), ann).int_at("id")
     expect rests_offered(2, 5) == "[]"
-    _ = crew.end_entry(booked, day(21))
+    _ = crew.end_entry(later, day(21))
     expect rests_offered(2, 5) == listing([(ann, 7, 21)])
     _ = basin.record("rest", day(9), day(10), ann)
     expect rests_offered(2, 5) == "[]"
   })
 }
 
-test "a booking decades ahead needs a rest too, since days with no record aren't one" {
+test "duty decades ahead needs a rest too, since days with no record aren't one" {
   with_server(() => {
     _ = crew_of(2).record("travel", "2099-12-31", "2099-12-31", bo)
     expect rests_offered(2, 13) == listing([(bo, 15, 26_603)])
@@ -98,7 +98,7 @@ test "a booking decades ahead needs a rest too, since days with no record aren't
 
 // This judges an offer by the counts from the records, once its leader has acted on it. Ann is the
 // whole crew, so she works every day of a trip that's offered.
-test "a trip and its listed rests never take booked duty past the limit, and each rest is needed" {
+test "a trip and its listed rests never take later duty past the limit, and each rest is needed" {
   (limit, rest_days) = each((5, 2), (4, 1), (7, 3))
   var rng = random.new(u64(limit))
   with_server(() => {
@@ -106,7 +106,7 @@ test "a trip and its listed rests never take booked duty past the limit, and eac
     fixtures.set_limits(limit, rest_days)
     var offers_seen = 0, rests_seen = 0
     for _ in 0..40 {
-      var ids = List<Int>(), booked = List<Int>()
+      var ids = List<Int>(), later_duty = List<Int>()
       for _ in 0..4 {
         (first, is_rest) = (rng.below(28) - 6, rng.below(4) == 0)
         last = first + rng.below(limit)
@@ -114,7 +114,7 @@ test "a trip and its listed rests never take booked duty past the limit, and eac
         activity = if is_rest { "rest" } else { "travel" }
         ids.push(crew.record(activity, day(first), day(last), who).int_at("id"))
         if not is_rest {
-          booked.extend(List.filled_by(last - first + 1, at => first + at))
+          later_duty.extend(List.filled_by(last - first + 1, at => first + at))
         }
       }
 
@@ -122,7 +122,7 @@ test "a trip and its listed rests never take booked duty past the limit, and eac
       offer = fixtures.propose(2, last)
       if offer.int_at("offered.size") == 1 {
         offers_seen += 1
-        without_trip = booked.map(on => duty_days(ann, day(on)))
+        without_trip = later_duty.map(on => duty_days(ann, day(on)))
         ids.push(crew.record("assignment", day(1), day(last + 1)).int_at("id"))
         for at in 0..offer.int_at("offered.0.rests_needed.size") {
           rests_seen += 1
@@ -133,8 +133,8 @@ test "a trip and its listed rests never take booked duty past the limit, and eac
           ids.push(crew.record("rest", first_day, last_day, ann).int_at("id"))
         }
 
-        // Booked duty may be past the limit by itself.
-        for at, on in booked {
+        // Later duty may be past the limit by itself.
+        for at, on in later_duty {
           expect duty_days(ann, day(on)) <= max(limit, without_trip[at])
         }
       }

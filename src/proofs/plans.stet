@@ -40,17 +40,17 @@ pub proof fn nobody_works_past_the_limit(
 }
 
 // A day that a plan takes for rest is still a rest once `added` is recorded for the whole crew.
-// That can be any entry, on days that the crew hadn't planned to rest. If it's recorded by hand,
-// they can't be days of a booking's rest either.
-pub proof fn a_planned_rest_outlasts_the_booking(
+// That can be any entry, by hand or a booking's, on days that the crew hadn't planned to rest. If
+// it's by hand, they can't be days of a booking's rest either.
+pub proof fn a_planned_rest_outlasts_the_crews_duty(
   known: Countable,
   added: history.Entry,
-  booked: History,
+  after: History,
   days: Span,
   day: Int,
   limits: Limits,
 ) {
-  require booked.stays == known.history.stays and booked.entries == known.history.entries + [added]
+  require after.stays == known.history.stays and after.entries == known.history.entries + [added]
   require days.has(day) and not added.is_own
   require not any entry in known.history.entries {
     entry.crew_id == added.crew_id
@@ -60,14 +60,14 @@ pub proof fn a_planned_rest_outlasts_the_booking(
   }
 
   // The database refuses two crews for one person on one day.
-  require every one in booked.stays {
-    every other in booked.stays {
+  require every one in after.stays {
+    every other in after.stays {
       if one.days.has(day) and other.days.has(day) { one.crew_id == other.crew_id }
     }
   }
 
   claim if days_planned(known, added.crew_id, days, day + 1, limits).last() is some(:rest) {
-    history.rested(booked, day)
+    history.rested(after, day)
   }
 }
 
@@ -98,13 +98,13 @@ pub proof fn a_free_person_gets_all_their_days(
     ) == brought + end - days.first
   }
 
-  nothing_is_booked(known.history, crew_id, days, end, 0, limits)
+  there_is_no_later_duty(known.history, crew_id, days, end, 0, limits)
   if end - 1 > days.first {
     a_free_person_gets_all_their_days(known, crew_id, days, end - 1, limits)
   }
 }
 
-proof fn nothing_is_booked(
+proof fn there_is_no_later_duty(
   records: History,
   crew_id: Int,
   days: Span,
@@ -113,13 +113,13 @@ proof fn nothing_is_booked(
   limits: Limits,
 ) {
   require every day in from..history.end_of_time + 1 {
-    not is_booked_on(records, crew_id, days, day)
+    not is_later_duty(records, crew_id, days, day)
   }
 
   decreases history.end_of_time + 1 - from
-  claim booked_from(records, crew_id, days, from, room, limits) == 0
+  claim later_duty_from(records, crew_id, days, from, room, limits) == 0
 
   if from <= history.end_of_time {
-    nothing_is_booked(records, crew_id, days, from + 1, room + 1, limits)
+    there_is_no_later_duty(records, crew_id, days, from + 1, room + 1, limits)
   }
 }

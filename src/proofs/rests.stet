@@ -6,10 +6,14 @@ pub spec fn is_tally_of(days: [DayKind], tally: Tally, limits: Limits) -> Bool {
     and min(tally.rest_days, limits.rest_days) == min(duty.rest_run(days), limits.rest_days)
 }
 
-// The count on day `at`, and the booked days that follow before there's room for a full rest.
+// The count on day `at`, and the later duty that follows before there's room for a full rest.
 spec fn load_on(past: [DayKind], days: [Supposed], at: Int, room: Int, limits: Limits) -> Int {
-  count_on(past, days, at, limits)
-    + availability.booked_in(days.map(day => day == :booked), at + 1, room, limits.rest_days)
+  count_on(past, days, at, limits) + availability.later_duty_in(
+    days.map(day => day == :later_duty),
+    at + 1,
+    room,
+    limits.rest_days,
+  )
 }
 
 spec fn keeps_days_back(past: [DayKind], days: [Supposed], limits: Limits) -> Bool {
@@ -31,11 +35,11 @@ proof fn room_comes_before_an_overrun(
   require every free in at + 1 - room..at + 1 { days[free].kind != :duty }
   require load_on(past, days, at, room, limits) <= limits.max_duty_days
   require every later in at + 1..over { days[later] != :on_trip }
-  require days[over] == :booked and count_on(past, days, over, limits) > limits.max_duty_days
+  require days[over] == :later_duty and count_on(past, days, over, limits) > limits.max_duty_days
   decreases over - at
   claim any first in at + 1 - room..over - limits.rest_days + 1 { is_room(days, first, limits) }
 
-  if days[at + 1] == :booked {
+  if days[at + 1] == :later_duty {
     room_comes_before_an_overrun(past, days, at + 1, 0, over, limits)
   } else if room + 1 < limits.rest_days {
     room_comes_before_an_overrun(past, days, at + 1, room + 1, over, limits)
@@ -78,7 +82,7 @@ proof fn a_plan_keeps_days_back(known: Countable, crew_id: Int, trip: Span, limi
       known.history,
       crew_id,
       trip,
-      days.map(each => each == :booked),
+      days.map(each => each == :later_duty),
       at + 1,
       0,
       limits,
@@ -167,7 +171,7 @@ proof fn only_the_rests_change(days: [Supposed], rests: [Rest], at: Int, limits:
   }
 }
 
-// A listed rest is never on a day of booked duty, or on one that they could work on the trip.
+// A listed rest is never on a day of later duty, or on one that they could work on the trip.
 pub proof fn rests_fall_on_free_days(
   person: Person,
   crew_id: Int,
@@ -177,7 +181,8 @@ pub proof fn rests_fall_on_free_days(
   limits: Limits,
 ) {
   require lists_rests_of(person, crew_id, trip, listed, limits) and has_day(listed, day)
-  claim day > trip.first and not availability.is_booked_on(person.known.history, crew_id, trip, day)
+  claim day > trip.first
+    and not availability.is_later_duty(person.known.history, crew_id, trip, day)
   claim not (trip.has(day) and availability.can_work(person.known, crew_id, trip, day, limits))
 
   spec (past, days) =
@@ -193,7 +198,7 @@ pub proof fn rests_fall_on_free_days(
 spec fn is_eased(days: [Supposed], was: [DayKind], now: [DayKind]) -> Bool {
   was.size == now.size and now.size <= days.size and every at, kind in now {
     (if kind == :duty {
-      days[at] == :on_trip or (days[at] == :booked and was[at] == :duty)
+      days[at] == :on_trip or (days[at] == :later_duty and was[at] == :duty)
     }) and if days[at] == :rest or was[at] == :rest { kind == :rest }
   }
 }
@@ -234,7 +239,7 @@ pub spec fn keeps_to_the_offer(
   limits: Limits,
 ) -> Bool {
   (if history.worked(after, day) {
-    availability.is_booked_on(known.history, crew_id, trip, day)
+    availability.is_later_duty(known.history, crew_id, trip, day)
       or (trip.has(day) and availability.can_work(known, crew_id, trip, day, limits))
   })
     and if history.rested(known.history, day) or has_day(listed, day) { history.rested(after, day) }

@@ -1,19 +1,22 @@
-// Shows that `booked_from` keeps back enough days for later duty, and no more.
+// Shows that `later_duty_from` keeps back enough days for later duty, and no more.
 part of availability
 
-// The days from `from` until `end`, for someone who works their booked duty and otherwise rests.
-spec fn booked_or_resting(
+// The days from `from` until `end`, for someone who works their later duty and otherwise rests.
+spec fn later_duty_or_rest(
   records: History,
   crew_id: Int,
   days: Span,
   from: Int,
   end: Int,
 ) -> [DayKind] {
-  range_list(from, end)
-    .map(day => if is_booked_on(records, crew_id, days, day) { DayKind.duty } else { DayKind.rest })
+  range_list(from, end).map(day => if is_later_duty(records, crew_id, days, day) {
+    DayKind.duty
+  } else {
+    DayKind.rest
+  })
 }
 
-// If the days in `lived` leave room for what's kept back, booked duty doesn't take them past the
+// If the days in `lived` leave room for what's kept back, later duty doesn't take them past the
 // limit before their next full rest. After that rest, those days no longer count.
 pub proof fn enough_is_kept_back(
   records: History,
@@ -26,26 +29,26 @@ pub proof fn enough_is_kept_back(
 ) {
   require from <= end <= history.end_of_time + 1
   require duty.duty_count(lived, limits.rest_days)
-      + booked_from(records, crew_id, days, from, duty.rest_run(lived), limits)
+      + later_duty_from(records, crew_id, days, from, duty.rest_run(lived), limits)
     <= limits.max_duty_days
   require every day in from..end {
-    duty.rest_run(lived + booked_or_resting(records, crew_id, days, from, day)) < limits.rest_days
+    duty.rest_run(lived + later_duty_or_rest(records, crew_id, days, from, day)) < limits.rest_days
   }
 
   decreases end - from
   claim duty.duty_count(
-    lived + booked_or_resting(records, crew_id, days, from, end),
+    lived + later_duty_or_rest(records, crew_id, days, from, end),
     limits.rest_days,
   ) <= limits.max_duty_days
 
   if from < end {
-    next = lived + booked_or_resting(records, crew_id, days, from, from + 1)
+    next = lived + later_duty_or_rest(records, crew_id, days, from, from + 1)
     one_day_on(records, crew_id, days, lived, from, limits)
     enough_is_kept_back(records, crew_id, days, next, from + 1, end, limits)
   }
 }
 
-// If booked duty would never take them past the limit, the days in `lived` do leave that room. So
+// If later duty would never take them past the limit, the days in `lived` do leave that room. So
 // nobody is held back from a day that would do no harm.
 pub proof fn no_more_is_kept_back(
   records: History,
@@ -57,17 +60,17 @@ pub proof fn no_more_is_kept_back(
 ) {
   require from <= history.end_of_time + 1
   require every end in from..history.end_of_time + 2 {
-    duty.duty_count(lived + booked_or_resting(records, crew_id, days, from, end), limits.rest_days)
+    duty.duty_count(lived + later_duty_or_rest(records, crew_id, days, from, end), limits.rest_days)
       <= limits.max_duty_days
   }
 
   decreases history.end_of_time + 1 - from
   claim duty.duty_count(lived, limits.rest_days)
-      + booked_from(records, crew_id, days, from, duty.rest_run(lived), limits)
+      + later_duty_from(records, crew_id, days, from, duty.rest_run(lived), limits)
     <= limits.max_duty_days
 
   if from <= history.end_of_time {
-    next = lived + booked_or_resting(records, crew_id, days, from, from + 1)
+    next = lived + later_duty_or_rest(records, crew_id, days, from, from + 1)
     no_more_is_kept_back(records, crew_id, days, next, from + 1, limits)
   }
 }
@@ -83,17 +86,17 @@ proof fn one_day_on(
 ) {
   require from <= history.end_of_time
 
-  spec next = lived + booked_or_resting(records, crew_id, days, from, from + 1)
+  spec next = lived + later_duty_or_rest(records, crew_id, days, from, from + 1)
   claim every end in from + 1..history.end_of_time + 2 {
-    lived + booked_or_resting(records, crew_id, days, from, end)
-      == next + booked_or_resting(records, crew_id, days, from + 1, end)
+    lived + later_duty_or_rest(records, crew_id, days, from, end)
+      == next + later_duty_or_rest(records, crew_id, days, from + 1, end)
   }
 
   claim if duty.rest_run(lived) < limits.rest_days and duty.rest_run(next) < limits.rest_days {
     duty.duty_count(next, limits.rest_days)
-        + booked_from(records, crew_id, days, from + 1, duty.rest_run(next), limits)
+        + later_duty_from(records, crew_id, days, from + 1, duty.rest_run(next), limits)
       == duty.duty_count(lived, limits.rest_days)
-        + booked_from(records, crew_id, days, from, duty.rest_run(lived), limits)
+        + later_duty_from(records, crew_id, days, from, duty.rest_run(lived), limits)
   }
 }
 
@@ -108,11 +111,14 @@ pub proof fn flags_count_alike(
   limits: Limits,
 ) {
   require at >= 0 and days.first + flags.size <= history.end_of_time + 1
-  require every n, flag in flags { flag == is_booked_on(records, crew_id, days, days.first + n) }
+  require every n, flag in flags {
+    flag == is_later_duty(records, crew_id, days, days.first + n)
+  }
+
   require every entry in records.entries { entry.days.last < days.first + flags.size }
   decreases history.end_of_time + 1 - days.first - at
-  claim booked_in(flags, at, room, limits.rest_days)
-    == booked_from(records, crew_id, days, days.first + at, room, limits)
+  claim later_duty_in(flags, at, room, limits.rest_days)
+    == later_duty_from(records, crew_id, days, days.first + at, room, limits)
 
   if days.first + at <= history.end_of_time {
     flags_count_alike(records, crew_id, days, flags, at + 1, 0, limits)
