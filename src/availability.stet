@@ -108,10 +108,11 @@ fn later_duty_after_each(flags: [Bool], limits: Limits) -> List<Int> {
 }
 
 table conflict_for(is_member: Bool, mark: Mark) -> Absence? {
-  false | _                                     => :not_in_crew
-  true  | :resting or :resting_elsewhere or :excused or :excused_by_booking => :resting
-  true  | :on_own_duty                          => :on_other_duty
-  true  | :blank or :with_crew or :with_booking => none
+  false | _                                       => :not_in_crew
+  true  | :resting or :resting_elsewhere          => :resting
+  true  | :excused_by_hand or :excused_by_booking => :resting
+  true  | :on_own_duty                            => :on_other_duty
+  true  | :blank or :with_crew_by_hand or :with_crew_by_booking => none
 }
 
 fn openings_for(known: Countable, crew_id: Int, days: Span, limits: Limits) -> List<Opening> {

@@ -61,8 +61,8 @@ fn Details.row(self, booking_id: Int, firefighter_id: Int?, entry: Entry) -> Boo
 
 // A repeat gets this reply until the booking is cancelled. Its names are of crews and firefighters,
 // which are never deleted.
-data Booked is Json { id: Id<Bookings>, offer: format.Flat<Offer> }
-Booked is row_ids.Searchable { skip offer }
+data Confirmation is Json { id: Id<Bookings>, offer: format.Flat<Offer> }
+Confirmation is row_ids.Searchable { skip offer }
 
 fn refused(reason: Refusal) -> error.Error {
   match reason {
@@ -85,7 +85,7 @@ fn NewBooking.details(self) -> Details {
   Details { crew_id, incident, first_day, last_day, travel }
 }
 
-fn add_booking(dispatcher: Dispatcher, edit tx: Tx, sent: NewBooking) -> Created<Booked> {
+fn add_booking(dispatcher: Dispatcher, edit tx: Tx, sent: NewBooking) -> Created<Confirmation> {
   new = sent.details()
   proposal = Proposal { first_day: new.first_day, last_day: new.last_day, travel: new.travel }
   proposal.check(all_crews: [])  // Those are only for `travel_by_crew`.
@@ -113,7 +113,7 @@ fn add_booking(dispatcher: Dispatcher, edit tx: Tx, sent: NewBooking) -> Created
   }
 
   worked_days.add_booked_entries(dispatcher, edit tx, id, offer.leaves_on, entries)
-  Created(Booked { id: Id<Bookings>(id), offer: format.Flat(offer) })
+  Created(Confirmation { id: Id<Bookings>(id), offer: format.Flat(offer) })
 }
 
 // Without `on conflict`, dispatchers who book one crew at once could deadlock on its constraint.
@@ -151,7 +151,7 @@ data Report is Json {
   warnings: format.Flat<Warnings>,
 }
 
-// A repeat is treated as for Booked.
+// A repeat is treated as for Confirmation.
 Report is row_ids.Searchable {
   skip details
   skip warnings

@@ -134,25 +134,26 @@ pub proof fn bookings_hide_no_duty(by_hand: History, whole: History, day: Int) {
 
 // ## The calendar
 
-// What an entry makes of a day. Where entries share a day, the stronger mark wins, which
-// is the later one here.
-pub table Mark       | kind: DayKind {
-  blank              | :unrecorded
-  resting_elsewhere  | :rest
-  resting            | :rest
-  with_booking       | :duty
-  excused_by_booking | :rest
-  with_crew          | :duty
-  excused            | :rest
-  on_own_duty        | :duty
+// What an entry makes of a day. The whole crew's duty and someone's own rest from it each have two
+// marks, by how they were recorded. Where entries share a day, the stronger mark wins, which is the
+// later one here.
+pub table Mark         | kind: DayKind {
+  blank                | :unrecorded
+  resting_elsewhere    | :rest
+  resting              | :rest
+  with_crew_by_booking | :duty
+  excused_by_booking   | :rest
+  with_crew_by_hand    | :duty
+  excused_by_hand      | :rest
+  on_own_duty          | :duty
 }
 
 table mark_for(activity: Activity, is_own: Bool, is_member: Bool, is_by_hand: Bool) -> Mark {
   _                      | false | false | _     => :blank
-  :travel or :assignment | false | true  | true  => :with_crew
-  :travel or :assignment | false | true  | false => :with_booking
+  :travel or :assignment | false | true  | true  => :with_crew_by_hand
+  :travel or :assignment | false | true  | false => :with_crew_by_booking
   :travel or :assignment | true  | _     | _     => :on_own_duty
-  :rest                  | true  | true  | true  => :excused
+  :rest                  | true  | true  | true  => :excused_by_hand
   :rest                  | true  | true  | false => :excused_by_booking
   :rest                  | true  | false | _     => :resting_elsewhere
   :rest                  | false | true  | _     => :resting

@@ -49,7 +49,7 @@ data Logged {
 }
 
 // Its days run from leaving to getting home.
-data Booked { id: Int, crew: Int, from: Int, to: Int, out: Int, home: Int }
+data Booking { id: Int, crew: Int, from: Int, to: Int, out: Int, home: Int }
 
 data Season {
   max_duty_days: Int,
@@ -58,7 +58,7 @@ data Season {
   held: List<Held> = [],
   joined: List<Joined> = [],
   logged: List<Logged> = [],
-  booked: List<Booked> = [],
+  bookings: List<Booking> = [],
 }
 
 fn random_season(edit rng: random.Rng, max_duty_days: Int, rest_days: Int) -> Season {
@@ -577,12 +577,12 @@ fn Season.is_with_crew(self, person: Int, crew: Int, day: Int) -> Bool {
   @crew_of(person, day) == crew and @letter(person, day) == 'c'
 }
 
-fn Season.over_limit(self, booked: Booked) -> List<OverLimit> {
+fn Season.over_limit(self, booking: Booking) -> List<OverLimit> {
   var found = List<OverLimit>()
-  for day in max(booked.from, @today)..=booked.to {
+  for day in max(booking.from, @today)..=booking.to {
     for person in 1..=people_count {
       if found.any(earlier => earlier.firefighter_id == person) { continue }
-      if @is_with_crew(person, booked.crew, day)
+      if @is_with_crew(person, booking.crew, day)
           and @count(@letters(person, first_day, day)) > @max_duty_days {
         found.push(OverLimit { firefighter_id: person, name: "{person}", over_limit_on: date(day) })
       }
@@ -592,9 +592,9 @@ fn Season.over_limit(self, booked: Booked) -> List<OverLimit> {
   found
 }
 
-fn Season.committed_on(self, booked: Booked) -> Date? {
-  others = @logged.filter(each => each.crew == booked.crew and each.booking != booked.id)
-  for day in max(booked.from, @today)..=booked.to {
+fn Season.committed_on(self, booking: Booking) -> Date? {
+  others = @logged.filter(each => each.crew == booking.crew and each.booking != booking.id)
+  for day in max(booking.from, @today)..=booking.to {
     if others.any(
       each => each.person is none and not each.is_rest and each.first <= day <= each.last
     ) {
@@ -605,8 +605,8 @@ fn Season.committed_on(self, booked: Booked) -> Date? {
   none
 }
 
-fn Season.recorded_trip(self, booked: Booked) -> Trip {
-  Booked { crew, from, to, out, home, .. } = booked
+fn Season.recorded_trip(self, booking: Booking) -> Trip {
+  Booking { crew, from, to, out, home, .. } = booking
   excuses = List.filled_by(people_count, at => {
     List.filled_by<Text?>(to - from + 1, n => {
       if @is_with_crew(at + 1, crew, from + n) { none } else { "not with the crew" }
@@ -677,7 +677,7 @@ fn Season.try_booking(
 
   before = copy self
   @logged.extend(added)
-  @booked.push(Booked { id, crew, from: trip.from, to: trip.to, out, home })
+  @bookings.push(Booking { id, crew, from: trip.from, to: trip.to, out, home })
   before.expect_no_harm(self)
   shown = dispatcher.get("/bookings/{id}")
   expect shown.json_at("over_limit") == "[]" and shown.json_at("shortages") == "[]"
@@ -686,17 +686,17 @@ fn Season.try_booking(
 }
 
 fn Season.try_cancelling(edit self, dispatcher: TestClient, edit rng: random.Rng) {
-  booked = rng.choice(copy @booked) else return
+  booking = rng.choice(copy @bookings) else return
   is_agency = rng.below(4) == 0
-  reply = (if is_agency { agency() } else { dispatcher }).delete("/bookings/{booked.id}")
-  if booked.from <= @today and not is_agency {
+  reply = (if is_agency { agency() } else { dispatcher }).delete("/bookings/{booking.id}")
+  if booking.from <= @today and not is_agency {
     expect reply.status() == 409 and reply.text_at("code") == "already_worked"
     return
   }
 
   expect reply.status() == 204
-  @booked.retain(each => each.id != booked.id)
-  @logged.retain(each => each.booking != booked.id)
+  @bookings.retain(each => each.id != booking.id)
+  @logged.retain(each => each.booking != booking.id)
 }
 
 // Returns how many of the bookings have someone past the limit, and how many have shortages.
@@ -706,14 +706,14 @@ fn Season.compare_bookings(self) -> (Int, Int) {
   }
 
   reply = agency().get("/bookings")
-  expect reply.int_at("items.size") == @booked.size
+  expect reply.int_at("items.size") == @bookings.size
   var overruns = 0, short = 0
-  for at, booked in @booked {
-    (over_limit, shortages) = (@over_limit(booked), @shortages(@recorded_trip(booked), @today))
-    expect reply.int_at("items.{at}.id") == booked.id
+  for at, booking in @bookings {
+    (over_limit, shortages) = (@over_limit(booking), @shortages(@recorded_trip(booking), @today))
+    expect reply.int_at("items.{at}.id") == booking.id
     expect reply.json_at("items.{at}.over_limit") == json.encode(over_limit)
     expect reply.json_at("items.{at}.shortages") == json.encode(shortages)
-    expect reply.json_at("items.{at}.committed_on") == json.encode(@committed_on(booked))
+    expect reply.json_at("items.{at}.committed_on") == json.encode(@committed_on(booking))
     if not over_limit.is_empty() { overruns += 1 }
     if not shortages.is_empty() { short += 1 }
   }
@@ -736,19 +736,19 @@ fn Season.is_harmed(self, after: Season, person: Int) -> Bool {
 }
 
 // The records once the booking has these new days. Each day of its entries is an entry here.
-fn Season.released(self, booked: Booked) -> Season {
+fn Season.released(self, booking: Booking) -> Season {
   var shorter = copy self
-  shorter.logged.retain(each => each.booking != booked.id)
-  for each in @logged.filter(each => each.booking == booked.id) {
+  shorter.logged.retain(each => each.booking != booking.id)
+  for each in @logged.filter(each => each.booking == booking.id) {
     for day in each.first..=each.last {
-      if each.is_rest or day <= booked.to {
+      if each.is_rest or day <= booking.to {
         shorter.logged.push(Logged { ..each, first: day, last: day })
       }
     }
   }
 
   var after = copy shorter
-  later = shorter.logged.filter(each => each.booking == booked.id and each.first > booked.to)
+  later = shorter.logged.filter(each => each.booking == booking.id and each.first > booking.to)
   for rest in later.sorted_by(each => -each.first) {
     var without = copy after
     without.logged.retain(each => each != rest)
@@ -770,13 +770,13 @@ fn rest_days_in(entries: [Logged]) -> List<(Int, Int)> {
 
 // Returns the refusal's code, or else what became of its rests after the crew is home.
 fn Season.try_release(edit self, at: Int, dispatcher: TestClient, edit rng: random.Rng) -> Text {
-  was = @booked[at]
+  was = @bookings[at]
   (first, present) = (was.from + was.out, was.to - was.home)
   (last, is_agency) = (present + 1 - rng.below(6), rng.below(4) == 0)
   reply = fixtures.release(if is_agency { agency() } else { dispatcher }, was.id, last)
 
-  booked = Booked { ..was, to: last + was.home }
-  after = if first <= last < present { @released(booked) } else { copy self }
+  booking = Booking { ..was, to: last + was.home }
+  after = if first <= last < present { @released(booking) } else { copy self }
   refusal: (Int, Text)? = match last {
     _ if last < first => (400, "days_out_of_order")
     _ if last > present => (409, "not_earlier")
@@ -793,12 +793,12 @@ fn Season.try_release(edit self, at: Int, dispatcher: TestClient, edit rng: rand
 
   expect reply.status() == 200 and reply.body == dispatcher.get("/bookings/{was.id}").body
   expect reply.text_at("last_day") == fixtures.day(last)
-    and reply.text_at("home_on") == fixtures.day(booked.to)
+    and reply.text_at("home_on") == fixtures.day(booking.to)
   expect log.filter(each => each.booking != was.id)
     == @logged.filter(each => each.crew == was.crew and each.booking != was.id)
 
   own = log.filter(each => each.booking == was.id)
-  legs: List<(Int, Int)> = [(was.from, first - 1), (first, last), (last + 1, booked.to)]
+  legs: List<(Int, Int)> = [(was.from, first - 1), (first, last), (last + 1, booking.to)]
   expect own.filter(each => not each.is_rest).map(each => (each.first, each.last))
     == legs.filter(leg => leg.0 <= leg.1)
   rests = rest_days_in(own)
@@ -807,11 +807,11 @@ fn Season.try_release(edit self, at: Int, dispatcher: TestClient, edit rng: rand
   before = copy self
   @logged.retain(each => each.crew != was.crew)
   @logged.extend(log)
-  @booked[at] = booked
+  @bookings[at] = booking
   for person in 1..=people_count { expect not before.is_harmed(self, person) }
 
   if last == present { return "unchanged" }
-  if rests.any(rest => rest.1 > booked.to) { return "some stay" }
+  if rests.any(rest => rest.1 > booking.to) { return "some stay" }
   if rests == rest_days_in(before.logged.filter(each => each.booking == was.id)) {
     "there were none"
   } else {
@@ -1079,7 +1079,7 @@ test "releases agree with the model and harm nobody, as the days go by" {
       // By then some of the new trips are over, some are under way, and some haven't left.
       scenarios.wait(24h * 16)
       season.today += 16
-      for at in 0..season.booked.size {
+      for at in 0..season.bookings.size {
         for _ in 0..2 { outcomes.add(season.try_release(at, dispatcher, edit rng)) }
       }
 
@@ -1129,9 +1129,9 @@ test "answers agree with the model when days are recorded by hand on top of book
       scenarios.wait(24h * 8)
       season.today += 8
       for kind in Edit.all { _ = season.try_edit(crews, kind, edit rng) }
-      for at in 0..season.booked.size { _ = season.try_release(at, dispatcher, edit rng) }
+      for at in 0..season.bookings.size { _ = season.try_release(at, dispatcher, edit rng) }
       _ = season.compare_bookings()
-      committed += season.booked.count(booked => season.committed_on(booked) is not none)
+      committed += season.bookings.count(booking => season.committed_on(booking) is not none)
     }
 
     expect days_kept > 0 and committed > 0

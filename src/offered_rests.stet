@@ -214,10 +214,11 @@ fn rests_in(
 // For a day that they don't work on the trip. `is_wanted` says that it's a trip day and they're in
 // the crew, so that its duty is what's being planned, and would cancel another crew's rest.
 table supposed_from(is_wanted: Bool, mark: Mark) -> Supposed {
-  true | :with_crew or :with_booking or :resting_elsewhere => :unrecorded
-  _    | :with_crew or :with_booking or :on_own_duty => :later_duty
-  _    | :resting or :resting_elsewhere or :excused or :excused_by_booking => :rest
-  _    | :blank                                      => :unrecorded
+  true | :with_crew_by_hand or :with_crew_by_booking or :resting_elsewhere => :unrecorded
+  _    | :with_crew_by_hand or :with_crew_by_booking or :on_own_duty => :later_duty
+  _    | :resting or :resting_elsewhere          => :rest
+  _    | :excused_by_hand or :excused_by_booking => :rest
+  _    | :blank                                  => :unrecorded
 }
 
 spec fn supposed_on(

@@ -94,11 +94,11 @@ spec fn is_enough_of(
 }
 
 // A booking as one person has it. `legs` are its entries for the whole crew.
-pub spec data Booked { trip: Span, legs: List<Entry>, rests: List<Span>, records: History }
+pub spec data PersonsBooking { trip: Span, legs: List<Entry>, rests: List<Span>, records: History }
 
 // Whether their records are `others` and the booking's entries.
-spec fn has_booking(others: History, crew_id: Int, booked: Booked) -> Bool {
-  own = booked.rests.map(days => Entry {
+spec fn has_booking(others: History, crew_id: Int, booking: PersonsBooking) -> Bool {
+  own = booking.rests.map(days => Entry {
     crew_id,
     is_own: true,
     is_by_hand: false,
@@ -106,9 +106,9 @@ spec fn has_booking(others: History, crew_id: Int, booked: Booked) -> Bool {
     days,
   })
 
-  booked.records.stays == others.stays
-    and booked.records.entries == others.entries + booked.legs + own
-    and trip_log.is_the_trip(crew_id, booked.trip.first, booked.trip.last, booked.legs)
+  booking.records.stays == others.stays
+    and booking.records.entries == others.entries + booking.legs + own
+    and trip_log.is_the_trip(crew_id, booking.trip.first, booking.trip.last, booking.legs)
 }
 
 // The harm to rule out, by comparing real records. On every day of duty after a release, their
@@ -116,8 +116,8 @@ spec fn has_booking(others: History, crew_id: Int, booked: Booked) -> Bool {
 pub proof fn a_release_takes_nobody_past_the_limit(
   others: Countable,
   crew_id: Int,
-  before: Booked,
-  after: Booked,
+  before: PersonsBooking,
+  after: PersonsBooking,
   day: Int,
   limits: Limits,
 ) {

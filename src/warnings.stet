@@ -113,7 +113,8 @@ fn warning_for(
     day = trip.first + at
     prove known.past(day + 1) == known.past(day) + [mark.kind]
     so_far = so_far.after(mark.kind, limits)
-    is_with_crew = (mark is :with_crew | :with_booking) and known.history.is_member(crew_id, day)
+    is_with_crew =
+      (mark is :with_crew_by_hand | :with_crew_by_booking) and known.history.is_member(crew_id, day)
     if day >= from and is_with_crew and so_far.duty_days > limits.max_duty_days {
       return OverLimit {
         firefighter_id: person.firefighter.id,

@@ -112,12 +112,12 @@ spec fn is_least(
 
 // ## From the records
 
-proof fn one_day_with_booking(others: History, crew_id: Int, booked: Booked, day: Int) {
-  require has_booking(others, crew_id, booked)
-  claim history.kind_on(booked.records, day)
-    == kind_with(others, crew_id, booked.trip, booked.rests, day)
+proof fn one_day_with_booking(others: History, crew_id: Int, booking: PersonsBooking, day: Int) {
+  require has_booking(others, crew_id, booking)
+  claim history.kind_on(booking.records, day)
+    == kind_with(others, crew_id, booking.trip, booking.rests, day)
 
-  prove trip_log.covers(booked.legs, day) == booked.trip.has(day)
+  prove trip_log.covers(booking.legs, day) == booking.trip.has(day)
 }
 
 // Whether `days` are the least rest that will do once the crew is home, and `left` gives them.
