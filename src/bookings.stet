@@ -12,11 +12,11 @@ import server/row_ids { Id }
 import server/verbs { Verbs }
 import ./access { Bookings, Dispatcher }
 import ./crews
-import ./dispatch { Refusal }
+import ./dispatch { Offer, Refusal }
 import ./fields { Day, Name, NewLastDay, Paging }
 import ./history { Activity, Entry, Span }
 import ./limits
-import ./offers { Offer, Proposal }
+import ./offers
 import ./readiness { Travel }
 import ./records
 import ./released_rests
@@ -43,7 +43,9 @@ data Details is Json, Row {
   travel: Travel,
 }
 
-fn Details.trip(self) -> Span { @travel.around(Span.of_dates(@first_day, @last_day)) }
+fn Details.days(self) -> Span { Span.of_dates(@first_day, @last_day) }
+
+fn Details.trip(self) -> Span { @travel.around(@days()) }
 
 // ## Booking
 
@@ -87,8 +89,7 @@ fn NewBooking.details(self) -> Details {
 
 fn add_booking(dispatcher: Dispatcher, edit tx: Tx, sent: NewBooking) -> Created<Confirmation> {
   new = sent.details()
-  proposal = Proposal { first_day: new.first_day, last_day: new.last_day, travel: new.travel }
-  proposal.check(all_crews: [])  // Those are only for `travel_by_crew`.
+  fields.check_assignment(new.first_day, new.last_day)
   if Day.of(Date.from_day_number(new.trip().last)) is none {
     fail error.bad_request("A trip has to get home by the end of 2099.", code: "home_too_late")
   }
@@ -96,16 +97,16 @@ fn add_booking(dispatcher: Dispatcher, edit tx: Tx, sent: NewBooking) -> Created
   crew = crews.find(edit tx, new.crew_id)
   (in_force, now) = (limits.current(edit tx), today.date())
   commitments = offers.commitments_of(edit tx, [crew], now).map(each => each.days())
-  roster = rosters.load(edit tx, [crew], proposal.days_to_read(), in_force)[0]
-  offer = match offers.judge(roster, commitments, proposal, now.day_number(), in_force) {
-    :offered(offer) => offer
+  roster = rosters.load(edit tx, [crew], dispatch.days_to_read(new.days()), in_force)[0]
+  verdict = dispatch.judge(roster, new.days(), new.travel, commitments, now.day_number(), in_force)
+  (offer, trip) = match take verdict {
+    :offered(offer, trip) => (offer, trip)
     :unable(unable) => fail refused(unable.reason)
   }
 
   id = insert(dispatcher, edit tx, new)
-  var entries = trip_log.crew_entries(crew.id, proposal.days(), new.travel)
-    .map(entry => new.row(id, none, entry))
-  trip = dispatch.round_trip(roster, proposal.days(), new.travel, in_force)
+  var entries =
+    trip_log.crew_entries(crew.id, new.days(), new.travel).map(entry => new.row(id, none, entry))
   for at, person in roster.people {
     for rest in trip_log.rests_of(roster, trip, at, in_force) {
       entries.push(new.row(id, person.firefighter.id, rest))

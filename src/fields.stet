@@ -19,6 +19,16 @@ pub fn check_order(first_day: Day, last_day: Day?) {
   }
 }
 
+const max_assignment_days = 365
+
+// These are the days at the incident, in a proposal or a booking.
+pub fn check_assignment(first_day: Day, last_day: Day) {
+  check_order(first_day, last_day)
+  if time.days_between(first_day, last_day) >= max_assignment_days {
+    fail error.bad_request("An assignment is at most 365 days.", code: "too_long")
+  }
+}
+
 // Codes have one spelling, so that the same qualification always matches.
 pub type QualificationCode = Text where is_code(it), "must be 1 to 16 capital letters, digits or -"
 
