@@ -11,12 +11,12 @@ import server/http { Created, SignedIn }
 import server/row_ids { Id }
 import server/verbs { Verbs }
 import ./access { Bookings, Dispatcher }
+import ./commitments
 import ./crews
 import ./dispatch { Offer, Refusal }
 import ./fields { Day, Name, NewLastDay, Paging }
 import ./history { Activity, Entry, Span }
 import ./limits
-import ./offers
 import ./readiness { Travel }
 import ./records
 import ./released_rests
@@ -96,9 +96,9 @@ fn add_booking(dispatcher: Dispatcher, edit tx: Tx, sent: NewBooking) -> Created
 
   crew = crews.find(edit tx, new.crew_id)
   (in_force, now) = (limits.current(edit tx), today.date())
-  commitments = offers.commitments_of(edit tx, [crew], now).map(each => each.days())
+  committed = commitments.load(edit tx, [crew], now).days_of(crew.id)
   roster = rosters.load(edit tx, [crew], dispatch.days_to_read(new.days()), in_force)[0]
-  verdict = dispatch.judge(roster, new.days(), new.travel, commitments, now.day_number(), in_force)
+  verdict = dispatch.judge(roster, new.days(), new.travel, committed, now.day_number(), in_force)
   (offer, trip) = match take verdict {
     :offered(offer, trip) => (offer, trip)
     :unable(unable) => fail refused(unable.reason)
@@ -174,7 +174,7 @@ fn warnings_of(
 
   (crew, in_force) = (crews.find(edit tx, crew_id), limits.current(edit tx))
   roster = rosters.load(edit tx, [crew], days, in_force)[0]
-  commitments = offers.commitments_of(edit tx, [crew], Date.from_day_number(now))
+  committed = commitments.load(edit tx, [crew], Date.from_day_number(now))
   var found = Map<Int, Warnings>()
   for at, booking in booked {
     pause()
@@ -182,7 +182,7 @@ fn warnings_of(
       history.stays_enough(person.known, days.first, trips[at].first, in_force)
     }
 
-    others = commitments.filter(each => each.booking_id != booking.id).map(each => each.days())
+    others = committed.days_of(crew_id, without_booking: booking.id)
     found[booking.id] =
       warnings.of_trip(roster, trips[at], booking.details.travel, others, now, in_force)
   }

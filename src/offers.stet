@@ -1,19 +1,19 @@
 // Gives a dispatcher the crews that could cover a proposed assignment. It books nothing.
 import error
 import json { Json }
-import sql { Row }
 import tasks
-import time { Date, DayNumber }
+import time { DayNumber }
 import server/db { Tx }
 import server/http
 import server/verbs { Verbs }
 import ./access { Dispatcher }
+import ./commitments
 import ./crew_types
 import ./crews { Crew }
 import ./dispatch { Offer, Unable, Verdict }
 import ./duty { Limits }
 import ./fields { Day }
-import ./history { Activity, Span }
+import ./history { Span }
 import ./limits
 import ./readiness { Travel, TravelDays }
 import ./rosters { Roster }
@@ -64,7 +64,7 @@ fn Proposal.check_crews(self, all_crews: [Crew]) {
 fn Proposal.verdict_on(
   self,
   roster: Roster,
-  commitments: [Span],
+  committed: [Span],
   now: DayNumber,
   in_force: Limits,
 ) -> Verdict {
@@ -74,26 +74,13 @@ fn Proposal.verdict_on(
   // The crew is judged for the days that were proposed, with its own travel.
   claim identical(
     result,
-    dispatch.judge(roster, days, @travel_of(roster.crew.id), commitments, now, in_force),
+    dispatch.judge(roster, days, @travel_of(roster.crew.id), committed, now, in_force),
   )
 
-  dispatch.judge(roster, @days(), @travel_of(roster.crew.id), commitments, now, in_force)
+  dispatch.judge(roster, @days(), @travel_of(roster.crew.id), committed, now, in_force)
 }
 
 data Answer is Json { offered: List<Offer> = [], unable: List<Unable> = [] }
-
-pub data Commitment is Row { crew_id: Int, booking_id: Int?, first_day: Day, last_day: Day }
-
-pub fn Commitment.days(self) -> Span { Span.of_dates(@first_day, @last_day) }
-
-// The duty that's recorded for each of these whole crews, and isn't over.
-pub fn commitments_of(edit tx: Tx, wanted: [Crew], now: Date) -> List<Commitment> {
-  tx.all<Commitment>("""
-    select crew_id, booking_id, first_day, last_day from {access.entries()}
-    where crew_id = any({wanted.map(crew => crew.id)}) and firefighter_id is null
-      and activity <> {Activity.rest} and last_day >= {now}
-    """)
-}
 
 // Reading this many at a time bounds a request's memory.
 const crews_per_batch = 25
@@ -110,11 +97,12 @@ fn find_offers(_: Dispatcher, edit tx: Tx, proposal: Proposal) -> Answer {
   (in_force, now) = (limits.current(edit tx), today.date())
   var answer = Answer {}
   for batch in candidates.chunks(crews_per_batch) {
-    commitments = commitments_of(edit tx, batch, now)
+    committed = commitments.load(edit tx, batch, now)
     for roster in rosters.load(edit tx, batch, dispatch.days_to_read(proposal.days()), in_force) {
       _ = tasks.yield_now()  // If the request is canceled, the next batch's first read fails.
-      own = commitments.filter(each => each.crew_id == roster.crew.id).map(each => each.days())
-      match proposal.verdict_on(roster, own, now.day_number(), in_force) {
+      verdict =
+        proposal.verdict_on(roster, committed.days_of(roster.crew.id), now.day_number(), in_force)
+      match take verdict {
         :offered(offer, _) => answer.offered.push(offer)
         :unable(unable) => answer.unable.push(unable)
       }
