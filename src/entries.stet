@@ -68,6 +68,8 @@ fn check(recorder: Recorder, edit tx: Tx, entry: Details) {
     )
 }
 
+// This differs from Details only in that its incident can't be blank. A saved one may be, from
+// before that rule, and has to stay readable.
 data NewEntry is Json {
   activity: Activity,
   first_day: Day,

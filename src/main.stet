@@ -10,6 +10,7 @@ import server/db { Db }
 import server/http
 import ./access { Role }
 import ./accounts
+import ./booking_reports
 import ./bookings
 import ./crew_types
 import ./crews
@@ -22,6 +23,7 @@ import ./limits
 import ./memberships
 import ./offers
 import ./queries
+import ./releases
 import ./today
 
 pub fn add_routes(edit router: http.Router<Text>) {
@@ -39,6 +41,8 @@ pub fn add_routes(edit router: http.Router<Text>) {
   router.with(http.Options { cpu: 2s }, group => {
     forecasts.add_routes(edit group)
     offers.add_routes(edit group)
+    booking_reports.add_routes(edit group)
+    releases.add_routes(edit group)
     bookings.add_routes(edit group)
   })
 
