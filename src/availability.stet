@@ -5,7 +5,8 @@
 import json { Json }
 import time { DayNumber }
 import ./duty { DayKind, Limits, Tally }
-import ./history { Countable, History, Mark, Span }
+import ./history { Countable, History, Mark }
+import ./spans { Span }
 
 part proofs/later_duty, proofs/plans
 
@@ -188,10 +189,10 @@ pub spec fn later_duty_from(
   room: Int,
   limits: Limits,
 ) -> Int {
-  decreases history.end_of_time + 1 - from
+  decreases spans.end_of_time + 1 - from
   claim result >= 0
 
-  if from > history.end_of_time or room >= limits.rest_days { return 0 }
+  if from > spans.end_of_time or room >= limits.rest_days { return 0 }
   if is_later_duty(records, crew_id, days, from) {
     return 1 + later_duty_from(records, crew_id, days, from + 1, 0, limits)
   }

@@ -12,9 +12,10 @@ import ./bookings { Booking, Details }
 import ./commitments
 import ./crews
 import ./fields { Day, Paging }
-import ./history { Span }
+import ./history
 import ./limits
 import ./rosters
+import ./spans { Span }
 import ./today
 import ./warnings { Warnings }
 

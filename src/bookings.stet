@@ -15,10 +15,11 @@ import ./crews
 import ./dispatch { Offer, Refusal }
 import ./duty { Limits }
 import ./fields { Day, Name }
-import ./history { Entry, Span }
+import ./history { Entry }
 import ./limits
 import ./readiness { Tour, Travel }
 import ./rosters { Roster }
+import ./spans { Span }
 import ./today
 import ./trip_log
 import ./worked_days { BookedEntry }

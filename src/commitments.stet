@@ -6,7 +6,8 @@ import server/db { Tx }
 import ./access
 import ./crews { Crew }
 import ./fields { Day }
-import ./history { Activity, Span }
+import ./history { Activity }
+import ./spans { Span }
 
 data CommitmentRow is Row { crew_id: Int, booking_id: Int?, first_day: Day, last_day: Day }
 

@@ -4,10 +4,11 @@ import time { Date, DayNumber }
 import ./availability
 import ./duty { Limits }
 import ./forecasts
-import ./history { History, Span }
+import ./history { History }
 import ./offered_rests { RestNeeded }
 import ./readiness { Replacement, Shortage, Tour, Travel }
 import ./rosters { Person, Roster }
+import ./spans { Span }
 
 pub type Refusal =
   | too_late    // It would have had to leave before today.

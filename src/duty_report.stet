@@ -7,9 +7,9 @@ import server/verbs { Verbs }
 import ./duty { DayKind }
 import ./fields { Day }
 import ./firefighters
-import ./history { Span }
 import ./limits
 import ./records
+import ./spans { Span }
 import ./today
 
 pub fn add_routes(edit router: http.Router<Text>) {

@@ -10,10 +10,10 @@ import ./access
 import ./crews { Crew }
 import ./duty { Limits }
 import ./fields { Day }
-import ./history { Span }
 import ./limits
 import ./readiness { Replacement, Shortage, Tour, Travel }
 import ./rosters { Roster }
+import ./spans { Span }
 import ./today
 
 pub fn add_routes(edit router: http.Router<Text>) {

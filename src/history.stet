@@ -1,32 +1,13 @@
 // Turns what every crew has recorded about one person into a calendar of their days.
 import json { Json }
 import sql { Row }
-import time { Date, DayNumber }
+import time { DayNumber }
 import ./duty { DayKind, Limits }
+import ./spans { Span }
 
 pub type Activity = travel | assignment | rest
 pub Activity is Json
 pub Activity is Row
-
-// Both days are included.
-pub data Span { first: DayNumber, last: DayNumber }
-
-pub fn Span.has(self, day: Int) -> Bool { @first <= day <= @last }
-
-pub fn Span.overlaps(self, other: Span) -> Bool { @first <= other.last and other.first <= @last }
-
-pub fn Span.shared_with(self, other: Span) -> Span {
-  claim every day: Int { result.has(day) == (@has(day) and other.has(day)) }
-
-  Span { first: max(@first, other.first), last: min(@last, other.last) }
-}
-
-const start_of_time: DayNumber = -719_528     // 0000-01-01
-pub const end_of_time: DayNumber = 2_932_896  // 9999-12-31
-
-pub fn Span.of_dates(first: Date, last: Date?) -> Span {
-  Span { first: first.day_number(), last: last.map(date => date.day_number()) else end_of_time }
-}
 
 // The days on which someone is a member of a crew.
 pub data Stay { crew_id: Int, days: Span }
@@ -121,7 +102,7 @@ pub spec fn days_between(history: History, first: Int, end: Int) -> [DayKind] {
 }
 
 pub spec fn all_before(history: History, day: Int) -> [DayKind] {
-  days_between(history, start_of_time, day)
+  days_between(history, spans.start_of_time, day)
 }
 
 // The harm to rule out, without asking which entry wins. A day that's duty by what was recorded by
@@ -234,7 +215,9 @@ pub spec fn Countable.is_enough(self, day: Int, limits: Limits) -> Bool {
 // Whether `whole` could be all of this person's records. It may have anything before `read_from`.
 pub spec fn Countable.is_part_of(self, whole: History) -> Bool {
   (every entry in whole.entries { entry.days.first >= earliest_day })
-    and every day in @read_from..end_of_time + 1 { kind_on(whole, day) == kind_on(@history, day) }
+    and every day in @read_from..spans.end_of_time + 1 {
+      kind_on(whole, day) == kind_on(@history, day)
+    }
 }
 
 // On `day` or after it, and whatever `planned` days follow, the count is that of the whole history.

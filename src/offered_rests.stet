@@ -4,9 +4,10 @@ import json { Json }
 import time { Date }
 import ./availability { PlannedDay }
 import ./duty { DayKind, Limits, Tally }
-import ./history { Countable, History, Mark, Span }
+import ./history { Countable, History, Mark }
 import ./readiness { Tour }
 import ./rosters { Person, Roster }
+import ./spans { Span }
 
 part proofs/rests
 

@@ -13,10 +13,10 @@ import ./crews { Crew }
 import ./dispatch { Offer, Unable, Verdict }
 import ./duty { Limits }
 import ./fields { Day }
-import ./history { Span }
 import ./limits
 import ./readiness { Travel, TravelDays }
 import ./rosters { Roster }
+import ./spans { Span }
 import ./today
 
 pub fn add_routes(edit router: http.Router<Text>) { router.query("POST /offers", find_offers) }

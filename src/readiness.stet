@@ -4,7 +4,7 @@ import sql { Row }
 import time { Date, DayNumber }
 import ./availability { Absence, PlannedDay }
 import ./firefighters { Firefighter }
-import ./history { Span }
+import ./spans { Span }
 
 // With no qualification, it's the crew's size, toward which anyone counts.
 pub data Need { qualification: Text?, count: Int }
@@ -78,10 +78,10 @@ fn Member.qualified_through(self, need: Need) -> DayNumber? {
     is_qualified(@firefighter, need, day) == (result is some(last) and day <= last)
   }
 
-  code = need.qualification else return history.end_of_time
+  code = need.qualification else return spans.end_of_time
   @firefighter.qualifications.value
     .filter(held => held.code == code)
-    .map(held => held.valid_through.map(last => last.day_number()) else history.end_of_time)
+    .map(held => held.valid_through.map(last => last.day_number()) else spans.end_of_time)
     .max()
 }
 

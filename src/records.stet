@@ -5,7 +5,8 @@ import server/db { Tx }
 import ./access
 import ./duty { Limits }
 import ./fields { Day }
-import ./history { Activity, Countable, Entry, History, Span, Stay }
+import ./history { Activity, Countable, Entry, History, Stay }
+import ./spans { Span }
 
 data StayRow is Row { firefighter_id: Int, crew_id: Int, first_day: Day, last_day: Day? }
 

@@ -1,8 +1,9 @@
 // Works out what's left of someone's rests in a booking, once its crew is released early. A rest
 // after the crew is home may be all that keeps their later duty within the limit.
 import ./duty { DayKind, Limits, Tally }
-import ./history { Countable, Entry, History, Span }
+import ./history { Countable, Entry, History }
 import ./offered_rests
+import ./spans { Span }
 import ./trip_log
 
 part proofs/releases
@@ -252,7 +253,7 @@ pub fn left_of(
 ) -> List<Span> {
   require others.since <= trip.first <= trip.last
   require every rest in rests { trip.first <= rest.first }
-  claim is_enough_of(result, rests, others, crew_id, trip, limits) and trip_log.are_apart(result)
+  claim is_enough_of(result, rests, others, crew_id, trip, limits) and spans.are_apart(result)
 
   // No later day of it could go.
   claim every fewer: List<Span>, day: Int {
@@ -286,7 +287,7 @@ pub fn left_of(
     }
   })
 
-  left = trip_log.stretches(trip.first, stays)
+  left = spans.stretches(trip.first, stays)
   prove rested.history.calendar(later)
     == days_with(others.history, crew_id, trip, rests, later.first, last + 1)
   prove unrested == history.days_between(others.history, later.first, last + 1)

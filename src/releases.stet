@@ -10,10 +10,11 @@ import ./access { Dispatcher }
 import ./booking_reports { Report }
 import ./bookings { Booking, Details }
 import ./fields { Day, NewLastDay }
-import ./history { Activity, Entry, Span }
+import ./history { Activity, Entry }
 import ./limits
 import ./records
 import ./released_rests
+import ./spans { Span }
 import ./worked_days { BookedEntry }
 
 pub fn add_routes(edit router: http.Router<Text>) {

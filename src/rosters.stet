@@ -8,9 +8,10 @@ import ./crew_types { CrewType }
 import ./crews { Crew }
 import ./duty { Limits }
 import ./firefighters { Firefighter }
-import ./history { Countable, Span }
+import ./history { Countable }
 import ./readiness { Member, Need, Tour, Travel }
 import ./records
+import ./spans { Span }
 
 pub data Person { firefighter: Firefighter, known: Countable }
 

@@ -1,11 +1,11 @@
 // Works out what a booking adds to its crew's log.
-import time { DayNumber }
 import ./availability
 import ./duty { Limits }
-import ./history { Activity, Countable, Entry, History, Span }
+import ./history { Activity, Countable, Entry, History }
 import ./offered_rests { RestNeeded }
 import ./readiness { Tour, Travel }
 import ./rosters { Person, Roster }
+import ./spans { Span }
 import ./warnings
 
 part proofs/booked_trips
@@ -54,12 +54,6 @@ spec fn are_their_rests(
     }
 }
 
-// Whether these are in order, none is empty, and no two overlap or touch.
-pub spec fn are_apart(spans: [Span]) -> Bool {
-  (every span in spans { span.first <= span.last })
-    and every n in 1..spans.size { spans[n - 1].last + 1 < spans[n].first }
-}
-
 // ## The entries
 
 // Travel out, the assignment and travel home. Travel of zero days has no entry.
@@ -91,42 +85,6 @@ pub fn crew_entries(crew_id: Int, assignment: Span, travel: Travel) -> List<Entr
     .map(((activity, days)) => Entry { crew_id, is_own: false, is_by_hand: false, activity, days })
 }
 
-// The stretches of days that are flagged. The first flag is for the day `first`.
-pub fn stretches(first: DayNumber, flags: [Bool]) -> List<Span> {
-  claim are_apart(result)
-  claim every day: Int {
-    (any span in result { span.has(day) })
-      == (first <= day < first + flags.size and flags[day - first])
-  }
-
-  var found = List<Span>()
-  for at, is_set in flags {
-    invariant are_apart(found)
-    invariant every span in found { first <= span.first and span.last < first + at }
-    invariant (at > 0 and flags[at - 1])
-      == (not found.is_empty() and found[found.size - 1].last == first + at - 1)
-    invariant every span in found {
-      every day in span.first..span.last + 1 { flags[day - first] }
-    }
-
-    invariant every n in 0..at {
-      if flags[n] {
-        any span in found { span.has(first + n) }
-      }
-    }
-
-    if not is_set { continue }
-    day = first + at
-    if at > 0 and flags[at - 1] {
-      found[found.size - 1].last = day
-    } else {
-      found.push(Span { first: day, last: day })
-    }
-  }
-
-  found
-}
-
 // Whether the person rests, for each day from the trip's first until it and `needed` are over.
 fn resting_days(
   roster: Roster,
@@ -146,15 +104,15 @@ fn resting_days(
 
   (records, trip) = (roster.people[at].known.history, tour.days)
   (is_gone, marks) = (tour.days_gone(tour.members[at]), records.marks(trip))
-  spans = needed.map(rest => Span.of_dates(rest.first_day, rest.last_day))
-  last = max(trip.last, spans.map(span => span.last).max() else trip.last)
+  rests = needed.map(rest => Span.of_dates(rest.first_day, rest.last_day))
+  last = max(trip.last, rests.map(rest => rest.last).max() else trip.last)
   List.filled_by(last - trip.first + 1, n => {
     day = trip.first + n
     is_behind = trip.has(day)
       and not is_gone[n]
       and marks[n] != :on_own_duty
       and records.is_member(roster.crew.id, day)
-    is_behind or spans.any(span => span.has(day))
+    is_behind or rests.any(rest => rest.has(day))
   })
 }
 
@@ -171,10 +129,10 @@ pub fn rests_of(roster: Roster, tour: Tour, at: Int, limits: Limits) -> List<Ent
     result,
     limits,
   )
-  claim are_apart(result.map(entry => entry.days))
+  claim spans.are_apart(result.map(entry => entry.days))
 
   needed = offered_rests.needed_by(roster, tour, at, limits)
-  stretches(tour.days.first, resting_days(roster, tour, at, needed, proof_only(limits)))
+  spans.stretches(tour.days.first, resting_days(roster, tour, at, needed, proof_only(limits)))
     .map(days => Entry {
       crew_id: roster.crew.id,
       is_own: true,

@@ -2,9 +2,10 @@
 import json { Json }
 import time { Date, DayNumber }
 import ./duty { Limits }
-import ./history { Countable, History, Span }
+import ./history { Countable, History }
 import ./readiness { Shortage, Travel }
 import ./rosters { Person, Roster }
+import ./spans { Span }
 
 pub data OverLimit is Json { firefighter_id: Int, name: Text, over_limit_on: Date }
 

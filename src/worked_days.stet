@@ -11,8 +11,9 @@ import server/db { Tx }
 import server/row
 import ./access { Dispatcher, Recorder, WritableEntries, WritableMemberships }
 import ./fields { Day }
-import ./history { Activity, History, Span }
+import ./history { Activity, History }
 import ./records
+import ./spans { Span }
 import ./today
 
 fn members_since(edit tx: Tx, crew_id: Int, since: Date) -> List<Int> {

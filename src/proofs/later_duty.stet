@@ -27,7 +27,7 @@ pub proof fn enough_is_kept_back(
   end: Int,
   limits: Limits,
 ) {
-  require from <= end <= history.end_of_time + 1
+  require from <= end <= spans.end_of_time + 1
   require duty.duty_count(lived, limits.rest_days)
       + later_duty_from(records, crew_id, days, from, duty.rest_run(lived), limits)
     <= limits.max_duty_days
@@ -58,18 +58,18 @@ pub proof fn no_more_is_kept_back(
   from: Int,
   limits: Limits,
 ) {
-  require from <= history.end_of_time + 1
-  require every end in from..history.end_of_time + 2 {
+  require from <= spans.end_of_time + 1
+  require every end in from..spans.end_of_time + 2 {
     duty.duty_count(lived + later_duty_or_rest(records, crew_id, days, from, end), limits.rest_days)
       <= limits.max_duty_days
   }
 
-  decreases history.end_of_time + 1 - from
+  decreases spans.end_of_time + 1 - from
   claim duty.duty_count(lived, limits.rest_days)
       + later_duty_from(records, crew_id, days, from, duty.rest_run(lived), limits)
     <= limits.max_duty_days
 
-  if from <= history.end_of_time {
+  if from <= spans.end_of_time {
     next = lived + later_duty_or_rest(records, crew_id, days, from, from + 1)
     no_more_is_kept_back(records, crew_id, days, next, from + 1, limits)
   }
@@ -84,10 +84,10 @@ proof fn one_day_on(
   from: Int,
   limits: Limits,
 ) {
-  require from <= history.end_of_time
+  require from <= spans.end_of_time
 
   spec next = lived + later_duty_or_rest(records, crew_id, days, from, from + 1)
-  claim every end in from + 1..history.end_of_time + 2 {
+  claim every end in from + 1..spans.end_of_time + 2 {
     lived + later_duty_or_rest(records, crew_id, days, from, end)
       == next + later_duty_or_rest(records, crew_id, days, from + 1, end)
   }
@@ -110,17 +110,17 @@ pub proof fn flags_count_alike(
   room: Int,
   limits: Limits,
 ) {
-  require at >= 0 and days.first + flags.size <= history.end_of_time + 1
+  require at >= 0 and days.first + flags.size <= spans.end_of_time + 1
   require every n, flag in flags {
     flag == is_later_duty(records, crew_id, days, days.first + n)
   }
 
   require every entry in records.entries { entry.days.last < days.first + flags.size }
-  decreases history.end_of_time + 1 - days.first - at
+  decreases spans.end_of_time + 1 - days.first - at
   claim later_duty_in(flags, at, room, limits.rest_days)
     == later_duty_from(records, crew_id, days, days.first + at, room, limits)
 
-  if days.first + at <= history.end_of_time {
+  if days.first + at <= spans.end_of_time {
     flags_count_alike(records, crew_id, days, flags, at + 1, 0, limits)
     flags_count_alike(records, crew_id, days, flags, at + 1, room + 1, limits)
   }

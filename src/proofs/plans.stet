@@ -82,7 +82,7 @@ pub proof fn a_free_person_gets_all_their_days(
 ) {
   require days.first < end <= days.last + 1
   require every day in days.first..days.last + 1 { is_free_for(known.history, crew_id, day) }
-  require every day in days.last + 1..history.end_of_time + 1 {
+  require every day in days.last + 1..spans.end_of_time + 1 {
     not history.worked(known.history, day)
   }
 
@@ -112,14 +112,14 @@ proof fn there_is_no_later_duty(
   room: Int,
   limits: Limits,
 ) {
-  require every day in from..history.end_of_time + 1 {
+  require every day in from..spans.end_of_time + 1 {
     not is_later_duty(records, crew_id, days, day)
   }
 
-  decreases history.end_of_time + 1 - from
+  decreases spans.end_of_time + 1 - from
   claim later_duty_from(records, crew_id, days, from, room, limits) == 0
 
-  if from <= history.end_of_time {
+  if from <= spans.end_of_time {
     there_is_no_later_duty(records, crew_id, days, from + 1, room + 1, limits)
   }
 }
