@@ -112,6 +112,12 @@ pub proof fn easier_days_count_no_more(a: [DayKind], b: [DayKind], limits: Limit
 // Where someone stands after some days. `rest_days` is the rest in a row that they've just had.
 pub data Tally { duty_days: Int = 0, rest_days: Int = 0 }
 
+// Whether it's where they stand after these days. Rest beyond a full one makes no difference.
+pub spec fn is_tally_of(days: [DayKind], tally: Tally, limits: Limits) -> Bool {
+  tally.duty_days == duty_count(days, limits.rest_days)
+    and min(tally.rest_days, limits.rest_days) == min(rest_run(days), limits.rest_days)
+}
+
 pub fn Tally.after(self, day: DayKind, limits: Limits) -> Tally {
   match day {
     :duty => Tally { duty_days: @duty_days + 1, rest_days: 0 }

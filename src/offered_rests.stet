@@ -140,7 +140,7 @@ fn first_overrun(
   days: [Supposed],
   limits: Limits,
 ) -> Overrun? {
-  proved require is_tally_of(past, brought, limits)
+  proved require duty.is_tally_of(past, brought, limits)
   claim if result is some(overrun) {
     is_first_overrun(past, days, overrun, limits)
   } else {
@@ -149,7 +149,7 @@ fn first_overrun(
 
   var so_far = brought, last_worked: Int? = none
   for at, day in days {
-    invariant is_tally_of(lived(past, days, at), so_far, limits)
+    invariant duty.is_tally_of(lived(past, days, at), so_far, limits)
     invariant (last_worked is not none) == counts_the_trip(past, days, at - 1, limits)
     invariant if last_worked is some(last) {
       0 <= last < at
@@ -192,7 +192,7 @@ fn rests_in(
   planned: [Supposed],
   limits: Limits,
 ) -> List<Rest> {
-  proved require is_tally_of(past, brought, limits) and keeps_days_back(past, planned, limits)
+  proved require duty.is_tally_of(past, brought, limits) and keeps_days_back(past, planned, limits)
   claim are_the_rests(past, planned, result, limits)
 
   var days = copy planned, found = List<Rest>()
@@ -272,6 +272,14 @@ pub spec fn has_day(rests: [RestNeeded], day: Int) -> Bool {
   }
 }
 
+// The same rests, with their days numbered from the trip's first.
+spec fn as_rests(trip: Span, listed: [RestNeeded]) -> [Rest] {
+  listed.map(each => Rest {
+    first: each.first_day.day_number() - trip.first,
+    over: each.over_limit_on.day_number() - trip.first,
+  })
+}
+
 // Whether these are the rests that the person needs, by their records alone.
 pub spec fn lists_rests_of(
   person: Person,
@@ -280,15 +288,10 @@ pub spec fn lists_rests_of(
   listed: [RestNeeded],
   limits: Limits,
 ) -> Bool {
-  rests = listed.map(each => Rest {
-    first: each.first_day.day_number() - trip.first,
-    over: each.over_limit_on.day_number() - trip.first,
-  })
-
   are_the_rests(
     person.known.past(trip.first),
     supposed_days(person.known, crew_id, trip, limits),
-    rests,
+    as_rests(trip, listed),
     limits,
   )
     and every each in listed {
@@ -319,11 +322,7 @@ pub fn needed_by(roster: Roster, tour: Tour, at: Int, limits: Limits) -> List<Re
     over_limit_on: Date.from_day_number(trip.first + rest.over),
   })
 
-  prove listed.map(each => Rest {
-    first: each.first_day.day_number() - trip.first,
-    over: each.over_limit_on.day_number() - trip.first,
-  }) == rests
-
+  prove as_rests(trip, listed) == rests
   listed
 }
 

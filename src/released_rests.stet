@@ -2,7 +2,6 @@
 // after the crew is home may be all that keeps their later duty within the limit.
 import ./duty { DayKind, Limits, Tally }
 import ./history { Countable, Entry, History }
-import ./offered_rests
 import ./spans { Span }
 import ./trip_log
 
@@ -97,7 +96,8 @@ spec fn is_enough_of(
 // A booking as one person has it. `legs` are its entries for the whole crew.
 pub spec data PersonsBooking { trip: Span, legs: List<Entry>, rests: List<Span>, records: History }
 
-// Whether their records are `others` and the booking's entries.
+// Whether their records are `others` and the booking's entries. It spells a rest out, so that it
+// can't share a slip in `trip_log.own_rest`.
 spec fn has_booking(others: History, crew_id: Int, booking: PersonsBooking) -> Bool {
   own = booking.rests.map(days => Entry {
     crew_id,
@@ -177,9 +177,9 @@ fn tallies_of(
   days: [DayKind],
   limits: Limits,
 ) -> List<Tally> {
-  proved require offered_rests.is_tally_of(past, brought, limits)
+  proved require duty.is_tally_of(past, brought, limits)
   claim result.size == days.size + 1
-  claim every at, tally in result { offered_rests.is_tally_of(past + days[..at], tally, limits) }
+  claim every at, tally in result { duty.is_tally_of(past + days[..at], tally, limits) }
 
   var tallies: List<Tally> = [brought]
   for at, day in days { tallies.push(tallies[at].after(day, limits)) }
@@ -197,7 +197,7 @@ fn with_least_rest(
   limits: Limits,
 ) -> List<DayKind> {
   require rested.size == unrested.size
-  proved require offered_rests.is_tally_of(past, brought, limits)
+  proved require duty.is_tally_of(past, brought, limits)
   claim is_least(past, rested, unrested, result, limits)
 
   spec caps = caps_of(past, rested, limits)
@@ -238,7 +238,7 @@ fn with_booking(others: Countable, crew_id: Int, trip: Span, rests: [Span]) -> C
   }
 
   away = Entry { crew_id, is_own: false, is_by_hand: false, activity: :assignment, days: trip }
-  own = rests.map(days => Entry { crew_id, is_own: true, is_by_hand: false, activity: :rest, days })
+  own = rests.map(days => trip_log.own_rest(crew_id, days))
   records = History { ..others.history, entries: others.history.entries + [away] + own }
   Countable { ..others, history: records }
 }

@@ -10,11 +10,12 @@ import ./access { Dispatcher }
 import ./booking_reports { Report }
 import ./bookings { Booking, Details }
 import ./fields { Day, NewLastDay }
-import ./history { Activity, Entry }
+import ./history { Activity }
 import ./limits
 import ./records
 import ./released_rests
 import ./spans { Span }
+import ./trip_log
 import ./worked_days { BookedEntry }
 
 pub fn add_routes(edit router: http.Router<Text>) {
@@ -71,8 +72,7 @@ fn rest_changes(edit tx: Tx, released: Booking) -> RestChanges {
 
       if first != rest.days() { changes.cut.push((rest.id, first)) }
       for days in parts[1..] {
-        entry = Entry { crew_id, is_own: true, is_by_hand: false, activity: :rest, days }
-        changes.added.push(released.row(person, entry))
+        changes.added.push(released.row(person, trip_log.own_rest(crew_id, days)))
       }
     }
   }

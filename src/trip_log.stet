@@ -85,6 +85,11 @@ pub fn crew_entries(crew_id: Int, assignment: Span, travel: Travel) -> List<Entr
     .map(((activity, days)) => Entry { crew_id, is_own: false, is_by_hand: false, activity, days })
 }
 
+// A rest that a booking gives one person.
+pub fn own_rest(crew_id: Int, days: Span) -> Entry {
+  Entry { crew_id, is_own: true, is_by_hand: false, activity: :rest, days }
+}
+
 // Whether the person rests, for each day from the trip's first until it and `needed` are over.
 fn resting_days(
   roster: Roster,
@@ -133,11 +138,5 @@ pub fn rests_of(roster: Roster, tour: Tour, at: Int, limits: Limits) -> List<Ent
 
   needed = offered_rests.needed_by(roster, tour, at, limits)
   spans.stretches(tour.days.first, resting_days(roster, tour, at, needed, proof_only(limits)))
-    .map(days => Entry {
-      crew_id: roster.crew.id,
-      is_own: true,
-      is_by_hand: false,
-      activity: :rest,
-      days,
-    })
+    .map(days => own_rest(roster.crew.id, days))
 }

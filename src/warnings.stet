@@ -107,9 +107,7 @@ fn warning_for(
   var so_far = duty.tally(known.before(trip.first), limits)
   for at, mark in known.history.marks(trip) {
     invariant is_within(known, crew_id, from, trip.first + at, limits)
-    invariant so_far.duty_days == duty.duty_count(known.past(trip.first + at), limits.rest_days)
-    invariant min(so_far.rest_days, limits.rest_days)
-      == min(duty.rest_run(known.past(trip.first + at)), limits.rest_days)
+    invariant duty.is_tally_of(known.past(trip.first + at), so_far, limits)
 
     day = trip.first + at
     prove known.past(day + 1) == known.past(day) + [mark.kind]

@@ -61,7 +61,7 @@ proof fn one_more_in_front(
   require caps.size == later.size + 1
     and 1 <= caps[0] <= Int.max_value()
     and describes(ahead, later, caps[1..], limits)
-  require offered_rests.is_tally_of(lived, brought, limits)
+  require duty.is_tally_of(lived, brought, limits)
 
   spec longer = ahead.preceded_by(day, caps[0], limits)
   claim longer.bears(brought, limits) == fits_after(lived, [day] + later, caps, limits)

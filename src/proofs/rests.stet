@@ -1,11 +1,6 @@
 // Shows that a plan always leaves room for the rest that an overrun needs, and what that rest does.
 part of offered_rests
 
-pub spec fn is_tally_of(days: [DayKind], tally: Tally, limits: Limits) -> Bool {
-  tally.duty_days == duty.duty_count(days, limits.rest_days)
-    and min(tally.rest_days, limits.rest_days) == min(duty.rest_run(days), limits.rest_days)
-}
-
 // The count on day `at`, and the later duty that follows before there's room for a full rest.
 spec fn load_on(past: [DayKind], days: [Supposed], at: Int, room: Int, limits: Limits) -> Int {
   count_on(past, days, at, limits) + availability.later_duty_in(
@@ -148,13 +143,6 @@ proof fn an_uncounted_trip_adds_nothing(
 }
 
 // ## The listed rests, once they're recorded
-
-spec fn as_rests(trip: Span, listed: [RestNeeded]) -> [Rest] {
-  listed.map(each => Rest {
-    first: each.first_day.day_number() - trip.first,
-    over: each.over_limit_on.day_number() - trip.first,
-  })
-}
 
 spec fn is_in_a_rest(rests: [Rest], at: Int, limits: Limits) -> Bool {
   any rest in rests { rest.first <= at < rest.first + limits.rest_days }
