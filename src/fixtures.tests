@@ -173,3 +173,57 @@ pub fn TestCrew.book(self, by: TestClient, first: Int, last: Int, travel: Int = 
 pub fn release(by: TestClient, booking_id: Int, last: Int) -> Reply {
   by.patch("/bookings/{booking_id}", json.object().text("last_day", day(last)).finish())
 }
+
+// ## Reading back
+
+// For a crew of Ann, Bo or Cy. Each entry is a line such as "#1 Ann rest 9..14", where #1 is
+// its booking.
+pub fn TestCrew.log(self) -> List<Text> {
+  page = json.parse(agency().get("/crews/{@id}/entries").body)
+  var lines = List<Text>()
+  for item in page.at("items").items() {
+    booking = item.at("booking_id").opt_int().map(id => "#{id} ") else ""
+    who = item.at("firefighter_id").opt_int().map(id => "{names[id - 1]} ") else ""
+    (first, last) = (day_at(item.at("first_day")), day_at(item.at("last_day")))
+    lines.push("{booking}{who}{item.at("activity").text()} {first}..{last}")
+  }
+
+  lines
+}
+
+// Booking #1's entries, if it's at the incident from day 2 to `last`, with a day's travel each way.
+pub fn trip_until(last: Int) -> List<Text> {
+  ["#1 travel 1..1", "#1 assignment 2..{last}", "#1 travel {last + 1}..{last + 1}"]
+}
+
+// The code of a reply that has to be a 409.
+pub fn conflict(reply: Reply) -> Text {
+  expect reply.status() == 409
+  reply.text_at("code")
+}
+
+// Each is a line such as "Cy over on 9", "EMT 0 of 1 from 10" or "committed on 2".
+pub fn warnings_on(id: Int) -> List<Text> {
+  booking = json.parse(agency().get("/bookings/{id}").body)
+  var lines = List<Text>()
+  for item in booking.at("over_limit").items() {
+    expect item.at("name").text() == names[item.at("firefighter_id").int() - 1]
+    lines.push("{item.at("name").text()} over on {day_at(item.at("over_limit_on"))}")
+  }
+
+  for item in booking.at("shortages").items() {
+    (what, from) = (item.at("qualification").opt_text() else "people", day_at(item.at("from")))
+    lines.push("{what} {item.at("available").int()} of {item.at("needed").int()} from {from}")
+  }
+
+  if booking.at("committed_on").opt_text() is not none {
+    lines.push("committed on {day_at(booking.at("committed_on"))}")
+  }
+
+  lines
+}
+
+pub fn listed_bookings(query: Str) -> List<Int> {
+  reply = agency().get("/bookings?{query}")
+  List.filled_by(reply.int_at("items.size"), at => reply.int_at("items.{at}.id"))
+}
