@@ -49,6 +49,8 @@ spec fn describes(ahead: Ahead, days: [DayKind], caps: [Int], limits: Limits) ->
   }
 }
 
+// The prover can do without this, but it's why walking back a day at a time works. An `Ahead` that
+// describes the later days gives the right answer for one more, and then describes that one too.
 proof fn one_more_in_front(
   ahead: Ahead,
   lived: [DayKind],

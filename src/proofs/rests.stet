@@ -263,18 +263,11 @@ pub proof fn keeping_to_the_offer_is_safe(
   spec last = day - trip.first
   prove last < days.size
   rests_replace_no_duty(past, days, rests, limits)
-  prove every at in 0..last + 1 {
-    if is_in_a_rest(rests, at, limits) { has_day(listed, trip.first + at) }
-  }
 
   prove every at in 0..last + 1 {
     rested[at] == days[at] or (rested[at] == :rest and has_day(listed, trip.first + at))
   } by {
     only_the_rests_change(days, rests, at, limits)
-  }
-
-  prove every at in 0..last + 1 {
-    days[at] == supposed_on(person.known, crew_id, trip, trip.first + at, limits)
   }
 
   prove is_eased(rested, was, now)  // What's recorded is no harder than what the offer supposed.
